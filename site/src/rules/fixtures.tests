@@ -1,0 +1,28 @@
+import ./devices { Device, Habit, Hours, Interval, Schedule, Source, Tries }
+import ./minutes { Minute, Span, parse_clock, parse_field }
+
+// A time in January 2027, such as "04 09:30". The 4th is a Monday.
+pub fn jan(text: Str) -> Minute {
+  parse_field("2027-01-{text.replace(" ", "T")}") else panic("not a time")
+}
+
+pub fn between(from: Str, until: Str) -> Span { Span { from: jan(from), until: jan(until) } }
+
+pub fn weekdays(from: Str, until: Str) -> Hours {
+  Hours {
+    days: [0, 1, 2, 3, 4],
+    from: parse_clock(from) else panic("not a time"),
+    until: parse_clock(until) else panic("not a time"),
+  }
+}
+
+// A device with one source, which has the same id.
+pub fn gadget(id: Int, hours: Hours, tries: Tries, interval: Interval?) -> Device {
+  Device {
+    id,
+    kind: :other,
+    name: "device {id}",
+    schedule: Schedule { usual: [hours] },
+    sources: [Source { id, name: "App", habit: Habit { tries, interval } }],
+  }
+}
