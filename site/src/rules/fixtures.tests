@@ -1,4 +1,5 @@
 import ./devices { Device, Habit, Hours, Interval, Schedule, Source, Tries }
+import ./history { History }
 import ./minutes { Minute, Span, parse_clock, parse_field }
 
 // A time in January 2027, such as "04 09:30". The 4th is a Monday.
@@ -25,4 +26,12 @@ pub fn gadget(id: Int, hours: Hours, tries: Tries, interval: Interval?) -> Devic
     schedule: Schedule { usual: [hours] },
     sources: [Source { id, name: "App", habit: Habit { tries, interval } }],
   }
+}
+
+// The password was changed on Monday at 08:00.
+pub fn history_of(lockouts: [Str], checked_until: Str) -> History {
+  var history = History(jan("04 08:00"))
+  for at in lockouts { history.add(jan(at)) }
+  history.set_checked_until(jan(checked_until))
+  history
 }

@@ -1,0 +1,111 @@
+// What's known to have happened: the password change, and every lockout since.
+import json { Json }
+import ./minutes { Minute, Span, day }
+import ./policy { Policy }
+
+// The replay visits every minute, so without a limit a mistyped year would hang the page.
+pub const max_days = 90
+
+pub data Lockout { key at: Minute, unlocked_at: Minute? = none }
+
+pub table Refusal  | message: Str {
+  before_change    | "That's before the password was changed."
+  too_long         | "A case can cover at most 90 days from the password change."
+  already_listed   | "That lockout is already listed."
+  after_a_lockout  | "That's after the first lockout."
+  before_a_lockout | "There's a lockout listed after that."
+  unlock_too_early | "That's before the account locked."
+  unlock_too_late  | "The account had locked again by then."
+  not_listed       | "That lockout is no longer listed."
+}
+
+// Nothing is known about the time after `checked_until`, so it never counts as quiet.
+pub type History {
+  pub readonly changed_at: Minute,
+  pub readonly checked_until: Minute,
+  pub readonly lockouts: List<Lockout>,
+}
+  claim @changed_at <= @checked_until <= @changed_at + max_days * day
+  claim every lockout in @lockouts { @changed_at <= lockout.at <= @checked_until }
+  claim every i in 1..@lockouts.size { @lockouts[i - 1].at < @lockouts[i].at }
+
+pub History is Json
+
+pub fn History.new(changed_at: Minute) -> History {
+  History { changed_at, checked_until: changed_at, lockouts: [] }
+}
+
+pub fn History.period(self) -> Span { Span { from: @changed_at, until: @checked_until + 1 } }
+
+pub fn History.set_changed_at(edit self, at: Minute) {
+  if @lockouts.any(lockout => lockout.at < at) { fail Refusal.after_a_lockout }
+  if @lockouts.any(lockout => lockout.at > at + max_days * day) { fail Refusal.too_long }
+  @checked_until = @checked_until.clamp(at, at + max_days * day)
+  @changed_at = at
+}
+
+pub fn History.set_checked_until(edit self, at: Minute) {
+  @check_range(at)
+  if @lockouts.any(lockout => lockout.at > at) { fail Refusal.before_a_lockout }
+  @checked_until = at
+}
+
+pub fn History.add(edit self, at: Minute) {
+  claim if fails { identical(self, old self) } else { @lockouts.any(lockout => lockout.at == at) }
+
+  @check_range(at)
+  if @lockouts.any(lockout => lockout.at == at) { fail Refusal.already_listed }
+  position = @lockouts.find_where(lockout => lockout.at > at) else @lockouts.size
+  @lockouts.insert(position, Lockout { at })
+  @checked_until = max(@checked_until, at)
+}
+
+pub fn History.remove(edit self, at: Minute) {
+  position = @lockouts.find_where(lockout => lockout.at == at) else return
+  _ = @lockouts.remove(position)
+}
+
+pub fn History.set_unlock(edit self, locked_at: Minute, unlocked_at: Minute?) {
+  position = @lockouts.find_where(lockout => lockout.at == locked_at) else fail Refusal.not_listed
+  if unlocked_at is some(at) {
+    if at < locked_at { fail Refusal.unlock_too_early }
+    if @lockouts.get(position + 1) is some(next) and next.at < at { fail Refusal.unlock_too_late }
+  }
+
+  @lockouts[position].unlocked_at = unlocked_at
+}
+
+fn History.check_range(self, at: Minute) {
+  if at < @changed_at { fail Refusal.before_change }
+  if at > @changed_at + max_days * day { fail Refusal.too_long }
+}
+
+// When the account opened again, by hand or by itself. It's none if that isn't known to happen.
+pub fn Lockout.reopened_at(self, policy: Policy) -> Minute? {
+  if policy.lock_minutes == 0 { return @unlocked_at }
+  expiry = @at + policy.lock_minutes
+  min(expiry, @unlocked_at else expiry)
+}
+
+// True if the next lockout shows that someone unlocked this one, at a time that wasn't entered.
+pub fn History.lacks_unlock(self, position: Size, policy: Policy) -> Bool {
+  next = @lockouts.get(position + 1) else return false
+  reopened_at = @lockouts[position].reopened_at(policy) else return true
+  reopened_at > next.at
+}
+
+// The time from each lockout to the next.
+pub fn History.gaps(self) -> List<Int> {
+  claim result.size == max(@lockouts.size - 1, 0)
+  claim every i in 0..result.size { result[i] == @lockouts[i + 1].at - @lockouts[i].at }
+
+  List.filled_by(max(@lockouts.size - 1, 0), i => @lockouts[i + 1].at - @lockouts[i].at)
+}
+
+// The usual gap is the median, or the longer of the two in the middle.
+pub fn History.usual_gap(self) -> Int? {
+  claim (result is none) == (@lockouts.size < 2)
+
+  gaps = @gaps().sorted()
+  gaps.get(gaps.size / 2)
+}

@@ -1,0 +1,38 @@
+import ./fixtures { history_of, jan }
+
+test "lockouts are kept in order, and a later one moves the end of what's known" {
+  var history = history_of(["05 09:00", "04 10:00"], "05 12:00")
+  history.add(jan("06 07:00"))
+  expect history.lockouts.map(lockout => lockout.at)
+    == [jan("04 10:00"), jan("05 09:00"), jan("06 07:00")]
+  expect history.checked_until == jan("06 07:00")
+}
+
+test "times that contradict the rest are refused" {
+  var history = history_of(["04 10:00", "05 09:00"], "05 12:00")
+  expect history.add(jan("04 07:59")) fails Refusal.before_change
+  expect history.add(jan("04 10:00")) fails Refusal.already_listed
+  expect history.add(jan("04 08:01") + 90 * day) fails Refusal.too_long
+  expect history.set_changed_at(jan("04 10:01")) fails Refusal.after_a_lockout
+  expect history.set_checked_until(jan("05 08:59")) fails Refusal.before_a_lockout
+  expect history.set_unlock(jan("04 10:00"), jan("04 09:59")) fails Refusal.unlock_too_early
+  expect history.set_unlock(jan("04 10:00"), jan("05 09:01")) fails Refusal.unlock_too_late
+}
+
+test "an account reopens when it's unlocked or its lock runs out, whichever is first" {
+  expect Lockout { at: 100, unlocked_at: 110 }.reopened_at(Policy {}) == 110
+  expect Lockout { at: 100, unlocked_at: 200 }.reopened_at(Policy {}) == 130
+  expect Lockout { at: 100, unlocked_at: 200 }.reopened_at(Policy { lock_minutes: 0 }) == 200
+  expect Lockout { at: 100 }.reopened_at(Policy { lock_minutes: 0 }) is none
+}
+
+test "a lockout inside the previous lock shows that an unlock is missing" {
+  history = history_of(["04 10:00", "04 10:29", "04 10:59"], "04 12:00")
+  expect [0, 1, 2].map(i => history.lacks_unlock(i, Policy {})) == [true, false, false]
+}
+
+test "the usual gap is the median, and takes two lockouts" {
+  expect history_of(["04 10:00"], "09 00:00").usual_gap() is none
+  expect history_of(["04 10:00", "04 12:00", "05 12:00", "05 13:00"], "09 00:00").usual_gap() == 120
+  expect history_of(["04 10:00", "04 13:00", "04 14:00"], "09 00:00").usual_gap() == 180
+}
