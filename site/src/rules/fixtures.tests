@@ -1,6 +1,9 @@
 import ./devices { Device, Habit, Hours, Interval, Schedule, Source, Tries }
 import ./history { History }
 import ./minutes { Minute, Span, parse_clock, parse_field }
+import ./policy { Policy }
+import ./suspects { Suspect }
+import ./theories { Evidence, replay_period }
 
 // A time in January 2027, such as "04 09:30". The 4th is a Monday.
 pub fn jan(text: Str) -> Minute {
@@ -34,4 +37,10 @@ pub fn history_of(lockouts: [Str], checked_until: Str) -> History {
   for at in lockouts { history.add(jan(at)) }
   history.set_checked_until(jan(checked_until))
   history
+}
+
+// Five failures lock the account for 30 minutes, and 30 quiet minutes reset the count.
+pub fn evidence_of(history: History, devices: [Device]) -> Evidence {
+  suspects = devices.map(device => Suspect(device, device.sources[0], [], replay_period(history)))
+  Evidence { policy: Policy {}, history, suspects, sign_ins: [], tolerance: 15 }
 }

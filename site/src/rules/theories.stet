@@ -1,0 +1,136 @@
+// A theory says which suspects have the old password. It's judged by replaying their attempts, and
+// comparing the lockouts that come out with the ones that really happened.
+import ./blame_spec
+import ./history { History }
+import ./minutes { Minute, Span }
+import ./policy { Attempt, Failure, Lock, Policy, replay }
+import ./suspects { Suspect }
+
+const max_tolerance = 240
+
+pub type Tolerance = Int where 0 <= it <= max_tolerance, "Enter from 0 to 240 minutes."
+
+// The suspects' attempts have to go on past the history, since its last lockout may be matched
+// late.
+pub fn replay_period(history: History) -> Span {
+  Span { from: history.changed_at, until: history.period().until + max_tolerance }
+}
+
+pub data Evidence {
+  policy: Policy,
+  history: History,
+  suspects: List<Suspect>,
+  // When the new password was typed, in order.
+  sign_ins: List<Minute>,
+  // How far a replayed lockout may be from a real one, and still explain it.
+  tolerance: Tolerance,
+}
+
+// The replay of the time that led up to one real lockout, or of the time since the last.
+pub data Stretch {
+  span: Span,
+  lockout_at: Minute?,
+  explanation: Lock?,
+  // The replay also locked at these times, when the real account didn't.
+  false_alarms: List<Minute>,
+}
+
+pub data Theory { members: List<Size>, stretches: List<Stretch> }
+
+// The attempts in `span`, in order. Within a minute, a good sign-in comes first.
+pub fn Evidence.attempts(self, members: [Size], span: Span) -> List<Attempt> {
+  claim every attempt in result {
+    if attempt is :failure(failure) { blame_spec.was_possible(@suspects, failure) }
+  }
+
+  var attempts = within(@sign_ins, span).map(at => Attempt.sign_in(at))
+  for suspect in members {
+    for at in within(@suspects[suspect].bursts, span) {
+      for _ in 0..@suspects[suspect].source.habit.tries {
+        attempts.push(:failure(Failure { at, suspect }))
+      }
+    }
+  }
+
+  attempts.sort_by(attempt => attempt.at())
+  attempts
+}
+
+fn within(times: [Minute], span: Span) -> [Minute] {
+  later = times[times.partition_point(at => at < span.from)..]
+  later[..later.partition_point(at => at < span.until)]
+}
+
+// The count is known to be zero whenever the real account reopened, so the replay starts afresh
+// there. That keeps a small error on Monday from throwing off the rest of the week.
+pub fn Evidence.judge(self, members: List<Size>) -> Theory {
+  claim result.members == members
+  claim blame_spec.is_fair(@suspects, result)
+
+  var stretches = List<Stretch>(), from = @history.changed_at
+  for position, lockout in @history.lockouts {
+    stretch = @replay_up_to(members, from, lockout.at)
+    from = stretch.span.until
+    if not @history.lacks_unlock(position, @policy) {
+      from = max(from, lockout.reopened_at(@policy) else @history.period().until)
+    }
+
+    stretches.push(stretch)
+  }
+
+  span = Span { from, until: max(from, @history.period().until) }
+  false_alarms = replay(@policy, @attempts(members, span)).map(lock => lock.at())
+  stretches.push(Stretch { span, lockout_at: none, explanation: none, false_alarms })
+  Theory { members, stretches }
+}
+
+fn Evidence.replay_up_to(self, members: [Size], from: Minute, lockout_at: Minute) -> Stretch {
+  claim blame_spec.is_fair_stretch(@suspects, result)
+
+  locks = replay(@policy, @attempts(members, Span { from, until: lockout_at + @tolerance + 1 }))
+  candidates = locks.filter(lock => @could_explain(lock, lockout_at))
+  explanation = copy candidates.min_by(lock => (lock.at() - lockout_at).abs())
+  explained_at = explanation?.at()
+  span = Span { from, until: max(from, max(lockout_at, explained_at else lockout_at) + 1) }
+  false_alarms = locks.map(lock => lock.at()).filter(at => span.has(at) and explained_at != at)
+  Stretch { span, lockout_at, explanation, false_alarms }
+}
+
+// The tolerance must not carry the blame across a time when a suspect was known to be off. So the
+// last straw, and any failure that the replay puts after the real lockout, needs a suspect that
+// wasn't off at the real time.
+fn Evidence.could_explain(self, lock: Lock, lockout_at: Minute) -> Bool {
+  (lock.at() - lockout_at).abs() <= @tolerance
+    and not @has_alibi(lock.last_straw().suspect, lockout_at)
+    and lock.blamed.all(
+      failure => failure.at < lockout_at or not @has_alibi(failure.suspect, lockout_at)
+    )
+}
+
+fn Evidence.has_alibi(self, suspect: Size, at: Minute) -> Bool {
+  @suspects[suspect].schedule.is_known_off(at)
+}
+
+pub fn Theory.lockout_count(self) -> Int {
+  @stretches.count(stretch => stretch.lockout_at is not none)
+}
+
+pub fn Theory.explained_count(self) -> Int {
+  @stretches.count(stretch => stretch.explanation is not none)
+}
+
+pub fn Theory.false_alarm_count(self) -> Int {
+  @stretches.sum(stretch => stretch.false_alarms.size)
+}
+
+pub fn Theory.never_locks(self) -> Bool { @explained_count() == 0 and @false_alarm_count() == 0 }
+
+// How many of the failures behind the lockouts that it explains were this suspect's.
+pub fn Theory.blame(self, suspect: Size) -> Int {
+  @stretches.sum(
+    stretch => stretch.explanation?.blamed.count(failure => failure.suspect == suspect) else 0
+  )
+}
+
+// How much later than the real lockout the replay locked.
+pub fn Stretch.minutes_late(self) -> Int? { (try @explanation).at() - (try @lockout_at) }

@@ -1,0 +1,59 @@
+import ./fixtures { between, evidence_of, gadget, history_of, jan, weekdays }
+
+// This fails at 09:00, 09:10 and so on, and so reaches the limit at 09:40.
+const steady = gadget(1, weekdays("09:00", "11:00"), 1, 10)
+
+fn lateness(theory: Theory) -> List<Int?> {
+  theory.stretches.map(stretch => stretch.minutes_late())
+}
+
+fn false_alarms(theory: Theory) -> List<Minute> {
+  theory.stretches.flat_map(stretch => stretch.false_alarms)
+}
+
+test "a lockout is explained up to the tolerance, and no further" {
+  (at, late) =
+    each(("04 09:24", none), ("04 09:25", some(15)), ("04 09:55", some(-15)), ("04 09:56", none))
+  expect lateness(evidence_of(history_of([at], at), [steady]).judge([0])) == [late, none]
+}
+
+test "the replay starts afresh when the real account reopened" {
+  theory = evidence_of(history_of(["04 09:30"], "04 12:00"), [steady]).judge([0])
+  expect false_alarms(theory) == [jan("04 10:40")]
+  expect theory.blame(0) == 5
+}
+
+test "an early unlock brings the next lockout forward" {
+  var history = history_of(["04 09:40", "04 10:30"], "04 12:00")
+  history.set_unlock(jan("04 09:40"), jan("04 09:45"))
+  expect lateness(evidence_of(history, [steady]).judge([0])) == [some(0), some(0), none]
+}
+
+test "an account that nobody has unlocked can't lock again" {
+  var evidence = evidence_of(history_of(["04 09:40"], "08 12:00"), [steady])
+  evidence.policy.lock_minutes = 0
+  expect evidence.judge([0]).false_alarm_count() == 0
+}
+
+test "a good sign-in puts the lockout off" {
+  var evidence = evidence_of(history_of(["04 10:10"], "04 10:10"), [steady])
+  evidence.sign_ins = [jan("04 09:30")]
+  expect lateness(evidence.judge([0])) == [some(0), none]
+}
+
+test "one burst doesn't explain two lockouts" {
+  burst = gadget(1, weekdays("09:00", "11:00"), 5, none)
+  theory = evidence_of(history_of(["04 08:50", "04 08:55"], "04 12:00"), [burst]).judge([0])
+  expect theory.explained_count() == 1
+}
+
+test "the tolerance doesn't blame a device for a lockout while it was known to be off" {
+  (at, off) = each(
+    ("04 08:55", between("04 08:00", "04 09:00")),
+    ("04 09:10", between("04 09:05", "04 12:00")),
+  )
+  var burst = gadget(1, weekdays("09:00", "11:00"), 5, none)
+  expect evidence_of(history_of([at], "04 12:00"), [burst]).judge([0]).blame(0) == 5
+  burst.schedule.known_off.push(off)
+  expect evidence_of(history_of([at], "04 12:00"), [burst]).judge([0]).blame(0) == 0
+}
