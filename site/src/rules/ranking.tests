@@ -1,0 +1,46 @@
+import ./fixtures { evidence_of, gadget, history_of, weekdays }
+
+const hourly_three = gadget(1, weekdays("09:00", "10:30"), 3, 60)
+const late_four = gadget(2, weekdays("10:10", "12:00"), 4, none)
+const evening_five = gadget(3, weekdays("19:00", "21:00"), 5, none)
+const morning_five = gadget(4, weekdays("10:05", "12:00"), 5, none)
+
+test "a pair is found although neither half ever locks the account" {
+  history = history_of(["04 10:10", "05 10:10"], "05 23:00")
+  evidence = evidence_of(history, [late_four, evening_five, hourly_three])
+  ranking = rank(evidence)
+  expect ranking.map(theory => theory.members) == [[0, 2], [0], [2], [1]]
+  expect is_only_together(ranking, ranking[0]) and strength(ranking[0]) == :strong
+
+  // Only two of the late burst's four are counted before the lock.
+  expect (ranking[0].blame(0), ranking[0].blame(2)) == (4, 6)
+  expect suggest(evidence, ranking, [], []) == 2
+}
+
+test "a bystander isn't paired with a suspect that explains everything alone" {
+  evidence =
+    evidence_of(history_of(["04 19:00", "05 19:00"], "05 23:00"), [late_four, evening_five])
+  expect rank(evidence).map(theory => theory.members) == [[1], [0]]
+}
+
+test "false alarms count against a suspect" {
+  noisy = gadget(5, weekdays("17:00", "21:00"), 5, 60)
+  ranking = rank(evidence_of(history_of(["04 19:00"], "04 23:00"), [noisy, evening_five]))
+  expect ranking.map(theory => (theory.members[0], strength(theory))) == [(1, :partial), (0, :weak)]
+}
+
+test "two separate culprits are both named, and are tested until both are off" {
+  evidence =
+    evidence_of(history_of(["04 10:05", "04 19:00"], "04 23:00"), [morning_five, evening_five])
+  ranking = rank(evidence)
+  expect ranking[0].members == [0, 1] and not is_only_together(ranking, ranking[0])
+  expect suggest(evidence, ranking, [0], []) == 1
+  expect suggest(evidence, ranking, [0, 1], [1]) == 0
+  expect suggest(evidence, ranking, [0, 1], [0, 1]) is none
+}
+
+test "if no replay fits, the suggestion is whatever was awake, or else nothing" {
+  (at, expected) = each(("04 11:30", some(1)), ("04 15:00", none))
+  evidence = evidence_of(history_of([at], "04 16:00"), [hourly_three, late_four])
+  expect suggest(evidence, rank(evidence), [], []) == expected
+}
