@@ -1,0 +1,78 @@
+// Decides when a quiet spell, after something has been switched off, confirms the fix.
+import ./history { History }
+import ./minutes { Minute, hour }
+import ./policy { Policy }
+
+pub data Wait {
+  // The quiet spell begins once the suspect is off and the account is open.
+  from: Minute,
+  // The minutes of it that have been checked.
+  quiet: Int,
+  usual_gap: Int,
+  longest_gap: Int,
+  // How long the suspect has to be given to show itself, going by the replay.
+  replayed: Int,
+}
+
+// The extra hour also covers a night on which the clocks go forward.
+pub fn Wait.past_longest_gap(self) -> Int { @longest_gap + hour }
+
+pub fn Wait.twice_usual_gap(self) -> Int { 2 * @usual_gap }
+
+pub fn Wait.needed(self) -> Int { max(max(@twice_usual_gap(), @past_longest_gap()), @replayed) }
+
+pub fn Wait.due(self) -> Minute { @from + @needed() }
+
+pub type Verdict =
+  | locked_again(Minute)
+  | still_locked
+  | no_usual_gap
+  | waiting(Wait)
+  | confirmed(Wait)
+
+// `replayed_wait` is given the start of the quiet spell. It can only make the wait longer.
+pub fn verdict(
+  history: History,
+  policy: Policy,
+  off_at: Minute,
+  replayed_wait: fn(Minute) -> Int,
+) -> Verdict {
+  // A quiet spell shorter than the usual gap never confirms a fix.
+  claim if result is :confirmed(_) {
+    history.usual_gap() is some(gap) and gap > 0 and was_quiet_for(history, policy, off_at, 2 * gap)
+  }
+
+  // Nor does a lull that's no longer than one the employee had while the trouble was still going
+  // on.
+  claim if result is :confirmed(_) {
+    every gap in history.gaps() { was_quiet_for(history, policy, off_at, gap + 60) }
+  }
+
+  // It's confirmed just when the log has been checked up to the time that the page announced.
+  claim if result is :waiting(wait) { history.checked_until < wait.due() }
+  claim if result is :confirmed(wait) { history.checked_until >= wait.due() }
+  claim (result is :locked_again(_)) == any lockout in history.lockouts { lockout.at > off_at }
+
+  if history.lockouts.first_where(lockout => lockout.at > off_at) is some(lockout) {
+    return :locked_again(lockout.at)
+  }
+
+  usual_gap = history.usual_gap() else return :no_usual_gap
+  longest_gap = history.gaps().max() else return :no_usual_gap
+  last = history.lockouts[history.lockouts.size - 1]
+  from = max(off_at, last.reopened_at(policy) else return :still_locked)
+  quiet = max(history.checked_until - from, 0)
+  wait = Wait { from, quiet, usual_gap, longest_gap, replayed: replayed_wait(from) }
+  if quiet >= wait.needed() { :confirmed(wait) } else { :waiting(wait) }
+}
+
+// For the last `length` minutes that were checked, the suspect was off and the account stayed open.
+spec fn was_quiet_for(history: History, policy: Policy, off_at: Minute, length: Int) -> Bool {
+  start = history.checked_until - length
+  last = history.lockouts.last() else return false
+  was_unlocked = last.unlocked_at is some(at) and at <= start
+  had_run_out = policy.lock_minutes > 0 and last.at + policy.lock_minutes <= start
+  off_at <= start
+    and (was_unlocked or had_run_out)
+    and every lockout in history.lockouts { lockout.at <= start }
+}

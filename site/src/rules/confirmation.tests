@@ -1,0 +1,36 @@
+import ./fixtures { history_of, jan }
+
+fn due(found: Verdict) -> Minute? {
+  :waiting(wait) = found else return none
+  wait.due()
+}
+
+test "the wait is twice the usual gap, from when the account reopened" {
+  lockouts: [Str] = ["04 09:00", "04 12:00", "04 15:00"]
+  expect due(verdict(history_of(lockouts, "04 21:29"), Policy {}, jan("04 15:10"), _ => 0))
+    == jan("04 21:30")
+  expect verdict(history_of(lockouts, "04 21:30"), Policy {}, jan("04 15:10"), _ => 0)
+    is :confirmed(_)
+}
+
+test "a quiet night doesn't confirm a fix, if the nights were quiet before" {
+  history = history_of(["04 15:00", "04 16:00", "05 09:00", "05 10:00"], "06 08:00")
+  expect due(verdict(history, Policy {}, jan("05 17:00"), _ => 0)) == jan("06 11:00")
+}
+
+test "the replay can make the wait longer" {
+  history = history_of(["04 09:00", "04 12:00"], "05 12:00")
+  expect due(verdict(history, Policy {}, jan("04 13:00"), _ => 48 * hour)) == jan("06 13:00")
+}
+
+test "a lockout after the switch-off fails the test, however late it comes" {
+  history = history_of(["04 09:00", "04 10:00", "20 10:00"], "31 00:00")
+  expect verdict(history, Policy {}, jan("04 10:00"), _ => 0) == :locked_again(jan("20 10:00"))
+}
+
+test "no quiet spell confirms anything after a single lockout, or on a locked account" {
+  expect verdict(history_of(["04 09:00"], "31 00:00"), Policy {}, jan("04 10:00"), _ => 0)
+    == :no_usual_gap
+  history = history_of(["04 09:00", "04 10:00"], "31 00:00")
+  expect verdict(history, Policy { lock_minutes: 0 }, jan("04 11:00"), _ => 0) == :still_locked
+}
