@@ -1,0 +1,74 @@
+// All that the page concludes from a case.
+import ./blame_spec
+import ./cases { Case, SwitchOff }
+import ./confirmation { Verdict, verdict }
+import ./minutes { Minute, Span, hour, week }
+import ./policy { replay }
+import ./ranking { rank, suggest }
+import ./theories { Evidence, Theory, replay_period }
+
+// A trial has no verdict if the suspect was switched back on, and there had been no lockout.
+pub data Trial { suspect: Size, switch_off: SwitchOff, verdict: Verdict? }
+
+pub data Analysis { evidence: Evidence, ranking: List<Theory>, trials: List<Trial> }
+
+pub fn analyze(case: Case) -> Analysis {
+  // A device is never blamed for attempts made while it was known to be off.
+  claim every theory in result.ranking { blame_spec.is_fair(result.evidence.suspects, theory) }
+  claim every suspect in result.evidence.suspects {
+    case.knows_when_off(suspect, replay_period(case.history))
+  }
+
+  evidence = case.evidence(replay_period(case.history))
+  ranking = rank(evidence)
+  trials = case.switch_offs.filter_map(switch_off => {
+    suspect = try evidence.suspects.find_where(it => it.source.id == switch_off.source)
+    Trial { suspect, switch_off, verdict: judge_trial(case, ranking, suspect, switch_off) }
+  })
+
+  Analysis { evidence, ranking, trials }
+}
+
+// This also forecasts the wait for a switch-off that isn't in the case yet.
+pub fn judge_trial(
+  case: Case,
+  ranking: [Theory],
+  suspect: Size,
+  switch_off: SwitchOff,
+) -> Verdict? {
+  members = (try ranking.first_where(theory => theory.members.has(suspect))).members
+  left_on = Case { ..case, switch_offs: case.switch_offs.filter(other => other != switch_off) }
+  found = verdict(
+    case.history,
+    case.policy,
+    switch_off.from,
+    from => time_to_lock_twice(left_on, members, from),
+  )
+  back_on = switch_off.until else return found
+  if found is :locked_again(at) and at < back_on { found } else { none }
+}
+
+// A quiet weekend says nothing about a laptop that's only used at work. So the wait goes on until
+// these suspects would have locked the account twice, or failing that, for a whole week's routine.
+fn time_to_lock_twice(case: Case, members: [Size], from: Minute) -> Int {
+  coming_week = Span { from, until: from + week }
+  var evidence = case.evidence(coming_week)
+
+  // Someone would have to unlock the account between the two.
+  if evidence.policy.lock_minutes == 0 { evidence.policy.lock_minutes = hour }
+  locks = replay(evidence.policy, evidence.attempts(members, coming_week))
+  second = locks.get(1) else return week
+  second.at() + case.tolerance - from
+}
+
+pub fn Analysis.switched_off(self) -> List<Size> {
+  @trials.filter(trial => trial.switch_off.until is none).map(trial => trial.suspect)
+}
+
+pub fn Analysis.suggestion(self) -> Size? {
+  suggest(@evidence, @ranking, @trials.map(trial => trial.suspect), @switched_off())
+}
+
+pub fn Analysis.names(self, members: [Size]) -> Text {
+  members.map(member => @evidence.suspects[member].name()).join(" and ")
+}

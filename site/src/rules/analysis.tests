@@ -1,0 +1,48 @@
+import ./example { example_case }
+import ./fixtures { between, jan }
+
+const dana = example_case(1, jan("04 00:00"))
+const mapped_drive = 2
+
+fn with_drive_off(at: Str) -> Case {
+  Case { ..dana, switch_offs: [SwitchOff { source: mapped_drive, from: jan(at) }] }
+}
+
+test "the example's phone and mapped drive explain every lockout" {
+  analysis = analyze(dana)
+  best = analysis.ranking[0]
+  expect analysis.names(best.members) == "Mail on Phone and Mapped drive on Work laptop"
+  expect (best.explained_count(), best.false_alarm_count()) == (6, 0)
+  expect analysis.suggestion() == 1
+}
+
+test "a mapped drive isn't blamed while its laptop was off" {
+  var case = dana
+  case.devices[1].schedule.known_off.push(between("05 00:00", "06 00:00"))
+  best = analyze(case).ranking[0]
+  expect best.stretches.map(stretch => stretch.explanation is not none)
+    == [true, true, false, false, true, true, false]
+}
+
+test "a weekend doesn't confirm the fix of something that's only on at work" {
+  var case = with_drive_off("08 17:00")
+  case.history.set_checked_until(jan("11 17:04"))
+  expect analyze(case).trials[0].verdict is some(:waiting(_))
+  case.history.set_checked_until(jan("11 17:05"))
+  expect analyze(case).trials[0].verdict is some(:confirmed(_))
+}
+
+test "once it's back on, neither quiet nor a lockout is put down to the test" {
+  var case = with_drive_off("07 17:30")
+  case.switch_offs[0].until = jan("07 18:00")
+  case.history.set_checked_until(jan("20 00:00"))
+  expect analyze(case).trials[0].verdict is none
+  case.history.add(jan("08 12:50"))
+  expect analyze(case).trials[0].verdict is none
+}
+
+test "removing a device removes its tests" {
+  var case = with_drive_off("07 17:30")
+  case.remove_device(2)
+  expect case.switch_offs.is_empty()
+}

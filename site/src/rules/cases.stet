@@ -1,0 +1,86 @@
+// A case is everything that the technician has entered about one employee.
+import json { Json }
+import ./devices { Device }
+import ./history { History }
+import ./minutes { ClockTime, Minute, Span, day, midnight, weekday }
+import ./policy { Policy }
+import ./suspects { Suspect }
+import ./theories { Evidence, Tolerance }
+
+// When the employee usually types the new password. Monday is 0.
+pub data SignIns { days: List<Int> = [0, 1, 2, 3, 4], times: List<ClockTime> = [] }
+
+// The help desk switched off the source that has this id, as a test.
+pub data SwitchOff { source: Int, from: Minute, until: Minute? = none }
+
+pub data Case is Json {
+  key id: Int,
+  employee: Text = "",
+  is_example: Bool = false,
+  history: History,
+  policy: Policy = Policy {},
+  sign_ins: SignIns = SignIns {},
+  tolerance: Tolerance = 15,
+  devices: List<Device> = [],
+  switch_offs: List<SwitchOff> = [],
+}
+
+pub fn Case.evidence(self, period: Span) -> Evidence {
+  // Each suspect is known to be off whenever its device was, and whenever it was switched off.
+  claim every suspect in result.suspects { @knows_when_off(suspect, period) }
+  claim result.policy == @policy and result.history == @history
+
+  var suspects = List<Suspect>()
+  for device in @devices {
+    for source in device.sources {
+      suspects.push(Suspect(device, source, @off_for_tests(source.id, period), period))
+    }
+  }
+
+  sign_ins = @sign_ins.during(period)
+  Evidence { policy: @policy, history: @history, suspects, sign_ins, tolerance: @tolerance }
+}
+
+pub spec fn Case.knows_when_off(self, suspect: Suspect, period: Span) -> Bool {
+  any device in @devices {
+    device.sources.has(suspect.source)
+      and suspect.schedule.known_off
+        == device.schedule.known_off + @off_for_tests(suspect.source.id, period)
+  }
+}
+
+fn Case.off_for_tests(self, source: Int, period: Span) -> List<Span> {
+  @switch_offs
+    .filter(off => off.source == source)
+    .map(off => Span { from: off.from, until: off.until else period.until })
+}
+
+fn SignIns.during(self, period: Span) -> List<Minute> {
+  var minutes = List<Minute>()
+  for start in midnight(period.from)..period.until by day {
+    if @days.has(weekday(start)) { minutes.append(@times.map(time => start + time)) }
+  }
+
+  minutes.filter(minute => period.has(minute)).sorted()
+}
+
+// Adds the device, or replaces the one that has its id.
+pub fn Case.save_device(edit self, device: Device) {
+  if @devices.find_where(other => other.id == device.id) is some(position) {
+    @devices[position] = device
+  } else {
+    @devices.push(device)
+  }
+
+  @drop_tests_of_removed_sources()
+}
+
+pub fn Case.remove_device(edit self, id: Int) {
+  @devices.retain(device => device.id != id)
+  @drop_tests_of_removed_sources()
+}
+
+fn Case.drop_tests_of_removed_sources(edit self) {
+  ids = @devices.flat_map(device => device.sources.map(source => source.id))
+  @switch_offs.retain(off => ids.has(off.source))
+}
