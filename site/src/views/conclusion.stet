@@ -1,0 +1,51 @@
+import ../desk
+import ../rules/theories { Theory }
+import ../rules/wording { habit_text, remarks, score_text }
+import ./lineup { FitBadge }
+
+pub view Conclusion() {
+  <section class="sheet conclusion">
+    if desk.case.history.lockouts.is_empty() {
+      <Hint title="Start with the lockouts">
+        "Enter when the account locked, and then ask about each device. The likeliest source appears here as you go."
+      </Hint>
+    } else if desk.findings.ranking.is_empty() {
+      <Hint title="Now ask about the devices">
+        "Something is still trying the old password. Add each device that could have saved it."
+      </Hint>
+    } else if desk.findings.ranking.first() is some(best) and best.explained_count() > 0 {
+      <Likeliest best={best}/>
+    } else {
+      <Hint title="Nothing explains these lockouts yet">
+        "No source, and no pair, locks the account at those times. Check the policy and the hours, and ask about forgotten devices, such as an old phone or a meeting room PC."
+      </Hint>
+    }
+  </section>
+}
+
+view Hint(title: Str, children: view()) {
+  <h2>{title}</h2>
+  <p class="muted">children()</p>
+}
+
+view Likeliest(best: Theory) {
+  <header>
+    <h2 class="eyebrow">
+      if best.members.size == 1 { "Likeliest source" } else { "Likeliest sources" }
+    </h2>
+    <FitBadge theory={best}/>
+  </header>
+  <ul>
+    for place, member in best.members key place {
+      suspect = desk.findings.evidence.suspects.get(member) else continue
+      <li class="member-{place}">
+        <strong>{suspect.name()}</strong>
+        <small class="muted">
+          "{habit_text(suspect.source.habit)} · {best.blame(member)} of {best.members.sum(it => best.blame(it))} counted failures"
+        </small>
+      </li>
+    }
+  </ul>
+  <p>{score_text(desk.findings, best)}</p>
+  for remark in remarks(desk.findings, best) { <p>{remark}</p> }
+}
