@@ -1,0 +1,64 @@
+// The replay of one theory step by step, so that a person can check every count and reset.
+import ./minutes { Minute, Span }
+import ./policy { Account, Attempt }
+import ./theories { Evidence, Theory }
+
+pub type Event = failed(Size) | ignored(Size) | signed_in | turned_away | timed_out | reopened
+
+pub data Entry {
+  at: Minute,
+  event: Event,
+  // A burst of attempts is one entry.
+  times: Int = 1,
+  // How many of each member's failures count afterward.
+  counts: List<Int>,
+}
+
+pub fn entries(evidence: Evidence, theory: Theory) -> List<Entry> {
+  theory.stretches.flat_map(stretch => entries_during(evidence, theory.members, stretch.span))
+}
+
+fn entries_during(evidence: Evidence, members: [Size], span: Span) -> List<Entry> {
+  attempts = evidence.attempts(members, span)
+  var account = Account(evidence.policy), ledger = List<Entry>(), next = 0
+  for now in span.from..span.until {
+    (was_locked, count_before) = (account.is_locked(), account.counted.size)
+    account.wait_until(now)
+    if account.counted.size < count_before {
+      event: Event = if was_locked { :reopened } else { :timed_out }
+      ledger.push(Entry { at: now, event, counts: counts(account, members) })
+    }
+
+    while attempts.get(next) is some(attempt) and attempt.at() == now {
+      event = event_of(attempt, account.is_locked())
+      _ = account.receive(attempt)
+      add(edit ledger, Entry { at: now, event, counts: counts(account, members) })
+      next += 1
+    }
+  }
+
+  ledger
+}
+
+fn event_of(attempt: Attempt, is_locked: Bool) -> Event {
+  match attempt {
+    :failure(failure) => if is_locked {
+      :ignored(failure.suspect)
+    } else {
+      :failed(failure.suspect)
+    }
+    :sign_in(_) => if is_locked { :turned_away } else { :signed_in }
+  }
+}
+
+fn counts(account: Account, members: [Size]) -> List<Int> {
+  members.map(member => account.counted.count(failure => failure.suspect == member))
+}
+
+fn add(edit ledger: List<Entry>, take entry: Entry) {
+  if ledger.last() is some(last) and (last.at, last.event) == (entry.at, entry.event) {
+    ledger[ledger.size - 1] = Entry { ..entry, times: last.times + 1 }
+  } else {
+    ledger.push(entry)
+  }
+}
