@@ -1,4 +1,5 @@
 import icons { Icon }
+import widgets/tooltips
 import ./desk
 import ./views/results { Results }
 
@@ -9,4 +10,5 @@ view Page() {
   <main key={desk.case.id}>
     <Results/>
   </main>
+  <tooltips.Tooltips/>
 }

@@ -1,16 +1,23 @@
 import ../desk
 import ./conclusion { Conclusion }
 import ./lineup { Lineup }
+import ./replay { Replay }
 
 pub view Results() {
   // The members of the theory that was picked. The likeliest is shown until one is.
   var picked = List<Size>()
   live shown = desk.findings.ranking.find_where(theory => theory.members == @picked) else 0
 
+  fn pick(members: List<Size>) {
+    @picked = members
+    Window.focus("replay")
+  }
+
   <div class="results">
     <div class="lead"><Conclusion/></div>
     if not desk.case.history.lockouts.is_empty() and not desk.findings.ranking.is_empty() {
-      <Lineup shown={@shown} on.pick={@picked = value}/>
+      <Replay theory={desk.findings.ranking[@shown]}/>
+      <Lineup shown={@shown} on.pick={pick(value)}/>
     }
   </div>
 }
