@@ -16,6 +16,7 @@
 .member-1 { --suspect: light-dark(#c47a08, #f4b548) }
 
 body { background: var(--desk) }
+h1, h2, h3, p { margin: 0 }
 
 .sheet {
   display: grid;

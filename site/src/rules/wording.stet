@@ -1,9 +1,10 @@
 // The sentences in which the page reports its findings.
 import ./analysis { Analysis }
 import ./devices { Habit }
+import ./ledger { Entry }
 import ./minutes { length_text }
 import ./ranking { Strength, awake_count, fit_equally, is_only_together }
-import ./theories { Theory }
+import ./theories { Stretch, Theory }
 
 pub table strength_text(strength: Strength) -> Str {
   :strong   => "Strong fit"
@@ -47,4 +48,37 @@ pub fn remarks(analysis: Analysis, best: Theory) -> List<Text> {
   }
 
   sentences
+}
+
+pub fn match_text(stretch: Stretch) -> Text {
+  late = stretch.minutes_late() else return "Not explained"
+  if late == 0 { return "On the minute" }
+  "{length_text(late.abs())} {if late > 0 { "later" } else { "earlier" }}"
+}
+
+pub fn blame_text(analysis: Analysis, theory: Theory, stretch: Stretch) -> Text {
+  lock = stretch.explanation else return "None"
+  shares = theory.members.filter_map(member => {
+    count = lock.blamed.count(failure => failure.suspect == member)
+    if count == 0 { none } else { "{count} from {analysis.names([member])}" }
+  })
+
+  shares.join(", ")
+}
+
+pub fn entry_text(analysis: Analysis, entry: Entry) -> Text {
+  policy = analysis.evidence.policy
+  times = if entry.times == 1 { "once" } else { "{entry.times} times" }
+  match entry.event {
+    :failed(suspect) if entry.counts.sum() == policy.limit =>
+      "{analysis.names([suspect])} fails {times}, and the account locks."
+    :failed(suspect) => "{analysis.names([suspect])} fails {times}."
+    :ignored(suspect) =>
+      "{analysis.names([suspect])} tries {times} while it's locked, which isn't counted."
+    :signed_in if policy.sign_in_resets => "A good sign-in resets the count."
+    :signed_in => "A good sign-in leaves the count as it is."
+    :turned_away => "A good sign-in is refused, since the account is locked."
+    :timed_out => "The reset time of {length_text(policy.reset_minutes)} runs out."
+    :reopened => "The lock runs out."
+  }
 }

@@ -3,6 +3,7 @@ import ../desk
 import ../rules/ledger { entries }
 import ../rules/minutes { Minute, Span, day, day_text, hour, midnight, time_text }
 import ../rules/theories { Theory }
+import ./tables { LockoutTable, StepTable }
 import ./timeline { Timeline }
 
 type Zoom = whole_case | one_day(Minute) | lockout(Minute)
@@ -71,6 +72,11 @@ pub view Replay(theory: Theory) {
       on.day={@chosen = :one_day(value)}
       on.lockout={@chosen = :lockout(value)}
     />
+    if @zoom == :whole_case {
+      <LockoutTable theory={theory}/>
+    } else {
+      <StepTable ledger={@ledger.filter(entry => @window.has(entry.at))}/>
+    }
   </section>
 }
 

@@ -26,7 +26,7 @@ pub view Timeline(
       <div class="lane">
         <span class="name">"Good sign-ins"</span>
         <Track window={window}>
-          <path class="sign-ins" d={ticks(window, @evidence.sign_ins)}/>
+          <path class="sign-ins" d={ticks(checked_part(window), @evidence.sign_ins)}/>
         </Track>
       </div>
     }
@@ -39,6 +39,10 @@ pub view Timeline(
     <li><span class="chip-of attempt"></span>"Attempt"</li>
     <li><span class="chip-of off"></span>"Known to be off"</li>
   </ul>
+}
+
+fn checked_part(window: Span) -> Span {
+  Span { ..window, until: min(window.until, @evidence.history.period().until) }
 }
 
 view Axis(window: Span, on.day: Minute) {
@@ -127,7 +131,9 @@ view SuspectLane(suspect: Suspect, place: Size?, window: Span) {
     <span class="name">{suspect.source.name}<small>{suspect.device_name}</small></span>
     <Track window={window} off={suspect.schedule.known_off}>
       <path class="awake" d={boxes(window, suspect.schedule.awake_spells(window))}/>
-      if place is not none { <path class="attempts" d={ticks(window, suspect.bursts)}/> }
+      if place is not none {
+        <path class="attempts" d={ticks(checked_part(window), suspect.bursts)}/>
+      }
     </Track>
   </div>
 }

@@ -1,0 +1,79 @@
+// The replay in words, for anyone who wants to check the picture or can't see it.
+import fields
+import extra/data_table { column }
+import ../desk
+import ../rules/ledger { Entry }
+import ../rules/minutes { clock_text, time_text }
+import ../rules/theories { Stretch, Theory }
+import ../rules/wording { blame_text, entry_text, match_text }
+
+pub data LockoutRow { number: Int, real: Text, replayed: Text, blamed: Text }
+pub LockoutRow is fields.Fields
+
+pub view LockoutTable(theory: Theory) {
+  live rows =
+    List.filled_by(theory.lockout_count(), i => lockout_row(i + 1, theory, theory.stretches[i]))
+  live columns = [
+    column("real", "Real lockout", sortable: false),
+    column("replayed", "The replay locks", sortable: false),
+    column("blamed", "Failures counted", sortable: false, cell_class: "wrap"),
+  ]
+  live table = data_table.table(@rows, row => "{row.number}", @columns, is_paged: false)
+
+  <data_table.Table
+    table={@table}
+    label="Lockouts compared"
+    class="compared"
+    style.max-height="24rem"
+  />
+}
+
+fn lockout_row(number: Int, theory: Theory, stretch: Stretch) -> LockoutRow {
+  LockoutRow {
+    number,
+    real: "{number}. {stretch.lockout_at.map(at => time_text(at)) else ""}",
+    replayed: match_text(stretch),
+    blamed: blame_text(desk.findings, theory, stretch),
+  }
+}
+
+pub data StepRow { number: Int, time: Text, what: Text, counts: List<Int> }
+pub StepRow is fields.Fields
+
+pub view StepTable(ledger: List<Entry>) {
+  live limit = desk.case.policy.limit
+  live rows = List.filled_by(ledger.size, i => StepRow {
+    number: i,
+    time: clock_text(ledger[i].at),
+    what: entry_text(desk.findings, ledger[i]),
+    counts: ledger[i].counts,
+  })
+
+  live columns = [
+    column("time", "Time", sortable: false),
+    column("what", "In the replay", sortable: false, cell_class: "wrap"),
+    column("count", "Count", has_data: false),
+  ]
+  live table = data_table.table(@rows, row => "{row.number}", @columns, is_paged: false)
+
+  <data_table.Table
+    table={@table}
+    label="Steps of the replay"
+    class="steps"
+    empty="The replay makes no attempts in this time."
+    style.max-height="24rem"
+  >
+    view cell(row, field) {
+      if field == "count" {
+        <span class="gauge">
+          for place, count in row.counts key place {
+            <span class="member-{place}" style.width="{F64(count) * 100.0 / F64(@limit)}%"></span>
+          }
+        </span>
+        <span class.danger={row.counts.sum() == @limit}>"{row.counts.sum()} of {@limit}"</span>
+      } else {
+        "{@table.cell_text(row, field)}"
+      }
+    }
+  </data_table.Table>
+}

@@ -1,0 +1,27 @@
+import test_tabs { css, open_tab }
+
+with test_tabs
+
+test "each real lockout is compared with the replay's" {
+  tab = open_tab("/")
+  expect tab.texts(css(".compared td:nth-child(2)")) == [
+    "2 min earlier", "3 min later", "5 min earlier", "1 min earlier", "1 min later",
+    "3 min earlier",
+  ]
+  expect tab.texts(css(".compared td:nth-child(3)"))[0]
+    == "2 from Mail on Phone, 3 from Mapped drive on Work laptop"
+  tab.click(css(".lineup li:nth-child(2) button"))
+  expect tab.texts(css(".compared td:nth-child(2)"))[1..3] == ["Not explained", "10 min earlier"]
+}
+
+test "a close-up lists every failure and reset" {
+  tab = open_tab("/")
+  tab.click("Zoom to lockout 1")
+  expect tab.texts(css(".steps td:nth-child(3)"))
+    == ["2 of 5", "0 of 5", "2 of 5", "0 of 5", "2 of 5", "5 of 5"]
+  expect tab.texts(css(".steps td:nth-child(2)"))[3..] == [
+    "The reset time of 30 min runs out.",
+    "Mail on Phone fails 2 times.",
+    "Mapped drive on Work laptop fails 3 times, and the account locks.",
+  ]
+}
