@@ -36,6 +36,25 @@ h1, h2, h3, p { margin: 0 }
   text-transform: uppercase;
 }
 
+/* A question for the technician to read out. */
+.say { font: italic 600 1.2rem/1.3 var(--font-heading) }
+
+.fact {
+  display: flex;
+  align-items: center;
+  justify-content: space-between;
+  gap: 0.5rem;
+  padding: 0.625rem 0.75rem;
+  border-radius: 0.5rem;
+  background: var(--desk);
+}
+
+.fact small { display: block; color: var(--muted-foreground) }
+
+.field-row { display: flex; flex-direction: row; align-items: center; gap: 0.5rem }
+.field-row > :is(input, select) { flex: 1; min-width: 0 }
+.field-row > button { flex: none }
+
 .swatch {
   display: inline-block;
   flex: none;

@@ -21,3 +21,7 @@ main {
   margin-inline: auto;
   padding: 1rem clamp(0.5rem, 2vw, 1.25rem) 3rem;
 }
+
+@media (min-width: 64rem) {
+  main { grid-template-columns: 23.5rem minmax(0, 1fr) }
+}

@@ -17,6 +17,9 @@ pub table Refusal  | message: Str {
   unlock_too_early | "That's before the account locked."
   unlock_too_late  | "The account had locked again by then."
   not_listed       | "That lockout is no longer listed."
+  in_the_future    | "That time hasn't come yet."
+  already_off      | "That overlaps another test of the same source."
+  not_off          | "It wasn't switched off at that time."
 }
 
 // Nothing is known about the time after `checked_until`, so it never counts as quiet.

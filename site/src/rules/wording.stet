@@ -3,6 +3,7 @@ import ./analysis { Analysis }
 import ./devices { Habit }
 import ./ledger { Entry }
 import ./minutes { length_text }
+import ./policy { Policy }
 import ./ranking { Strength, awake_count, fit_equally, is_only_together }
 import ./theories { Stretch, Theory }
 
@@ -81,4 +82,22 @@ pub fn entry_text(analysis: Analysis, entry: Entry) -> Text {
     :timed_out => "The reset time of {length_text(policy.reset_minutes)} runs out."
     :reopened => "The lock runs out."
   }
+}
+
+pub fn policy_text(policy: Policy) -> Text {
+  lasts = if policy.lock_minutes == 0 {
+    "until it's unlocked"
+  } else {
+    "for {length_text(policy.lock_minutes)}"
+  }
+
+  wait = length_text(policy.reset_minutes)
+  reset = match policy.reset_from {
+    :last_failure => "The count resets {wait} after the latest failure."
+    :first_failure => "The count resets {wait} after the first failure."
+    :each_failure => "Each failure counts for {wait}."
+  }
+
+  sign_in = if policy.sign_in_resets { "clears" } else { "doesn't clear" }
+  "At {policy.limit.with_noun("failure", "failures")} the account locks {lasts}. {reset} A good sign-in {sign_in} the count."
 }

@@ -1,0 +1,2 @@
+section { outline: none }
+.step { display: grid; grid-template-columns: minmax(0, 1fr); gap: 0.75rem; margin: 0; padding: 0 }
