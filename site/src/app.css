@@ -25,3 +25,5 @@ main {
 @media (min-width: 64rem) {
   main { grid-template-columns: 23.5rem minmax(0, 1fr) }
 }
+
+.banner { grid-column: 1 / -1 }

@@ -84,3 +84,7 @@ fn Case.drop_tests_of_removed_sources(edit self) {
   ids = @devices.flat_map(device => device.sources.map(source => source.id))
   @switch_offs.retain(off => ids.has(off.source))
 }
+
+pub fn Case.caller(self) -> Text {
+  if @employee.is_empty() { "Unnamed caller" } else { @employee }
+}

@@ -1,14 +1,17 @@
 import widgets/tabs
+import ../desk
+import ./caller_step { CallerStep }
 import ./lockouts_step { LockoutsStep }
 import ./policy_step { PolicyStep }
 
 table Step | title: Str {
+  caller   | "Caller"
   lockouts | "Lockouts"
   policy   | "Policy"
 }
 
 pub view Interview() {
-  var step = Step.lockouts
+  var step: Step = if desk.case.history.lockouts.is_empty() { :caller } else { :lockouts }
 
   fn go_on_to(next: Step) {
     @step = next
@@ -28,6 +31,7 @@ pub view Interview() {
     </tabs.Tabs>
     <tabs.Panel id="steps" class="step">
       match @step {
+        :caller => <CallerStep/>
         :lockouts => <LockoutsStep/>
         :policy => <PolicyStep/>
       }

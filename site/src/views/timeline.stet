@@ -20,7 +20,7 @@ pub view Timeline(
     <Pins theory={theory} window={window} on.lockout={on.lockout(value)}/>
     <Count theory={theory} ledger={ledger} window={window}/>
     for position, suspect in @evidence.suspects key position {
-      <SuspectLane suspect={suspect} place={theory.members.find(position)} window={window}/>
+      <SuspectLane suspect={suspect} place={theory.members.find(Size(position))} window={window}/>
     }
     if not @evidence.sign_ins.is_empty() {
       <div class="lane">

@@ -1,0 +1,63 @@
+import test_tabs { BrowserTab, css, open_tab }
+
+with test_tabs
+
+fn start_case(tab: BrowserTab, name: Str) {
+  tab.click("New case")
+  tab.type("Who is locked out?", name)
+  tab.press("tab")
+}
+
+test "cases are kept apart, and a deleted one comes back with Undo" {
+  tab = open_tab("/")
+  start_case(tab, "Ana")
+  expect tab.is_visible("Start with the lockouts")
+  start_case(tab, "Bo")
+  tab.click("Cases")
+  tab.click("Ana, Mon 1 Mar")
+  tab.reload()
+  expect tab.value("Who is locked out?") == "Ana"
+  tab.click("Cases")
+  tab.click("Delete this case")
+  expect tab.value("Who is locked out?") == "Bo"
+  tab.click("Undo")
+  expect tab.value("Who is locked out?") == "Ana" and tab.is_disabled("Undo")
+}
+
+test "the example can be reset" {
+  tab = open_tab("/")
+  tab.click("Remove lockout 2")
+  tab.click("Cases")
+  tab.click("Reset the example")
+  expect tab.count(css(".lockout-list li")) == 6
+}
+
+test "another tab's case neither takes over this tab nor can be undone from it" {
+  (first, second) = (open_tab("/"), open_tab("/"))
+  start_case(first, "Ana")
+  start_case(second, "Bo")
+  expect first.value("Who is locked out?") == "Ana" and first.is_disabled("Undo")
+}
+
+test "the password change can't be moved past a lockout" {
+  tab = open_tab("/")
+  tab.click("Caller")
+  tab.click("Set the time")
+  tab.click("Now")
+  tab.click("Save")
+  expect tab.is_visible("That's after the first lockout.")
+  tab.type("Date and time", "2027-02-15T10:00")
+  tab.click("Save")
+  expect tab.texts(css(".changed-at")) == ["Mon 15 Feb, 10:00"]
+}
+
+test "a sign-in between the two bursts would have prevented the midday lockouts" {
+  tab = open_tab("/")
+  tab.click("Caller")
+  tab.type("Sign-in time", "12:45")
+  tab.double_click("Add sign-in")
+  expect tab.texts(css(".sign-in-times button")) == ["08:50", "12:45", "13:30"]
+  expect tab.texts(css(".pins .explained")) == ["2", "4", "6"]
+  tab.click("Mon")
+  expect tab.texts(css(".pins .explained")) == ["1", "2", "4", "6"]
+}
