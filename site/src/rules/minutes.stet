@@ -17,6 +17,9 @@ pub type ClockTime = Int where 0 <= it < day
 // A span includes its first minute, and ends just before `until`.
 pub data Span is Json { from: Minute, until: Minute }
 
+// The `until` of a span that hasn't ended.
+pub const no_end = 1 << 40
+
 pub fn Span.has(self, minute: Minute) -> Bool { @from <= minute < @until }
 
 pub fn Span.length(self) -> Int { @until - @from }
