@@ -1,14 +1,14 @@
 // A case is everything that the technician has entered about one employee.
 import json { Json }
-import ./devices { Device }
+import ./devices { Device, DeviceKind }
 import ./history { History }
-import ./minutes { ClockTime, Minute, Span, day, midnight, weekday }
+import ./minutes { ClockTime, Minute, Span, day, midnight, weekday, working_days }
 import ./policy { Policy }
 import ./suspects { Suspect }
 import ./theories { Evidence, Tolerance }
 
 // When the employee usually types the new password. Monday is 0.
-pub data SignIns { days: List<Int> = [0, 1, 2, 3, 4], times: List<ClockTime> = [] }
+pub data SignIns { days: List<Int> = working_days, times: List<ClockTime> = [] }
 
 // The help desk switched off the source that has this id, as a test.
 pub data SwitchOff { source: Int, from: Minute, until: Minute? = none }
@@ -22,6 +22,8 @@ pub data Case is Json {
   sign_ins: SignIns = SignIns {},
   tolerance: Tolerance = 15,
   devices: List<Device> = [],
+  // The employee has none of these.
+  ruled_out: List<DeviceKind> = [],
   switch_offs: List<SwitchOff> = [],
 }
 
@@ -87,4 +89,10 @@ fn Case.drop_tests_of_removed_sources(edit self) {
 
 pub fn Case.caller(self) -> Text {
   if @employee.is_empty() { "Unnamed caller" } else { @employee }
+}
+
+pub fn Case.next_kind_to_ask_about(self) -> DeviceKind? {
+  DeviceKind.all.first_where(
+    kind => not @ruled_out.has(kind) and @devices.all(device => device.kind != kind)
+  )
 }

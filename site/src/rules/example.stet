@@ -2,10 +2,7 @@
 import ./cases { Case, SignIns }
 import ./devices { Device, Habit, Hours, Interval, Schedule, Source, Tries }
 import ./history { History }
-import ./minutes { ClockTime, Minute, Span, day, hour }
-
-const weekdays: List<Int> = [0, 1, 2, 3, 4]
-const daily: List<Int> = [0, 1, 2, 3, 4, 5, 6]
+import ./minutes { ClockTime, Minute, Span, day, every_day, hour, working_days }
 
 // Each is a day of the week, an hour and a minute.
 const lockouts = [(0, 12, 52), (0, 16, 47), (1, 12, 55), (1, 16, 51), (3, 12, 49), (3, 16, 53)]
@@ -32,14 +29,17 @@ fn example_history(monday: Minute) -> History {
 }
 
 fn phone() -> Device {
-  schedule = Schedule { usual: [Hours { days: daily, from: clock(6, 40), until: clock(23, 0) }] }
+  schedule = Schedule {
+    usual: [Hours { days: every_day, from: clock(6, 40), until: clock(23, 0) }],
+  }
+
   Device { id: 1, kind: :phone, name: "Phone", schedule, sources: [source(1, "Mail", 2, 60)] }
 }
 
 fn work_laptop(monday: Minute) -> Device {
   wednesday = monday + 2 * day
   schedule = Schedule {
-    usual: [Hours { days: weekdays, from: clock(8, 50), until: clock(17, 30) }],
+    usual: [Hours { days: working_days, from: clock(8, 50), until: clock(17, 30) }],
     known_off: [Span { from: wednesday + clock(11, 0), until: wednesday + clock(18, 0) }],
   }
 
@@ -61,7 +61,7 @@ fn home_laptop() -> Device {
 fn tablet(monday: Minute) -> Device {
   tuesday = monday + day
   schedule = Schedule {
-    usual: [Hours { days: daily, from: clock(21, 0), until: clock(21, 45) }],
+    usual: [Hours { days: every_day, from: clock(21, 0), until: clock(21, 45) }],
     also_on: [Span { from: tuesday + clock(11, 45), until: tuesday + clock(13, 15) }],
   }
 

@@ -7,6 +7,8 @@ pub const day = 24 * hour
 pub const week = 7 * day
 
 pub const weekday_names: List<Text> = ["Mon", "Tue", "Wed", "Thu", "Fri", "Sat", "Sun"]
+pub const working_days: List<Int> = [0, 1, 2, 3, 4]
+pub const every_day: List<Int> = [0, 1, 2, 3, 4, 5, 6]
 
 // Minutes since the start of 1970.
 pub type Minute = Int

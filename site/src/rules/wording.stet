@@ -1,8 +1,11 @@
 // The sentences in which the page reports its findings.
 import ./analysis { Analysis }
-import ./devices { Habit }
+import ./devices { Habit, Hours, Schedule }
 import ./ledger { Entry }
-import ./minutes { length_text }
+import ./minutes {
+  Span, clock_text, every_day, length_text, midnight, no_end, time_text, weekday_names,
+  working_days,
+}
 import ./policy { Policy }
 import ./ranking { Strength, awake_count, fit_equally, is_only_together }
 import ./theories { Stretch, Theory }
@@ -100,4 +103,29 @@ pub fn policy_text(policy: Policy) -> Text {
 
   sign_in = if policy.sign_in_resets { "clears" } else { "doesn't clear" }
   "At {policy.limit.with_noun("failure", "failures")} the account locks {lasts}. {reset} A good sign-in {sign_in} the count."
+}
+
+pub fn schedule_lines(schedule: Schedule) -> List<Text> {
+  usual = schedule.usual.map(hours => "On {days_text(hours.days)}, {hours_text(hours)}")
+  extra = schedule.also_on.map(span => "On {span_text(span)}")
+  if usual.is_empty() and extra.is_empty() { return ["Never on"] }
+  usual + extra + schedule.known_off.map(span => "Off {span_text(span)}")
+}
+
+fn days_text(days: [Int]) -> Text {
+  if days == every_day { return "every day" }
+  if days == working_days { return "weekdays" }
+  days.map(day => weekday_names[day]).join(", ")
+}
+
+fn hours_text(hours: Hours) -> Text {
+  if hours.from == 0 and hours.until == 0 { return "all day" }
+  next_day = if hours.until <= hours.from { " the next day" } else { "" }
+  "{clock_text(hours.from)} to {clock_text(hours.until)}{next_day}"
+}
+
+fn span_text(span: Span) -> Text {
+  if span.until == no_end { return "since {time_text(span.from)}" }
+  is_one_day = midnight(span.from) == midnight(span.until)
+  "{time_text(span.from)} to {if is_one_day { clock_text(span.until) } else { time_text(span.until) }}"
 }

@@ -1,6 +1,7 @@
 import widgets/tabs
 import ../desk
 import ./caller_step { CallerStep }
+import ./devices_step { DevicesStep }
 import ./lockouts_step { LockoutsStep }
 import ./policy_step { PolicyStep }
 
@@ -8,6 +9,7 @@ table Step | title: Str {
   caller   | "Caller"
   lockouts | "Lockouts"
   policy   | "Policy"
+  devices  | "Devices"
 }
 
 pub view Interview() {
@@ -34,6 +36,7 @@ pub view Interview() {
         :caller => <CallerStep/>
         :lockouts => <LockoutsStep/>
         :policy => <PolicyStep/>
+        :devices => <DevicesStep/>
       }
     </tabs.Panel>
     if Step.all.get(Int(@step) + 1) is some(next) {

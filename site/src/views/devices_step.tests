@@ -1,0 +1,58 @@
+import test_tabs { css, open_tab }
+
+with test_tabs
+
+test "a whole interview finds the phone" {
+  tab = open_tab("/")
+  tab.click("New case")
+  tab.click("Next: Lockouts")
+
+  // Mail fails each quarter of an hour from midnight, and again once each lock has run out.
+  for at in ["2027-03-01T01:00", "2027-03-01T02:30"] {
+    tab.type("Lockout time", at)
+    tab.click("Add lockout")
+  }
+
+  expect tab.is_visible("Now ask about the devices")
+  tab.click("Devices")
+  for label in ["Yes", "Save device", "Yes", "Add Outlook", "Save device", "No"] {
+    tab.click(label)
+  }
+
+  expect tab.texts(css(".say")) == ["“Is there a tablet with your work account on it?”"]
+  expect tab.texts(css(".device small")) == ["On every day, all day", "On weekdays, 09:00 to 17:00"]
+  expect tab.texts(css(".device p"))
+    == ["Mail: 1 try every 15 min", "Mapped drive: 3 tries every 4 h", "Outlook: 1 try on waking"]
+  expect tab.texts(css(".conclusion strong")) == ["Mail on Phone"]
+  expect tab.texts(css(".conclusion p")) == ["Explains 2 of 2 lockouts, and predicts no others."]
+}
+
+test "a laptop that turns out to have been off isn't blamed for that day" {
+  tab = open_tab("/")
+  for label in ["Devices", "Edit Work laptop", "Add Exception"] { tab.click(label) }
+  tab.type("Exception from 2", "2027-02-16T08:00")
+  tab.type("Exception until 2", "2027-02-16T07:00")
+  tab.click("Save device")
+  expect tab.is_visible("An exception has to end after it begins.")
+  tab.type("Exception until 2", "2027-02-16T20:00")
+  tab.click("Save device")
+  expect tab.is_visible("Off Tue 16 Feb, 08:00 to 20:00")
+  expect tab.texts(css(".pins .explained")) == ["1", "2", "5", "6"]
+}
+
+test "a canceled edit leaves nothing behind" {
+  tab = open_tab("/")
+  for label in ["Devices", "Yes", "Cancel", "Edit Phone"] { tab.click(label) }
+  tab.type("Tries 1", "9")
+  tab.click("Cancel")
+  expect tab.count(css(".device")) == 4 and tab.is_disabled("Undo")
+  tab.click("Edit Phone")
+  expect tab.value("Tries 1") == "2"
+}
+
+test "the device that's being replayed can be removed" {
+  tab = open_tab("/")
+  tab.click(css(".lineup li:nth-child(2) button"))
+  for label in ["Zoom to lockout 3", "Devices", "Remove Tablet"] { tab.click(label) }
+  expect tab.texts(css(".members > span")) == ["Mail on Phone", "Mapped drive on Work laptop"]
+}
