@@ -58,7 +58,7 @@ fn time_to_lock_twice(case: Case, members: [Size], from: Minute) -> Int {
   if evidence.policy.lock_minutes == 0 { evidence.policy.lock_minutes = hour }
   locks = replay(evidence.policy, evidence.attempts(members, coming_week))
   second = locks.get(1) else return week
-  second.at() + case.tolerance - from
+  min(second.at() + case.tolerance - from, week)
 }
 
 pub fn Analysis.switched_off(self) -> List<Size> {
@@ -71,4 +71,9 @@ pub fn Analysis.suggestion(self) -> Size? {
 
 pub fn Analysis.names(self, members: [Size]) -> Text {
   members.map(member => @evidence.suspects[member].name()).join(" and ")
+}
+
+// The latest test that's still standing, with the suspect off and no lockout since.
+pub fn Analysis.current_trial(self) -> Trial? {
+  @trials.last_where(trial => trial.verdict is some(found) and found is not :locked_again(_))
 }

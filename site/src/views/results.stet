@@ -1,6 +1,7 @@
 import ../desk
 import ./conclusion { Conclusion }
 import ./lineup { Lineup }
+import ./next_step { NextStep }
 import ./replay { Replay }
 
 pub view Results() {
@@ -14,7 +15,7 @@ pub view Results() {
   }
 
   <div class="results">
-    <div class="lead"><Conclusion/></div>
+    <div class="lead"><Conclusion/><NextStep/></div>
     if not desk.case.history.lockouts.is_empty() and not desk.findings.ranking.is_empty() {
       <Replay theory={desk.findings.ranking[@shown]}/>
       <Lineup shown={@shown} on.pick={pick(value)}/>

@@ -1,0 +1,33 @@
+// What to tell the technician about each test.
+import ./analysis { Analysis, Trial }
+import ./minutes { length_text, time_text }
+
+pub fn trial_text(analysis: Analysis, trial: Trial) -> Text {
+  began = "{analysis.names([trial.suspect])} was switched off on {time_text(trial.switch_off.from)}"
+  ended = trial.switch_off.until.map(at => ", until {time_text(at)}") else ""
+  "{began}{ended}. {outcome_text(trial)}"
+}
+
+fn outcome_text(trial: Trial) -> Text {
+  verdict = trial.verdict else return "Since it's back on, the test confirms nothing."
+  match verdict {
+    :locked_again(at) =>
+      "The account locked again on {time_text(at)}, so something else is trying the old password."
+    :still_locked => "The account is still locked, so the wait hasn't begun."
+    :no_usual_gap =>
+      "It takes two lockouts to know the usual gap, so no quiet spell can confirm this fix."
+    :waiting(wait) =>
+      "It has been quiet for {length_text(wait.quiet)} of the {length_text(wait.needed())} needed."
+    :confirmed(wait) => "It has been quiet for {length_text(wait.quiet)}, and the usual gap was {length_text(wait.usual_gap)}."
+  }
+}
+
+// Switching off half of a pair stops the lockouts, but leaves the other half failing.
+pub fn cleanup_text(analysis: Analysis, trial: Trial) -> Text {
+  off = analysis.switched_off()
+  advice = "Give {analysis.names(off)} the new password before switching back on."
+  theory = analysis.ranking.first_where(it => it.members.has(trial.suspect)) else return advice
+  partners = theory.members.filter(member => not off.has(member))
+  if partners.is_empty() { return advice }
+  "{advice} {analysis.names(partners)} probably has the old one too."
+}

@@ -1,0 +1,149 @@
+// What to switch off, and how the wait for confirmation is going.
+import icons { Icon }
+import widgets/menus
+import ../desk
+import ../rules/advice { cleanup_text, trial_text }
+import ../rules/analysis { Trial, judge_trial }
+import ../rules/cases { SwitchOff }
+import ../rules/confirmation { Wait }
+import ../rules/minutes { Minute, length_text, time_text }
+import ../rules/updates { Update }
+import ./when { ask_when }
+
+live checked_until = desk.case.history.checked_until
+
+pub view NextStep() {
+  live current = desk.findings.current_trial()
+  live suggestion = desk.findings.suggestion()
+
+  if @suggestion is none and desk.findings.trials.is_empty() { return }
+  <section
+    class="sheet next-step"
+    class.fixed={@current?.verdict is some(:confirmed(_))}
+    tabindex="-1"
+  >
+    <h2 class="eyebrow">"Next step"</h2>
+    if @current is some(trial) {
+      <Watch trial={trial}/>
+    } else if @suggestion is some(suspect) {
+      <Suggestion suspect={suspect}/>
+    } else {
+      <h3>"Ask about other devices"</h3>
+      <p>"Everything that fits these lockouts has been tested."</p>
+    }
+    for i, trial in desk.findings.trials key i {
+      if @current != trial { <EarlierTrial trial={trial}/> }
+    }
+  </section>
+}
+
+// A real call is happening now, but the example has a clock of its own.
+fn ask(update: Update, in_example: Minute) {
+  ask_when(update, if desk.case.is_example { min(in_example, desk.now()) } else { desk.now() })
+}
+
+view Suggestion(suspect: Size) {
+  live source = desk.findings.evidence.suspects[suspect].source.id
+  live forecast = judge_trial(desk.case, desk.findings.ranking, suspect, SwitchOff {
+    source: @source,
+    from: @checked_until,
+  })
+
+  <h3>"Switch off {desk.findings.names([suspect])}"</h3>
+  match @forecast {
+    some(:waiting(wait)) => {
+      <p>
+        "Then wait "
+        <strong>{length_text(wait.needed())}</strong>
+        ", if the quiet starts on {time_text(wait.from)}. That's the longest of:"
+      </p>
+      <Reasons wait={wait}/>
+    }
+    some(:still_locked) => <p>"Then unlock the account. The wait starts from there."</p>
+    else => <p>
+      "With only one lockout there's no usual gap yet, so waiting can't confirm the fix."
+    </p>
+  }
+  <div class="row">
+    <button class="primary" on.click={ask(:switched_off(@source), @checked_until)}>
+      <Icon name={icons.power}/>"It's switched off"
+    </button>
+    <menus.Menu class="ghost">
+      view label() { "Test another" }
+      for position, other in desk.findings.evidence.suspects key position {
+        if desk.findings.switched_off().has(Size(position)) { continue }
+        <menus.MenuItem on.click={ask(:switched_off(other.source.id), @checked_until)}>
+          {other.name()}
+        </menus.MenuItem>
+      }
+    </menus.Menu>
+  </div>
+}
+
+view Watch(trial: Trial) {
+  <h3>
+    match trial.verdict {
+      some(:confirmed(_)) => { <Icon name={icons.circle_check}/>" The fix is confirmed" }
+      some(:waiting(wait)) => "Wait until {time_text(wait.due())}"
+      some(:still_locked) => "Unlock the account"
+      else => "This can't be confirmed yet"
+    }
+  </h3>
+  <p>{trial_text(desk.findings, trial)}</p>
+  if trial.verdict is some(:waiting(wait)) {
+    <progress aria-label="Quiet time so far" value={wait.quiet} max={wait.needed()}></progress>
+    <Reasons wait={wait}/>
+  }
+  if trial.verdict is some(:confirmed(_)) {
+    <p><strong>{cleanup_text(desk.findings, trial)}</strong></p>
+  }
+  <div class="row">
+    if trial.verdict is some(:waiting(wait)) {
+      <button class="primary" on.click={ask(:log_checked, wait.due())}>"Still quiet"</button>
+    }
+    if trial.verdict is some(:still_locked) and desk.case.history.lockouts.last() is some(last) {
+      <button class="primary" on.click={ask(:unlocked(last.at), @checked_until)}>
+        "It's unlocked"
+      </button>
+    }
+    <button on.click={ask(:locked, max(@checked_until, trial.switch_off.from) + 1)}>
+      "It locked again"
+    </button>
+    if trial.verdict is not some(:confirmed(_)) { <BackOn trial={trial}/> }
+  </div>
+}
+
+view Reasons(wait: Wait) {
+  live reasons: List<(Text, Int)> = [
+    ("Twice the usual gap of {length_text(wait.usual_gap)}", wait.twice_usual_gap()),
+    ("An hour past the longest gap", wait.past_longest_gap()),
+    ("Time to lock twice more, up to a week", wait.replayed),
+  ]
+
+  <dl>
+    for (reason, length) in @reasons key reason {
+      <div class.decides={length == wait.needed()}>
+        <dt>{reason}</dt><dd>{length_text(length)}</dd>
+      </div>
+    }
+  </dl>
+}
+
+view EarlierTrial(trial: Trial) {
+  <div class="fact earlier">
+    <small>{trial_text(desk.findings, trial)}</small>
+    if trial.switch_off.until is none { <BackOn trial={trial}/> }
+  </div>
+}
+
+view BackOn(trial: Trial) {
+  <button
+    class="ghost"
+    on.click={ask(
+      :switched_on(trial.switch_off.source),
+      max(@checked_until, trial.switch_off.from),
+    )}
+  >
+    "It's back on"
+  </button>
+}

@@ -1,0 +1,77 @@
+import test_tabs { BrowserTab, css, open_blank_tab, open_tab }
+
+with test_tabs
+
+fn answer(tab: BrowserTab, button: Str, at: Str) {
+  tab.click(button)
+  tab.type("Date and time", at)
+  tab.click("Save")
+}
+
+fn heading(tab: BrowserTab) -> Text { tab.texts(css(".next-step h3"))[0] }
+
+test "the wait is explained, and confirms the fix on its last minute and no sooner" {
+  tab = open_tab("/")
+  expect heading(tab) == "Switch off Mapped drive on Work laptop"
+
+  // The gaps are 235, 1208, 236, 2638 and 244 minutes, and Friday's second lockout is at 16:50.
+  expect tab.texts(css(".next-step dd")) == ["8 h 8 min", "1 day 20 h 58 min", "23 h 35 min"]
+  expect tab.texts(css(".next-step strong")) == ["1 day 20 h 58 min"]
+
+  // That time is long past, but nobody has checked the log since.
+  answer(tab, "It's switched off", "2027-02-18T18:00")
+  expect heading(tab) == "Wait until Sat 20 Feb, 14:58"
+  answer(tab, "Still quiet", "2027-02-20T14:57")
+  expect tab.has_text(
+    css(".next-step"),
+    "quiet for 1 day 20 h 57 min of the 1 day 20 h 58 min needed",
+  )
+  answer(tab, "Still quiet", "2027-02-20T14:58")
+  expect heading(tab) == "The fix is confirmed"
+  expect tab.has_text(css(".next-step"), "Mail on Phone probably has the old one too.")
+  expect tab.texts(css(".conclusion p"))[0] == "Explains 6 of 6 lockouts, and predicts no others."
+}
+
+test "quiet can't be entered ahead of the device's own clock" {
+  tab = open_blank_tab()
+  tab.set_time_zone("America/New_York")
+  tab.visit("/")
+  answer(tab, "It's switched off", "2027-02-18T18:00")
+  answer(tab, "Still quiet", "2027-03-01T05:00")
+  expect tab.is_visible("That time hasn't come yet.")
+  tab.press("escape")
+  expect heading(tab) == "Wait until Sat 20 Feb, 14:58"
+}
+
+test "another lockout isn't blamed on what was off, and brings the next suggestion" {
+  tab = open_tab("/")
+  answer(tab, "It's switched off", "2027-02-18T18:00")
+  answer(tab, "It locked again", "2027-02-19T12:50")
+  expect heading(tab) == "Switch off Mail on Phone"
+  expect tab.texts(css(".pins .pin:not(.explained)")) == ["7"]
+  answer(tab, "It's back on", "2027-02-19T13:00")
+  expect tab.has_text(
+    css(".earlier"),
+    "until Fri 19 Feb, 13:00. The account locked again on Fri 19 Feb, 12:50",
+  )
+}
+
+test "something that the replay doesn't suspect takes a whole week to confirm" {
+  tab = open_tab("/")
+  tab.click("Test another")
+  answer(tab, "Outlook on Work laptop", "2027-02-18T18:00")
+  expect heading(tab) == "Wait until Thu 25 Feb, 18:00"
+}
+
+test "the wait doesn't begin while the account is locked" {
+  tab = open_tab("/")
+  answer(tab, "It's switched off", "2027-02-18T18:00")
+  tab.click("Policy")
+  tab.type("Minutes that a lock lasts (0 is until unlocked)", "0")
+  tab.press("tab")
+  expect heading(tab) == "Unlock the account"
+
+  // The pair would lock it at 16:50 that Friday, and then not until 12:50 on Monday.
+  answer(tab, "It's unlocked", "2027-02-19T14:00")
+  expect heading(tab) == "Wait until Mon 22 Feb, 13:05"
+}
