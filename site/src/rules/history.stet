@@ -43,7 +43,8 @@ pub fn History.period(self) -> Span { Span { from: @changed_at, until: @checked_
 pub fn History.set_changed_at(edit self, at: Minute) {
   if @lockouts.any(lockout => lockout.at < at) { fail Refusal.after_a_lockout }
   if @lockouts.any(lockout => lockout.at > at + max_days * day) { fail Refusal.too_long }
-  @checked_until = @checked_until.clamp(at, at + max_days * day)
+  was_checked = @checked_until > @changed_at or not @lockouts.is_empty()
+  @checked_until = if was_checked { @checked_until.clamp(at, at + max_days * day) } else { at }
   @changed_at = at
 }
 
@@ -66,6 +67,11 @@ pub fn History.add(edit self, at: Minute) {
 pub fn History.remove(edit self, at: Minute) {
   position = @lockouts.find_where(lockout => lockout.at == at) else return
   _ = @lockouts.remove(position)
+
+  // A mistyped lockout mustn't leave the time before it counted as quiet.
+  if at == @checked_until {
+    @checked_until = @lockouts.map(lockout => lockout.at).max() else @changed_at
+  }
 }
 
 pub fn History.set_unlock(edit self, locked_at: Minute, unlocked_at: Minute?) {

@@ -36,3 +36,13 @@ test "the usual gap is the median, and takes two lockouts" {
   expect history_of(["04 10:00", "04 12:00", "05 12:00", "05 13:00"], "09 00:00").usual_gap() == 120
   expect history_of(["04 10:00", "04 13:00", "04 14:00"], "09 00:00").usual_gap() == 180
 }
+
+test "correcting a time doesn't leave unchecked time marked as checked" {
+  var history = History(jan("11 00:00"))
+  history.set_changed_at(jan("04 08:00"))
+  history.add(jan("04 10:00"))
+  expect history.checked_until == jan("04 10:00")
+  history.add(jan("24 11:00"))
+  history.remove(jan("24 11:00"))
+  expect history.checked_until == jan("04 10:00")
+}

@@ -53,7 +53,7 @@ pub fn rank(evidence: Evidence) -> List<Theory> {
 // True of a pair, neither of which would ever lock the account by itself.
 pub fn is_only_together(ranking: [Theory], pair: Theory) -> Bool {
   pair.members.size == 2 and pair.members.all(member => {
-    ranking.any(alone => alone.members == [member] and alone.never_locks())
+    ranking.any(alone => alone.members == [member] and alone.never_locks)
   })
 }
 

@@ -44,3 +44,12 @@ test "if no replay fits, the suggestion is whatever was awake, or else nothing" 
   evidence = evidence_of(history_of([at], "04 16:00"), [hourly_three, late_four])
   expect suggest(evidence, rank(evidence), [], []) == expected
 }
+
+test "a pair whose halves are only slower alone isn't said to need both" {
+  slow = [
+    gadget(1, weekdays("09:00", "17:00"), 1, 20),
+    gadget(2, weekdays("09:10", "17:00"), 1, 20),
+  ]
+  ranking = rank(evidence_of(history_of(["04 09:40", "04 10:50"], "04 10:50"), slow))
+  expect ranking[0].members == [0, 1] and not is_only_together(ranking, ranking[0])
+}

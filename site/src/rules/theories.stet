@@ -35,7 +35,12 @@ pub data Stretch {
   false_alarms: List<Minute>,
 }
 
-pub data Theory { members: List<Size>, stretches: List<Stretch> }
+pub data Theory {
+  members: List<Size>,
+  stretches: List<Stretch>,
+  // These suspects don't reach the limit even if no real lockout interrupts their count.
+  never_locks: Bool,
+}
 
 // The attempts in `span`, in order. Within a minute, a good sign-in comes first.
 pub fn Evidence.attempts(self, members: [Size], span: Span) -> List<Attempt> {
@@ -81,7 +86,10 @@ pub fn Evidence.judge(self, members: List<Size>) -> Theory {
   span = Span { from, until: max(from, @history.period().until) }
   false_alarms = replay(@policy, @attempts(members, span)).map(lock => lock.at())
   stretches.push(Stretch { span, lockout_at: none, explanation: none, false_alarms })
-  Theory { members, stretches }
+  never_locks = stretches.all(
+    stretch => stretch.explanation is none and stretch.false_alarms.is_empty()
+  ) and replay(@policy, @attempts(members, replay_period(@history))).is_empty()
+  Theory { members, stretches, never_locks }
 }
 
 fn Evidence.replay_up_to(self, members: [Size], from: Minute, lockout_at: Minute) -> Stretch {
@@ -122,8 +130,6 @@ pub fn Theory.explained_count(self) -> Int {
 pub fn Theory.false_alarm_count(self) -> Int {
   @stretches.sum(stretch => stretch.false_alarms.size)
 }
-
-pub fn Theory.never_locks(self) -> Bool { @explained_count() == 0 and @false_alarm_count() == 0 }
 
 // How many of the failures behind the lockouts that it explains were this suspect's.
 pub fn Theory.blame(self, suspect: Size) -> Int {

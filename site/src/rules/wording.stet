@@ -25,7 +25,7 @@ pub fn habit_text(habit: Habit) -> Text {
 
 pub fn score_text(analysis: Analysis, theory: Theory) -> Text {
   lockouts = theory.lockout_count().with_noun("lockout", "lockouts")
-  if theory.never_locks() {
+  if theory.never_locks {
     return "Never locks it alone. Awake for {awake_count(analysis.evidence, theory.members)} of {lockouts}."
   }
 
