@@ -15,10 +15,11 @@
 .member-0 { --suspect: light-dark(#0b7f95, #4cc6dc) }
 .member-1 { --suspect: light-dark(#c47a08, #f4b548) }
 
-body { background: var(--desk) }
+html, body { background: var(--desk) }
 h1, h2, h3, p { margin: 0 }
 
 .sheet {
+  --background: var(--paper);
   display: grid;
   grid-template-columns: minmax(0, 1fr);
   align-content: start;

@@ -26,4 +26,4 @@ main {
   main { grid-template-columns: 23.5rem minmax(0, 1fr) }
 }
 
-.banner { grid-column: 1 / -1 }
+.banner { grid-column: 1 / -1; overflow-wrap: anywhere }

@@ -8,7 +8,7 @@ import ./views/results { Results }
 import ./views/when { WhenDialog }
 
 view Page() {
-  <header class="bar dark">
+  <header class="bar">
     <h1><Icon name={icons.lock_keyhole}/>"Why My Account Keeps Locking"</h1>
     <CaseBar/>
   </header>
@@ -22,6 +22,10 @@ view Page() {
       <p class="banner">
         <strong>"A worked example. "</strong>
         "Dana changed her password on Monday, and something is still trying the old one. Change any answer to see the replay follow, or start a new case."
+      </p>
+    } else {
+      <p class="banner">
+        <strong>"{desk.case.caller()}. "</strong>"This case is saved in this browser only."
       </p>
     }
     <Interview/>

@@ -25,7 +25,7 @@ fn outcome_text(trial: Trial) -> Text {
 // Switching off half of a pair stops the lockouts, but leaves the other half failing.
 pub fn cleanup_text(analysis: Analysis, trial: Trial) -> Text {
   off = analysis.switched_off()
-  advice = "Give {analysis.names(off)} the new password before switching back on."
+  advice = "Update the password saved for {analysis.names(off)} before switching back on."
   theory = analysis.ranking.first_where(it => it.members.has(trial.suspect)) else return advice
   partners = theory.members.filter(member => not off.has(member))
   if partners.is_empty() { return advice }

@@ -15,9 +15,7 @@ pub data Analysis { evidence: Evidence, ranking: List<Theory>, trials: List<Tria
 pub fn analyze(case: Case) -> Analysis {
   // A device is never blamed for attempts made while it was known to be off.
   claim every theory in result.ranking { blame_spec.is_fair(result.evidence.suspects, theory) }
-  claim every suspect in result.evidence.suspects {
-    case.knows_when_off(suspect, replay_period(case.history))
-  }
+  claim every suspect in result.evidence.suspects { case.knows_when_off(suspect) }
 
   evidence = case.evidence(replay_period(case.history))
   ranking = rank(evidence)

@@ -2,7 +2,7 @@
 import json { Json }
 import ./devices { Device, DeviceKind }
 import ./history { History }
-import ./minutes { ClockTime, Minute, Span, day, midnight, weekday, working_days }
+import ./minutes { ClockTime, Minute, Span, day, midnight, no_end, weekday, working_days }
 import ./policy { Policy }
 import ./suspects { Suspect }
 import ./theories { Evidence, Tolerance }
@@ -29,13 +29,13 @@ pub data Case is Json {
 
 pub fn Case.evidence(self, period: Span) -> Evidence {
   // Each suspect is known to be off whenever its device was, and whenever it was switched off.
-  claim every suspect in result.suspects { @knows_when_off(suspect, period) }
+  claim every suspect in result.suspects { @knows_when_off(suspect) }
   claim result.policy == @policy and result.history == @history
 
   var suspects = List<Suspect>()
   for device in @devices {
     for source in device.sources {
-      suspects.push(Suspect(device, source, @off_for_tests(source.id, period), period))
+      suspects.push(Suspect(device, source, @off_for_tests(source.id), period))
     }
   }
 
@@ -43,18 +43,24 @@ pub fn Case.evidence(self, period: Span) -> Evidence {
   Evidence { policy: @policy, history: @history, suspects, sign_ins, tolerance: @tolerance }
 }
 
-pub spec fn Case.knows_when_off(self, suspect: Suspect, period: Span) -> Bool {
+pub spec fn Case.knows_when_off(self, suspect: Suspect) -> Bool {
   any device in @devices {
     device.sources.has(suspect.source)
       and suspect.schedule.known_off
-        == device.schedule.known_off + @off_for_tests(suspect.source.id, period)
+        == device.schedule.known_off + @off_for_tests(suspect.source.id)
   }
 }
 
-fn Case.off_for_tests(self, source: Int, period: Span) -> List<Span> {
+fn Case.off_for_tests(self, source: Int) -> List<Span> {
+  claim every off in @switch_offs {
+    if off.source == source {
+      result.has(Span { from: off.from, until: off.until else no_end })
+    }
+  }
+
   @switch_offs
     .filter(off => off.source == source)
-    .map(off => Span { from: off.from, until: off.until else period.until })
+    .map(off => Span { from: off.from, until: off.until else no_end })
 }
 
 fn SignIns.during(self, period: Span) -> List<Minute> {

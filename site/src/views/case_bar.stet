@@ -7,10 +7,10 @@ import ../rules/minutes { day_text }
 
 pub view CaseBar() {
   <div class="row">
-    <button class="ghost" disabled={not desk.can_undo} on.click={desk.take_back()}>
+    <button class="on-bar" disabled={not desk.can_undo} on.click={desk.take_back()}>
       <Icon name={icons.undo_2}/>"Undo"
     </button>
-    <menus.Menu>
+    <menus.Menu class="on-bar">
       view label() { <Icon name={icons.folder_open}/>"Cases" }
       for case in desk.real_cases {
         <menus.RadioItem checked={case.id == desk.case.id} on.click={desk.open(case.id)}>
@@ -27,7 +27,7 @@ pub view CaseBar() {
         </menus.MenuItem>
       }
     </menus.Menu>
-    <button on.click={desk.start_case()}><Icon name={icons.plus}/>"New case"</button>
+    <button class="on-bar" on.click={desk.start_case()}><Icon name={icons.plus}/>"New case"</button>
   </div>
 }
 

@@ -1,3 +1,4 @@
+import icons { Icon }
 import ../desk
 import ../rules/theories { Theory }
 import ../rules/wording { habit_text, remarks, score_text }
@@ -24,8 +25,11 @@ pub view Conclusion() {
 }
 
 view Hint(title: Str, children: view()) {
-  <h2>{title}</h2>
-  <p class="muted">children()</p>
+  <div class="hint">
+    <Icon name={icons.scan_search}/>
+    <h2>{title}</h2>
+    <p class="muted">children()</p>
+  </div>
 }
 
 view Likeliest(best: Theory) {

@@ -40,7 +40,9 @@ pub view DeviceEditor(device: Device, on.close) {
 view UsualHours(edit rows: List<HoursRow>, kind: DeviceKind) {
   <div class="topic" tabindex="-1">
     <h3 class="say">"“When is it usually switched on?”"</h3>
-    <small class="muted">"00:00 to 00:00 is all day. Hours may run past midnight."</small>
+    <small class="muted">
+      "From and until. Midnight to midnight is all day, and hours may run overnight."
+    </small>
     for i, row in @rows {
       <div class="answer hours">
         <DayPicker label="Days {i + 1}" days={row.days} on.pick={@rows[i].days = value}/>

@@ -14,8 +14,8 @@ pub view LockoutTable(theory: Theory) {
   live rows =
     List.filled_by(theory.lockout_count(), i => lockout_row(i + 1, theory, theory.stretches[i]))
   live columns = [
-    column("real", "Real lockout", sortable: false),
-    column("replayed", "The replay locks", sortable: false),
+    column("real", "Real lockout", sortable: false, width: 180),
+    column("replayed", "The replay locks", sortable: false, width: 150),
     column("blamed", "Failures counted", sortable: false, cell_class: "wrap"),
   ]
   live table = data_table.table(@rows, row => "{row.number}", @columns, is_paged: false)
@@ -50,9 +50,9 @@ pub view StepTable(ledger: List<Entry>) {
   })
 
   live columns = [
-    column("time", "Time", sortable: false),
+    column("time", "Time", sortable: false, width: 72),
     column("what", "In the replay", sortable: false, cell_class: "wrap"),
-    column("count", "Count", has_data: false),
+    column("count", "Count", width: 190, has_data: false),
   ]
   live table = data_table.table(@rows, row => "{row.number}", @columns, is_paged: false)
 

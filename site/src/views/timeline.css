@@ -43,7 +43,8 @@ path { vector-effect: non-scaling-stroke }
 
 .count { min-height: 7.5rem; margin-bottom: 0.25rem }
 .counts { top: 1rem; height: calc(100% - 1rem); border-top: 1px solid var(--lockout); border-bottom: 1px solid var(--suspect) }
-.counts path { fill: var(--suspect); stroke: var(--suspect); stroke-width: 1.5 }
+.counts path { fill: var(--suspect); stroke: var(--suspect); stroke-width: 0.75 }
+.counts .locked, .legend .locked { fill: var(--lockout); stroke: none; background: var(--lockout); opacity: 0.2 }
 .cross { color: var(--lockout); font-size: 1rem; font-weight: 700; line-height: 1 }
 .track .cross { position: absolute; top: 0; translate: -50% }
 

@@ -35,6 +35,7 @@ pub view Timeline(
     <li><span class="pin explained"></span>"Explained"</li>
     <li><span class="pin"></span>"Not explained"</li>
     <li><span class="cross">"×"</span>"Only in the replay"</li>
+    <li><span class="chip-of locked"></span>"Locked"</li>
     <li><span class="chip-of awake"></span>"Awake"</li>
     <li><span class="chip-of attempt"></span>"Attempt"</li>
     <li><span class="chip-of off"></span>"Known to be off"</li>
@@ -94,6 +95,14 @@ view Count(theory: Theory, ledger: [Entry], window: Span) {
     <span class="name">"Failures counted"<small>"locks at {@limit}"</small></span>
     <div class="track">
       <Guides window={window}/>
+      <svg
+        class="counts"
+        viewBox="0 0 {window.length()} 1"
+        preserveAspectRatio="none"
+        aria-hidden="true"
+      >
+        <path class="locked" d={boxes(window, theory.locked_spans())}/>
+      </svg>
       if @checked_until < window.until {
         <span class="unchecked" style.left="{percent_along(window, @checked_until)}%">
           "Not checked"

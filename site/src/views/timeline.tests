@@ -11,6 +11,7 @@ test "a close-up draws each attempt and count at its own minute" {
   expect tab.attribute(css(".member-0 .attempts"), "d") == "M10 0V1M70 0V1M130 0V1"
   expect tab.attribute(css(".member-1 .attempts"), "d") == "M140 0V1"
   expect tab.attribute(css(".count .lockouts"), "d") == "M142 0V1"
+  expect tab.attribute(css(".count .locked"), "d") == "M142 0H172V1H142Z"
 
   phone_alone = "M10 0V-2H40V0ZM70 0V-2H100V0ZM130 0V-2H140V0Z"
   expect tab.attribute(css(".counts .member-0"), "d") == "{phone_alone}M140 0V-2H143V0Z"
