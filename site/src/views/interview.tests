@@ -83,3 +83,21 @@ test "two tabs keep each other's lockouts" {
   first.reload()
   expect first.count(css(".lockout-list li")) == 8
 }
+
+test "a pasted log is previewed, and added as one step" {
+  tab = open_tab("/")
+  tab.click("Paste from a log")
+  expect tab.is_disabled("Add 0 lockouts")
+  tab.type(css("textarea"), "Time\n17/2/2027 3:05 PM\n2027-02-15 12:52\n2027-02-16 04:00")
+  tab.type("Order of dates", "day_first")
+  expect tab.texts(css(".preview p")) == [
+    "Tue 16 Feb, 04:00",
+    "Wed 17 Feb, 15:05",
+    "Skipping “Time”. No local date and time was found.",
+    "Skipping “2027-02-15 12:52”. That lockout is already listed.",
+  ]
+  tab.click("Add 2 lockouts")
+  expect tab.count(css(".lockout-list li")) == 8
+  tab.click("Undo")
+  expect tab.count(css(".lockout-list li")) == 6
+}

@@ -3,3 +3,4 @@ li { gap: 0.25rem; min-height: 0; padding: 0.375rem 0 }
 li div { flex: 1 }
 strong { font-weight: 500; font-variant-numeric: tabular-nums }
 .place { width: 1.5rem; color: var(--lockout); font-weight: 700 }
+.paste { justify-self: start }

@@ -2,14 +2,19 @@ import icons { Icon }
 import ../desk
 import ../rules/history { Lockout }
 import ../rules/minutes { field_text, time_text }
+import ./paste_dialog { PasteDialog }
 import ./when { ask_when, try_record }
 
 live history = desk.case.history
 
 pub view LockoutsStep() {
+  var is_pasting = false
+
   <h3 class="say">"“When did it lock you out?”"</h3>
   <p class="muted">"List every lockout, from the log if you can. In Windows they're event 4740."</p>
   <AddLockout/>
+  <button class="link paste" on.click={@is_pasting = true}>"Paste from a log"</button>
+  if @is_pasting { <PasteDialog on.close={@is_pasting = false}/> }
   if @history.lockouts.is_empty() { <p class="empty">"No lockouts yet."</p> }
   <ol class="list lockout-list" tabindex="-1">
     for position, lockout in @history.lockouts {
