@@ -29,6 +29,7 @@ pub fn add_lockouts(
 // The first date in the line that's followed by a time.
 fn find_time(line: Str, order: DateOrder) -> Minute? {
   words = words_of(line)
+  if words.any(word => names_a_zone(word)) { return none }
   for i, word in words {
     (date_text, iso_clock) = word.cut('T')
     date = read_date(date_text, order) else continue
@@ -45,7 +46,7 @@ fn find_time(line: Str, order: DateOrder) -> Minute? {
 
 // Some systems put a no-break space before AM and PM.
 fn words_of(line: Str) -> List<Text> {
-  var spaced = line.upper_ascii()
+  var spaced = line.upper_ascii().replace("A.M.", "AM").replace("P.M.", "PM")
   for separator in [",", "\"", "\t", "\u{a0}", "\u{202f}"] {
     spaced = spaced.replace(separator, " ")
   }
@@ -63,7 +64,7 @@ fn read_date(word: Str, order: DateOrder) -> Date? {
 
 fn read_clock(word: Str, next_word: Str) -> ClockTime? {
   [hours, minutes, ..] = (try numbers(word.replace(".", ":"), ':')) else return none
-  if minutes > 59 or names_a_zone(next_word) { return none }
+  if minutes > 59 { return none }
   if next_word is not ("AM" | "PM") {
     return if hours < 24 { hours * hour + minutes } else { none }
   }

@@ -11,6 +11,8 @@ test "the usual ways of writing a time are read" {
   expect find_time(line, :month_first) == jan("05 13:07")
 }
 
+expect find_time("1/5/2027 1:07 PM UTC", :month_first) is none
+expect find_time("2027-01-05 1:07 p.m.", :day_first) == jan("05 13:07")
 expect find_time("05.01.2027 13:07", :day_first) == jan("05 13:07")
 expect find_time("1/5/2027 12:07 AM", :month_first) == jan("05 00:07")
 expect find_time("1/5/2027 12:07 PM", :month_first) == jan("05 12:07")
