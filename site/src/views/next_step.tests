@@ -75,3 +75,19 @@ test "the wait doesn't begin while the account is locked" {
   answer(tab, "It's unlocked", "2027-02-19T14:00")
   expect heading(tab) == "Wait until Mon 22 Feb, 13:05"
 }
+
+test "the ticket note has the whole story" {
+  tab = open_tab("/")
+  answer(tab, "It's switched off", "2027-02-18T18:00")
+  tab.click("Copy the note")
+  expect tab.copied() == """
+    Repeated lockouts: Dana Whitfield
+    Password changed: Mon 15 Feb, 09:15
+    Lockouts: Mon 15 Feb, 12:52; Mon 15 Feb, 16:47; Tue 16 Feb, 12:55; Tue 16 Feb, 16:51; Thu 18 Feb, 12:49; Thu 18 Feb, 16:53
+    Checked up to: Thu 18 Feb, 17:30
+    Policy: At 5 failures the account locks for 30 min. The count resets 30 min after the latest failure. A good sign-in clears the count.
+    Likeliest: Mail on Phone and Mapped drive on Work laptop. Strong fit. Explains 6 of 6 lockouts, and predicts no others. Neither locks the account alone. Only together do they reach the limit of 5.
+    Test: Mapped drive on Work laptop was switched off on Thu 18 Feb, 18:00. It has been quiet for 0 min of the 1 day 20 h 58 min needed.
+    Next: Check the log again after Sat 20 Feb, 14:58.
+    """
+}

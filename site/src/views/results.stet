@@ -3,6 +3,7 @@ import ./conclusion { Conclusion }
 import ./lineup { Lineup }
 import ./next_step { NextStep }
 import ./replay { Replay }
+import ./ticket_note { TicketNote }
 
 pub view Results() {
   // The members of the theory that was picked. The likeliest is shown until one is.
@@ -19,6 +20,7 @@ pub view Results() {
     if not desk.case.history.lockouts.is_empty() and not desk.findings.ranking.is_empty() {
       <Replay theory={desk.findings.ranking[@shown]}/>
       <Lineup shown={@shown} on.pick={pick(value)}/>
+      <TicketNote/>
     }
   </div>
 }

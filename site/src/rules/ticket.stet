@@ -1,0 +1,48 @@
+// The case in plain text, for whoever picks up the ticket next.
+import ./advice { cleanup_text, trial_text }
+import ./analysis { Analysis }
+import ./cases { Case }
+import ./minutes { time_text }
+import ./ranking { strength }
+import ./wording { policy_text, remarks, score_text, strength_text }
+
+pub fn ticket_lines(case: Case, analysis: Analysis) -> List<Text> {
+  history = case.history
+  facts: List<Text> = [
+    "Repeated lockouts: {case.caller()}",
+    "Password changed: {time_text(history.changed_at)}",
+    "Lockouts: {history.lockouts.map(lockout => time_text(lockout.at)).join("; ")}",
+    "Checked up to: {time_text(history.checked_until)}",
+    "Policy: {policy_text(case.policy)}",
+    "Likeliest: {likeliest(analysis)}",
+  ]
+  tests = analysis.trials.map(trial => "Test: {trial_text(analysis, trial)}")
+  facts + tests + ["Next: {next_step(analysis)}"]
+}
+
+fn likeliest(analysis: Analysis) -> Text {
+  if analysis.ranking.first() is some(best) and best.explained_count() > 0 {
+    summary: List<Text> = [
+      "{analysis.names(best.members)}.",
+      "{strength_text(strength(best))}.",
+      score_text(analysis, best),
+    ]
+    return (summary + remarks(analysis, best)).join(" ")
+  }
+
+  "Nothing explains these lockouts yet."
+}
+
+fn next_step(analysis: Analysis) -> Text {
+  trial = analysis.current_trial() else {
+    suspect = analysis.suggestion() else return "Ask about other devices."
+    return "Switch off {analysis.names([suspect])}."
+  }
+
+  match trial.verdict {
+    some(:confirmed(_)) => "The fix is confirmed. {cleanup_text(analysis, trial)}"
+    some(:waiting(wait)) => "Check the log again after {time_text(wait.due())}."
+    some(:still_locked) => "Unlock the account."
+    else => "Watch for another lockout."
+  }
+}
