@@ -1,6 +1,6 @@
 // A case is everything that the technician has entered about one employee.
 import json { Json }
-import ./devices { Device, DeviceKind }
+import ./devices { Device, DeviceKind, Habit }
 import ./history { History }
 import ./minutes { ClockTime, Minute, Span, day, midnight, no_end, weekday, working_days }
 import ./policy { Policy }
@@ -101,4 +101,12 @@ pub fn Case.next_kind_to_ask_about(self) -> DeviceKind? {
   DeviceKind.all.first_where(
     kind => not @ruled_out.has(kind) and @devices.all(device => device.kind != kind)
   )
+}
+
+pub fn Case.set_habit(edit self, source_id: Int, habit: Habit) {
+  for edit device in @devices {
+    for edit source in device.sources {
+      if source.id == source_id { source.habit = habit }
+    }
+  }
 }

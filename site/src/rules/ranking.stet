@@ -3,7 +3,7 @@ import ./blame_spec
 import ./theories { Evidence, Theory }
 
 // The lockouts that it explains, in millionths of all the lockouts and false alarms.
-fn fit(theory: Theory) -> Int {
+pub fn fit(theory: Theory) -> Int {
   theory.explained_count() * 1_000_000 / max(theory.lockout_count() + theory.false_alarm_count(), 1)
 }
 

@@ -2,14 +2,19 @@
 import ./devices { Device, Habit, Schedule, Source }
 import ./minutes { Minute, Span, midnight, week }
 
-// Only `Suspect.new` can make one, so nothing else can give a device an attempt.
+// Only this file can make one, so nothing else can give a device an attempt.
 pub type Suspect {
   pub readonly source: Source,
   pub readonly device_name: Text,
   pub readonly schedule: Schedule,
   // The minutes at which it tries the password, in order.
   pub readonly bursts: List<Minute>,
+  spells: List<Span>,
+  since: Minute,
 }
+  claim every spell in @spells {
+    every minute in spell.from..spell.until { @schedule.is_awake(minute) }
+  }
   claim every minute in @bursts { @schedule.is_awake(minute) }
 
 // `tests` are the times for which the help desk had this source alone switched off.
@@ -21,14 +26,30 @@ pub fn Suspect.new(device: Device, source: Source, tests: List<Span>, period: Sp
 
   // A device that was already awake when the password changed keeps its rhythm, so look back.
   spells = schedule.awake_spells(Span { from: midnight(period.from) - week, until: period.until })
+  idle = Suspect {
+    source,
+    device_name: device.name,
+    schedule,
+    bursts: [],
+    spells,
+    since: period.from,
+  }
+
+  idle.with_habit(source.habit)
+}
+
+pub fn Suspect.with_habit(self, habit: Habit) -> Suspect {
+  claim result.source == Source { ..@source, habit }
+  claim result.device_name == @device_name and result.schedule == @schedule
+
   var bursts = List<Minute>()
-  for spell in spells {
-    for minute in bursts_during(spell, source.habit) {
-      if minute >= period.from { bursts.push(minute) }
+  for spell in @spells {
+    for minute in bursts_during(spell, habit) {
+      if minute >= @since { bursts.push(minute) }
     }
   }
 
-  Suspect { source, device_name: device.name, schedule, bursts }
+  Suspect { ..self, source: Source { ..@source, habit }, bursts }
 }
 
 pub fn Suspect.name(self) -> Text { "{@source.name} on {@device_name}" }

@@ -1,5 +1,7 @@
 import ../desk
+import ../rules/ranking { strength }
 import ./conclusion { Conclusion }
+import ./habit_search { HabitSearch }
 import ./lineup { Lineup }
 import ./next_step { NextStep }
 import ./replay { Replay }
@@ -18,6 +20,8 @@ pub view Results() {
   <div class="results">
     <div class="lead"><Conclusion/><NextStep/></div>
     if not desk.case.history.lockouts.is_empty() and not desk.findings.ranking.is_empty() {
+      likeliest = desk.findings.ranking[0]
+      if strength(likeliest) != :strong { <HabitSearch likeliest={likeliest}/> }
       <Replay theory={desk.findings.ranking[@shown]}/>
       <Lineup shown={@shown} on.pick={pick(value)}/>
       <TicketNote/>

@@ -1,0 +1,22 @@
+import test_tabs { css, open_tab }
+
+with test_tabs
+
+test "the search finds how often the phone really retries" {
+  tab = open_tab("/")
+  for label in ["New case", "Devices", "Yes", "Save device", "Lockouts"] { tab.click(label) }
+
+  // A try every 20 minutes locks it after 80, and starts again at the first try after each lock.
+  for at in ["01:20", "03:20", "05:20"] {
+    tab.type("Lockout time", "2027-03-01T{at}")
+    tab.click("Add lockout")
+  }
+
+  tab.click("Try other habits")
+  expect tab.texts(css(".guesses strong")) == ["Mail on Phone, with 1 try every 20 min"]
+  tab.click("Remove lockout 3")
+  expect tab.count(css(".guesses strong")) == 0
+  for label in ["Try other habits", "Use this habit for Mail on Phone"] { tab.click(label) }
+  expect tab.texts(css(".conclusion p")) == ["Explains 2 of 2 lockouts, and predicts no others."]
+  expect not tab.is_visible("Try other habits")
+}
