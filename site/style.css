@@ -50,6 +50,7 @@ h1, h2, h3, p { margin: 0 }
   background: var(--desk);
 }
 
+.fact button { flex: none; border-color: var(--border); background: var(--paper) }
 .fact small { display: block; color: var(--muted-foreground) }
 
 .field-row { display: flex; flex-direction: row; align-items: center; gap: 0.5rem }

@@ -24,3 +24,15 @@ test "the lineup scores the runners-up" {
   expect tab.texts(css(".lineup .badge"))[..3] == ["Strong fit", "Weak fit", "No match"]
   expect tab.count(css(".lineup .explained")) == 7
 }
+
+test "every step fits a phone" {
+  tab = open_tab("/")
+  tab.resize(360, 800)
+  for label in ["Caller", "Lockouts", "Policy", "Devices", "Zoom to lockout 1"] {
+    tab.click(label)
+    expect not tab.overflows_horizontally(css("html"))
+  }
+
+  tab.click("Edit Work laptop")
+  expect not tab.overflows_horizontally(css("dialog"))
+}

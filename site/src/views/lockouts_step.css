@@ -1,4 +1,4 @@
-ol { margin: 0; outline: none }
+ol { max-height: 24rem; margin: 0; overflow-y: auto; outline: none }
 li { gap: 0.25rem; min-height: 0; padding: 0.375rem 0 }
 li div { flex: 1 }
 strong { font-weight: 500; font-variant-numeric: tabular-nums }

@@ -18,7 +18,7 @@ path { vector-effect: non-scaling-stroke }
 .grid { stroke: var(--border) }
 .lockouts { stroke: var(--lockout); stroke-dasharray: 3 3; opacity: 0.7 }
 
-.axis { min-height: 1.5rem }
+.axis { min-height: 1.5rem; overflow-x: clip }
 .mark { position: absolute; inset-block: 0; padding-left: 0.25rem; border-left: 1px solid var(--border); color: var(--muted-foreground) }
 .mark, .mark button { font-size: 0.75rem; white-space: nowrap }
 
@@ -39,7 +39,23 @@ path { vector-effect: non-scaling-stroke }
 
 .pin.explained { background: var(--lockout); color: var(--paper) }
 .track .pin { position: absolute; bottom: 0; width: 1.375rem; height: 1.375rem; translate: -50% }
-.track .pin:is(:hover, :focus-visible) { z-index: 1; scale: 1.15 }
+
+/* The pins take turns on two rows, so that neighbors don't hide each other. */
+.pins { min-height: 2.875rem }
+.track .pin:nth-of-type(even) { bottom: 1.375rem }
+
+.track .pin:nth-of-type(even)::after {
+  content: "";
+  position: absolute;
+  top: 100%;
+  left: 50%;
+  height: 1.5rem;
+  border-left: 1px dashed var(--lockout);
+  pointer-events: none;
+}
+
+.track .pin:nth-of-type(odd) { z-index: 1 }
+.track .pin:is(:hover, :focus-visible) { z-index: 2; scale: 1.15 }
 
 .count { min-height: 7.5rem; margin-bottom: 0.25rem }
 .counts { top: 1rem; height: calc(100% - 1rem); border-top: 1px solid var(--lockout); border-bottom: 1px solid var(--suspect) }
