@@ -1,7 +1,7 @@
 // All that the page concludes from a case.
 import ./blame_spec
 import ./cases { Case, SwitchOff }
-import ./confirmation { Verdict, verdict }
+import ./confirmation { Verdict, is_quiet_enough, verdict }
 import ./minutes { Minute, Span, hour, week }
 import ./policy { replay }
 import ./ranking { rank, suggest }
@@ -17,6 +17,9 @@ pub fn analyze(case: Case) -> Analysis {
   claim every theory in result.ranking { blame_spec.is_fair(result.evidence.suspects, theory) }
   claim every suspect in result.evidence.suspects { case.knows_when_off(suspect) }
 
+  // A quiet spell shorter than the usual gap never confirms a fix.
+  claim every trial in result.trials { is_justified(case, trial.switch_off, trial.verdict) }
+
   evidence = case.evidence(replay_period(case.history))
   ranking = rank(evidence)
   trials = case.switch_offs.filter_map(switch_off => {
@@ -27,6 +30,11 @@ pub fn analyze(case: Case) -> Analysis {
   Analysis { evidence, ranking, trials }
 }
 
+pub spec fn is_justified(case: Case, switch_off: SwitchOff, found: Verdict?) -> Bool {
+  found is not some(:confirmed(_))
+    or (switch_off.until is none and is_quiet_enough(case.history, case.policy, switch_off.from))
+}
+
 // This also forecasts the wait for a switch-off that isn't in the case yet.
 pub fn judge_trial(
   case: Case,
@@ -34,6 +42,8 @@ pub fn judge_trial(
   suspect: Size,
   switch_off: SwitchOff,
 ) -> Verdict? {
+  claim is_justified(case, switch_off, result)
+
   members = (try ranking.first_where(theory => theory.members.has(suspect))).members
   left_on = Case { ..case, switch_offs: case.switch_offs.filter(other => other != switch_off) }
   found = verdict(

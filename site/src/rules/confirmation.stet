@@ -66,6 +66,13 @@ pub fn verdict(
   if quiet >= wait.needed() { :confirmed(wait) } else { :waiting(wait) }
 }
 
+// The quiet has lasted for twice the usual gap, and for an hour longer than every gap.
+pub spec fn is_quiet_enough(history: History, policy: Policy, off_at: Minute) -> Bool {
+  usual_gap = history.usual_gap() else return false
+  was_quiet_for(history, policy, off_at, 2 * usual_gap)
+    and every gap in history.gaps() { was_quiet_for(history, policy, off_at, gap + 60) }
+}
+
 // For the last `length` minutes that were checked, the suspect was off and the account stayed open.
 spec fn was_quiet_for(history: History, policy: Policy, off_at: Minute, length: Int) -> Bool {
   start = history.checked_until - length
