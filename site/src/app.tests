@@ -36,3 +36,24 @@ test "every step fits a phone" {
   tab.click("Edit Work laptop")
   expect not tab.overflows_horizontally(css("dialog"))
 }
+
+test "damaged storage is reported, and the page still opens" {
+  tab = open_tab("/")
+  tab.store(:local, "cases", `{"cases": [{"id": 1}]}`)
+  tab.reload()
+  expect tab.is_visible("The cases that were saved in this browser couldn't be read.")
+  expect tab.count(css(".lockout-list li")) == 6
+}
+
+test "with one lockout, the page says that waiting confirms nothing" {
+  tab = open_tab("/")
+  for number in reverse 2..=6 { tab.click("Remove lockout {number}") }
+  expect tab.has_text(css(".next-step"), "there's no usual gap yet")
+  for label in ["It's switched off", "Save", "Update", "Save"] { tab.click(label) }
+  expect tab.texts(css(".next-step h3")) == ["This can't be confirmed yet"]
+}
+
+test "random use doesn't break the page" {
+  set_time_limit(120s)
+  open_tab("/").run_random_steps(80)
+}

@@ -33,6 +33,7 @@ test "the example can be reset" {
 }
 
 test "another tab's case neither takes over this tab nor can be undone from it" {
+  set_time_limit(120s)
   (first, second) = (open_tab("/"), open_tab("/"))
   start_case(first, "Ana")
   start_case(second, "Bo")

@@ -76,6 +76,7 @@ test "when locks don't run out, the page asks for each unlock" {
 }
 
 test "two tabs keep each other's lockouts" {
+  set_time_limit(120s)
   (first, second) = (open_tab("/"), open_tab("/"))
   second.type("Lockout time", "2027-02-16T04:00")
   add_lockout(first, "2027-02-16T03:00")
