@@ -62,3 +62,11 @@ test "a sign-in between the two bursts would have prevented the midday lockouts"
   tab.click("Mon")
   expect tab.texts(css(".pins .explained")) == ["1", "2", "4", "6"]
 }
+
+test "a new case starts with the last one's policy" {
+  tab = open_tab("/")
+  for label in ["New case", "Policy"] { tab.click(label) }
+  tab.type("Failures that lock the account", "7")
+  for label in ["New case", "Policy"] { tab.click(label) }
+  expect tab.value("Failures that lock the account") == "7"
+}

@@ -56,3 +56,12 @@ test "the device that's being replayed can be removed" {
   for label in ["Zoom to lockout 3", "Devices", "Remove Tablet"] { tab.click(label) }
   expect tab.texts(css(".members > span")) == ["Mail on Phone", "Mapped drive on Work laptop"]
 }
+
+test "when two sources fit equally, the page says so" {
+  tab = open_tab("/")
+  for label in ["Devices", "Edit Work laptop", "Add Mapped drive"] { tab.click(label) }
+  tab.type("Source 3", "Team drive")
+  tab.click("Save device")
+  expect tab.texts(css(".conclusion p")).last()
+    == "The times fit Mail on Phone and Team drive on Work laptop just as well, so only a test can tell."
+}

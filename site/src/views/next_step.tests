@@ -22,6 +22,8 @@ test "the wait is explained, and confirms the fix on its last minute and no soon
   answer(tab, "It's switched off", "2027-02-18T18:00")
   expect heading(tab) == "Wait until Sat 20 Feb, 14:58"
   answer(tab, "Still quiet", "2027-02-20T14:57")
+  expect tab.attribute(css("progress"), "value") == "2697"
+  expect tab.attribute(css("progress"), "max") == "2698"
   expect tab.has_text(
     css(".next-step"),
     "quiet for 1 day 20 h 57 min of the 1 day 20 h 58 min needed",

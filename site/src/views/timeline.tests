@@ -1,4 +1,4 @@
-import test_tabs { css, open_tab }
+import test_tabs { BrowserTab, css, open_tab }
 
 with test_tabs
 
@@ -36,4 +36,18 @@ test "picking another theory replays that one" {
   expect tab.texts(css(".pins .explained")) == ["3"]
   tab.click(css(".lineup li:nth-child(6) button"))
   expect tab.count(css(".count .cross")) == 2
+}
+
+fn minutes_wide(tab: BrowserTab, pixels: F64) -> F64 {
+  (pixels * 1440.0 / tab.bounding_box(css(".pins .track")).width).round()
+}
+
+test "a day's pins and hatching sit at their times" {
+  tab = open_tab("/")
+  tab.click("Zoom to Tue 16 Feb")
+  (track, pin) = (tab.bounding_box(css(".pins .track")), tab.bounding_box("Zoom to lockout 3"))
+  expect minutes_wide(tab, pin.x + pin.width / 2.0 - track.x) == 12.0 * 60.0 + 55.0
+  tab.click("Later")
+  off = tab.bounding_box(css(".member-1 .off"))
+  expect (minutes_wide(tab, off.x - track.x), minutes_wide(tab, off.width)) == (660.0, 420.0)
 }
