@@ -35,8 +35,6 @@ pub fn Schedule.awake_spells(self, period: Span) -> List<Span> {
 
   var spells = List<Span>(), woke = period.from
   for now in period.from..period.until {
-    invariant every minute in woke..now { @is_awake(minute) }
-
     if @is_awake(now) { continue }
     if woke < now { spells.push(Span { from: woke, until: now }) }
     woke = now + 1

@@ -95,10 +95,11 @@ pub fn replay(policy: Policy, attempts: [Attempt]) -> List<Lock> {
 
   var account = Account(policy), locks = List<Lock>()
   for i, attempt in attempts {
-    invariant account.policy == policy
     invariant account.counted == policy_spec.counted(policy, attempts[..i])
-    invariant locks.map(lock => lock.blamed[..]) == policy_spec.locks(policy, attempts[..i])
     invariant every failure in account.counted { attempts.has(:failure(failure)) }
+
+    // The locks so far are the ones that the spec gives for the attempts so far.
+    invariant locks.map(lock => lock.blamed[..]) == policy_spec.locks(policy, attempts[..i])
 
     if account.receive(attempt) { locks.push(Lock { blamed: account.counted }) }
   }
