@@ -1,10 +1,18 @@
 // Finds the lockout times in lines that were copied from a log.
 import time { Date }
 import ./cases { Case }
+import ./log_words { Word, words_of }
 import ./minutes { ClockTime, Minute, hour, on_date }
 import ./updates { record }
 
 pub type DateOrder = month_first | day_first
+
+const zone_names: List<Text> = [
+  "Z", "UT", "ET", "EST", "EDT", "CT", "CST", "CDT", "MT", "MST", "MDT", "PT", "PST", "PDT", "AKST",
+  "AKDT", "HST", "AST", "ADT", "NST", "NDT", "BRT", "BST", "WET", "CET", "CEST", "EET", "EEST",
+  "MSK", "SAST", "IST", "SGT", "HKT", "JST", "KST", "AWST", "ACST", "ACDT", "AEST", "AEDT", "NZST",
+  "NZDT",
+]
 
 // Adds a lockout for each line that it can, and returns the rest, each with the reason.
 pub fn add_lockouts(
@@ -19,70 +27,118 @@ pub fn add_lockouts(
     if find_time(line, order) is some(at) {
       record(edit case, :locked, at, now) catch refusal { skipped.push((line, refusal.message)) }
     } else {
-      skipped.push((line, "No local date and time was found."))
+      skipped.push((line, why_unread(line, order)))
     }
   }
 
   skipped
 }
 
-// The first date in the line that's followed by a time.
+// Nothing says which of two different times is the lockout, so all those on the line have to agree.
 fn find_time(line: Str, order: DateOrder) -> Minute? {
   words = words_of(line)
-  if words.any(word => names_a_zone(word)) { return none }
-  for i, word in words {
-    (date_text, iso_clock) = word.cut('T')
-    date = read_date(date_text, order) else continue
-    clock = match iso_clock {
-      some(text) => read_clock(text, words.get(i + 1) else "")
-      none => read_clock(words.get(i + 1) else "", words.get(i + 2) else "")
-    }
-
-    return on_date(date, clock else continue)
-  }
-
-  none
+  if words.any(word => marks_a_zone(word)) { return none }
+  times = times_in(words, order)
+  first = try times.first()
+  if times.all(other => other == first) { first } else { none }
 }
 
-// Some systems put a no-break space before AM and PM.
-fn words_of(line: Str) -> List<Text> {
-  var spaced = line.upper_ascii().replace("A.M.", "AM").replace("P.M.", "PM")
-  for separator in [",", "\"", "\t", "\u{a0}", "\u{202f}"] {
-    spaced = spaced.replace(separator, " ")
+fn why_unread(line: Str, order: DateOrder) -> Text {
+  times = times_in(words_of(line), order)
+  if times.any(other => other != times[0]) { return "It has more than one time." }
+  "No local date and time was found."
+}
+
+// There's an item for all that looks like a time. It's none if that has no date, or is in doubt.
+fn times_in(words: [Word], order: DateOrder) -> List<Minute?> {
+  var times = List<Minute?>()
+  for i, word in words {
+    digits = clock_digits(word.text)
+    if date_at_end(words[..i], order) is some(date) {
+      if digits is none and not word.text.has(':') { continue }
+      times.push(read_clock(word.text, words[i + 1..]).map(clock => on_date(date, clock)))
+    } else if digits is not none and word.text.has(':') {
+      times.push(none)
+    }
   }
 
-  spaced.split(' ').list().filter(word => not word.is_empty()).map(word => "{word}")
+  times
+}
+
+fn date_at_end(words: [Word], order: DateOrder) -> Date? {
+  position = words.size - if words.last()?.text == "T" { 2 } else { 1 }
+  word = try words.get(position)
+
+  // In PC11/5/2027, there's no telling where the name ends.
+  if position > 0 and word.gap.is_empty() { return none }
+  read_date(word.text, order)
 }
 
 fn read_date(word: Str, order: DateOrder) -> Date? {
-  [first, second, third] =
-    (try numbers(word.replace("-", "/").replace(".", "/"), '/')) else return none
+  parts = word.replace("-", "/").replace(".", "/")
+  [some(first), some(second), some(third)] =
+    parts.split('/').list().map(part => part.parse_digits(10)) else return none
   if first > 999 { return Date.of(first, second, third) }
   if third <= 999 { return none }
   if order == :month_first { Date.of(third, first, second) } else { Date.of(third, second, first) }
 }
 
-fn read_clock(word: Str, next_word: Str) -> ClockTime? {
-  [hours, minutes, ..] = (try numbers(word.replace(".", ":"), ':')) else return none
-  if minutes > 59 { return none }
-  if next_word is not ("AM" | "PM") {
-    return if hours < 24 { hours * hour + minutes } else { none }
+// The hours and minutes of 13:07, 13.07 or 13:07:59.120, but not of an IP or hardware address.
+fn clock_digits(word: Str) -> (Int, Int)? {
+  (whole, fraction) = if word.has(':') { word.cut('.') } else { (word, none) }
+  parts = whole.split(if word.has(':') { ':' } else { '.' }).list()
+  if parts.size is not (2 | 3) or parts[0].size > 2 { return none }
+  if fraction is some(digits) and (parts.size == 2 or digits.parse_digits(10) is none) {
+    return none
   }
 
+  if parts[1..].any(part => part.size != 2 or part.parse_digits(10) is not some(0..=59)) {
+    return none
+  }
+
+  (try parts[0].parse_digits(10), try parts[1].parse_digits(10))
+}
+
+fn read_clock(word: Str, following: [Word]) -> ClockTime? {
+  (hours, minutes) = try clock_digits(word)
+  if hours > 23 { return none }
+  as_written = hours * hour + minutes
+
+  // Some logs put a comma before the fraction of a second.
+  has_fraction = following.first() is some(first)
+    and first.gap == ","
+    and first.text.parse_digits(10) is not none
+  rest = following[Int(has_fraction)..]
+  next = rest.first() else return as_written
+  if is_zone_suffix(next) { return none }
+  stands_alone = not (rest.get(1)?.is_attached() else false)
+  if next.text is not ("AM" | "PM") and not (next.text is ("A" | "P") and stands_alone) {
+    return if next.gap.is_empty() { none } else { as_written }
+  }
+
+  if rest.get(1) is some(after) and is_zone_suffix(after) { return none }
+  converted = from_twelve_hours(hours, minutes, next.text.starts_with("P"))
+  if next.text.size == 2 and stands_alone and next.gap.bytes.all(byte => byte == ' ') {
+    return converted
+  }
+
+  // This may be part of a name, or another column, so the time is only read if it doesn't matter.
+  if converted is none or converted == as_written { as_written } else { none }
+}
+
+fn from_twelve_hours(hours: Int, minutes: Int, is_pm: Bool) -> ClockTime? {
   if hours < 1 or hours > 12 { return none }
-  (hours % 12 + if next_word == "PM" { 12 } else { 0 }) * hour + minutes
+  (hours % 12 + if is_pm { 12 } else { 0 }) * hour + minutes
 }
 
-// Such a time may be hours away from the office's clock, so it isn't read.
-fn names_a_zone(word: Str) -> Bool {
-  word is "Z"
-    or word.starts_with("UTC")
-    or word.starts_with("GMT")
-    or (word.size > 1 and word[0] is ('+' | '-') and word[1].is_digit())
+// A time in some zone may be hours away from the office's clock, so it isn't read. These words
+// count anywhere on the line.
+fn marks_a_zone(word: Word) -> Bool {
+  word.text.starts_with("UTC")
+    or word.text.ends_with("UTC")
+    or word.text == "GMT"
+    or (word.is_signed_number() and not word.is_attached())
 }
 
-fn numbers(text: Str, separator: u8) -> List<Int>? {
-  var found = List<Int>()
-  for part in text.bytes.split(separator) { found.push(try (try part.utf8()).parse_digits(10)) }
-  found
-}
+// These count only straight after a time, since elsewhere they're likelier to be part of a name.
+fn is_zone_suffix(word: Word) -> Bool { zone_names.has(word.text) or word.is_signed_number() }
