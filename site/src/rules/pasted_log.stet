@@ -113,7 +113,7 @@ fn read_clock(word: Str, following: [Word]) -> ClockTime? {
   if is_zone_suffix(next) { return none }
   stands_alone = not (rest.get(1)?.is_attached() else false)
   if next.text is not ("AM" | "PM") and not (next.text is ("A" | "P") and stands_alone) {
-    return if next.gap.is_empty() { none } else { as_written }
+    return if following[0].gap.is_empty() { none } else { as_written }
   }
 
   if rest.get(1) is some(after) and is_zone_suffix(after) { return none }
@@ -141,4 +141,7 @@ fn marks_a_zone(word: Word) -> Bool {
 }
 
 // These count only straight after a time, since elsewhere they're likelier to be part of a name.
-fn is_zone_suffix(word: Word) -> Bool { zone_names.has(word.text) or word.is_signed_number() }
+fn is_zone_suffix(word: Word) -> Bool {
+  is_fraction_with_offset = word.gap == "," and word.text.bytes.count(byte => byte == '-') == 1
+  zone_names.has(word.text) or word.is_signed_number() or is_fraction_with_offset
+}
