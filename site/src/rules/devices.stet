@@ -1,5 +1,6 @@
 // What the interview learns about each device: when it's on, and what on it holds the password.
 import json { Json }
+import ./habit_spec
 import ./minutes { ClockTime, Minute, Span, clock_time, day, weekday }
 
 // The same hours on some days of each week, where Monday is 0. Hours that don't end later than they
@@ -7,6 +8,8 @@ import ./minutes { ClockTime, Minute, Span, clock_time, day, weekday }
 pub data Hours { days: List<Int>, from: ClockTime, until: ClockTime }
 
 pub fn Hours.has(self, minute: Minute) -> Bool {
+  claim result == habit_spec.is_during(self, minute)
+
   now = clock_time(minute)
   if @from < @until { return @from <= now < @until and @days.has(weekday(minute)) }
   if now >= @from { return @days.has(weekday(minute)) }
@@ -23,15 +26,15 @@ pub fn Schedule.is_known_off(self, minute: Minute) -> Bool {
 
 // Being known to be off overrides everything else that was said about a device.
 pub fn Schedule.is_awake(self, minute: Minute) -> Bool {
+  claim result == habit_spec.is_on(self, minute)
+
   if @is_known_off(minute) { return false }
   @usual.any(hours => hours.has(minute)) or @also_on.any(span => span.has(minute))
 }
 
 // The unbroken spells for which it's awake during `period`, in order.
 pub fn Schedule.awake_spells(self, period: Span) -> List<Span> {
-  claim every spell in result {
-    every minute in spell.from..spell.until { @is_awake(minute) }
-  }
+  claim habit_spec.are_spells(result, self, period.from, period.until)
 
   var spells = List<Span>(), woke = period.from
   for now in period.from..period.until {
