@@ -2,7 +2,8 @@
 import ./blame_spec
 import ./cases { Case, SwitchOff }
 import ./confirmation { Verdict, is_quiet_enough, verdict }
-import ./minutes { Minute, Span, hour, week }
+import ./history { max_days }
+import ./minutes { Minute, Span, day, hour, week }
 import ./policy { replay }
 import ./ranking { rank, suggest }
 import ./theories { Evidence, Theory, replay_period }
@@ -60,11 +61,16 @@ pub fn judge_trial(
 // these suspects would have locked the account twice, or failing that, for a whole week's routine.
 fn time_to_lock_twice(case: Case, members: [Size], from: Minute) -> Int {
   coming_week = Span { from, until: from + week }
-  var evidence = case.evidence(coming_week)
+
+  // A device that never sleeps gets its rhythm from the start of the case. A wait that begins after
+  // the case's last day can't be confirmed, so it needn't look all the way back.
+  start = max(case.history.changed_at, from - max_days * day)
+  var evidence = case.with_only(members).evidence(Span { ..coming_week, from: start })
+  everyone = List.filled_by(evidence.suspects.size, position => Size(position))
 
   // Someone would have to unlock the account between the two.
   if evidence.policy.lock_minutes == 0 { evidence.policy.lock_minutes = hour }
-  locks = replay(evidence.policy, evidence.attempts(members, coming_week))
+  locks = replay(evidence.policy, evidence.attempts(everyone, coming_week))
   second = locks.get(1) else return week
   min(second.at() + case.tolerance - from, week)
 }

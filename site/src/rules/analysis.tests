@@ -1,5 +1,5 @@
 import ./example { example_case }
-import ./fixtures { between, jan }
+import ./fixtures { around_the_clock, between, gadget, history_of, jan, weekdays }
 
 const dana = example_case(1, jan("04 00:00"))
 const mapped_drive = 2
@@ -45,4 +45,22 @@ test "removing a device removes its tests" {
   var case = with_drive_off("07 17:30")
   case.remove_device(2)
   expect case.switch_offs.is_empty()
+}
+
+test "the wait keeps the replay's rhythm for a device that never sleeps" {
+  analysis = analyze(Case {
+    id: 1,
+    history: history_of(["04 14:00", "04 21:00", "05 04:00"], "05 05:00"),
+    devices: [
+      gadget(2, weekdays("06:00", "07:00"), 5, none),
+      gadget(1, around_the_clock, 5, 7 * hour),
+    ],
+    switch_offs: [SwitchOff { source: 1, from: jan("05 05:00") }],
+  })
+
+  expect analysis.ranking[0].explained_count() == 3
+
+  // It would have locked the account at 11:00 and 18:00, and the tolerance is 15 minutes.
+  some(:waiting(wait)) = analysis.trials[0].verdict else panic("not waiting")
+  expect wait.from + wait.replayed == jan("05 18:15")
 }

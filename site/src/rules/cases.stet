@@ -72,6 +72,21 @@ fn SignIns.during(self, period: Span) -> List<Minute> {
   minutes.filter(minute => period.has(minute)).sorted()
 }
 
+// Keeps just the sources that are at these positions in the list of suspects.
+pub fn Case.with_only(self, members: [Size]) -> Case {
+  ids = @source_ids()
+  var narrowed = copy self
+  for edit device in narrowed.devices {
+    device.sources.retain(source => members.any(member => ids[member] == source.id))
+  }
+
+  narrowed
+}
+
+fn Case.source_ids(self) -> List<Int> {
+  @devices.flat_map(device => device.sources.map(source => source.id))
+}
+
 // Adds the device, or replaces the one that has its id.
 pub fn Case.save_device(edit self, device: Device) {
   if @devices.find_where(other => other.id == device.id) is some(position) {
@@ -89,7 +104,7 @@ pub fn Case.remove_device(edit self, id: Int) {
 }
 
 fn Case.drop_tests_of_removed_sources(edit self) {
-  ids = @devices.flat_map(device => device.sources.map(source => source.id))
+  ids = @source_ids()
   @switch_offs.retain(off => ids.has(off.source))
 }
 

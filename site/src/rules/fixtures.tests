@@ -44,3 +44,5 @@ pub fn evidence_of(history: History, devices: [Device]) -> Evidence {
   suspects = devices.map(device => Suspect(device, device.sources[0], [], replay_period(history)))
   Evidence { policy: Policy {}, history, suspects, sign_ins: [], tolerance: 15 }
 }
+
+pub const around_the_clock = Hours { days: [0, 1, 2, 3, 4, 5, 6], from: 0, until: 0 }
