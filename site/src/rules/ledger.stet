@@ -1,6 +1,7 @@
 // The replay of one theory step by step, so that a person can check every count and reset.
 import ./minutes { Minute, Span }
 import ./policy { Account, Attempt }
+import ./replay_spec
 import ./theories { Evidence, Theory }
 
 pub type Event = failed(Size) | ignored(Size) | signed_in | turned_away | timed_out | reopened
@@ -19,6 +20,8 @@ pub fn entries(evidence: Evidence, theory: Theory) -> List<Entry> {
 }
 
 fn entries_during(evidence: Evidence, members: [Size], span: Span) -> List<Entry> {
+  proved require replay_spec.are_members(members)
+
   attempts = evidence.attempts(members, span)
   var account = Account(evidence.policy), ledger = List<Entry>(), next = 0
   for now in span.from..span.until {

@@ -1,9 +1,12 @@
 // A theory says which suspects have the old password. It's judged by replaying their attempts, and
 // comparing the lockouts that come out with the ones that really happened.
 import ./blame_spec
+import ./devices { Tries }
+import ./habit_spec
 import ./history { History }
 import ./minutes { Minute, Span }
 import ./policy { Attempt, Failure, Lock, Policy, replay }
+import ./replay_spec
 import ./suspects { Suspect }
 
 const max_tolerance = 240
@@ -16,12 +19,14 @@ pub fn replay_period(history: History) -> Span {
   Span { from: history.changed_at, until: history.period().until + max_tolerance }
 }
 
+pub type TimesInOrder = List<Minute> where every i in 1..it.size { it[i - 1] <= it[i] }
+
 pub data Evidence {
   policy: Policy,
   history: History,
   suspects: List<Suspect>,
-  // When the new password was typed, in order.
-  sign_ins: List<Minute>,
+  // When the new password was typed.
+  sign_ins: TimesInOrder,
   // How far a replayed lockout may be from a real one, and still explain it.
   tolerance: Tolerance,
 }
@@ -35,33 +40,60 @@ pub data Stretch {
   false_alarms: List<Minute>,
 }
 
-pub data Theory {
-  members: List<Size>,
-  stretches: List<Stretch>,
+pub type Theory {
+  pub readonly members: List<Size>,
+  pub readonly stretches: List<Stretch>,
   // These suspects don't reach the limit even if no real lockout interrupts their count.
-  never_locks: Bool,
+  pub readonly never_locks: Bool,
 }
+  claim replay_spec.are_members(@members)
 
 // The attempts in `span`, in order. Within a minute, a good sign-in comes first.
 pub fn Evidence.attempts(self, members: [Size], span: Span) -> List<Attempt> {
+  proved require replay_spec.are_members(members)
+  claim replay_spec.are_all(result, self, members, span.from, span.until)
+  claim replay_spec.are_in_order(result)
   claim every attempt in result {
     if attempt is :failure(failure) { blame_spec.was_possible(@suspects, failure) }
   }
 
   var attempts = within(@sign_ins, span).map(at => Attempt.sign_in(at))
-  for suspect in members {
-    for at in within(@suspects[suspect].bursts, span) {
-      for _ in 0..@suspects[suspect].source.habit.tries {
-        attempts.push(:failure(Failure { at, suspect }))
-      }
+  for i, suspect in members {
+    invariant replay_spec.are_all(attempts, self, members[..i], span.from, span.until)
+    invariant every attempt in attempts {
+      every member in members[i..] { replay_spec.turn(attempt) < member }
     }
+
+    invariant attempts.sorted((a, b) => replay_spec.turn(a) < replay_spec.turn(b))
+
+    bursts = within(@suspects[suspect].bursts, span)
+    attempts.append(failures_of(suspect, bursts, @suspects[suspect].source.habit.tries))
   }
 
   attempts.sort_by(attempt => attempt.at())
   attempts
 }
 
+fn failures_of(suspect: Size, bursts: [Minute], tries: Tries) -> List<Attempt> {
+  proved require habit_spec.is_ascending(bursts)
+  claim every attempt in result {
+    attempt is :failure(failure) and failure.suspect == suspect and bursts.has(failure.at)
+  }
+
+  claim every at in bursts { result.count_of(:failure(Failure { at, suspect })) == tries }
+
+  var failures = List<Attempt>()
+  for at in bursts {
+    for _ in 0..tries { failures.push(:failure(Failure { at, suspect })) }
+  }
+
+  failures
+}
+
 fn within(times: [Minute], span: Span) -> [Minute] {
+  proved require times.sorted((a, b) => a < b)
+  claim result == times.filter(at => span.has(at))
+
   later = times[times.partition_point(at => at < span.from)..]
   later[..later.partition_point(at => at < span.until)]
 }
@@ -69,6 +101,7 @@ fn within(times: [Minute], span: Span) -> [Minute] {
 // The count is known to be zero whenever the real account reopened, so the replay starts afresh
 // there. That keeps a small error on Monday from throwing off the rest of the week.
 pub fn Evidence.judge(self, members: List<Size>) -> Theory {
+  proved require replay_spec.are_members(members)
   claim result.members == members
   claim blame_spec.is_fair(@suspects, result)
 
@@ -93,6 +126,7 @@ pub fn Evidence.judge(self, members: List<Size>) -> Theory {
 }
 
 fn Evidence.replay_up_to(self, members: [Size], from: Minute, lockout_at: Minute) -> Stretch {
+  proved require replay_spec.are_members(members)
   claim blame_spec.is_fair_stretch(@suspects, result)
 
   locks = replay(@policy, @attempts(members, Span { from, until: lockout_at + @tolerance + 1 }))
