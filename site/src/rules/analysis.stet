@@ -14,9 +14,16 @@ pub data Trial { suspect: Size, switch_off: SwitchOff, verdict: Verdict? }
 pub data Analysis { evidence: Evidence, ranking: List<Theory>, trials: List<Trial> }
 
 pub fn analyze(case: Case) -> Analysis {
+  // The replay works from all that was entered, up to 240 minutes past the end of the history.
+  claim case.is_given_in_full(
+    result.evidence,
+    case.history.changed_at,
+    case.history.checked_until + 241,
+  )
+
   // A device is never blamed for attempts made while it was known to be off.
   claim every theory in result.ranking { blame_spec.is_fair(result.evidence.suspects, theory) }
-  claim every suspect in result.evidence.suspects { case.knows_when_off(suspect) }
+  claim every suspect in result.evidence.suspects { case.knows_when_on_and_off(suspect) }
 
   // A quiet spell shorter than the usual gap never confirms a fix.
   claim every trial in result.trials { is_justified(case, trial.switch_off, trial.verdict) }

@@ -1,11 +1,12 @@
 // A case is everything that the technician has entered about one employee.
 import json { Json }
 import ./devices { Device, DeviceKind, Habit }
+import ./habit_spec
 import ./history { History }
 import ./minutes { ClockTime, Minute, Span, day, midnight, no_end, weekday, working_days }
 import ./policy { Policy }
 import ./suspects { Suspect }
-import ./theories { Evidence, Tolerance }
+import ./theories { Evidence, TimesInOrder, Tolerance }
 
 // When the employee usually types the new password. Monday is 0.
 pub data SignIns { days: List<Int> = working_days, times: List<ClockTime> = [] }
@@ -29,12 +30,19 @@ pub data Case is Json {
 
 pub fn Case.evidence(self, period: Span) -> Evidence {
   // Each suspect is known to be off whenever its device was, and whenever it was switched off.
-  claim every suspect in result.suspects { @knows_when_off(suspect) }
-  claim result.policy == @policy and result.history == @history
+  claim every suspect in result.suspects { @knows_when_on_and_off(suspect) }
+  claim @is_given_in_full(result, period.from, period.until)
 
   var suspects = List<Suspect>()
-  for device in @devices {
-    for source in device.sources {
+  for i, device in @devices {
+    invariant suspects.map(it => it.source) == @devices[..i].flat_map(it => it.sources)
+    invariant every it in suspects { @knows_when_on_and_off(it) and it.period == period }
+
+    for j, source in device.sources {
+      invariant suspects.map(it => it.source)
+        == @devices[..i].flat_map(it => it.sources) + device.sources[..j]
+      invariant every it in suspects { @knows_when_on_and_off(it) and it.period == period }
+
       suspects.push(Suspect(device, source, @off_for_tests(source.id), period))
     }
   }
@@ -43,9 +51,28 @@ pub fn Case.evidence(self, period: Span) -> Evidence {
   Evidence { policy: @policy, history: @history, suspects, sign_ins, tolerance: @tolerance }
 }
 
-pub spec fn Case.knows_when_off(self, suspect: Suspect) -> Bool {
+// The evidence has all that was entered, for the time `from..until`, and nothing else.
+pub spec fn Case.is_given_in_full(self, evidence: Evidence, from: Int, until: Int) -> Bool {
+  (evidence.policy, evidence.history, evidence.tolerance) == (@policy, @history, @tolerance)
+    and evidence.suspects.map(suspect => suspect.source)
+      == @devices.flat_map(device => device.sources)
+    and (every suspect in evidence.suspects {
+      @knows_when_on_and_off(suspect)
+        and suspect.period.from == from
+        and suspect.period.until == until
+    })
+    and every minute: Int {
+      evidence.sign_ins.count_of(minute)
+        == if from <= minute < until { @sign_ins.count_at(minute) } else { 0 }
+    }
+}
+
+pub spec fn Case.knows_when_on_and_off(self, suspect: Suspect) -> Bool {
   any device in @devices {
     device.sources.has(suspect.source)
+      and suspect.device_name == device.name
+      and suspect.schedule.usual == device.schedule.usual
+      and suspect.schedule.also_on == device.schedule.also_on
       and suspect.schedule.known_off
         == device.schedule.known_off + @off_for_tests(suspect.source.id)
   }
@@ -58,18 +85,52 @@ fn Case.off_for_tests(self, source: Int) -> List<Span> {
     }
   }
 
+  claim every span in result {
+    any off in @switch_offs {
+      off.source == source and span == Span { from: off.from, until: off.until else no_end }
+    }
+  }
+
   @switch_offs
     .filter(off => off.source == source)
     .map(off => Span { from: off.from, until: off.until else no_end })
 }
 
-fn SignIns.during(self, period: Span) -> List<Minute> {
+spec fn SignIns.count_at(self, minute: Int) -> Int {
+  if not habit_spec.is_one_of(@days, minute.floor_div(1440)) { return 0 }
+  @times.count(time => time == minute.floor_mod(1440))
+}
+
+fn SignIns.during(self, period: Span) -> TimesInOrder {
+  claim every minute: Int {
+    result.count_of(minute) == if period.has(minute) { @count_at(minute) } else { 0 }
+  }
+
   var minutes = List<Minute>()
-  for start in midnight(period.from)..period.until by day {
-    if @days.has(weekday(start)) { minutes.append(@times.map(time => start + time)) }
+  first_day = period.from.floor_div(day)
+  for today in first_day..period.until.floor_div(day) + 1 {
+    invariant every minute: Int {
+      minutes.count_of(minute)
+        == if first_day <= minute.floor_div(1440) < today { @count_at(minute) } else { 0 }
+    }
+
+    if @days.has(weekday(today * day)) { minutes.append(@on_day(today)) }
   }
 
   minutes.filter(minute => period.has(minute)).sorted()
+}
+
+fn SignIns.on_day(self, day_number: Int) -> List<Minute> {
+  claim every minute: Int {
+    result.count_of(minute)
+      == if minute.floor_div(1440) == day_number {
+        @times.count(time => time == minute.floor_mod(1440))
+      } else {
+        0
+      }
+  }
+
+  @times.map(time => day_number * day + time)
 }
 
 // Keeps just the sources that are at these positions in the list of suspects.
