@@ -1,6 +1,7 @@
 // The replay of one theory step by step, so that a person can check every count and reset.
+import ./blame_spec
 import ./minutes { Minute, Span }
-import ./policy { Account, Attempt }
+import ./policy { Account, Attempt, Failure }
 import ./replay_spec
 import ./theories { Evidence, Theory }
 
@@ -16,11 +17,21 @@ pub data Entry {
 }
 
 pub fn entries(evidence: Evidence, theory: Theory) -> List<Entry> {
+  claim every entry in result { is_fair(evidence, theory.members, entry) }
+
   theory.stretches.flat_map(stretch => entries_during(evidence, theory.members, stretch.span))
+}
+
+// No step shows a source trying while it was known to be off, even if the try wasn't counted.
+pub spec fn is_fair(evidence: Evidence, members: [Size], entry: Entry) -> Bool {
+  if entry.event is (:failed(suspect) | :ignored(suspect)) {
+    blame_spec.was_possible(evidence.suspects, members, Failure { at: entry.at, suspect })
+  }
 }
 
 fn entries_during(evidence: Evidence, members: [Size], span: Span) -> List<Entry> {
   proved require replay_spec.are_members(members)
+  claim every entry in result { is_fair(evidence, members, entry) }
 
   attempts = evidence.attempts(members, span)
   var account = Account(evidence.policy), ledger = List<Entry>(), next = 0

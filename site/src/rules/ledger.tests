@@ -41,7 +41,7 @@ test "the ledger locks just when the theory says that it does" (
   theory = evidence.judge([0, 1])
   var expected = List<Int>()
   for stretch in theory.stretches {
-    expected.extend(stretch.false_alarms)
+    expected.extend(stretch.false_alarms.map(alarm => alarm.at()))
     if stretch.explanation is some(explanation) { expected.push(explanation.at()) }
   }
 

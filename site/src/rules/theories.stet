@@ -36,8 +36,8 @@ pub data Stretch {
   span: Span,
   lockout_at: Minute?,
   explanation: Lock?,
-  // The replay also locked at these times, when the real account didn't.
-  false_alarms: List<Minute>,
+  // The replay also made these lockouts, and the real account didn't.
+  false_alarms: List<Lock>,
 }
 
 pub type Theory {
@@ -54,7 +54,7 @@ pub fn Evidence.attempts(self, members: [Size], span: Span) -> List<Attempt> {
   claim replay_spec.are_all(result, self, members, span.from, span.until)
   claim replay_spec.are_in_order(result)
   claim every attempt in result {
-    if attempt is :failure(failure) { blame_spec.was_possible(@suspects, failure) }
+    if attempt is :failure(failure) { blame_spec.was_possible(@suspects, members, failure) }
   }
 
   var attempts = within(@sign_ins, span).map(at => Attempt.sign_in(at))
@@ -117,7 +117,7 @@ pub fn Evidence.judge(self, members: List<Size>) -> Theory {
   }
 
   span = Span { from, until: max(from, @history.period().until) }
-  false_alarms = replay(@policy, @attempts(members, span)).map(lock => lock.at())
+  false_alarms = replay(@policy, @attempts(members, span))
   stretches.push(Stretch { span, lockout_at: none, explanation: none, false_alarms })
   never_locks = stretches.all(
     stretch => stretch.explanation is none and stretch.false_alarms.is_empty()
@@ -127,14 +127,14 @@ pub fn Evidence.judge(self, members: List<Size>) -> Theory {
 
 fn Evidence.replay_up_to(self, members: [Size], from: Minute, lockout_at: Minute) -> Stretch {
   proved require replay_spec.are_members(members)
-  claim blame_spec.is_fair_stretch(@suspects, result)
+  claim blame_spec.is_fair_stretch(@suspects, members, result)
 
   locks = replay(@policy, @attempts(members, Span { from, until: lockout_at + @tolerance + 1 }))
   candidates = locks.filter(lock => @could_explain(lock, lockout_at))
   explanation = copy candidates.min_by(lock => (lock.at() - lockout_at).abs())
   explained_at = explanation?.at()
   span = Span { from, until: max(from, max(lockout_at, explained_at else lockout_at) + 1) }
-  false_alarms = locks.map(lock => lock.at()).filter(at => span.has(at) and explained_at != at)
+  false_alarms = locks.filter(lock => span.has(lock.at()) and explained_at != lock.at())
   Stretch { span, lockout_at, explanation, false_alarms }
 }
 

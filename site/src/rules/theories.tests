@@ -8,7 +8,7 @@ fn lateness(theory: Theory) -> List<Int?> {
 }
 
 fn false_alarms(theory: Theory) -> List<Minute> {
-  theory.stretches.flat_map(stretch => stretch.false_alarms)
+  theory.stretches.flat_map(stretch => stretch.false_alarms.map(lock => lock.at()))
 }
 
 test "a lockout is explained up to the tolerance, and no further" {
@@ -71,4 +71,11 @@ test "within a minute, a sign-in comes first, and then each source's whole burst
     :failure(first),
     :failure(second),
   ]
+}
+
+test "a device that was known to be off raises no false alarm" {
+  var device = steady
+  device.schedule.known_off.push(between("04 09:35", "04 10:00"))
+  theory = evidence_of(history_of([], "04 12:00"), [device]).judge([0])
+  expect false_alarms(theory) == [jan("04 10:40")]
 }

@@ -120,7 +120,7 @@ view Count(theory: Theory, ledger: [Entry], window: Span) {
         }
       </svg>
       for at in theory.stretches.flat_map(
-        stretch => stretch.false_alarms.filter(it => window.has(it))
+        stretch => stretch.false_alarms.map(lock => lock.at()).filter(it => window.has(it))
       ) {
         <span
           class="cross"
