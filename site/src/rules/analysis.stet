@@ -4,9 +4,9 @@ import ./cases { Case, SwitchOff }
 import ./confirmation { Verdict, is_quiet_enough, verdict }
 import ./history { max_days }
 import ./minutes { Minute, Span, day, hour, week }
-import ./policy { replay }
 import ./ranking { rank, suggest }
 import ./theories { Evidence, Theory, replay_period }
+import ./theory_spec
 
 // A trial has no verdict if the suspect was switched back on, and there had been no lockout.
 pub data Trial { suspect: Size, switch_off: SwitchOff, verdict: Verdict? }
@@ -20,6 +20,13 @@ pub fn analyze(case: Case) -> Analysis {
     case.history.changed_at,
     case.history.checked_until + 241,
   )
+
+  // Every source is in the lineup, and each entry shows just what the policy makes of its attempts.
+  claim every suspect in 0..result.evidence.suspects.size {
+    any theory in result.ranking { theory.members == [suspect] }
+  }
+
+  claim every theory in result.ranking { theory_spec.is_replayed(result.evidence, theory) }
 
   // A device is never blamed for attempts made while it was known to be off.
   claim every theory in result.ranking { blame_spec.is_fair(result.evidence.suspects, theory) }
@@ -77,7 +84,7 @@ fn time_to_lock_twice(case: Case, members: [Size], from: Minute) -> Int {
 
   // Someone would have to unlock the account between the two.
   if evidence.policy.lock_minutes == 0 { evidence.policy.lock_minutes = hour }
-  locks = replay(evidence.policy, evidence.attempts(everyone, coming_week))
+  locks = evidence.locks(everyone, coming_week)
   second = locks.get(1) else return week
   min(second.at() + case.tolerance - from, week)
 }

@@ -13,7 +13,7 @@ pub spec fn was_possible(suspects: [Suspect], members: [Size], failure: Failure)
     and not was_off(suspects[failure.suspect], failure.at)
 }
 
-spec fn is_fair_lock(suspects: [Suspect], members: [Size], lock: Lock) -> Bool {
+pub spec fn is_fair_lock(suspects: [Suspect], members: [Size], lock: Lock) -> Bool {
   every failure in lock.blamed { was_possible(suspects, members, failure) }
 }
 
@@ -22,7 +22,7 @@ spec fn is_fair_lock(suspects: [Suspect], members: [Size], lock: Lock) -> Bool {
 pub spec fn ignores_no_alibi(suspects: [Suspect], blamed: [Failure], lockout_at: Int) -> Bool {
   every i, failure in blamed {
     if i == blamed.size - 1 or failure.at >= lockout_at {
-      not was_off(suspects[failure.suspect], lockout_at)
+      suspects.get(failure.suspect) is some(suspect) and not was_off(suspect, lockout_at)
     }
   }
 }

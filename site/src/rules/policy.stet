@@ -81,7 +81,11 @@ pub data Lock { blamed: List<Failure> } where blamed.size > 0
 
 pub fn Lock.last_straw(self) -> Failure { @blamed[@blamed.size - 1] }
 
-pub fn Lock.at(self) -> Minute { @last_straw().at }
+pub fn Lock.at(self) -> Minute {
+  claim @blamed.last()?.at == result
+
+  @last_straw().at
+}
 
 // Plays the attempts, in order, against an account that starts with no failures.
 pub fn replay(policy: Policy, attempts: [Attempt]) -> List<Lock> {

@@ -1,6 +1,7 @@
 // Puts the theories in order, and picks the suspect to switch off.
 import ./blame_spec
 import ./theories { Evidence, Theory }
+import ./theory_spec
 
 // The lockouts that it explains, in millionths of all the lockouts and false alarms.
 pub fn fit(theory: Theory) -> Int {
@@ -33,6 +34,10 @@ pub fn awake_count(evidence: Evidence, members: [Size]) -> Int {
 // Every suspect alone, and every pair that fits better than either of its halves, likeliest first.
 pub fn rank(evidence: Evidence) -> List<Theory> {
   claim every theory in result { blame_spec.is_fair(evidence.suspects, theory) }
+  claim every theory in result { theory_spec.is_replayed(evidence, theory) }
+  claim every suspect in 0..evidence.suspects.size {
+    any theory in result { theory.members == [suspect] }
+  }
 
   var theories = List<Theory>()
   for suspect in 0..evidence.suspects.size { theories.push(evidence.judge([suspect])) }

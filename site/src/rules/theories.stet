@@ -8,6 +8,7 @@ import ./minutes { Minute, Span }
 import ./policy { Attempt, Failure, Lock, Policy, replay }
 import ./replay_spec
 import ./suspects { Suspect }
+import ./theory_spec
 
 const max_tolerance = 240
 
@@ -98,15 +99,35 @@ fn within(times: [Minute], span: Span) -> [Minute] {
   later[..later.partition_point(at => at < span.until)]
 }
 
+// The lockouts that `members` would cause during `span`, starting from a count of zero.
+pub fn Evidence.locks(self, members: [Size], span: Span) -> List<Lock> {
+  proved require replay_spec.are_members(members)
+  claim theory_spec.are_the_locks(result, self, members, span.from, span.until)
+  claim every lock in result {
+    span.has(lock.at()) and blame_spec.is_fair_lock(@suspects, members, lock)
+  }
+
+  replay(@policy, @attempts(members, span))
+}
+
 // The count is known to be zero whenever the real account reopened, so the replay starts afresh
 // there. That keeps a small error on Monday from throwing off the rest of the week.
 pub fn Evidence.judge(self, members: List<Size>) -> Theory {
   proved require replay_spec.are_members(members)
   claim result.members == members
   claim blame_spec.is_fair(@suspects, result)
+  claim theory_spec.is_replayed(self, result)
 
   var stretches = List<Stretch>(), from = @history.changed_at
   for position, lockout in @history.lockouts {
+    invariant stretches.size == position and from == theory_spec.start_of(self, stretches, position)
+    invariant every i, done in stretches {
+      done.lockout_at == @history.lockouts[i].at
+        and done.span.from == theory_spec.start_of(self, stretches, i)
+    }
+
+    invariant every done in stretches { theory_spec.is_replayed_stretch(self, members, done) }
+
     stretch = @replay_up_to(members, from, lockout.at)
     from = stretch.span.until
     if not @history.lacks_unlock(position, @policy) {
@@ -116,26 +137,42 @@ pub fn Evidence.judge(self, members: List<Size>) -> Theory {
     stretches.push(stretch)
   }
 
-  span = Span { from, until: max(from, @history.period().until) }
-  false_alarms = replay(@policy, @attempts(members, span))
-  stretches.push(Stretch { span, lockout_at: none, explanation: none, false_alarms })
+  stretches.push(@replay_the_rest(members, from))
   never_locks = stretches.all(
     stretch => stretch.explanation is none and stretch.false_alarms.is_empty()
-  ) and replay(@policy, @attempts(members, replay_period(@history))).is_empty()
+  ) and @locks(members, replay_period(@history)).is_empty()
   Theory { members, stretches, never_locks }
 }
 
 fn Evidence.replay_up_to(self, members: [Size], from: Minute, lockout_at: Minute) -> Stretch {
   proved require replay_spec.are_members(members)
   claim blame_spec.is_fair_stretch(@suspects, members, result)
+  claim theory_spec.is_replayed_stretch(self, members, result)
+  claim result.span.from == from and result.lockout_at == lockout_at
 
-  locks = replay(@policy, @attempts(members, Span { from, until: lockout_at + @tolerance + 1 }))
+  locks = @locks(members, Span { from, until: lockout_at + @tolerance + 1 })
   candidates = locks.filter(lock => @could_explain(lock, lockout_at))
   explanation = copy candidates.min_by(lock => (lock.at() - lockout_at).abs())
   explained_at = explanation?.at()
   span = Span { from, until: max(from, max(lockout_at, explained_at else lockout_at) + 1) }
   false_alarms = locks.filter(lock => span.has(lock.at()) and explained_at != lock.at())
   Stretch { span, lockout_at, explanation, false_alarms }
+}
+
+fn Evidence.replay_the_rest(self, members: [Size], from: Minute) -> Stretch {
+  proved require replay_spec.are_members(members)
+  claim blame_spec.is_fair_stretch(@suspects, members, result)
+  claim theory_spec.is_replayed_stretch(self, members, result)
+  claim result.span.from == from and result.lockout_at is none
+
+  until = @history.period().until
+  false_alarms = @locks(members, Span { from, until })
+  Stretch {
+    span: Span { from, until: max(from, until) },
+    lockout_at: none,
+    explanation: none,
+    false_alarms,
+  }
 }
 
 // The tolerance must not carry the blame across a time when a suspect was known to be off. So the
