@@ -1,7 +1,9 @@
 // Nobody knows just how often an app retries, so this looks for a habit that would fit better.
-import ./devices { Habit, Interval, Tries }
+import ./blame_spec
+import ./devices { Habit, Interval, Source, Tries }
 import ./ranking { fit }
 import ./theories { Evidence, Theory }
+import ./theory_spec
 
 const common_tries: List<Tries> = [1, 2, 3, 5, 10]
 const common_intervals: List<Interval?> = [none, 240, 120, 60, 45, 30, 20, 15, 10, 5]
@@ -10,6 +12,11 @@ pub data Guess { key suspect: Size, habit: Habit, theory: Theory }
 
 // Each suspect's best common habit, if that would beat `likeliest` alone. The best comes first.
 pub fn better_habits(evidence: Evidence, likeliest: Theory) -> List<Guess> {
+  // An offer blames only its own suspect, and never for a time when that was known to be off.
+  claim every guess in result { is_fair(evidence, guess) }
+  claim every guess in result { is_replayed(evidence, guess) }
+  claim every guess in result { fit(guess.theory) > fit(likeliest) }
+
   var guesses = List<Guess>()
   for suspect in 0..evidence.suspects.size {
     if best_habit(evidence, suspect, fit(likeliest)) is some(guess) { guesses.push(guess) }
@@ -20,10 +27,17 @@ pub fn better_habits(evidence: Evidence, likeliest: Theory) -> List<Guess> {
 
 // The mildest habits are tried first, so they win a tie.
 fn best_habit(evidence: Evidence, suspect: Size, fit_to_beat: Int) -> Guess? {
+  claim if result is some(guess) { is_fair(evidence, guess) and is_replayed(evidence, guess) }
+  claim if result is some(guess) { fit(guess.theory) > fit_to_beat }
+
   var supposed = copy evidence, best_fit = fit_to_beat
   var best: Guess? = none
   for tries in common_tries {
+    invariant differs_only_in(supposed, evidence, suspect)
+
     for interval in common_intervals {
+      invariant differs_only_in(supposed, evidence, suspect)
+
       habit = Habit { tries, interval }
       supposed.suspects[suspect] = evidence.suspects[suspect].with_habit(habit)
       theory = supposed.judge([suspect])
@@ -34,4 +48,33 @@ fn best_habit(evidence: Evidence, suspect: Size, fit_to_beat: Int) -> Guess? {
   }
 
   best
+}
+
+pub spec fn is_fair(evidence: Evidence, guess: Guess) -> Bool {
+  guess.theory.members == [guess.suspect] and blame_spec.is_fair(evidence.suspects, guess.theory)
+}
+
+// Its score comes from a replay with the habit that it offers, and with all else as it was entered.
+pub spec fn is_replayed(evidence: Evidence, guess: Guess) -> Bool {
+  any supposed: Evidence {
+    differs_only_in(supposed, evidence, guess.suspect)
+      and supposed.suspects.get(guess.suspect)?.source.habit == guess.habit
+      and theory_spec.is_replayed(supposed, guess.theory)
+  }
+}
+
+// They're the same, apart from the habit of the suspect at `position`.
+spec fn differs_only_in(supposed: Evidence, evidence: Evidence, position: Size) -> Bool {
+  Evidence { ..supposed, suspects: evidence.suspects } == evidence
+    and supposed.suspects.size == evidence.suspects.size
+    and every i, entered in evidence.suspects {
+      other = supposed.suspects[i]
+      if i != position {
+        other == entered
+      } else {
+        other.schedule == entered.schedule
+          and other.period == entered.period
+          and Source { ..other.source, habit: entered.source.habit } == entered.source
+      }
+    }
 }

@@ -1,0 +1,44 @@
+import ./analysis { analyze }
+import ./cases { Case, SwitchOff }
+import ./fixtures { between, gadget, history_of, jan, weekdays }
+
+// Neither locks the account as entered. With five tries, the first would on Monday, and the second
+// on Monday and Tuesday.
+const too_mild = Case {
+  id: 1,
+  history: history_of(["04 09:05", "04 14:00", "05 09:05"], "05 12:00"),
+  devices: [
+    gadget(7, weekdays("14:00", "14:03"), 1, none),
+    gadget(8, weekdays("09:00", "09:03"), 1, none),
+  ],
+}
+
+fn offers(case: Case) -> List<Guess> {
+  analysis = analyze(case)
+  better_habits(analysis.evidence, analysis.ranking[0])
+}
+
+test "each source gets the mildest habit that fits best, and the best offer is first" {
+  five_on_waking = Habit { tries: 5, interval: none }
+  expect offers(too_mild).map(guess => (guess.suspect, guess.habit, guess.theory.explained_count()))
+    == [(1, five_on_waking, 2), (0, five_on_waking, 1)]
+}
+
+test "taking an offer gives just the replay that it promised" {
+  (place, source) = each((0, 8), (1, 7))
+  guess = offers(too_mild)[place]
+  var case = too_mild
+  case.set_habit(source, guess.habit)
+  expect analyze(case).ranking[0] == guess.theory
+}
+
+test "no habit is offered for a source that was off at its lockouts, even within the tolerance" {
+  var case = too_mild
+  if each(true, false) {
+    case.devices[1].schedule.known_off.push(between("04 09:03", "06 00:00"))
+  } else {
+    case.switch_offs.push(SwitchOff { source: 8, from: jan("04 09:03") })
+  }
+
+  expect offers(case).map(guess => guess.suspect) == [0]
+}
