@@ -21,6 +21,20 @@ pub fn add_lockouts(
   order: DateOrder,
   now: Minute,
 ) -> List<(Text, Text)> {
+  // Pasting loses no lockout, and adds none but the times that were read.
+  claim every lockout in old case.history.lockouts { case.history.lockouts.has(lockout) }
+  claim every lockout in case.history.lockouts {
+    (old case.history.lockouts).has(lockout)
+      or any line in pasted.lines() { find_time(line, order) == lockout.at }
+  }
+
+  // No line is dropped without a word.
+  claim every line in pasted.lines() {
+    line.is_blank()
+      or result.any(entry => entry.0 == line)
+      or any lockout in case.history.lockouts { find_time(line, order) == lockout.at }
+  }
+
   var skipped = List<(Text, Text)>()
   for line in pasted.lines() {
     if line.is_blank() { continue }
