@@ -35,6 +35,12 @@ pub fn analyze(case: Case) -> Analysis {
   // A quiet spell shorter than the usual gap never confirms a fix.
   claim every trial in result.trials { is_justified(case, trial.switch_off, trial.verdict) }
 
+  // A verdict is about a switch-off that was entered, and names the source that was switched off.
+  claim every trial in result.trials {
+    case.switch_offs.has(trial.switch_off)
+      and result.evidence.suspects.get(trial.suspect)?.source.id == trial.switch_off.source
+  }
+
   evidence = case.evidence(replay_period(case.history))
   ranking = rank(evidence)
   trials = case.switch_offs.filter_map(switch_off => {

@@ -114,7 +114,28 @@ pub fn History.gaps(self) -> List<Int> {
 // The usual gap is the median, or the longer of the two in the middle.
 pub fn History.usual_gap(self) -> Int? {
   claim (result is none) == (@lockouts.size < 2)
+  claim if result is some(usual) { is_median(usual, @gaps()) }
 
   gaps = @gaps().sorted()
+  proof middle_is_median(gaps)
   gaps.get(gaps.size / 2)
+}
+
+// At most half of the gaps are shorter, and more than half are no longer.
+pub spec fn is_median(usual: Int, gaps: [Int]) -> Bool {
+  gaps.count(gap => gap < usual) <= gaps.size / 2 < gaps.count(gap => gap <= usual)
+}
+
+proof fn middle_is_median(gaps: [Int]) {
+  require gaps.sorted((a, b) => a < b)
+  claim if gaps.size > 0 { is_median(gaps[gaps.size / 2], gaps) }
+
+  if gaps.size > 0 {
+    half = gaps.size / 2
+    middle = gaps[half]
+    count_join(gaps[..half], gaps[half..], gap => gap < middle)
+    count_join(gaps[..half + 1], gaps[half + 1..], gap => gap <= middle)
+    prove gaps[half..].count(gap => gap < middle) == 0
+    prove gaps[..half + 1].count(gap => gap <= middle) == half + 1
+  }
 }
