@@ -1,0 +1,106 @@
+// The proofs tie the code to its specs. This checks both against an office that's played out a
+// minute at a time, with countdowns, and shares nothing with them.
+import ./analysis { analyze }
+import ./cases { Case, SignIns }
+import ./devices { Device, Hours }
+import ./fixtures { gadget, jan }
+import ./history { History }
+import ./minutes { Span, every_day }
+import ./policy { Policy }
+
+// Times are in steps of five minutes or whole hours, so that they often tie.
+type Hour = Int where 0 <= it < 24
+type Few = Int where 1 <= it <= 6
+type Steps = Int where 1 <= it <= 20
+
+// It's on for the same hours each day, apart from a spell on Tuesday.
+data Gadget { wakes: Hour, asleep_for: Hour, off_at: Hour, off_for: Few, tries: Few, pause: Steps? }
+data Office { limit: Few, reset: Steps, lock: Steps, signs_in: Hour }
+
+const changed_at = jan("04 08:00")
+const tuesday = jan("05 00:00")
+const checked_until = jan("06 12:00")
+
+fn Gadget.off_spell(self) -> Span {
+  Span { from: tuesday + @off_at * 60, until: tuesday + (@off_at + @off_for) * 60 }
+}
+
+fn Gadget.as_entered(self, id: Int) -> Device {
+  hours = Hours { days: every_day, from: @wakes * 60, until: (@wakes + 24 - @asleep_for) % 24 * 60 }
+  var device = gadget(id, hours, @tries, if @pause is some(steps) { steps * 5 } else { none })
+  device.schedule.known_off.push(@off_spell())
+  device
+}
+
+fn Gadget.burst_times(self) -> Set<Int> {
+  off = @off_spell()
+  var times = Set<Int>(), countdown = 0
+  for now in jan("04 00:00") - 7 * 1440..=checked_until {
+    if (now / 60 - @wakes) % 24 >= 24 - @asleep_for or off.from <= now < off.until {
+      countdown = 0
+      continue
+    }
+
+    if countdown == 0 {
+      times.add(now)
+      countdown = (@pause else 1_000_000) * 5
+    }
+
+    countdown -= 1
+  }
+
+  times
+}
+
+fn Office.play(self, culprits: [Gadget]) -> History {
+  bursts = culprits.map(culprit => culprit.burst_times())
+  var history = History(changed_at), count = 0, reset_timer = 0, lock_timer = 0
+  for now in changed_at..=checked_until {
+    reset_timer -= 1
+    lock_timer -= 1
+    if lock_timer > 0 { continue }
+    if reset_timer == 0 or now % 1440 == @signs_in * 60 { count = 0 }
+    for i, culprit in culprits {
+      if not bursts[i].has(now) { continue }
+      count += culprit.tries
+      reset_timer = @reset * 5
+    }
+
+    if count >= @limit {
+      history.add(now)
+      count = 0
+      lock_timer = @lock * 5
+    }
+  }
+
+  history.set_checked_until(checked_until)
+  history
+}
+
+test "the real culprits fit to the minute, and nothing that fits worse is named first" (
+  office: Office,
+  first: Gadget,
+  bystander: Gadget,
+  second: Gadget,
+  is_pair: Bool,
+) {
+  culprits: List<Gadget> = if is_pair { [first, second] } else { [first] }
+  history = office.play(culprits)
+  analysis = analyze(Case {
+    id: 1,
+    history,
+    policy: Policy {
+      limit: office.limit,
+      reset_minutes: office.reset * 5,
+      lock_minutes: office.lock * 5,
+    },
+    sign_ins: SignIns { times: [office.signs_in * 60] },
+    devices: [first.as_entered(1), bystander.as_entered(2), second.as_entered(3)],
+  })
+
+  truth = analysis.evidence.judge(if is_pair { [0, 2] } else { [0] })
+  expect truth.stretches.count(stretch => stretch.minutes_late() == 0) == history.lockouts.size
+  expect truth.false_alarm_count() == 0
+  best = analysis.ranking[0]
+  expect (best.explained_count(), best.false_alarm_count()) == (history.lockouts.size, 0)
+}
