@@ -1,5 +1,7 @@
+import ./devices { Hours }
 import ./example { example_case }
 import ./fixtures { around_the_clock, between, gadget, history_of, jan, weekdays }
+import ./policy { Policy }
 
 const dana = example_case(1, jan("04 00:00"))
 const mapped_drive = 2
@@ -63,4 +65,36 @@ test "the wait keeps the replay's rhythm for a device that never sleeps" {
   // It would have locked the account at 11:00 and 18:00, and the tolerance is 15 minutes.
   some(:waiting(wait)) = analysis.trials[0].verdict else panic("not waiting")
   expect wait.from + wait.replayed == jan("05 18:15")
+}
+
+// This locks the account at 09:00 on each of `days`, and is switched off on Tuesday the 12th at
+// noon.
+fn replayed_wait(days: List<Int>, policy: Policy) -> Int? {
+  var history = history_of(["05 09:00", "12 09:00"], "12 12:00")
+  history.set_unlock(jan("12 09:00"), jan("12 09:10"))
+  analysis = analyze(Case {
+    id: 1,
+    history,
+    policy,
+    devices: [gadget(1, Hours { days, from: 9 * hour, until: 10 * hour }, 5, none)],
+    switch_offs: [SwitchOff { source: 1, from: jan("12 12:00") }],
+  })
+
+  :waiting(wait) = (try analysis.trials[0].verdict) else return none
+  wait.replayed
+}
+
+test "the wait allows for two more lockouts, even where a lock has to be ended by hand" {
+  expect replayed_wait([1, 2, 3], Policy { lock_minutes: each(0, 30) }) == 45 * hour + 15
+}
+
+test "a source that wouldn't lock twice in a week is given the whole week" {
+  expect replayed_wait([1], Policy {}) == week
+}
+
+test "a lockout during a test still counts once the source is back on" {
+  var case = with_drive_off("07 17:30")
+  case.history.add(jan("07 17:59"))
+  case.switch_offs[0].until = jan("07 18:00")
+  expect analyze(case).trials[0].verdict == some(:locked_again(jan("07 17:59")))
 }

@@ -25,6 +25,9 @@ test "a time that's doubtful, or in another zone, isn't read" {
     "1/5/27 13:07",
     "1/5/2027 13:07 PM",
     "2027-01-05 24:00",
+    "PC11/5/2027 13:07",
+    "2027-01-05 10.25ms",
+    "2027-01-05 13:07, dana, -0500",
     "2027-01-05T13:07:00Z",
     "2027-01-05T13:07:00+02:00",
     "2027-01-05 13:07 UTC",
