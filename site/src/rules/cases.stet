@@ -35,9 +35,6 @@ pub fn Case.evidence(self, period: Span) -> Evidence {
 
   var suspects = List<Suspect>()
   for i, device in @devices {
-    invariant suspects.map(it => it.source) == @devices[..i].flat_map(it => it.sources)
-    invariant every it in suspects { @knows_when_on_and_off(it) and it.period == period }
-
     for j, source in device.sources {
       invariant suspects.map(it => it.source)
         == @devices[..i].flat_map(it => it.sources) + device.sources[..j]

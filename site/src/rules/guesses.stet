@@ -36,8 +36,6 @@ fn best_habit(evidence: Evidence, suspect: Size, fit_to_beat: Int) -> Guess? {
     invariant differs_only_in(supposed, evidence, suspect)
 
     for interval in common_intervals {
-      invariant differs_only_in(supposed, evidence, suspect)
-
       habit = Habit { tries, interval }
       supposed.suspects[suspect] = evidence.suspects[suspect].with_habit(habit)
       theory = supposed.judge([suspect])

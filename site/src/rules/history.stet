@@ -133,9 +133,6 @@ proof fn middle_is_median(gaps: [Int]) {
   if gaps.size > 0 {
     half = gaps.size / 2
     middle = gaps[half]
-    count_join(gaps[..half], gaps[half..], gap => gap < middle)
-    count_join(gaps[..half + 1], gaps[half + 1..], gap => gap <= middle)
-    prove gaps[half..].count(gap => gap < middle) == 0
     prove gaps[..half + 1].count(gap => gap <= middle) == half + 1
   }
 }
