@@ -1,7 +1,7 @@
 // Splits a line of a log into words, keeping what stood between them.
 
-// A word is a run of letters, in capitals, or a number with its inner marks, such as 10.0.0.7.
-// `gap` is the spaces and punctuation before it.
+// A word is a run of A to Z, in capitals, or a number with its inner marks, such as 10.0.0.7.
+// `gap` is all else that came since the word before.
 pub data Word { gap: Text, text: Text }
 
 pub fn words_of(line: Str) -> List<Word> {

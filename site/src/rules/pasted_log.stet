@@ -14,6 +14,11 @@ const zone_names: List<Text> = [
   "NZDT",
 ]
 
+// AM and PM in Chinese, Japanese, Korean, Greek and Arabic.
+const foreign_halves: List<Text> = [
+  "上午", "下午", "午前", "午後", "오전", "오후", "πμ", "μμ", "ص", "م",
+]
+
 // Adds a lockout for each line that it can, and returns the rest, each with the reason.
 pub fn add_lockouts(
   edit case: Case,
@@ -51,7 +56,7 @@ pub fn add_lockouts(
 // Nothing says which of two different times is the lockout, so all those on the line have to agree.
 fn find_time(line: Str, order: DateOrder) -> Minute? {
   words = words_of(line)
-  if words.any(word => marks_a_zone(word)) { return none }
+  if words.any(word => marks_a_zone(word)) or has_foreign_half(line) { return none }
   times = times_in(words, order)
   first = try times.first()
   if times.all(other => other == first) { first } else { none }
@@ -68,7 +73,9 @@ fn times_in(words: [Word], order: DateOrder) -> List<Minute?> {
   var times = List<Minute?>()
   for i, word in words {
     digits = clock_digits(word.text)
-    if date_at_end(words[..i], order) is some(date) {
+
+    // A word in another script between the date and the time may say which half of the day it is.
+    if word.gap.bytes.all(byte => byte < 128) and date_at_end(words[..i], order) is some(date) {
       if digits is none and not word.text.has(':') { continue }
       times.push(read_clock(word.text, words[i + 1..]).map(clock => on_date(date, clock)))
     } else if digits is not none and word.text.has(':') {
@@ -143,6 +150,18 @@ fn read_clock(word: Str, following: [Word]) -> ClockTime? {
 fn from_twelve_hours(hours: Int, minutes: Int, is_pm: Bool) -> ClockTime? {
   if hours < 1 or hours > 12 { return none }
   (hours % 12 + if is_pm { 12 } else { 0 }) * hour + minutes
+}
+
+// These aren't read, and without them the time could be twelve hours out.
+fn has_foreign_half(line: Str) -> Bool {
+  var foreign = ""
+  for char in line.replace(".", "").chars {
+    foreign.push_char(
+      if char is ('\u{0}'..='\u{a0}' | '\u{2000}'..='\u{206f}') { ' ' } else { char }
+    )
+  }
+
+  foreign.split(' ').list().any(word => foreign_halves.has(word))
 }
 
 // A time in some zone may be hours away from the office's clock, so it isn't read. These words

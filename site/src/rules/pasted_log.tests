@@ -65,6 +65,19 @@ test "where AM or PM may be something else, the time is read only if that doesn'
   expect find_time("2027-01-05 13:07{rest}", :month_first) == jan("05 13:07")
 }
 
+test "a time with another language's AM or PM isn't taken for a 24-hour one" {
+  clock = each(
+    "下午 1:07",
+    "下午1:07",
+    "오후 1:07",
+    "अपराह्न 1:07",
+    "1:07 午後",
+    "1:07 μ.μ.,dana",
+    "1:07 م\t4740",
+  )
+  expect find_time("2027/1/5 {clock}", :day_first) is none
+}
+
 test "a zone is noticed in brackets, by its initials, and in a field's name" {
   line = each(
     "1/5/2027 1:07 PM (UTC)",
