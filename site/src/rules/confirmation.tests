@@ -34,3 +34,9 @@ test "no quiet spell confirms anything after a single lockout, or on a locked ac
   history = history_of(["04 09:00", "04 10:00"], "31 00:00")
   expect verdict(history, Policy { lock_minutes: 0 }, jan("04 11:00"), _ => 0) == :still_locked
 }
+
+test "an account that had to be unlocked by hand wasn't quiet until then, whatever the policy" {
+  var history = history_of(["04 09:00", "04 11:00"], "05 09:01")
+  history.set_unlock(jan("04 11:00"), jan("05 09:00"))
+  expect due(verdict(history, Policy {}, jan("04 12:00"), _ => 0)) == jan("05 13:00")
+}
