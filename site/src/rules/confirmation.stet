@@ -79,7 +79,7 @@ spec fn was_quiet_for(history: History, policy: Policy, off_at: Minute, length: 
   last = history.lockouts.last() else return false
   was_unlocked = last.unlocked_at is some(at) and at <= start
   had_run_out = policy.lock_minutes > 0 and last.at + policy.lock_minutes <= start
-  off_at <= start
-    and (was_unlocked or had_run_out)
-    and every lockout in history.lockouts { lockout.at <= start }
+  off_at <= start and (was_unlocked or had_run_out) and every lockout in history.lockouts {
+    lockout.at <= start and if lockout.unlocked_at is some(unlock) { unlock <= start }
+  }
 }
