@@ -60,7 +60,11 @@ pub fn verdict(
   usual_gap = history.usual_gap() else return :no_usual_gap
   longest_gap = history.gaps().max() else return :no_usual_gap
   last = history.lockouts[history.lockouts.size - 1]
-  from = max(off_at, last.reopened_at(policy) else return :still_locked)
+  reopened_at = last.reopened_at(policy) else return :still_locked
+
+  // An account that someone had to unlock was locked until then, whatever the policy says.
+  last_unlock = history.lockouts.map(lockout => lockout.unlocked_at else lockout.at).max()
+  from = max(off_at, max(reopened_at, last_unlock else reopened_at))
   quiet = max(history.checked_until - from, 0)
   wait = Wait { from, quiet, usual_gap, longest_gap, replayed: replayed_wait(from) }
   if quiet >= wait.needed() { :confirmed(wait) } else { :waiting(wait) }
