@@ -98,3 +98,21 @@ test "a lockout during a test still counts once the source is back on" {
   case.switch_offs[0].until = jan("07 18:00")
   expect analyze(case).trials[0].verdict == some(:locked_again(jan("07 17:59")))
 }
+
+test "the wait starts again when another source comes back on" {
+  analysis = analyze(Case {
+    id: 1,
+    history: history_of(["04 09:00", "04 10:00", "04 11:00", "04 12:00", "04 14:00"], "04 19:01"),
+    devices: [
+      gadget(1, weekdays("09:00", "23:00"), 5, 120),
+      gadget(2, weekdays("10:00", "23:00"), 5, 120),
+    ],
+    switch_offs: [
+      SwitchOff { source: 1, from: jan("04 12:30"), until: jan("04 19:00") },
+      SwitchOff { source: 2, from: jan("04 14:30") },
+    ],
+  })
+
+  some(:waiting(wait)) = analysis.trials[1].verdict else panic("not waiting")
+  expect (wait.from, wait.quiet) == (jan("04 19:00"), 1)
+}
