@@ -51,9 +51,14 @@ pub fn analyze(case: Case) -> Analysis {
   Analysis { evidence, ranking, trials }
 }
 
+// The quiet counts only while the suspect was off, and all that's now back on was on.
 pub spec fn is_justified(case: Case, switch_off: SwitchOff, found: Verdict?) -> Bool {
-  found is not some(:confirmed(_))
-    or (switch_off.until is none and is_quiet_enough(case.history, case.policy, switch_off.from))
+  if found is not some(:confirmed(_)) { return true }
+  switch_off.until is none
+    and is_quiet_enough(case.history, case.policy, switch_off.from)
+    and every other in case.switch_offs {
+      if other.until is some(back_on) { is_quiet_enough(case.history, case.policy, back_on) }
+    }
 }
 
 // This also forecasts the wait for a switch-off that isn't in the case yet.
