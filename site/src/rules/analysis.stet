@@ -77,6 +77,7 @@ pub fn judge_trial(
     case.policy,
     switch_off.from,
     from => time_to_lock_twice(left_on, members, from),
+    others_back_on: case.switch_offs.filter_map(other => other.until),
   )
   back_on = switch_off.until else return found
   if found is :locked_again(at) and at < back_on { found } else { none }

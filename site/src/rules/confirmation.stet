@@ -4,7 +4,8 @@ import ./minutes { Minute, hour }
 import ./policy { Policy }
 
 pub data Wait {
-  // The quiet spell begins once the suspect is off and the account is open.
+  // The quiet spell begins once the suspect is off and the account is open. It begins again if
+  // another source comes back on, since that one's being off may have been what kept it quiet.
   from: Minute,
   // The minutes of it that have been checked.
   quiet: Int,
@@ -36,6 +37,7 @@ pub fn verdict(
   policy: Policy,
   off_at: Minute,
   replayed_wait: fn(Minute) -> Int,
+  others_back_on: [Minute] = [],
 ) -> Verdict {
   // A quiet spell shorter than the usual gap never confirms a fix.
   claim if result is :confirmed(_) {
@@ -46,6 +48,10 @@ pub fn verdict(
   // on.
   claim if result is :confirmed(_) {
     every gap in history.gaps() { was_quiet_for(history, policy, off_at, gap + 60) }
+  }
+
+  claim if result is :confirmed(_) {
+    every back_on in others_back_on { is_quiet_enough(history, policy, back_on) }
   }
 
   // It's confirmed just when the log has been checked up to the time that the page announced.
@@ -64,7 +70,8 @@ pub fn verdict(
 
   // An account that someone had to unlock was locked until then, whatever the policy says.
   last_unlock = history.lockouts.map(lockout => lockout.unlocked_at else lockout.at).max()
-  from = max(off_at, max(reopened_at, last_unlock else reopened_at))
+  open_from = max(reopened_at, last_unlock else reopened_at)
+  from = max(open_from, max(off_at, others_back_on.max() else off_at))
   quiet = max(history.checked_until - from, 0)
   wait = Wait { from, quiet, usual_gap, longest_gap, replayed: replayed_wait(from) }
   if quiet >= wait.needed() { :confirmed(wait) } else { :waiting(wait) }
