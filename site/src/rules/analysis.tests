@@ -116,3 +116,20 @@ test "the wait starts again when another source comes back on" {
   some(:waiting(wait)) = analysis.trials[1].verdict else panic("not waiting")
   expect (wait.from, wait.quiet) == (jan("04 19:00"), 1)
 }
+
+test "a wait isn't put back when the quiet clears the suspect's partner" {
+  var case = Case {
+    id: 1,
+    history: history_of(["04 09:00", "04 10:00", "04 11:00", "04 12:00"], "04 12:30"),
+    devices: [
+      gadget(1, weekdays("09:00", "11:30"), 5, 60),
+      gadget(2, weekdays("12:00", "23:00"), 5, 60),
+    ],
+    switch_offs: [SwitchOff { source: 1, from: jan("04 12:30") }],
+  }
+
+  // The suspect is asleep until the morning, when it would lock the account at 09:00 and 10:00.
+  case.history.set_checked_until(jan(each("04 12:30", "04 14:30", "05 10:14")))
+  some(:waiting(wait)) = analyze(case).trials[0].verdict else panic("not waiting")
+  expect wait.due() == jan("05 10:15")
+}
