@@ -1,7 +1,7 @@
 // The proofs tie the code to its specs. This checks both against an office that's played out a
 // minute at a time, with countdowns, and shares nothing with them.
 import ./analysis { analyze }
-import ./cases { Case, SignIns }
+import ./cases { Case, SignIns, SwitchOff }
 import ./devices { Device, Hours }
 import ./fixtures { gadget, jan }
 import ./history { History }
@@ -32,10 +32,10 @@ fn Gadget.as_entered(self, id: Int) -> Device {
   device
 }
 
-fn Gadget.burst_times(self) -> Set<Int> {
+fn Gadget.burst_times(self, until: Int) -> Set<Int> {
   off = @off_spell()
   var times = Set<Int>(), countdown = 0
-  for now in jan("04 00:00") - 7 * 1440..=checked_until {
+  for now in jan("04 00:00") - 7 * 1440..=until {
     if (now / 60 - @wakes) % 24 >= 24 - @asleep_for or off.from <= now < off.until {
       countdown = 0
       continue
@@ -52,10 +52,10 @@ fn Gadget.burst_times(self) -> Set<Int> {
   times
 }
 
-fn Office.play(self, culprits: [Gadget]) -> History {
-  bursts = culprits.map(culprit => culprit.burst_times())
+fn Office.play(self, culprits: [Gadget], until: Int = checked_until) -> History {
+  bursts = culprits.map(culprit => culprit.burst_times(until))
   var history = History(changed_at), count = 0, reset_timer = 0, lock_timer = 0
-  for now in changed_at..=checked_until {
+  for now in changed_at..=until {
     reset_timer -= 1
     lock_timer -= 1
     if lock_timer > 0 { continue }
@@ -73,8 +73,18 @@ fn Office.play(self, culprits: [Gadget]) -> History {
     }
   }
 
-  history.set_checked_until(checked_until)
+  history.set_checked_until(until)
   history
+}
+
+fn Office.as_entered(self, history: History, gadgets: [Gadget]) -> Case {
+  Case {
+    id: 1,
+    history,
+    policy: Policy { limit: @limit, reset_minutes: @reset * 5, lock_minutes: @lock * 5 },
+    sign_ins: SignIns { days: every_day, times: [@signs_in * 60] },
+    devices: List.filled_by(gadgets.size, i => gadgets[i].as_entered(i + 1)),
+  }
 }
 
 test "the real culprits fit to the minute, and nothing that fits worse is named first" (
@@ -86,21 +96,26 @@ test "the real culprits fit to the minute, and nothing that fits worse is named 
 ) {
   culprits: List<Gadget> = if is_pair { [first, second] } else { [first] }
   history = office.play(culprits)
-  analysis = analyze(Case {
-    id: 1,
-    history,
-    policy: Policy {
-      limit: office.limit,
-      reset_minutes: office.reset * 5,
-      lock_minutes: office.lock * 5,
-    },
-    sign_ins: SignIns { times: [office.signs_in * 60] },
-    devices: [first.as_entered(1), bystander.as_entered(2), second.as_entered(3)],
-  })
-
+  analysis = analyze(office.as_entered(history, [first, bystander, second]))
   truth = analysis.evidence.judge(if is_pair { [0, 2] } else { [0] })
   expect truth.stretches.count(stretch => stretch.minutes_late() == 0) == history.lockouts.size
   expect truth.false_alarm_count() == 0
   best = analysis.ranking[0]
   expect (best.explained_count(), best.false_alarm_count()) == (history.lockouts.size, 0)
+}
+
+test "a quiet wait ends at just the time that was first given" (
+  office: Office,
+  first: Gadget,
+  second: Gadget,
+  hours_in: Hour,
+) {
+  called_at = changed_at + hours_in * 60
+  var case = office.as_entered(office.play([first, second], until: called_at), [first, second])
+  case.switch_offs.push(SwitchOff { source: 1, from: called_at + 1 })
+  some(:waiting(wait)) = analyze(case).trials[0].verdict else return
+  case.history.set_checked_until(wait.due() - 1)
+  expect analyze(case).trials[0].verdict is some(:waiting(_))
+  case.history.set_checked_until(wait.due())
+  expect analyze(case).trials[0].verdict is some(:confirmed(_))
 }
