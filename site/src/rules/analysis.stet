@@ -2,16 +2,20 @@
 import ./blame_spec
 import ./cases { Case, SwitchOff }
 import ./confirmation { Verdict, is_quiet_enough, verdict }
-import ./history { max_days }
-import ./minutes { Minute, Span, day, hour, week }
-import ./ranking { rank, suggest }
+import ./forecast { Contender, contenders_among, time_to_lock_twice }
+import ./ranking { all_theories, rank, suggest }
 import ./theories { Evidence, Theory, replay_period }
 import ./theory_spec
 
 // A trial has no verdict if the suspect was switched back on, and there had been no lockout.
 pub data Trial { suspect: Size, switch_off: SwitchOff, verdict: Verdict? }
 
-pub data Analysis { evidence: Evidence, ranking: List<Theory>, trials: List<Trial> }
+pub data Analysis {
+  evidence: Evidence,
+  ranking: List<Theory>,
+  contenders: List<Contender>,
+  trials: List<Trial>,
+}
 
 pub fn analyze(case: Case) -> Analysis {
   // The replay works from all that was entered, up to 240 minutes past the end of the history.
@@ -42,13 +46,15 @@ pub fn analyze(case: Case) -> Analysis {
   }
 
   evidence = case.evidence(replay_period(case.history))
-  ranking = rank(evidence)
+  theories = all_theories(evidence)
+  ranking = rank(evidence, theories)
+  contenders = contenders_among(theories)
   trials = case.switch_offs.filter_map(switch_off => {
     suspect = try evidence.suspects.find_where(it => it.source.id == switch_off.source)
-    Trial { suspect, switch_off, verdict: judge_trial(case, ranking, suspect, switch_off) }
+    Trial { suspect, switch_off, verdict: judge_trial(case, contenders, suspect, switch_off) }
   })
 
-  Analysis { evidence, ranking, trials }
+  Analysis { evidence, ranking, contenders, trials }
 }
 
 // The quiet counts only while the suspect was off, and all that's now back on was on.
@@ -64,41 +70,22 @@ pub spec fn is_justified(case: Case, switch_off: SwitchOff, found: Verdict?) -> 
 // This also forecasts the wait for a switch-off that isn't in the case yet.
 pub fn judge_trial(
   case: Case,
-  ranking: [Theory],
+  contenders: [Contender],
   suspect: Size,
   switch_off: SwitchOff,
 ) -> Verdict? {
   claim is_justified(case, switch_off, result)
 
-  members = (try ranking.first_where(theory => theory.members.has(suspect))).members
   left_on = Case { ..case, switch_offs: case.switch_offs.filter(other => other != switch_off) }
   found = verdict(
     case.history,
     case.policy,
     switch_off.from,
-    from => time_to_lock_twice(left_on, members, from),
+    from => time_to_lock_twice(left_on, contenders, suspect, from),
     others_back_on: case.switch_offs.filter_map(other => other.until),
   )
   back_on = switch_off.until else return found
   if found is :locked_again(at) and at < back_on { found } else { none }
-}
-
-// A quiet weekend says nothing about a laptop that's only used at work. So the wait goes on until
-// these suspects would have locked the account twice, or failing that, for a whole week's routine.
-fn time_to_lock_twice(case: Case, members: [Size], from: Minute) -> Int {
-  coming_week = Span { from, until: from + week }
-
-  // A device that never sleeps gets its rhythm from the start of the case. A wait that begins after
-  // the case's last day can't be confirmed, so it needn't look all the way back.
-  start = max(case.history.changed_at, from - max_days * day)
-  var evidence = case.with_only(members).evidence(Span { ..coming_week, from: start })
-  everyone = List.filled_by(evidence.suspects.size, position => Size(position))
-
-  // Someone would have to unlock the account between the two.
-  if evidence.policy.lock_minutes == 0 { evidence.policy.lock_minutes = hour }
-  locks = evidence.locks(everyone, coming_week)
-  second = locks.get(1) else return week
-  min(second.at() + case.tolerance - from, week)
 }
 
 pub fn Analysis.switched_off(self) -> List<Size> {

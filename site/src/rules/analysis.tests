@@ -1,6 +1,7 @@
 import ./devices { Hours }
 import ./example { example_case }
 import ./fixtures { around_the_clock, between, gadget, history_of, jan, weekdays }
+import ./minutes { hour, week }
 import ./policy { Policy }
 
 const dana = example_case(1, jan("04 00:00"))

@@ -130,17 +130,6 @@ fn SignIns.on_day(self, day_number: Int) -> List<Minute> {
   @times.map(time => day_number * day + time)
 }
 
-// Keeps just the sources that are at these positions in the list of suspects.
-pub fn Case.with_only(self, members: [Size]) -> Case {
-  ids = @source_ids()
-  var narrowed = copy self
-  for edit device in narrowed.devices {
-    device.sources.retain(source => members.any(member => ids[member] == source.id))
-  }
-
-  narrowed
-}
-
 fn Case.source_ids(self) -> List<Int> {
   @devices.flat_map(device => device.sources.map(source => source.id))
 }

@@ -4,8 +4,15 @@ import ./theories { Evidence, Theory }
 import ./theory_spec
 
 // The lockouts that it explains, in millionths of all the lockouts and false alarms.
-pub fn fit(theory: Theory) -> Int {
-  theory.explained_count() * 1_000_000 / max(theory.lockout_count() + theory.false_alarm_count(), 1)
+pub fn fit(theory: Theory) -> Int { fit_with(theory, theory.false_alarm_count()) }
+
+pub fn fit_at_last_lockout(theory: Theory) -> Int {
+  since = theory.stretches[theory.lockout_count()]
+  fit_with(theory, theory.false_alarm_count() - since.false_alarms.size)
+}
+
+fn fit_with(theory: Theory, false_alarms: Int) -> Int {
+  theory.explained_count() * 1_000_000 / max(theory.lockout_count() + false_alarms, 1)
 }
 
 fn minutes_out(theory: Theory) -> Int {
@@ -31,8 +38,8 @@ pub fn awake_count(evidence: Evidence, members: [Size]) -> Int {
   })
 }
 
-// Every suspect alone, and every pair that fits better than either of its halves, likeliest first.
-pub fn rank(evidence: Evidence) -> List<Theory> {
+// Every suspect alone, in order, and then every pair.
+pub fn all_theories(evidence: Evidence) -> List<Theory> {
   claim every theory in result { blame_spec.is_fair(evidence.suspects, theory) }
   claim every theory in result { theory_spec.is_replayed(evidence, theory) }
   claim every suspect in 0..evidence.suspects.size {
@@ -42,17 +49,30 @@ pub fn rank(evidence: Evidence) -> List<Theory> {
   var theories = List<Theory>()
   for suspect in 0..evidence.suspects.size { theories.push(evidence.judge([suspect])) }
   for second in 0..evidence.suspects.size {
-    for first in 0..second {
-      pair = evidence.judge([first, second])
-      if fit(pair) > max(fit(theories[first]), fit(theories[second])) { theories.push(pair) }
-    }
+    for first in 0..second { theories.push(evidence.judge([first, second])) }
   }
 
-  theories.sort_by(theory => {
+  theories
+}
+
+// A pair has to score better than either of its halves. `theories` is from `all_theories`.
+pub fn is_worth_listing(theory: Theory, theories: [Theory], score: fn(Theory) -> Int) -> Bool {
+  theory.members.size == 1 or theory.members.all(member => score(theory) > score(theories[member]))
+}
+
+// The theories that are worth listing, likeliest first.
+pub fn rank(evidence: Evidence, theories: [Theory]) -> List<Theory> {
+  claim every theory in result { theories.has(theory) }
+  claim every theory in theories {
+    if theory.members.size == 1 { result.has(theory) }
+  }
+
+  var ranking = theories.filter(theory => is_worth_listing(theory, theories, fit))
+  ranking.sort_by(theory => {
     (-fit(theory), theory.members.size, minutes_out(theory), -awake_count(evidence, theory.members))
   })
 
-  theories
+  ranking
 }
 
 // True of a pair, neither of which would ever lock the account by itself.

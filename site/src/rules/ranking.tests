@@ -5,10 +5,12 @@ const late_four = gadget(2, weekdays("10:10", "12:00"), 4, none)
 const evening_five = gadget(3, weekdays("19:00", "21:00"), 5, none)
 const morning_five = gadget(4, weekdays("10:05", "12:00"), 5, none)
 
+fn ranked(evidence: Evidence) -> List<Theory> { rank(evidence, all_theories(evidence)) }
+
 test "a pair is found although neither half ever locks the account" {
   history = history_of(["04 10:10", "05 10:10"], "05 23:00")
   evidence = evidence_of(history, [late_four, evening_five, hourly_three])
-  ranking = rank(evidence)
+  ranking = ranked(evidence)
   expect ranking.map(theory => theory.members) == [[0, 2], [0], [2], [1]]
   expect is_only_together(ranking, ranking[0]) and strength(ranking[0]) == :strong
 
@@ -20,19 +22,19 @@ test "a pair is found although neither half ever locks the account" {
 test "a bystander isn't paired with a suspect that explains everything alone" {
   evidence =
     evidence_of(history_of(["04 19:00", "05 19:00"], "05 23:00"), [late_four, evening_five])
-  expect rank(evidence).map(theory => theory.members) == [[1], [0]]
+  expect ranked(evidence).map(theory => theory.members) == [[1], [0]]
 }
 
 test "false alarms count against a suspect" {
   noisy = gadget(5, weekdays("17:00", "21:00"), 5, 60)
-  ranking = rank(evidence_of(history_of(["04 19:00"], "04 23:00"), [noisy, evening_five]))
+  ranking = ranked(evidence_of(history_of(["04 19:00"], "04 23:00"), [noisy, evening_five]))
   expect ranking.map(theory => (theory.members[0], strength(theory))) == [(1, :partial), (0, :weak)]
 }
 
 test "two separate culprits are both named, and are tested until both are off" {
   evidence =
     evidence_of(history_of(["04 10:05", "04 19:00"], "04 23:00"), [morning_five, evening_five])
-  ranking = rank(evidence)
+  ranking = ranked(evidence)
   expect ranking[0].members == [0, 1] and not is_only_together(ranking, ranking[0])
   expect suggest(evidence, ranking, [0], []) == 1
   expect suggest(evidence, ranking, [0, 1], [1]) == 0
@@ -42,7 +44,7 @@ test "two separate culprits are both named, and are tested until both are off" {
 test "if no replay fits, the suggestion is whatever was awake, or else nothing" {
   (at, expected) = each(("04 11:30", some(1)), ("04 15:00", none))
   evidence = evidence_of(history_of([at], "04 16:00"), [hourly_three, late_four])
-  expect suggest(evidence, rank(evidence), [], []) == expected
+  expect suggest(evidence, ranked(evidence), [], []) == expected
 }
 
 test "a pair whose halves are only slower alone isn't said to need both" {
@@ -50,6 +52,6 @@ test "a pair whose halves are only slower alone isn't said to need both" {
     gadget(1, weekdays("09:00", "17:00"), 1, 20),
     gadget(2, weekdays("09:10", "17:00"), 1, 20),
   ]
-  ranking = rank(evidence_of(history_of(["04 09:40", "04 10:50"], "04 10:50"), slow))
+  ranking = ranked(evidence_of(history_of(["04 09:40", "04 10:50"], "04 10:50"), slow))
   expect ranking[0].members == [0, 1] and not is_only_together(ranking, ranking[0])
 }

@@ -1,0 +1,51 @@
+// A quiet weekend says nothing about a laptop that's only used at work. So this replays the coming
+// week, to see how long a test has to go on.
+import ./cases { Case }
+import ./history { max_days }
+import ./minutes { Minute, Span, day, hour, week }
+import ./ranking { fit_at_last_lockout, is_worth_listing }
+import ./replay_spec
+import ./theories { Theory }
+
+// An entry in the lineup as it stood at the last lockout. Later quiet can reorder the real lineup,
+// and that mustn't move the end of a wait.
+pub type Contender { members: List<Size>, fit: Int }
+  claim replay_spec.are_members(@members)
+
+pub fn contenders_among(theories: [Theory]) -> List<Contender> {
+  theories.filter_map(theory => {
+    if not is_worth_listing(theory, theories, fit_at_last_lockout) { return none }
+    Contender { members: theory.members, fit: fit_at_last_lockout(theory) }
+  })
+}
+
+// The time by which each contender that the test is about would have locked the account twice. If
+// the suspect wouldn't lock it at all, it's given a whole week's routine.
+pub fn time_to_lock_twice(case: Case, contenders: [Contender], suspect: Size, from: Minute) -> Int {
+  coming_week = Span { from, until: from + week }
+
+  // A device that never sleeps gets its rhythm from the start of the case. A wait that begins after
+  // the case's last day can't be confirmed, so it needn't look all the way back.
+  start = max(case.history.changed_at, from - max_days * day)
+  var evidence = case.evidence(Span { ..coming_week, from: start })
+
+  // Someone would have to unlock the account between the two.
+  if evidence.policy.lock_minutes == 0 { evidence.policy.lock_minutes = hour }
+  var longest = 0, would_show_itself = false
+  for contender in at_issue(contenders, suspect) {
+    locks = evidence.locks(contender.members, coming_week)
+    if locks.is_empty() { continue }
+    if contender.members.has(suspect) { would_show_itself = true }
+    second_at = locks.get(1)?.at() else coming_week.until
+    longest = max(longest, second_at + case.tolerance - from)
+  }
+
+  if would_show_itself { min(longest, week) } else { week }
+}
+
+// The suspect's best entries, and the suspect alone if that explains any lockout.
+fn at_issue(contenders: [Contender], suspect: Size) -> List<Contender> {
+  own = contenders.filter(it => it.members.has(suspect))
+  best_fit = own.map(it => it.fit).max() else panic("every suspect is a contender")
+  own.filter(it => it.fit == best_fit or (it.members.size == 1 and it.fit > 0))
+}
