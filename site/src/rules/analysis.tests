@@ -134,3 +134,17 @@ test "a wait isn't put back when the quiet clears the suspect's partner" {
   some(:waiting(wait)) = analyze(case).trials[0].verdict else panic("not waiting")
   expect wait.due() == jan("05 10:15")
 }
+
+test "a weekend doesn't clear an office laptop that fits as well as what was switched off" {
+  var history = history_of(["08 10:00", "08 12:00", "08 14:00", "08 16:00"], "08 21:00")
+  history.set_changed_at(jan("08 09:00"))
+  analysis = analyze(Case {
+    id: 1,
+    history,
+    devices: [gadget(1, around_the_clock, 5, 120), gadget(2, weekdays("10:00", "17:00"), 5, 120)],
+    switch_offs: [SwitchOff { source: 1, from: jan("08 17:00") }],
+  })
+
+  some(:waiting(wait)) = analysis.trials[0].verdict else panic("not waiting")
+  expect wait.due() == jan("11 12:15")
+}
