@@ -119,3 +119,17 @@ test "a quiet wait ends at just the time that was first given" (
   case.history.set_checked_until(wait.due())
   expect analyze(case).trials[0].verdict is some(:confirmed(_))
 }
+
+test "if the wrong source is switched off, the real culprit shows itself within the wait" (
+  office: Office,
+  innocent: Gadget,
+  culprit: Gadget,
+  hours_in: Hour,
+) {
+  called_at = changed_at + hours_in * 60
+  var case = office.as_entered(office.play([culprit], until: called_at), [innocent, culprit])
+  case.switch_offs.push(SwitchOff { source: 1, from: called_at + 1 })
+  some(:waiting(wait)) = analyze(case).trials[0].verdict else return
+  what_follows = office.play([culprit], until: wait.due())
+  expect what_follows.lockouts.any(lockout => lockout.at > called_at)
+}
