@@ -43,9 +43,11 @@ pub fn time_to_lock_twice(case: Case, contenders: [Contender], suspect: Size, fr
   if would_show_itself { min(longest, week) } else { week }
 }
 
-// The suspect's best entries, and the suspect alone if that explains any lockout.
+// The suspect's best entries, and the suspect alone if that explains any lockout. Quiet would also
+// clear the rivals, so those that fit at least as well have to have their chance.
 fn at_issue(contenders: [Contender], suspect: Size) -> List<Contender> {
   own = contenders.filter(it => it.members.has(suspect))
   best_fit = own.map(it => it.fit).max() else panic("every suspect is a contender")
-  own.filter(it => it.fit == best_fit or (it.members.size == 1 and it.fit > 0))
+  rivals = contenders.filter(it => not it.members.has(suspect) and it.fit > 0 and it.fit >= best_fit)
+  own.filter(it => it.fit == best_fit or (it.members.size == 1 and it.fit > 0)) + rivals
 }
