@@ -148,3 +148,31 @@ test "a weekend doesn't clear an office laptop that fits as well as what was swi
   some(:waiting(wait)) = analysis.trials[0].verdict else panic("not waiting")
   expect wait.due() == jan("11 12:15")
 }
+
+// The first locks the account at 09:00 and 11:00 on weekdays, and the second at 19:30.
+const two_culprits = Case {
+  id: 1,
+  history: history_of(["04 09:00", "04 11:00", "04 19:30", "05 09:00"], "05 10:00"),
+  devices: [
+    gadget(1, weekdays("09:00", "12:00"), 5, 120),
+    gadget(2, weekdays("19:30", "23:00"), 5, none),
+  ],
+}
+
+test "a test that was cut short doesn't clear its suspect" {
+  case = Case {
+    ..two_culprits,
+    history: history_of(["04 09:00", "04 11:00"], "04 12:00"),
+    switch_offs: [SwitchOff { source: 1, from: jan("04 12:00"), until: jan("04 12:05") }],
+  }
+
+  expect analyze(case).suggestion() == 0
+}
+
+test "two culprits aren't cleared by being switched off one at a time" {
+  switch_offs: List<SwitchOff> = [
+    SwitchOff { source: 1, from: jan("04 12:00"), until: jan("04 20:00") },
+    SwitchOff { source: 2, from: jan("04 20:00"), until: jan("05 10:00") },
+  ]
+  expect analyze(Case { ..two_culprits, switch_offs }).suggestion() == 0
+}
