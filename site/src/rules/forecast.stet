@@ -48,6 +48,7 @@ pub fn time_to_lock_twice(case: Case, contenders: [Contender], suspect: Size, fr
 fn at_issue(contenders: [Contender], suspect: Size) -> List<Contender> {
   own = contenders.filter(it => it.members.has(suspect))
   best_fit = own.map(it => it.fit).max() else panic("every suspect is a contender")
-  rivals = contenders.filter(it => not it.members.has(suspect) and it.fit > 0 and it.fit >= best_fit)
+  rivals =
+    contenders.filter(it => not it.members.has(suspect) and it.fit > 0 and it.fit >= best_fit)
   own.filter(it => it.fit == best_fit or (it.members.size == 1 and it.fit > 0)) + rivals
 }
