@@ -3,6 +3,7 @@ import ./blame_spec
 import ./cases { Case, SwitchOff }
 import ./confirmation { Verdict, is_quiet_enough, verdict }
 import ./forecast { Contender, contenders_among, time_to_lock_twice }
+import ./minutes { Minute, no_end }
 import ./ranking { all_theories, rank, suggest }
 import ./theories { Evidence, Theory, replay_period }
 import ./theory_spec
@@ -93,7 +94,24 @@ pub fn Analysis.switched_off(self) -> List<Size> {
 }
 
 pub fn Analysis.suggestion(self) -> Size? {
+  // It doesn't give up while anything that explains a lockout is on, and hasn't been ruled out.
+  claim if result is none {
+    every theory in @ranking {
+      theory.explained_count() == 0
+        or (every member in theory.members { @switched_off().has(member) })
+        or any lockout in @evidence.history.lockouts {
+          every member in theory.members { @was_out_of_action(member, lockout.at) }
+        }
+    }
+  }
+
   suggest(@evidence, @ranking, @trials.map(trial => trial.suspect), @switched_off())
+}
+
+fn Analysis.was_out_of_action(self, suspect: Size, at: Minute) -> Bool {
+  @trials.any(trial => {
+    trial.suspect == suspect and trial.switch_off.from < at < (trial.switch_off.until else no_end)
+  })
 }
 
 pub fn Analysis.names(self, members: [Size]) -> Text {
