@@ -100,18 +100,19 @@ pub fn Analysis.suggestion(self) -> Size? {
       theory.explained_count() == 0
         or (every member in theory.members { @switched_off().has(member) })
         or any lockout in @evidence.history.lockouts {
-          every member in theory.members { @was_out_of_action(member, lockout.at) }
+          every member in theory.members { @out_of_action_at(lockout.at).has(member) }
         }
     }
   }
 
-  suggest(@evidence, @ranking, @trials.map(trial => trial.suspect), @switched_off())
+  off_at_each_lockout = @evidence.history.lockouts.map(lockout => @out_of_action_at(lockout.at))
+  suggest(@evidence, @ranking, off_at_each_lockout, @switched_off())
 }
 
-fn Analysis.was_out_of_action(self, suspect: Size, at: Minute) -> Bool {
-  @trials.any(trial => {
-    trial.suspect == suspect and trial.switch_off.from < at < (trial.switch_off.until else no_end)
-  })
+fn Analysis.out_of_action_at(self, at: Minute) -> List<Size> {
+  @trials
+    .filter(trial => trial.switch_off.from < at < (trial.switch_off.until else no_end))
+    .map(trial => trial.suspect)
 }
 
 pub fn Analysis.names(self, members: [Size]) -> Text {

@@ -82,16 +82,34 @@ pub fn is_only_together(ranking: [Theory], pair: Theory) -> Bool {
   })
 }
 
-// Picks the worst offender in the likeliest theory that's still worth a test. One that has been
-// `tested` is only tried again if its partner is now `off`.
-pub fn suggest(evidence: Evidence, ranking: [Theory], tested: [Size], off: [Size]) -> Size? {
+// Picks from the likeliest theory that isn't ruled out by a lockout while all its members were off.
+// One that has never been off at a lockout comes first, and then the worst offender.
+pub fn suggest(
+  evidence: Evidence,
+  ranking: [Theory],
+  off_at_each_lockout: [List<Size>],
+  off_now: [Size],
+) -> Size? {
+  claim if result is some(choice) { not off_now.has(choice) }
+  claim if result is none {
+    every theory in ranking {
+      theory.explained_count() == 0
+        or (every member in theory.members { off_now.has(member) })
+        or any off in off_at_each_lockout {
+          every member in theory.members { off.has(member) }
+        }
+    }
+  }
+
   for theory in ranking {
     if theory.explained_count() == 0 and awake_count(evidence, theory.members) == 0 { continue }
-    has_partner_off = theory.members.any(member => off.has(member))
-    choices = theory.members.filter(
-      member => not off.has(member) and (has_partner_off or not tested.has(member))
-    )
-    if choices.min_by(member => -theory.blame(member)) is some(choice) { return choice }
+    if off_at_each_lockout.any(off => theory.members.all(member => off.has(member))) { continue }
+    choices = theory.members.filter(member => not off_now.has(member))
+    best = choices.min_by(member => {
+      (off_at_each_lockout.any(off => off.has(member)), -theory.blame(member))
+    })
+
+    if best is some(choice) { return choice }
   }
 
   none

@@ -36,9 +36,10 @@ test "two separate culprits are both named, and are tested until both are off" {
     evidence_of(history_of(["04 10:05", "04 19:00"], "04 23:00"), [morning_five, evening_five])
   ranking = ranked(evidence)
   expect ranking[0].members == [0, 1] and not is_only_together(ranking, ranking[0])
-  expect suggest(evidence, ranking, [0], []) == 1
-  expect suggest(evidence, ranking, [0, 1], [1]) == 0
-  expect suggest(evidence, ranking, [0, 1], [0, 1]) is none
+  expect suggest(evidence, ranking, [[0]], []) == 1
+  expect suggest(evidence, ranking, [[0], [1]], [1]) == 0
+  expect suggest(evidence, ranking, [[0], [1]], [0, 1]) is none
+  expect suggest(evidence, ranking, [[0, 1]], [1]) is none
 }
 
 test "if no replay fits, the suggestion is whatever was awake, or else nothing" {
