@@ -1,7 +1,7 @@
 import ./devices { Hours }
 import ./example { example_case }
 import ./fixtures { around_the_clock, between, gadget, history_of, jan, weekdays }
-import ./minutes { hour, week }
+import ./minutes { Span, hour, week }
 import ./policy { Policy }
 
 const dana = example_case(1, jan("04 00:00"))
@@ -175,4 +175,16 @@ test "two culprits aren't cleared by being switched off one at a time" {
     SwitchOff { source: 2, from: jan("04 20:00"), until: jan("05 10:00") },
   ]
   expect analyze(Case { ..two_culprits, switch_offs }).suggestion() == 0
+}
+
+test "a device that has been off since before the last lockout isn't the one to switch off" {
+  var case = Case {
+    ..two_culprits,
+    history: history_of(["04 09:00", "04 11:00", "04 19:30"], "04 20:00"),
+  }
+
+  // If it went off after that, it may be the fix, and recording that is how the wait begins.
+  (off_since, expected) = each(("04 14:00", 1), ("04 19:45", 0))
+  case.devices[0].schedule.known_off.push(Span { from: jan(off_since), until: no_end })
+  expect analyze(case).suggestion() == Size(expected)
 }
