@@ -94,6 +94,16 @@ pub fn Analysis.switched_off(self) -> List<Size> {
 }
 
 pub fn Analysis.suggestion(self) -> Size? {
+  // It never names what's being tested, or what has been off ever since before a lockout.
+  claim if result is some(suspect) { not @switched_off().has(suspect) }
+  claim if result is some(position) and @evidence.suspects.get(position) is some(suspect) {
+    every span in suspect.schedule.known_off {
+      every lockout in @evidence.history.lockouts {
+        span.until != no_end or lockout.at <= span.from
+      }
+    }
+  }
+
   // It doesn't give up while anything that explains a lockout is on, and hasn't been ruled out.
   claim if result is none {
     every theory in @ranking {
