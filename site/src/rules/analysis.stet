@@ -108,7 +108,7 @@ pub fn Analysis.suggestion(self) -> Size? {
   claim if result is none {
     every theory in @ranking {
       theory.explained_count() == 0
-        or (every member in theory.members { @switched_off().has(member) })
+        or (every member in theory.members { @out_of_action_now().has(member) })
         or any lockout in @evidence.history.lockouts {
           every member in theory.members { @out_of_action_at(lockout.at).has(member) }
         }
@@ -116,13 +116,34 @@ pub fn Analysis.suggestion(self) -> Size? {
   }
 
   off_at_each_lockout = @evidence.history.lockouts.map(lockout => @out_of_action_at(lockout.at))
-  suggest(@evidence, @ranking, off_at_each_lockout, @switched_off())
+  suggest(@evidence, @ranking, off_at_each_lockout, @out_of_action_now())
+}
+
+fn Analysis.out_of_action_now(self) -> List<Size> {
+  last_lockout =
+    @evidence.history.lockouts.map(lockout => lockout.at).max() else return @switched_off()
+  @switched_off() + @left_off_before(last_lockout)
 }
 
 fn Analysis.out_of_action_at(self, at: Minute) -> List<Size> {
-  @trials
-    .filter(trial => trial.switch_off.from < at < (trial.switch_off.until else no_end))
-    .map(trial => trial.suspect)
+  running = @trials.filter(it => it.switch_off.from < at < (it.switch_off.until else no_end))
+  running.map(trial => trial.suspect) + @left_off_before(at)
+}
+
+fn Analysis.left_off_before(self, at: Minute) -> List<Size> {
+  claim every position, suspect in @evidence.suspects {
+    result.has(position)
+      == any span in suspect.schedule.known_off { span.from < at and span.until == no_end }
+  }
+
+  var positions = List<Size>()
+  for position, suspect in @evidence.suspects {
+    if suspect.schedule.known_off.any(span => span.from < at and span.until == no_end) {
+      positions.push(position)
+    }
+  }
+
+  positions
 }
 
 pub fn Analysis.names(self, members: [Size]) -> Text {
