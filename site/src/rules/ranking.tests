@@ -1,4 +1,4 @@
-import ./fixtures { evidence_of, gadget, history_of, weekdays }
+import ./fixtures { between, evidence_of, gadget, history_of, weekdays }
 
 const hourly_three = gadget(1, weekdays("09:00", "10:30"), 3, 60)
 const late_four = gadget(2, weekdays("10:10", "12:00"), 4, none)
@@ -55,4 +55,13 @@ test "a pair whose halves are only slower alone isn't said to need both" {
   ]
   ranking = ranked(evidence_of(history_of(["04 09:40", "04 10:50"], "04 10:50"), slow))
   expect ranking[0].members == [0, 1] and not is_only_together(ranking, ranking[0])
+}
+
+test "a source isn't named for a lockout that none of its failures went toward" {
+  // Its only part is a lockout at 08:45 that never happened, which hides the other's at 09:00.
+  var early = gadget(1, weekdays("08:45", "17:00"), 5, none)
+  early.schedule.known_off.push(between("04 08:50", "05 00:00"))
+  devices = [early, gadget(2, weekdays("09:00", "09:30"), 5, 20)]
+  ranking = ranked(evidence_of(history_of(["04 09:20"], "04 12:00"), devices))
+  expect ranking.map(theory => theory.members) == [[1], [0]]
 }
