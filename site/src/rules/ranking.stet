@@ -67,6 +67,11 @@ pub fn rank(evidence: Evidence, theories: [Theory]) -> List<Theory> {
     if theory.members.size == 1 { result.has(theory) }
   }
 
+  // Each half of a pair made some of the failures behind a real lockout.
+  claim every theory in result {
+    theory.members.size == 1 or every member in theory.members { theory.blame(member) > 0 }
+  }
+
   var ranking = theories.filter(theory => is_worth_listing(theory, theories, fit))
   ranking.sort_by(theory => {
     (-fit(theory), theory.members.size, minutes_out(theory), -awake_count(evidence, theory.members))
