@@ -55,9 +55,12 @@ pub fn all_theories(evidence: Evidence) -> List<Theory> {
   theories
 }
 
-// A pair has to score better than either of its halves. `theories` is from `all_theories`.
+// A pair has to score better than either of its halves, and each has to have a part in a real
+// lockout. `theories` is from `all_theories`.
 pub fn is_worth_listing(theory: Theory, theories: [Theory], score: fn(Theory) -> Int) -> Bool {
-  theory.members.size == 1 or theory.members.all(member => score(theory) > score(theories[member]))
+  theory.members.size == 1 or theory.members.all(member => {
+    score(theory) > score(theories[member]) and theory.blame(member) > 0
+  })
 }
 
 // The theories that are worth listing, likeliest first.
