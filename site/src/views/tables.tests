@@ -25,3 +25,10 @@ test "a close-up lists every failure and reset" {
     "Mapped drive on Work laptop fails 3 times, and the account locks.",
   ]
 }
+
+test "the steps say that the count starts again after a real lockout" {
+  tab = open_tab("/")
+  tab.click("Zoom to lockout 1")
+  expect tab.texts(css(".steps tbody tr:last-child td"))
+    == ["13:22", "After the real lockout, the count starts again.", "0 of 5"]
+}
