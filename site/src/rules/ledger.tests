@@ -23,7 +23,7 @@ test "the ledger lists each burst, reset and reopening" {
 type Few = Int where 1 <= it <= 6
 type Pause = Int where 1 <= it <= 60
 
-test "the ledger locks just when the theory says that it does" (
+test "the ledger locks just when the theory says, and every change in its count has a step" (
   limit: Few,
   tries: Few,
   first: Pause,
@@ -48,4 +48,17 @@ test "the ledger locks just when the theory says that it does" (
   locks = entries(evidence, theory)
     .filter(entry => entry.event is :failed(_) and entry.counts.sum() == limit)
   expect locks.map(entry => entry.at) == expected.sorted()
+
+  var before = 0
+  for entry in entries(evidence, theory) {
+    after = entry.counts.sum()
+    expect match entry.event {
+      :failed(_) => after == before + entry.times
+      :ignored(_) | :turned_away => after == before
+      :timed_out => after < before
+      else => after == 0
+    }
+
+    before = after
+  }
 }
