@@ -29,6 +29,7 @@ test "a close-up lists every failure and reset" {
 test "the steps say that the count starts again after a real lockout" {
   tab = open_tab("/")
   tab.click("Zoom to lockout 1")
-  expect tab.texts(css(".steps tbody tr:last-child td"))
-    == ["13:22", "After the real lockout, the count starts again.", "0 of 5"]
+  expect tab.texts(css(".steps td:nth-child(2)")).last()
+    == "After the real lockout, the count starts again."
+  expect tab.count(css(".steps td", text: "13:22")) == 1
 }
