@@ -5,7 +5,14 @@ import ./policy { Account, Attempt, Failure }
 import ./replay_spec
 import ./theories { Evidence, Theory }
 
-pub type Event = failed(Size) | ignored(Size) | signed_in | turned_away | timed_out | reopened
+pub type Event =
+  | failed(Size)
+  | ignored(Size)
+  | signed_in
+  | turned_away
+  | timed_out
+  | reopened
+  | restarted
 
 pub data Entry {
   at: Minute,
@@ -19,7 +26,17 @@ pub data Entry {
 pub fn entries(evidence: Evidence, theory: Theory) -> List<Entry> {
   claim every entry in result { is_fair(evidence, theory.members, entry) }
 
-  theory.stretches.flat_map(stretch => entries_during(evidence, theory.members, stretch.span))
+  var ledger = List<Entry>()
+  for i, stretch in theory.stretches {
+    if i > 0 and stretch.span.length() > 0 {
+      zeros = List.filled(theory.members.size, 0)
+      ledger.push(Entry { at: stretch.span.from, event: :restarted, counts: zeros })
+    }
+
+    ledger.append(entries_during(evidence, theory.members, stretch.span))
+  }
+
+  ledger
 }
 
 // No step shows a source trying while it was known to be off, even if the try wasn't counted.

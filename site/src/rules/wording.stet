@@ -84,6 +84,7 @@ pub fn entry_text(analysis: Analysis, entry: Entry) -> Text {
     :turned_away => "A good sign-in is refused, since the account is locked."
     :timed_out => "The reset time of {length_text(policy.reset_minutes)} runs out."
     :reopened => "The lock runs out."
+    :restarted => "After the real lockout, the count starts again."
   }
 }
 

@@ -18,8 +18,8 @@ test "a close-up lists every failure and reset" {
   tab = open_tab("/")
   tab.click("Zoom to lockout 1")
   expect tab.texts(css(".steps td:nth-child(3)"))
-    == ["2 of 5", "0 of 5", "2 of 5", "0 of 5", "2 of 5", "5 of 5"]
-  expect tab.texts(css(".steps td:nth-child(2)"))[3..] == [
+    == ["2 of 5", "0 of 5", "2 of 5", "0 of 5", "2 of 5", "5 of 5", "0 of 5"]
+  expect tab.texts(css(".steps td:nth-child(2)"))[3..6] == [
     "The reset time of 30 min runs out.",
     "Mail on Phone fails 2 times.",
     "Mapped drive on Work laptop fails 3 times, and the account locks.",
