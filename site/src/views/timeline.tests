@@ -51,3 +51,11 @@ test "a day's pins and hatching sit at their times" {
   off = tab.bounding_box(css(".member-1 .off"))
   expect (minutes_wide(tab, off.x - track.x), minutes_wide(tab, off.width)) == (660.0, 420.0)
 }
+
+test "the account is drawn as locked only until it was unlocked" {
+  tab = open_tab("/")
+  tab.click("Set unlock time 2")
+  tab.type("Date and time", "2027-02-15T16:48")
+  for label in ["Save", "Zoom to lockout 2"] { tab.click(label) }
+  expect tab.attribute(css(".count .locked"), "d") == "M137 0H138V1H137Z"
+}
