@@ -103,6 +103,17 @@ pub fn History.lacks_unlock(self, position: Size, policy: Policy) -> Bool {
   reopened_at > next.at
 }
 
+pub fn History.locked_spans(self, policy: Policy) -> List<Span> {
+  List.filled_by(@lockouts.size, position => {
+    lockout = @lockouts[position]
+    reopened_at = lockout.reopened_at(policy) else @period().until
+    Span {
+      from: lockout.at,
+      until: if @lacks_unlock(position, policy) { lockout.at } else { reopened_at },
+    }
+  })
+}
+
 // The time from each lockout to the next.
 pub fn History.gaps(self) -> List<Int> {
   claim result.size == max(@lockouts.size - 1, 0)

@@ -46,3 +46,18 @@ test "correcting a time doesn't leave unchecked time marked as checked" {
   history.remove(jan("24 11:00"))
   expect history.checked_until == jan("04 10:00")
 }
+
+type Delay = Int where 0 <= it <= 60
+
+test "the time shown as locked is the real lock" (locked_after: Delay, unlocked_after: Delay) {
+  at = jan("04 09:10") + locked_after
+  var history = history_of([], "04 12:00")
+  history.add(at)
+  history.set_unlock(at, at + unlocked_after)
+  expect history.locked_spans(Policy {}) == [Span { from: at, until: at + min(unlocked_after, 30) }]
+}
+
+test "a missing unlock is taken as at once, and a lock that nobody ended lasts to the last check" {
+  history = history_of(["04 10:00", "04 11:00"], "04 12:00")
+  expect history.locked_spans(Policy { lock_minutes: 0 }).map(span => span.length()) == [0, 61]
+}

@@ -209,17 +209,5 @@ pub fn Theory.blame(self, suspect: Size) -> Int {
   )
 }
 
-// The times for which the real account was locked.
-pub fn Theory.locked_spans(self) -> List<Span> {
-  var spans = List<Span>()
-  for i, stretch in @stretches {
-    if stretch.lockout_at is some(from) {
-      spans.push(Span { from, until: @stretches[i + 1].span.from })
-    }
-  }
-
-  spans
-}
-
 // How much later than the real lockout the replay locked.
 pub fn Stretch.minutes_late(self) -> Int? { (try @explanation).at() - (try @lockout_at) }

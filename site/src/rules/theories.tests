@@ -79,14 +79,3 @@ test "a device that was known to be off raises no false alarm" {
   theory = evidence_of(history_of([], "04 12:00"), [device]).judge([0])
   expect false_alarms(theory) == [jan("04 10:40")]
 }
-
-type Delay = Int where 0 <= it <= 60
-
-test "the time shown as locked is the real lock" (locked_after: Delay, unlocked_after: Delay) {
-  at = jan("04 09:10") + locked_after
-  var history = history_of([], "04 12:00")
-  history.add(at)
-  history.set_unlock(at, at + unlocked_after)
-  expect evidence_of(history, [steady]).judge([0]).locked_spans()
-    == [Span { from: at, until: at + min(unlocked_after, 30) }]
-}

@@ -101,7 +101,7 @@ view Count(theory: Theory, ledger: [Entry], window: Span) {
         preserveAspectRatio="none"
         aria-hidden="true"
       >
-        <path class="locked" d={boxes(window, theory.locked_spans())}/>
+        <path class="locked" d={boxes(window, @evidence.history.locked_spans(@evidence.policy))}/>
       </svg>
       if @checked_until < window.until {
         <span class="unchecked" style.left="{percent_along(window, @checked_until)}%">
