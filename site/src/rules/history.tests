@@ -61,3 +61,10 @@ test "a missing unlock is taken as at once, and a lock that nobody ended lasts t
   history = history_of(["04 10:00", "04 11:00"], "04 12:00")
   expect history.locked_spans(Policy { lock_minutes: 0 }).map(span => span.length()) == [0, 61]
 }
+
+test "removing a mistyped lockout keeps the check of the log that was made before it" {
+  var history = history_of(["04 10:00"], "06 12:00")
+  history.add(jan("24 11:00"))
+  history.remove(jan("24 11:00"))
+  expect history.checked_until == jan("06 12:00")
+}
