@@ -68,3 +68,22 @@ test "removing a mistyped lockout keeps the check of the log that was made befor
   history.remove(jan("24 11:00"))
   expect history.checked_until == jan("06 12:00")
 }
+
+type Hour = Int where 0 <= it <= 7
+type Edit = add(Hour) | remove(Hour) | check(Hour)
+
+test "what's known always runs to the last lockout or the last check" (edits: List<Edit>) {
+  var history = History(0), last_check = 0
+  for step in edits {
+    match step {
+      :add(hour) => history.add(hour * 60) catch _ { continue }
+      :remove(hour) => history.remove(hour * 60)
+      :check(hour) => {
+        history.set_checked_until(hour * 60) catch _ { continue }
+        last_check = hour * 60
+      }
+    }
+
+    expect history.checked_until == max(last_check, history.lockouts.last()?.at else 0)
+  }
+}
