@@ -27,6 +27,8 @@ pub type History {
   pub readonly changed_at: Minute,
   pub readonly checked_until: Minute,
   pub readonly lockouts: List<Lockout>,
+  // The technician's own answer, which a later lockout takes `checked_until` past.
+  last_check: Minute? = none,
 }
   claim @changed_at <= @checked_until <= @changed_at + max_days * day
   claim every lockout in @lockouts { @changed_at <= lockout.at <= @checked_until }
@@ -45,6 +47,7 @@ pub fn History.set_changed_at(edit self, at: Minute) {
   if @lockouts.any(lockout => lockout.at > at + max_days * day) { fail Refusal.too_long }
   was_checked = @checked_until > @changed_at or not @lockouts.is_empty()
   @checked_until = if was_checked { @checked_until.clamp(at, at + max_days * day) } else { at }
+  @last_check = @last_check.map(checked => min(checked, @checked_until))
   @changed_at = at
 }
 
@@ -52,6 +55,7 @@ pub fn History.set_checked_until(edit self, at: Minute) {
   @check_range(at)
   if @lockouts.any(lockout => lockout.at > at) { fail Refusal.before_a_lockout }
   @checked_until = at
+  @last_check = at
 }
 
 pub fn History.add(edit self, at: Minute) {
@@ -70,7 +74,8 @@ pub fn History.remove(edit self, at: Minute) {
 
   // A mistyped lockout mustn't leave the time before it counted as quiet.
   if at == @checked_until {
-    @checked_until = @lockouts.map(lockout => lockout.at).max() else @changed_at
+    latest = @lockouts.map(lockout => lockout.at).max() else @changed_at
+    @checked_until = (@last_check else latest).clamp(latest, at)
   }
 }
 

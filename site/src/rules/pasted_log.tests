@@ -296,5 +296,6 @@ test "each line is added, or else listed with its reason" {
     (lines[5], "That time hasn't come yet."),
     (lines[6], "It has more than one time."),
   ]
-  expect case.history == history_of(["04 09:00", "04 11:00", "05 13:07"], "05 13:07")
+  expected = history_of(["04 09:00", "04 11:00", "05 13:07"], "05 13:07")
+  expect (case.history.lockouts, case.history.period()) == (expected.lockouts, expected.period())
 }
