@@ -70,3 +70,27 @@ test "a new case starts with the last one's policy" {
   for label in ["New case", "Policy"] { tab.click(label) }
   expect tab.value("Failures that lock the account") == "7"
 }
+
+// A frozen tab, or one in the back/forward cache, misses what the others save.
+fn save_unheard(tab: BrowserTab, cases: Str?) { tab.store(:local, "cases", cases, is_heard: false) }
+
+fn saved(tab: BrowserTab) -> Text { tab.stored(:local, "cases") else "" }
+
+test "Undo doesn't erase work that this tab hasn't heard of" {
+  tab = open_tab("/")
+  start_case(tab, "Ana")
+  save_unheard(tab, saved(tab).replace("Ana", "Bea"))
+  tab.click("Undo")
+  tab.reload()
+  expect tab.value("Who is locked out?") == "Bea"
+}
+
+test "an answer stays with its case, even if another tab has just deleted that" {
+  tab = open_tab("/")
+  tab.click("New case")
+  save_unheard(tab, none)
+  tab.type("Who is locked out?", "Ana")
+  tab.press("tab")
+  tab.reload()
+  expect tab.texts(css(".banner")) == ["Ana. This case is saved in this browser only."]
+}
