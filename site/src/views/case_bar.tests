@@ -94,3 +94,16 @@ test "an answer stays with its case, even if another tab has just deleted that" 
   tab.reload()
   expect tab.texts(css(".banner")) == ["Ana. This case is saved in this browser only."]
 }
+
+test "no way of saving, nor Undo after it, loses a change to another case" {
+  set_time_limit(120s)
+  tab = open_tab("/")
+  start_case(tab, "Ana")
+  start_case(tab, "Cy")
+  save_unheard(tab, saved(tab).replace("Ana", "Bea"))
+  clicks =
+    each("Undo", "Add sign-in", "New case", "Cases,Delete this case", "Cases,The worked example")
+  for label in clicks.split(',') { tab.click(label) }
+  while not tab.is_disabled("Undo") { tab.click("Undo") }
+  expect saved(tab).contains("Bea") and saved(tab).contains("Cy")
+}
