@@ -42,8 +42,11 @@ pub live findings = analyze(@case)
 
 // Changes the open case. If the change fails, nothing is saved.
 pub fn change<E>(make_change: fn(edit Case) fails E) fails E {
-  @cabinet.read_again()
   var changed = copy @case
+  @cabinet.read_again()
+
+  // If another tab has deleted the case, this brings it back.
+  if @case.id == changed.id { changed = copy @case }
   make_change(edit changed)
   if changed != @case { save(changed) }
 }
@@ -55,11 +58,13 @@ fn save(changed: Case) {
 }
 
 fn remember_for_undo() {
+  @cabinet.read_again()
   @steps.record(Cabinet { ..@cabinet.value, last_opened: @case.id })
 }
 
 // This also opens the case that the change was made to, so that nothing is undone out of sight.
 pub fn take_back() {
+  @cabinet.read_again()
   var restored = copy @cabinet.value
   if not @steps.undo(edit restored) { return }
   @open_id = restored.last_opened
