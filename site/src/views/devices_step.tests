@@ -65,3 +65,13 @@ test "when two sources fit equally, the page says so" {
   expect tab.texts(css(".conclusion p")).last()
     == "The times fit Mail on Phone and Team drive on Work laptop just as well, so only a test can tell."
 }
+
+test "the replay stays with the source that was picked when another device is removed" {
+  tab = open_tab("/")
+  tab.click(css(".lineup li:nth-child(6) button"))
+  tab.click("Devices")
+  for label in ["Remove Phone"] {
+    tab.click(label)
+    expect tab.texts(css(".members > span")) == ["VPN on Home laptop"]
+  }
+}
