@@ -66,11 +66,14 @@ test "when two sources fit equally, the page says so" {
     == "The times fit Mail on Phone and Team drive on Work laptop just as well, so only a test can tell."
 }
 
-test "the replay stays with the source that was picked when another device is removed" {
+test "the replay stays with the source that was picked, as others come and go" {
   tab = open_tab("/")
   tab.click(css(".lineup li:nth-child(6) button"))
   tab.click("Devices")
-  for label in ["Remove Phone"] {
+  for label in [
+    "Remove Phone", "Remove Work laptop", "Undo", "Undo", "Edit Phone", "Add Wi-Fi", "Save device",
+    "Remove Tablet",
+  ] {
     tab.click(label)
     expect tab.texts(css(".members > span")) == ["VPN on Home laptop"]
   }
