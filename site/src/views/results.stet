@@ -8,12 +8,13 @@ import ./replay { Replay }
 import ./ticket_note { TicketNote }
 
 pub view Results() {
-  // The members of the theory that was picked. The likeliest is shown until one is.
-  var picked = List<Size>()
-  live shown = desk.findings.ranking.find_where(theory => theory.members == @picked) else 0
+  // The sources of the theory that was picked. The likeliest is shown until one is.
+  var picked = List<Int>()
+  live shown =
+    desk.findings.ranking.find_where(theory => source_ids(theory.members) == @picked) else 0
 
   fn pick(members: List<Size>) {
-    @picked = members
+    @picked = source_ids(members)
     Window.focus("replay")
   }
 
@@ -27,4 +28,8 @@ pub view Results() {
       <TicketNote/>
     }
   </div>
+}
+
+fn source_ids(members: [Size]) -> List<Int> {
+  members.map(member => desk.findings.evidence.suspects[member].source.id)
 }
