@@ -299,3 +299,7 @@ test "each line is added, or else listed with its reason" {
   expected = history_of(["04 09:00", "04 11:00", "05 13:07"], "05 13:07")
   expect (case.history.lockouts, case.history.period()) == (expected.lockouts, expected.period())
 }
+
+expect find_time("1/5/2027 1:07 PM Eastern Standard Time", :month_first) is none
+expect find_time("5/1/2027 1:07 CH", :day_first) is none
+expect find_time("5/1/2027 1:07 अपराह्न", :day_first) is none
