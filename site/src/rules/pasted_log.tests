@@ -303,3 +303,24 @@ test "each line is added, or else listed with its reason" {
 expect find_time("1/5/2027 1:07 PM Eastern Standard Time", :month_first) is none
 expect find_time("5/1/2027 1:07 CH", :day_first) is none
 expect find_time("5/1/2027 1:07 अपराह्न", :day_first) is none
+
+test "a time with a zone's name or place after it is skipped" (stamp: Stamp) {
+  for zone in [
+    " Pacific Time", " (Eastern)", " India Standard Time", " W. Europe Daylight Time",
+    " (British Summer Time)", " Greenwich Mean Time", " Coordinated Universal Time", " Zulu",
+    " America/New_York", "[Europe/Paris]", " Asia/Tokyo", " MESZ", " PKT", " \u{2013}0500",
+  ] {
+    expect (zone, find_time("{stamp.written()}{zone}", stamp.order)) == (zone, none)
+  }
+}
+
+test "another language's AM or PM never puts a time twelve hours out" (stamp: Stamp) {
+  on_the_dial = Stamp { ..stamp, clock: (stamp.clock + 660) % 720 + 60, meridiem: :absent }
+  for (am, pm) in [
+    ("SA", "CH"), ("vorm.", "nachm."), ("PG", "PTG"), ("ÖÖ", "ÖS"), ("पूर्वाह्न", "अपराह्न"),
+    ("ق.ظ", "ب.ظ"), ("ＡＭ", "ＰＭ"), ("午前", "午後"),
+  ] {
+    line = "{on_the_dial.written()} {if stamp.clock < 720 { am } else { pm }}"
+    expect (find_time(line, stamp.order) else stamp.minute()) == stamp.minute()
+  }
+}
