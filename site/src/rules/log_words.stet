@@ -23,8 +23,9 @@ pub fn words_of(line: Str) -> List<Word> {
 }
 
 // Some systems put a no-break or thin space before AM and PM, and some write them with points.
+// The Turkish ones begin with Ö.
 fn tidied(line: Str) -> Text {
-  var text = line.upper_ascii()
+  var text = line.upper_ascii().replace("Ö", "O")
   for space in ["\u{a0}", "\u{2009}", "\u{202f}"] { text = text.replace(space, " ") }
   text.replace("A. M", "AM").replace("A.M", "AM").replace("P. M", "PM").replace("P.M", "PM")
 }
@@ -50,5 +51,5 @@ pub fn Word.is_attached(self) -> Bool {
 }
 
 pub fn Word.is_signed_number(self) -> Bool {
-  @text[0].is_digit() and ["+", "-", "\u{2212}"].any(sign => @gap.ends_with(sign))
+  @text[0].is_digit() and ["+", "-", "\u{2212}", "\u{2013}"].any(sign => @gap.ends_with(sign))
 }

@@ -11,13 +11,23 @@ const zone_names: List<Text> = [
   "Z", "UT", "ET", "EST", "EDT", "CT", "CST", "CDT", "MT", "MST", "MDT", "PT", "PST", "PDT", "AKST",
   "AKDT", "HST", "AST", "ADT", "NST", "NDT", "BRT", "BST", "WET", "CET", "CEST", "EET", "EEST",
   "MSK", "SAST", "IST", "SGT", "HKT", "JST", "KST", "AWST", "ACST", "ACDT", "AEST", "AEDT", "NZST",
-  "NZDT",
+  "NZDT", "MEZ", "MESZ", "WEST", "WAT", "CAT", "EAT", "GST", "PKT", "NPT", "ICT", "WIB", "MYT",
+  "PHT", "ZULU", "EASTERN", "CENTRAL", "MOUNTAIN", "PACIFIC", "ATLANTIC", "AFRICA", "AMERICA",
+  "ASIA", "AUSTRALIA", "EUROPE",
 ]
 
-// AM and PM in Chinese, Japanese, Korean, Greek and Arabic.
+// These come before "Time" in a zone's full name.
+const kinds_of_time: List<Text> = ["STANDARD", "DAYLIGHT", "SUMMER", "MEAN", "UNIVERSAL"]
+
+// AM and PM in Chinese, Japanese, Korean, Greek, Arabic, Persian, Hindi and wide letters.
 const foreign_halves: List<Text> = [
-  "上午", "下午", "午前", "午後", "오전", "오후", "πμ", "μμ", "ص", "م",
+  "上午", "下午", "午前", "午後", "오전", "오후", "πμ", "μμ", "ص", "م", "قظ", "بظ", "पूर्वाह्न",
+  "अपराह्न", "ＡＭ", "ＰＭ",
 ]
+
+// And in Vietnamese, German, Malay and Turkish. These may be names, so they count only after a
+// time.
+const latin_halves: List<Text> = ["SA", "CH", "VORM", "NACHM", "PG", "PTG", "OO", "OS"]
 
 // Adds a lockout for each line that it can, and returns the rest, each with the reason.
 pub fn add_lockouts(
@@ -56,7 +66,10 @@ pub fn add_lockouts(
 // Nothing says which of two different times is the lockout, so all those on the line have to agree.
 fn find_time(line: Str, order: DateOrder) -> Minute? {
   words = words_of(line)
-  if words.any(word => marks_a_zone(word)) or has_foreign_half(line) { return none }
+  if words.any(word => marks_a_zone(word)) or spells_out_a_zone(words) or has_foreign_half(line) {
+    return none
+  }
+
   times = times_in(words, order)
   first = try times.first()
   if times.all(other => other == first) { first } else { none }
@@ -132,6 +145,7 @@ fn read_clock(word: Str, following: [Word]) -> ClockTime? {
   rest = following[Int(has_fraction)..]
   next = rest.first() else return as_written
   if is_zone_suffix(next) { return none }
+  if latin_halves.has(next.text) and next.gap == " " and 1 <= hours <= 12 { return none }
   stands_alone = not (rest.get(1)?.is_attached() else false)
   if next.text is not ("AM" | "PM") and not (next.text is ("A" | "P") and stands_alone) {
     return if following[0].gap.is_empty() { none } else { as_written }
@@ -171,6 +185,14 @@ fn marks_a_zone(word: Word) -> Bool {
     or word.text.ends_with("UTC")
     or word.text == "GMT"
     or (word.is_signed_number() and not word.is_attached())
+}
+
+fn spells_out_a_zone(words: [Word]) -> Bool {
+  for i, word in words {
+    if kinds_of_time.has(word.text) and words.get(i + 1)?.text == "TIME" { return true }
+  }
+
+  false
 }
 
 // These count only straight after a time, since elsewhere they're likelier to be part of a name.
