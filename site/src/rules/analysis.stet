@@ -119,6 +119,8 @@ pub fn Analysis.suggestion(self) -> Size? {
   suggest(@evidence, @ranking, off_at_each_lockout, @out_of_action_now())
 }
 
+// A device that was left off after the last lockout isn't counted, since it may be the fix, and
+// recording it as switched off is how the wait begins.
 fn Analysis.out_of_action_now(self) -> List<Size> {
   last_lockout =
     @evidence.history.lockouts.map(lockout => lockout.at).max() else return @switched_off()

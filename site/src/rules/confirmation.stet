@@ -50,11 +50,13 @@ pub fn verdict(
     every gap in history.gaps() { was_quiet_for(history, policy, off_at, gap + 60) }
   }
 
+  // Nor does quiet from before another source came back on.
   claim if result is :confirmed(_) {
     every back_on in others_back_on { is_quiet_enough(history, policy, back_on) }
   }
 
-  // It's confirmed just when the log has been checked up to the time that the page announced.
+  // It's confirmed just when the log has been checked up to this verdict's own due time. That stays
+  // put from one check to the next only if `replayed_wait` does.
   claim if result is :waiting(wait) { history.checked_until < wait.due() }
   claim if result is :confirmed(wait) { history.checked_until >= wait.due() }
   claim (result is :locked_again(_)) == any lockout in history.lockouts { lockout.at > off_at }
