@@ -1,3 +1,5 @@
+import ./cases { Case }
+import ./catalog { new_device }
 import ./devices { Device, Habit, Hours, Interval, Schedule, Source, Tries }
 import ./history { History }
 import ./minutes { Minute, Span, parse_clock, parse_field }
@@ -9,6 +11,9 @@ import ./theories { Evidence, replay_period }
 pub fn jan(text: Str) -> Minute {
   parse_field("2027-01-{text.replace(" ", "T")}") else panic("not a time")
 }
+
+// A time in February 2027. The 15th is a Monday.
+pub fn feb(text: Str) -> Minute { jan(text) + 31 * 1440 }
 
 pub fn between(from: Str, until: Str) -> Span { Span { from: jan(from), until: jan(until) } }
 
@@ -46,3 +51,16 @@ pub fn evidence_of(history: History, devices: [Device]) -> Evidence {
 }
 
 pub const around_the_clock = Hours { days: [0, 1, 2, 3, 4, 5, 6], from: 0, until: 0 }
+
+// A new case, in which the phone and the work laptop have their starting answers.
+pub fn new_case(changed_at: Minute, lockouts: [Minute]) -> Case {
+  var history = History(changed_at)
+  for at in lockouts { history.add(at) }
+  Case { id: 1, history, devices: [new_device(:phone, 1), new_device(:work_laptop, 2)] }
+}
+
+// The phone fits these, and the laptop was awake for all of them.
+pub fn locked_on_friday() -> Case {
+  times: [Str] = ["19 10:00", "19 11:30", "19 13:00", "19 14:30", "19 16:00"]
+  new_case(feb("19 09:00"), times.map(feb))
+}

@@ -1,4 +1,7 @@
 import test_tabs { BrowserTab, css, open_blank_tab, open_tab }
+import ../rules/fixtures { feb, locked_on_friday }
+import ../rules/minutes { Span }
+import ./saved_case { open_case }
 
 with test_tabs
 
@@ -92,4 +95,38 @@ test "the ticket note has the whole story" {
     Test: Mapped drive on Work laptop was switched off on Thu 18 Feb, 18:00. It has been quiet for 0 min of the 1 day 20 h 58 min needed.
     Next: Check the log again after Sat 20 Feb, 14:58.
     """
+}
+
+test "a fix isn't confirmed until the laptop that slept all weekend has had its turn" {
+  tab = open_case(locked_on_friday())
+  expect heading(tab) == "Switch off Mail on Phone"
+
+  // The laptop's last quarter of an hour on Friday isn't a turn.
+  answer(tab, "It's switched off", each("2027-02-19T17:00", "2027-02-19T16:45"))
+  expect heading(tab) == "Wait until Mon 22 Feb, 17:00"
+  expect tab.texts(css(".decides dt")) == ["Time for each device's turn, with Work laptop last"]
+  answer(tab, "Still quiet", "2027-02-22T16:59")
+  expect heading(tab) == "Wait until Mon 22 Feb, 17:00"
+  answer(tab, "Still quiet", "2027-02-22T17:00")
+  expect heading(tab) == "The fix is confirmed"
+  expect tab.count(css(".untested")) == 0
+}
+
+test "a device that's off all week is named as untested, before and after confirmation" {
+  var case = locked_on_friday()
+  away = Span { from: feb("19 17:00"), until: feb("28 09:00") + 1440 }
+  case.devices[1].schedule.known_off.push(away)
+  tab = open_case(case)
+  answer(tab, "It's switched off", "2027-02-19T17:00")
+  expect tab.texts(css(".decides dt")) == ["Time for each device's turn, with Phone last"]
+  untested = "Untested: Work laptop. It has no turn in the first seven days of quiet, so it may still have the old password."
+  for (checked, expected) in [
+    ("2027-02-20T16:59", "Wait until Sat 20 Feb, 17:00"),
+    ("2027-02-20T17:00", "The fix is confirmed"),
+  ] {
+    answer(tab, "Still quiet", checked)
+    expect heading(tab) == expected
+    expect tab.texts(css(".next-step .untested")) == [untested]
+    expect tab.texts(css(".note p")).has(untested)
+  }
 }
