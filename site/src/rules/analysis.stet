@@ -7,6 +7,7 @@ import ./minutes { Minute, no_end }
 import ./ranking { all_theories, rank, suggest }
 import ./theories { Evidence, Theory, replay_period }
 import ./theory_spec
+import ./turn_spec
 
 // A trial has no verdict if the suspect was switched back on, and there had been no lockout.
 pub data Trial { suspect: Size, switch_off: SwitchOff, verdict: Verdict? }
@@ -40,6 +41,9 @@ pub fn analyze(case: Case) -> Analysis {
   // A quiet spell shorter than the usual gap never confirms a fix.
   claim every trial in result.trials { is_justified(case, trial.switch_off, trial.verdict) }
 
+  // A fix is never confirmed until each device has had its turn, unless it gets none.
+  claim every trial in result.trials { gives_every_turn(case, trial.verdict) }
+
   // A verdict is about a switch-off that was entered, and names the source that was switched off.
   claim every trial in result.trials {
     case.switch_offs.has(trial.switch_off)
@@ -68,6 +72,14 @@ pub spec fn is_justified(case: Case, switch_off: SwitchOff, found: Verdict?) -> 
     }
 }
 
+pub spec fn gives_every_turn(case: Case, found: Verdict?) -> Bool {
+  some(:confirmed(wait)) = found else return true
+  every device in case.devices {
+    turn_spec.has_turn_within(device.schedule, wait.from, case.history.checked_until)
+      or turn_spec.gets_no_turn(device.schedule, wait.from)
+  }
+}
+
 // This also forecasts the wait for a switch-off that isn't in the case yet.
 pub fn judge_trial(
   case: Case,
@@ -76,6 +88,7 @@ pub fn judge_trial(
   switch_off: SwitchOff,
 ) -> Verdict? {
   claim is_justified(case, switch_off, result)
+  claim gives_every_turn(case, result)
 
   left_on = Case { ..case, switch_offs: case.switch_offs.filter(other => other != switch_off) }
   found = verdict(
