@@ -1,5 +1,6 @@
 // What to tell the technician about each test.
 import ./analysis { Analysis, Trial }
+import ./confirmation { Wait }
 import ./minutes { length_text, time_text }
 
 pub fn trial_text(analysis: Analysis, trial: Trial) -> Text {
@@ -20,6 +21,28 @@ fn outcome_text(trial: Trial) -> Text {
       "It has been quiet for {length_text(wait.quiet)} of the {length_text(wait.needed())} needed."
     :confirmed(wait) => "It has been quiet for {length_text(wait.quiet)}, and the usual gap was {length_text(wait.usual_gap)}."
   }
+}
+
+// The wait is the longest of these.
+pub fn reasons(wait: Wait) -> List<(Text, Int)> {
+  var lengths: List<(Text, Int)> = [
+    ("Twice the usual gap of {length_text(wait.usual_gap)}", wait.twice_usual_gap()),
+    ("An hour past the longest gap", wait.past_longest_gap()),
+    ("Time to lock twice more, up to a week", wait.replayed),
+  ]
+  if wait.last_turn() is some((name, length)) {
+    lengths.push(("Time for each device's turn, with {name} last", length))
+  }
+
+  lengths
+}
+
+pub fn untested_text(trial: Trial) -> Text? {
+  (:waiting(wait) | :confirmed(wait)) = (try trial.verdict) else return none
+  names = wait.untested()
+  if names.is_empty() { return none }
+  subject = if names.size == 1 { "It has" } else { "They have" }
+  "Untested: {names.join(" and ")}. {subject} no turn in the first seven days of quiet, and may still have the old password."
 }
 
 // Switching off half of a pair stops the lockouts, but leaves the other half failing.

@@ -41,7 +41,7 @@ pub fn analyze(case: Case) -> Analysis {
   // A quiet spell shorter than the usual gap never confirms a fix.
   claim every trial in result.trials { is_justified(case, trial.switch_off, trial.verdict) }
 
-  // A fix is never confirmed until each device has had its turn, unless it gets none.
+  // A fix is never confirmed until each device has had its turn, or is named as untested.
   claim every trial in result.trials { gives_every_turn(case, trial.verdict) }
 
   // A verdict is about a switch-off that was entered, and names the source that was switched off.
@@ -76,7 +76,7 @@ pub spec fn gives_every_turn(case: Case, found: Verdict?) -> Bool {
   some(:confirmed(wait)) = found else return true
   every device in case.devices {
     turn_spec.has_turn_within(device.schedule, wait.from, case.history.checked_until)
-      or turn_spec.gets_no_turn(device.schedule, wait.from)
+      or (turn_spec.gets_no_turn(device.schedule, wait.from) and wait.untested().has(device.name))
   }
 }
 
@@ -97,6 +97,7 @@ pub fn judge_trial(
     switch_off.from,
     from => time_to_lock_twice(left_on, contenders, suspect, from),
     others_back_on: case.switch_offs.filter_map(other => other.until),
+    devices: case.devices,
   )
   back_on = switch_off.until else return found
   if found is :locked_again(at) and at < back_on { found } else { none }

@@ -29,9 +29,12 @@ test "a mapped drive isn't blamed while its laptop was off" {
 
 test "a weekend doesn't confirm the fix of something that's only on at work" {
   var case = with_drive_off("08 17:00")
-  case.history.set_checked_until(jan("11 17:04"))
-  expect analyze(case).trials[0].verdict is some(:waiting(_))
-  case.history.set_checked_until(jan("11 17:05"))
+  case.history.set_checked_until(jan("11 20:29"))
+  some(:waiting(wait)) = analyze(case).trials[0].verdict else panic("not waiting")
+  expect wait.from + wait.replayed == jan("11 17:05")
+
+  // The home laptop's turn comes later still.
+  case.history.set_checked_until(jan("11 20:30"))
   expect analyze(case).trials[0].verdict is some(:confirmed(_))
 }
 
@@ -132,7 +135,7 @@ test "a wait isn't put back when the quiet clears the suspect's partner" {
   // The suspect is asleep until the morning, when it would lock the account at 09:00 and 10:00.
   case.history.set_checked_until(jan(each("04 12:30", "04 14:30", "05 10:14")))
   some(:waiting(wait)) = analyze(case).trials[0].verdict else panic("not waiting")
-  expect wait.due() == jan("05 10:15")
+  expect (wait.from + wait.replayed, wait.due()) == (jan("05 10:15"), jan("05 23:00"))
 }
 
 test "a weekend doesn't clear an office laptop that fits as well as what was switched off" {
@@ -146,7 +149,7 @@ test "a weekend doesn't clear an office laptop that fits as well as what was swi
   })
 
   some(:waiting(wait)) = analysis.trials[0].verdict else panic("not waiting")
-  expect wait.due() == jan("11 12:15")
+  expect (wait.from + wait.replayed, wait.due()) == (jan("11 12:15"), jan("11 17:00"))
 }
 
 // The first locks the account at 09:00 and 11:00 on weekdays, and the second at 19:30.

@@ -1,7 +1,9 @@
 // Decides when a quiet spell, after something has been switched off, confirms the fix.
+import ./devices { Device }
 import ./history { History }
 import ./minutes { Minute, hour }
 import ./policy { Policy }
+import ./turns { Turn, first_turn }
 
 pub data Wait {
   // The quiet spell begins once the suspect is off and the account is open. It begins again if
@@ -13,6 +15,8 @@ pub data Wait {
   longest_gap: Int,
   // How long the suspect has to be given to show itself, going by the replay.
   replayed: Int,
+  // There's one for each device, in the order listed.
+  turns: List<Turn>,
 }
 
 // The extra hour also covers a night on which the clocks go forward.
@@ -20,7 +24,20 @@ pub fn Wait.past_longest_gap(self) -> Int { @longest_gap + hour }
 
 pub fn Wait.twice_usual_gap(self) -> Int { 2 * @usual_gap }
 
-pub fn Wait.needed(self) -> Int { max(max(@twice_usual_gap(), @past_longest_gap()), @replayed) }
+// The device whose turn ends last, and how long that takes. On a tie, it's the first listed.
+pub fn Wait.last_turn(self) -> (Text, Int)? {
+  lengths = @turns.filter_map(turn => (turn.device_name, (try turn.span).until - @from))
+  lengths.max_by(((_, length)) => length)
+}
+
+pub fn Wait.untested(self) -> List<Text> {
+  @turns.filter(turn => turn.span is none).map(turn => turn.device_name)
+}
+
+pub fn Wait.needed(self) -> Int {
+  for_gaps = max(@twice_usual_gap(), @past_longest_gap())
+  max(max(for_gaps, @replayed), @last_turn()?.1 else 0)
+}
 
 pub fn Wait.due(self) -> Minute { @from + @needed() }
 
@@ -38,6 +55,7 @@ pub fn verdict(
   off_at: Minute,
   replayed_wait: fn(Minute) -> Int,
   others_back_on: [Minute] = [],
+  devices: [Device] = [],
 ) -> Verdict {
   // A quiet spell shorter than the usual gap never confirms a fix.
   claim if result is :confirmed(_) {
@@ -75,7 +93,8 @@ pub fn verdict(
   open_from = max(reopened_at, last_unlock else reopened_at)
   from = max(open_from, max(off_at, others_back_on.max() else off_at))
   quiet = max(history.checked_until - from, 0)
-  wait = Wait { from, quiet, usual_gap, longest_gap, replayed: replayed_wait(from) }
+  turns = devices.map(device => first_turn(device, from))
+  wait = Wait { from, quiet, usual_gap, longest_gap, replayed: replayed_wait(from), turns }
   if quiet >= wait.needed() { :confirmed(wait) } else { :waiting(wait) }
 }
 

@@ -2,6 +2,7 @@
 // minute at a time, with countdowns, and shares nothing with them.
 import ./analysis { analyze }
 import ./cases { Case, SignIns, SwitchOff }
+import ./confirmation { Wait }
 import ./devices { Device, Hours }
 import ./fixtures { gadget, jan }
 import ./history { History }
@@ -115,7 +116,8 @@ test "a quiet wait ends at just the time that was first given" (
   case.switch_offs.push(SwitchOff { source: 1, from: called_at + 1 })
   some(:waiting(wait)) = analyze(case).trials[0].verdict else return
   case.history.set_checked_until(wait.due() - 1)
-  expect analyze(case).trials[0].verdict is some(:waiting(_))
+  some(:waiting(later)) = analyze(case).trials[0].verdict else panic("not waiting")
+  expect Wait { ..later, quiet: wait.quiet } == wait
   case.history.set_checked_until(wait.due())
   expect analyze(case).trials[0].verdict is some(:confirmed(_))
 }

@@ -1,5 +1,5 @@
 // The case in plain text, for whoever picks up the ticket next.
-import ./advice { cleanup_text, trial_text }
+import ./advice { cleanup_text, trial_text, untested_text }
 import ./analysis { Analysis }
 import ./cases { Case }
 import ./minutes { time_text }
@@ -16,7 +16,11 @@ pub fn ticket_lines(case: Case, analysis: Analysis) -> List<Text> {
     "Policy: {policy_text(case.policy)}",
     "Likeliest: {likeliest(analysis)}",
   ]
-  tests = analysis.trials.map(trial => "Test: {trial_text(analysis, trial)}")
+  var tests = analysis.trials.map(trial => "Test: {trial_text(analysis, trial)}")
+  if analysis.current_trial() is some(trial) and untested_text(trial) is some(line) {
+    tests.push(line)
+  }
+
   facts + tests + ["Next: {next_step(analysis)}"]
 }
 

@@ -1,9 +1,9 @@
 // This checks the wait against devices that are watched a minute at a time.
 import ./analysis { analyze }
 import ./cases { Case, SwitchOff }
-import ./devices { Device, Hours }
-import ./fixtures { gadget, history_of, jan }
-import ./minutes { Minute, Span, day, hour, week }
+import ./devices { Hours }
+import ./fixtures { around_the_clock, gadget, history_of, jan }
+import ./minutes { hour }
 import ./ticket { ticket_lines }
 
 // Times are in steps of six hours, so that they often tie. Step 0 is when the quiet can first
@@ -56,11 +56,10 @@ fn end_of_turn(device: Device, quiet_from: Minute) -> Minute? {
 
 // The first device explains both lockouts, and would lock the account twice more within two hours.
 fn switched_off_at(off_at: Minute, others: [Device]) -> Case {
-  hours = Hours { days: [0, 1, 2, 3, 4, 5, 6], from: 0, until: 0 }
   Case {
     id: 1,
     history: history_of(["04 08:00", "04 09:00"], "04 09:00"),
-    devices: [gadget(1, hours, 5, hour)] + others,
+    devices: [gadget(1, around_the_clock, 5, hour)] + others,
     switch_offs: [SwitchOff { source: 1, from: off_at }],
   }
 }
@@ -75,6 +74,9 @@ test "the wait ends when the last device has had its turn, and the note names th
   var case = switched_off_at(quiet_from, [first.as_entered(2), second.as_entered(3)])
   ends = case.devices.map(device => end_of_turn(device, quiet_from))
   due = ends.filter_map(end => end).max() else panic("the first device is always on")
+  some(:waiting(wait)) = analyze(case).trials[0].verdict else panic("not waiting")
+  last = ends.find(due) else panic("one of them is the latest")
+  expect wait.last_turn() == some((case.devices[last].name, due - quiet_from))
   for checked_until in [due - 1, due] {
     case.history.set_checked_until(checked_until)
     note = ticket_lines(case, analyze(case))
@@ -83,4 +85,18 @@ test "the wait ends when the last device has had its turn, and the note names th
     expect case.devices.map(device => untested.contains(device.name))
       == ends.map(end => end is none)
   }
+}
+
+test "a waking counts from the first minute of quiet to the last minute of its seventh day" {
+  quiet_from = jan("04 12:00")
+  (wakes, lasts, expected) = each(
+    (-1, day, none),
+    (-1, day + 1, some(day)),
+    (0, 1, some(1)),
+    (week - 1, 2 * day, some(week - 1 + day)),
+    (week, hour, none),
+  )
+  on = Span { from: quiet_from + wakes, until: quiet_from + wakes + lasts }
+  device = Device { ..gadget(1, around_the_clock, 1, none), schedule: Schedule { also_on: [on] } }
+  expect first_turn(device, quiet_from).span.map(span => span.until - quiet_from) == expected
 }

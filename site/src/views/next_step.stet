@@ -2,7 +2,7 @@
 import icons { Icon }
 import widgets/menus
 import ../desk
-import ../rules/advice { cleanup_text, trial_text }
+import ../rules/advice { cleanup_text, reasons, trial_text, untested_text }
 import ../rules/analysis { Trial, judge_trial }
 import ../rules/cases { SwitchOff }
 import ../rules/confirmation { Wait }
@@ -97,6 +97,7 @@ view Watch(trial: Trial) {
   if trial.verdict is some(:confirmed(_)) {
     <p><strong>{cleanup_text(desk.findings, trial)}</strong></p>
   }
+  if untested_text(trial) is some(warning) { <p class="alert warning untested">{warning}</p> }
   <div class="row">
     if trial.verdict is some(:waiting(wait)) {
       <button class="primary" on.click={ask(:log_checked, wait.due())}>"Still quiet"</button>
@@ -114,14 +115,8 @@ view Watch(trial: Trial) {
 }
 
 view Reasons(wait: Wait) {
-  live reasons: List<(Text, Int)> = [
-    ("Twice the usual gap of {length_text(wait.usual_gap)}", wait.twice_usual_gap()),
-    ("An hour past the longest gap", wait.past_longest_gap()),
-    ("Time to lock twice more, up to a week", wait.replayed),
-  ]
-
   <dl>
-    for (reason, length) in @reasons key reason {
+    for (reason, length) in reasons(wait) key reason {
       <div class.decides={length == wait.needed()}>
         <dt>{reason}</dt><dd>{length_text(length)}</dd>
       </div>

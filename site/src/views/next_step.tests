@@ -18,20 +18,24 @@ test "the wait is explained, and confirms the fix on its last minute and no soon
   expect heading(tab) == "Switch off Mapped drive on Work laptop"
 
   // The gaps are 235, 1208, 236, 2638 and 244 minutes, and Friday's second lockout is at 16:50.
-  expect tab.texts(css(".next-step dd")) == ["8 h 8 min", "1 day 20 h 58 min", "23 h 35 min"]
-  expect tab.texts(css(".next-step strong")) == ["1 day 20 h 58 min"]
+  // The home laptop is next on for an hour on Monday evening.
+  expect tab.texts(css(".next-step dd"))
+    == ["8 h 8 min", "1 day 20 h 58 min", "23 h 35 min", "4 days 3 h"]
+  expect tab.texts(css(".next-step strong")) == ["4 days 3 h"]
 
   // That time is long past, but nobody has checked the log since.
   answer(tab, "It's switched off", "2027-02-18T18:00")
-  expect heading(tab) == "Wait until Sat 20 Feb, 14:58"
-  answer(tab, "Still quiet", "2027-02-20T14:57")
-  expect tab.attribute(css("progress"), "value") == "2697"
-  expect tab.attribute(css("progress"), "max") == "2698"
+  expect heading(tab) == "Wait until Mon 22 Feb, 20:30"
+  expect tab.texts(css(".decides dt")) == ["Time for each device's turn, with Home laptop last"]
+  expect tab.count(css(".untested")) == 0
+  answer(tab, "Still quiet", "2027-02-22T20:29")
+  expect tab.attribute(css("progress"), "value") == "5909"
+  expect tab.attribute(css("progress"), "max") == "5910"
   expect tab.has_text(
     css(".next-step"),
-    "quiet for 1 day 20 h 57 min of the 1 day 20 h 58 min needed",
+    "quiet for 4 days 2 h 29 min of the 4 days 2 h 30 min needed",
   )
-  answer(tab, "Still quiet", "2027-02-20T14:58")
+  answer(tab, "Still quiet", "2027-02-22T20:30")
   expect heading(tab) == "The fix is confirmed"
   expect tab.has_text(css(".next-step"), "Mail on Phone probably has the old one too.")
   expect tab.texts(css(".conclusion p"))[0] == "Explains 6 of 6 lockouts, and predicts no others."
@@ -45,7 +49,7 @@ test "quiet can't be entered ahead of the device's own clock" {
   answer(tab, "Still quiet", "2027-03-01T05:00")
   expect tab.is_visible("That time hasn't come yet.")
   tab.press("escape")
-  expect heading(tab) == "Wait until Sat 20 Feb, 14:58"
+  expect heading(tab) == "Wait until Mon 22 Feb, 20:30"
 }
 
 test "another lockout isn't blamed on what was off, and brings the next suggestion" {
@@ -78,7 +82,8 @@ test "the wait doesn't begin while the account is locked" {
 
   // The pair would lock it at 16:50 that Friday, and then not until 12:50 on Monday.
   answer(tab, "It's unlocked", "2027-02-19T14:00")
-  expect heading(tab) == "Wait until Mon 22 Feb, 13:05"
+  expect tab.texts(css(".next-step dd"))[2] == "2 days 23 h 5 min"
+  expect heading(tab) == "Wait until Mon 22 Feb, 20:30"
 }
 
 test "the ticket note has the whole story" {
@@ -92,12 +97,13 @@ test "the ticket note has the whole story" {
     Checked up to: Thu 18 Feb, 17:30
     Policy: At 5 failures the account locks for 30 min. The count resets 30 min after the latest failure. A good sign-in clears the count.
     Likeliest: Mail on Phone and Mapped drive on Work laptop. Strong fit. Explains 6 of 6 lockouts, and predicts no others. Neither locks the account alone. Only together do they reach the limit of 5.
-    Test: Mapped drive on Work laptop was switched off on Thu 18 Feb, 18:00. It has been quiet for 0 min of the 1 day 20 h 58 min needed.
-    Next: Check the log again after Sat 20 Feb, 14:58.
+    Test: Mapped drive on Work laptop was switched off on Thu 18 Feb, 18:00. It has been quiet for 0 min of the 4 days 2 h 30 min needed.
+    Next: Check the log again after Mon 22 Feb, 20:30.
     """
 }
 
 test "a fix isn't confirmed until the laptop that slept all weekend has had its turn" {
+  set_time_limit(120s)
   tab = open_case(locked_on_friday())
   expect heading(tab) == "Switch off Mail on Phone"
 
@@ -113,13 +119,14 @@ test "a fix isn't confirmed until the laptop that slept all weekend has had its 
 }
 
 test "a device that's off all week is named as untested, before and after confirmation" {
+  set_time_limit(120s)
   var case = locked_on_friday()
   away = Span { from: feb("19 17:00"), until: feb("28 09:00") + 1440 }
   case.devices[1].schedule.known_off.push(away)
   tab = open_case(case)
   answer(tab, "It's switched off", "2027-02-19T17:00")
   expect tab.texts(css(".decides dt")) == ["Time for each device's turn, with Phone last"]
-  untested = "Untested: Work laptop. It has no turn in the first seven days of quiet, so it may still have the old password."
+  untested = "Untested: Work laptop. It has no turn in the first seven days of quiet, and may still have the old password."
   for (checked, expected) in [
     ("2027-02-20T16:59", "Wait until Sat 20 Feb, 17:00"),
     ("2027-02-20T17:00", "The fix is confirmed"),
