@@ -1,6 +1,6 @@
 import test_tabs { BrowserTab, css, open_blank_tab, open_tab }
-import ../rules/fixtures { feb, locked_on_friday }
-import ../rules/minutes { Span }
+import ../rules/fixtures { feb, jan, locked_on_friday, new_case }
+import ../rules/minutes { Span, day }
 import ./saved_case { open_case }
 
 with test_tabs
@@ -121,7 +121,7 @@ test "a fix isn't confirmed until the laptop that slept all weekend has had its 
 test "a device that's off all week is named as untested, before and after confirmation" {
   set_time_limit(120s)
   var case = locked_on_friday()
-  away = Span { from: feb("19 17:00"), until: feb("28 09:00") + 1440 }
+  away = Span { from: feb("19 17:00"), until: feb("28 09:00") + day }
   case.devices[1].schedule.known_off.push(away)
   tab = open_case(case)
   answer(tab, "It's switched off", "2027-02-19T17:00")
@@ -136,4 +136,33 @@ test "a device that's off all week is named as untested, before and after confir
     expect tab.texts(css(".next-step .untested")) == [untested]
     expect tab.texts(css(".note p")).has(untested)
   }
+}
+
+test "a wait that would end after the case's 90 days isn't announced" {
+  set_time_limit(120s)
+
+  // The password changed on 2 November, and it locked on the 3rd and on 8 December.
+  changed_at = jan("04 09:00") - 63 * day
+  var case = new_case(changed_at, [changed_at + day, changed_at + 36 * day])
+  case.remove_device(2)
+  tab = open_case(case)
+  too_late = "The fix can't be confirmed within the case's 90 days"
+  expect heading(tab) == "Switch off Mail on Phone"
+  expect tab.texts(css(".next-step p")) == ["{too_late}."]
+
+  answer(tab, "It's switched off", "2026-12-08T10:00")
+  outcome = "Mail on Phone was switched off on Tue 8 Dec, 10:00. The wait would run past the end of the case."
+  expect heading(tab) == too_late
+  expect tab.texts(css(".next-step p")) == [outcome]
+  expect tab.count(css(".next-step :is(dl, progress)")) == 0
+  expect tab.texts(css(".next-step button")) == ["It locked again", "It's back on"]
+  expect tab.texts(css(".note p"))[6..]
+    == ["Test: {outcome}", "Next: {too_late}. Watch for another lockout."]
+
+  (button, ending) = each(
+    ("It locked again", "The account locked again on Wed 9 Dec, 09:00"),
+    ("It's back on", "until Wed 9 Dec, 09:00. Since it's back on"),
+  )
+  answer(tab, button, "2026-12-09T09:00")
+  expect tab.has_text(css(".earlier"), ending)
 }
