@@ -79,6 +79,9 @@ pub fn verdict(
   claim if result is :confirmed(wait) { history.checked_until >= wait.due() }
   claim (result is :locked_again(_)) == any lockout in history.lockouts { lockout.at > off_at }
 
+  // A wait is announced only if the log can be checked up to its end.
+  claim if result is :waiting(wait) { wait.due() <= history.changed_at + 90 * 1440 }
+
   if history.lockouts.first_where(lockout => lockout.at > off_at) is some(lockout) {
     return :locked_again(lockout.at)
   }

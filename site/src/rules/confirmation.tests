@@ -1,4 +1,5 @@
 import ./fixtures { history_of, jan }
+import ./minutes { day }
 
 fn due(found: Verdict) -> Minute? {
   :waiting(wait) = found else return none
@@ -39,4 +40,30 @@ test "an account that had to be unlocked by hand wasn't quiet until then, whatev
   var history = history_of(["04 09:00", "04 11:00"], "05 09:01")
   history.set_unlock(jan("04 11:00"), jan("05 09:00"))
   expect due(verdict(history, Policy {}, jan("04 12:00"), _ => 0)) == jan("05 13:00")
+}
+
+type Weeks = Int where 1 <= it <= 4
+type Nudge = Int where -1 <= it <= 1
+type Cause = long_gaps | long_replay | late_unlock
+
+test "a wait is announced just when its end can be entered as quiet, and that confirms it" (
+  weeks: Weeks,
+  nudge: Nudge,
+  cause: Cause,
+) {
+  var history = history_of(["04 09:00"], "04 09:00")
+  gap = weeks * 7 * day
+  last = jan("04 09:00") + gap
+  history.add(last)
+
+  // The wait ends within a minute of the case's last.
+  end = jan("04 08:00") + 90 * day + nudge
+  off_at = if cause == :long_gaps { end - 2 * gap } else { last + hour }
+  replayed = if cause == :long_replay { end - off_at } else { 0 }
+  if cause == :late_unlock { history.set_unlock(last, end - 2 * gap) }
+  expect due(verdict(history, Policy {}, off_at, _ => replayed))
+    == if nudge <= 0 { some(end) } else { none }
+
+  history.set_checked_until(end - max(nudge, 0))
+  expect (verdict(history, Policy {}, off_at, _ => replayed) is :confirmed(_)) == (nudge <= 0)
 }
