@@ -3,6 +3,8 @@ import ./analysis { Analysis, Trial }
 import ./confirmation { Wait }
 import ./minutes { length_text, time_text }
 
+pub const out_of_time_text = "The fix can't be confirmed within the case's 90 days"
+
 pub fn trial_text(analysis: Analysis, trial: Trial) -> Text {
   began = "{analysis.names([trial.suspect])} was switched off on {time_text(trial.switch_off.from)}"
   ended = trial.switch_off.until.map(at => ", until {time_text(at)}") else ""
@@ -17,6 +19,7 @@ fn outcome_text(trial: Trial) -> Text {
     :still_locked => "The account is still locked, so the wait hasn't begun."
     :no_usual_gap =>
       "It takes two lockouts to know the usual gap, so no quiet spell can confirm this fix."
+    :out_of_time => "The wait would run past the end of the case."
     :waiting(wait) =>
       "It has been quiet for {length_text(wait.quiet)} of the {length_text(wait.needed())} needed."
     :confirmed(wait) => "It has been quiet for {length_text(wait.quiet)}, and the usual gap was {length_text(wait.usual_gap)}."

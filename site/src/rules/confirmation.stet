@@ -45,6 +45,8 @@ pub type Verdict =
   | locked_again(Minute)
   | still_locked
   | no_usual_gap
+  // The wait would end after the case's last minute, so there's no time to give.
+  | out_of_time
   | waiting(Wait)
   | confirmed(Wait)
 
@@ -98,6 +100,7 @@ pub fn verdict(
   quiet = max(history.checked_until - from, 0)
   turns = devices.map(device => first_turn(device, from))
   wait = Wait { from, quiet, usual_gap, longest_gap, replayed: replayed_wait(from), turns }
+  if wait.due() > history.last_minute() { return :out_of_time }
   if quiet >= wait.needed() { :confirmed(wait) } else { :waiting(wait) }
 }
 

@@ -65,5 +65,6 @@ test "a wait is announced just when its end can be entered as quiet, and that co
     == if nudge <= 0 { some(end) } else { none }
 
   history.set_checked_until(end - max(nudge, 0))
-  expect (verdict(history, Policy {}, off_at, _ => replayed) is :confirmed(_)) == (nudge <= 0)
+  found = verdict(history, Policy {}, off_at, _ => replayed)
+  expect if nudge <= 0 { found is :confirmed(_) } else { found == :out_of_time }
 }

@@ -42,6 +42,9 @@ pub fn History.new(changed_at: Minute) -> History {
 
 pub fn History.period(self) -> Span { Span { from: @changed_at, until: @checked_until + 1 } }
 
+// Nothing later can be entered.
+pub fn History.last_minute(self) -> Minute { @changed_at + max_days * day }
+
 pub fn History.set_changed_at(edit self, at: Minute) {
   if @lockouts.any(lockout => lockout.at < at) { fail Refusal.after_a_lockout }
   if @lockouts.any(lockout => lockout.at > at + max_days * day) { fail Refusal.too_long }
@@ -91,7 +94,7 @@ pub fn History.set_unlock(edit self, locked_at: Minute, unlocked_at: Minute?) {
 
 fn History.check_range(self, at: Minute) {
   if at < @changed_at { fail Refusal.before_change }
-  if at > @changed_at + max_days * day { fail Refusal.too_long }
+  if at > @last_minute() { fail Refusal.too_long }
 }
 
 // When the account opened again, by hand or by itself. It's none if that isn't known to happen.

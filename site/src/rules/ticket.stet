@@ -1,5 +1,5 @@
 // The case in plain text, for whoever picks up the ticket next.
-import ./advice { cleanup_text, trial_text, untested_text }
+import ./advice { cleanup_text, out_of_time_text, trial_text, untested_text }
 import ./analysis { Analysis }
 import ./cases { Case }
 import ./minutes { time_text }
@@ -47,6 +47,7 @@ fn next_step(analysis: Analysis) -> Text {
     some(:confirmed(_)) => "The fix is confirmed. {cleanup_text(analysis, trial)}"
     some(:waiting(wait)) => "Check the log again after {time_text(wait.due())}."
     some(:still_locked) => "Unlock the account."
+    some(:out_of_time) => "{out_of_time_text}. Watch for another lockout."
     else => "Watch for another lockout."
   }
 }

@@ -2,7 +2,7 @@
 import icons { Icon }
 import widgets/menus
 import ../desk
-import ../rules/advice { cleanup_text, reasons, trial_text, untested_text }
+import ../rules/advice { cleanup_text, out_of_time_text, reasons, trial_text, untested_text }
 import ../rules/analysis { Trial, judge_trial }
 import ../rules/cases { SwitchOff }
 import ../rules/confirmation { Wait }
@@ -60,6 +60,7 @@ view Suggestion(suspect: Size) {
       <Reasons wait={wait}/>
     }
     some(:still_locked) => <p>"Then unlock the account. The wait starts from there."</p>
+    some(:out_of_time) => <p>"{out_of_time_text}."</p>
     else => <p>
       "With only one lockout there's no usual gap yet, so waiting can't confirm the fix."
     </p>
@@ -86,6 +87,7 @@ view Watch(trial: Trial) {
       some(:confirmed(_)) => { <Icon name={icons.circle_check}/>" The fix is confirmed" }
       some(:waiting(wait)) => "Wait until {time_text(wait.due())}"
       some(:still_locked) => "Unlock the account"
+      some(:out_of_time) => "{out_of_time_text}"
       else => "This can't be confirmed yet"
     }
   </h3>
