@@ -64,3 +64,12 @@ pub fn locked_on_friday() -> Case {
   times: [Str] = ["19 10:00", "19 11:30", "19 13:00", "19 14:30", "19 16:00"]
   new_case(feb("19 09:00"), times.map(feb))
 }
+
+// The phone is the culprit, with five tries every four hours from 01:37. The laptop wakes at 09:30.
+pub fn locked_off_the_hour(count: Size) -> Case {
+  times: [Str] = ["15 09:37", "15 13:37", "15 17:37", "15 21:37"]
+  var case = new_case(feb("15 09:15"), times[..count].map(feb))
+  case.devices[1].schedule.usual = [weekdays("09:30", "17:00")]
+  for id in [1, 2] { case.set_habit(id, Habit { tries: 5, interval: 240 }) }
+  case
+}
