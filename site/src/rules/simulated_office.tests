@@ -19,6 +19,7 @@ data Gadget { wakes: Hour, asleep_for: Hour, off_at: Hour, off_for: Few, tries: 
 data Office { limit: Few, reset: Steps, lock: Steps, signs_in: Hour }
 
 const changed_at = jan("04 08:00")
+const week_before = jan("04 00:00") - 7 * 1440
 const tuesday = jan("05 00:00")
 const checked_until = jan("06 12:00")
 
@@ -33,10 +34,10 @@ fn Gadget.as_entered(self, id: Int) -> Device {
   device
 }
 
-fn Gadget.burst_times(self, until: Int) -> Set<Int> {
+fn Gadget.burst_times(self, booted_at: Int, until: Int) -> Set<Int> {
   off = @off_spell()
   var times = Set<Int>(), countdown = 0
-  for now in jan("04 00:00") - 7 * 1440..=until {
+  for now in booted_at..=until {
     if (now / 60 - @wakes) % 24 >= 24 - @asleep_for or off.from <= now < off.until {
       countdown = 0
       continue
@@ -53,8 +54,13 @@ fn Gadget.burst_times(self, until: Int) -> Set<Int> {
   times
 }
 
-fn Office.play(self, culprits: [Gadget], until: Int = checked_until) -> History {
-  bursts = culprits.map(culprit => culprit.burst_times(until))
+fn Office.play(
+  self,
+  culprits: [Gadget],
+  until: Int = checked_until,
+  booted_at: Int = week_before,
+) -> History {
+  bursts = culprits.map(culprit => culprit.burst_times(booted_at, until))
   var history = History(changed_at), count = 0, reset_timer = 0, lock_timer = 0
   for now in changed_at..=until {
     reset_timer -= 1
@@ -103,6 +109,29 @@ test "the real culprits fit to the minute, and nothing that fits worse is named 
   expect truth.false_alarm_count() == 0
   best = analysis.ranking[0]
   expect (best.explained_count(), best.false_alarm_count()) == (history.lockouts.size, 0)
+}
+
+test "a culprit that never sleeps is found, whenever it was last started" (
+  office: Office,
+  routine: Gadget,
+  bystander: Gadget,
+  pause: Steps,
+  minutes_late: u8,
+) {
+  culprit = Gadget { ..routine, asleep_for: 0, pause }
+  booted_at = week_before + minutes_late
+  history = office.play([culprit], until: tuesday - 1, booted_at: booted_at)
+  last = history.lockouts.last() else return
+
+  // The technician may ring at the last lockout, or check the log later.
+  for checked in [last.at, tuesday - 1] {
+    var case = office.as_entered(history, [bystander, culprit])
+    case.history.set_checked_until(checked)
+    found =
+      analyze(case).ranking.first_where(theory => theory.members == [1]) else panic("not listed")
+    expect found.explained_count() == history.lockouts.size
+    expect found.stretches[..history.lockouts.size].all(stretch => stretch.false_alarms.is_empty())
+  }
 }
 
 test "a quiet wait ends at just the time that was first given" (
