@@ -5,8 +5,10 @@ import ./confirmation { Verdict, is_quiet_enough, verdict }
 import ./forecast { Contender, contenders_among, time_to_lock_twice }
 import ./minutes { Minute, no_end }
 import ./ranking { all_theories, rank, suggest }
+import ./suspects { Suspect }
 import ./theories { Evidence, Theory, replay_period }
 import ./theory_spec
+import ./timing { with_best_timing }
 import ./turn_spec
 
 // A trial has no verdict if the suspect was switched back on, and there had been no lockout.
@@ -26,6 +28,10 @@ pub fn analyze(case: Case) -> Analysis {
     case.history.changed_at,
     case.history.checked_until + 241,
   )
+
+  // A source counts from its waking, unless that's only assumed and it's timed from the first
+  // lockout.
+  claim every suspect in result.evidence.suspects { timing.is_allowed(case.history, suspect) }
 
   // Every source is in the lineup, and each entry shows just what the policy makes of its attempts.
   claim every suspect in 0..result.evidence.suspects.size {
@@ -50,13 +56,19 @@ pub fn analyze(case: Case) -> Analysis {
       and result.evidence.suspects.get(trial.suspect)?.source.id == trial.switch_off.source
   }
 
-  evidence = case.evidence(replay_period(case.history))
+  entered = case.evidence(replay_period(case.history))
+  evidence = Evidence {
+    ..entered,
+    suspects: entered.suspects.map(it => with_best_timing(entered, it)),
+  }
+
   theories = all_theories(evidence)
   ranking = rank(evidence, theories)
   contenders = contenders_among(theories)
   trials = case.switch_offs.filter_map(switch_off => {
     suspect = try evidence.suspects.find_where(it => it.source.id == switch_off.source)
-    Trial { suspect, switch_off, verdict: judge_trial(case, contenders, suspect, switch_off) }
+    found = judge_trial(case, evidence.suspects, contenders, suspect, switch_off)
+    Trial { suspect, switch_off, verdict: found }
   })
 
   Analysis { evidence, ranking, contenders, trials }
@@ -83,6 +95,7 @@ pub spec fn gives_every_turn(case: Case, found: Verdict?) -> Bool {
 // This also forecasts the wait for a switch-off that isn't in the case yet.
 pub fn judge_trial(
   case: Case,
+  suspects: [Suspect],
   contenders: [Contender],
   suspect: Size,
   switch_off: SwitchOff,
@@ -95,7 +108,7 @@ pub fn judge_trial(
     case.history,
     case.policy,
     switch_off.from,
-    from => time_to_lock_twice(left_on, contenders, suspect, from),
+    from => time_to_lock_twice(left_on, suspects, contenders, suspect, from),
     others_back_on: case.switch_offs.filter_map(other => other.until),
     devices: case.devices,
   )

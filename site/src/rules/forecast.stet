@@ -5,6 +5,7 @@ import ./history { max_days }
 import ./minutes { Minute, Span, day, hour, week }
 import ./ranking { fit_at_last_lockout, is_worth_listing }
 import ./replay_spec
+import ./suspects { Suspect }
 import ./theories { Theory }
 
 // An entry in the lineup as it stood at the last lockout. Later quiet can reorder the real lineup,
@@ -20,14 +21,25 @@ pub fn contenders_among(theories: [Theory]) -> List<Contender> {
 }
 
 // The time by which each contender that the test is about would have locked the account twice. If
-// the suspect wouldn't lock it at all, it's given a whole week's routine.
-pub fn time_to_lock_twice(case: Case, contenders: [Contender], suspect: Size, from: Minute) -> Int {
+// the suspect wouldn't lock it at all, it's given a whole week's routine. `suspects` are the
+// lineup's, whose timings it keeps.
+pub fn time_to_lock_twice(
+  case: Case,
+  suspects: [Suspect],
+  contenders: [Contender],
+  suspect: Size,
+  from: Minute,
+) -> Int {
   coming_week = Span { from, until: from + week }
 
   // A device that never sleeps gets its rhythm from the start of the case. A wait that begins after
   // the case's last day can't be confirmed, so it needn't look all the way back.
   start = max(case.history.changed_at, from - max_days * day)
   var evidence = case.evidence(Span { ..coming_week, from: start })
+  for position, kept in suspects {
+    at = kept.timed_from else continue
+    evidence.suspects[position] = evidence.suspects[position].with_timing(at)
+  }
 
   // Someone would have to unlock the account between the two.
   if evidence.policy.lock_minutes == 0 { evidence.policy.lock_minutes = hour }

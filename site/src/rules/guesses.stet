@@ -4,6 +4,7 @@ import ./devices { Habit, Interval, Source, Tries }
 import ./ranking { fit }
 import ./theories { Evidence, Theory }
 import ./theory_spec
+import ./timing { with_best_timing }
 
 const common_tries: List<Tries> = [1, 2, 3, 5, 10]
 const common_intervals: List<Interval?> = [none, 240, 120, 60, 45, 30, 20, 15, 10, 5]
@@ -37,7 +38,8 @@ fn best_habit(evidence: Evidence, suspect: Size, fit_to_beat: Int) -> Guess? {
 
     for interval in common_intervals {
       habit = Habit { tries, interval }
-      supposed.suspects[suspect] = evidence.suspects[suspect].with_habit(habit)
+      supposed.suspects[suspect] =
+        with_best_timing(evidence, evidence.suspects[suspect].with_habit(habit))
       theory = supposed.judge([suspect])
       if fit(theory) <= best_fit { continue }
       best_fit = fit(theory)
@@ -52,16 +54,19 @@ pub spec fn is_fair(evidence: Evidence, guess: Guess) -> Bool {
   guess.theory.members == [guess.suspect] and blame_spec.is_fair(evidence.suspects, guess.theory)
 }
 
-// Its score comes from a replay with the habit that it offers, and with all else as it was entered.
+// Its score comes from a replay with the habit that it offers, at a timing that's allowed, and with
+// all else as it was entered.
 pub spec fn is_replayed(evidence: Evidence, guess: Guess) -> Bool {
   any supposed: Evidence {
     differs_only_in(supposed, evidence, guess.suspect)
-      and supposed.suspects.get(guess.suspect)?.source.habit == guess.habit
+      and supposed.suspects.get(guess.suspect) is some(changed)
+      and changed.source.habit == guess.habit
+      and timing.is_allowed(evidence.history, changed)
       and theory_spec.is_replayed(supposed, guess.theory)
   }
 }
 
-// They're the same, apart from the habit of the suspect at `position`.
+// They're the same, apart from the habit and timing of the suspect at `position`.
 spec fn differs_only_in(supposed: Evidence, evidence: Evidence, position: Size) -> Bool {
   Evidence { ..supposed, suspects: evidence.suspects } == evidence
     and supposed.suspects.size == evidence.suspects.size

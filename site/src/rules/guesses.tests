@@ -1,6 +1,6 @@
 import ./analysis { analyze }
 import ./cases { Case, SwitchOff }
-import ./fixtures { between, gadget, history_of, jan, weekdays }
+import ./fixtures { between, gadget, history_of, jan, locked_off_the_hour, weekdays }
 
 // Neither locks the account as entered. With five tries, the first would on Monday, and the second
 // on Monday and Tuesday.
@@ -41,4 +41,15 @@ test "no habit is offered for a source that was off at its lockouts, even within
   }
 
   expect offers(case).map(guess => guess.suspect) == [0]
+}
+
+test "the timing is chosen afresh for each habit, and taking the offer gives the same one" {
+  // As entered, the phone is timed from the first lockout or isn't, and fits badly either way.
+  var case = locked_off_the_hour(4)
+  case.set_habit(1, each(Habit { tries: 1, interval: 15 }, Habit { tries: 5, interval: 600 }))
+  guess = offers(case)[0]
+  expect (guess.suspect, guess.habit) == (0, Habit { tries: 5, interval: 240 })
+  expect (guess.theory.timed, guess.theory.explained_count()) == ([0], 4)
+  case.set_habit(1, guess.habit)
+  expect analyze(case).ranking[0] == guess.theory
 }

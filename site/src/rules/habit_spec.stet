@@ -39,16 +39,36 @@ pub spec fn woke_at(schedule: Schedule, earliest: Int, minute: Int) -> Int {
 // A device that never sleeps is taken to wake at 00:00, seven days before the password changed.
 pub spec fn earliest_waking(changed_at: Int) -> Int { (changed_at.floor_div(1440) - 7) * 1440 }
 
-pub spec fn is_due(habit: Habit, minutes_awake: Int) -> Bool {
-  interval = habit.interval else return minutes_awake == 0
-  minutes_awake % interval == 0
+// It has an interval, and no waking to count it from: by `at`, it has never been known to be off,
+// and hasn't slept since before the earliest waking.
+pub spec fn is_rhythm_assumed(schedule: Schedule, habit: Habit, period: Span, at: Int) -> Bool {
+  habit.interval is not none
+    and (every minute in earliest_waking(period.from) - 1..=at { is_on(schedule, minute) })
+    and every off in schedule.known_off { off.from > at or off.until <= off.from }
+}
+
+// A source that's timed from some minute counts from there, both ways, until it next wakes.
+pub spec fn counts_from(woke: Int, timed_from: Int?) -> Int {
+  if timed_from is some(at) and woke <= at { at } else { woke }
+}
+
+pub spec fn is_due(habit: Habit, minutes_counted: Int) -> Bool {
+  interval = habit.interval else return minutes_counted == 0
+  minutes_counted.floor_mod(interval) == 0
 }
 
 // `period` begins when the password changed.
-pub spec fn tries_at(schedule: Schedule, habit: Habit, period: Span, minute: Int) -> Bool {
+pub spec fn tries_at(
+  schedule: Schedule,
+  habit: Habit,
+  period: Span,
+  timed_from: Int?,
+  minute: Int,
+) -> Bool {
+  woke = woke_at(schedule, earliest_waking(period.from), minute)
   period.from <= minute < period.until
     and is_on(schedule, minute)
-    and is_due(habit, minute - woke_at(schedule, earliest_waking(period.from), minute))
+    and is_due(habit, minute - counts_from(woke, timed_from))
 }
 
 // These cover just the minutes in `from..until` at which it's on, in order. Each begins with a
@@ -68,8 +88,8 @@ pub spec fn are_apart(spells: [Span]) -> Bool {
   }
 }
 
-pub spec fn is_due_in(spell: Span, habit: Habit, minute: Int) -> Bool {
-  spell.from <= minute < spell.until and is_due(habit, minute - spell.from)
+pub spec fn is_due_in(spell: Span, habit: Habit, timed_from: Int?, minute: Int) -> Bool {
+  spell.from <= minute < spell.until and is_due(habit, minute - counts_from(spell.from, timed_from))
 }
 
 pub spec fn is_ascending(minutes: [Int]) -> Bool {

@@ -24,8 +24,9 @@ pub type Strength = strong | partial | weak | no_match
 pub fn strength(theory: Theory) -> Strength {
   if theory.explained_count() == 0 { return :no_match }
 
-  // One lockout could match by luck.
-  if fit(theory) >= 750_000 and theory.explained_count() > 1 { return :strong }
+  // One lockout could match by luck, besides any that came free.
+  needed = if theory.has_free_match() { 3 } else { 2 }
+  if fit(theory) >= 750_000 and theory.explained_count() >= needed { return :strong }
   if fit(theory) >= 400_000 { :partial } else { :weak }
 }
 
@@ -77,7 +78,13 @@ pub fn rank(evidence: Evidence, theories: [Theory]) -> List<Theory> {
 
   var ranking = theories.filter(theory => is_worth_listing(theory, theories, fit))
   ranking.sort_by(theory => {
-    (-fit(theory), theory.members.size, minutes_out(theory), -awake_count(evidence, theory.members))
+    (
+      -fit(theory),
+      theory.members.size,
+      theory.has_free_match(),
+      minutes_out(theory),
+      -awake_count(evidence, theory.members),
+    )
   })
 
   ranking

@@ -8,6 +8,8 @@ import ./fixtures { gadget, jan }
 import ./history { History }
 import ./minutes { Span, every_day }
 import ./policy { Policy }
+import ./ranking { fit_at_last_lockout }
+import ./theories { replay_period }
 
 // Times are in steps of five minutes or whole hours, so that they often tie.
 type Hour = Int where 0 <= it < 24
@@ -103,10 +105,22 @@ test "the real culprits fit to the minute, and nothing that fits worse is named 
 ) {
   culprits: List<Gadget> = if is_pair { [first, second] } else { [first] }
   history = office.play(culprits)
-  analysis = analyze(office.as_entered(history, [first, bystander, second]))
-  truth = analysis.evidence.judge(if is_pair { [0, 2] } else { [0] })
+  case = office.as_entered(history, [first, bystander, second])
+  entered = case.evidence(replay_period(history))
+  truth = entered.judge(if is_pair { [0, 2] } else { [0] })
   expect truth.stretches.count(stretch => stretch.minutes_late() == 0) == history.lockouts.size
   expect truth.false_alarm_count() == 0
+
+  // Half of a pair is given the other timing if that fits it better alone, though it isn't true.
+  analysis = analyze(case)
+  for member in truth.members {
+    if analysis.evidence.suspects[member].timed_from is none { continue }
+    expect fit_at_last_lockout(analysis.evidence.judge([member]))
+      > fit_at_last_lockout(entered.judge([member]))
+    expect is_pair
+    return
+  }
+
   best = analysis.ranking[0]
   expect (best.explained_count(), best.false_alarm_count()) == (history.lockouts.size, 0)
 }
@@ -139,9 +153,11 @@ test "a quiet wait ends at just the time that was first given" (
   first: Gadget,
   second: Gadget,
   hours_in: Hour,
+  minutes_late: u8,
 ) {
   called_at = changed_at + hours_in * 60
-  var case = office.as_entered(office.play([first, second], until: called_at), [first, second])
+  history = office.play([first, second], until: called_at, booted_at: week_before + minutes_late)
+  var case = office.as_entered(history, [first, second])
   case.switch_offs.push(SwitchOff { source: 1, from: called_at + 1 })
   some(:waiting(wait)) = analyze(case).trials[0].verdict else return
   case.history.set_checked_until(wait.due() - 1)

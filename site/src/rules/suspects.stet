@@ -11,6 +11,8 @@ pub type Suspect {
   // The minutes at which it tries the password, in order.
   pub readonly bursts: List<Minute>,
   pub readonly period: Span,
+  // A minute that it's guessed to have tried on, which sets its rhythm until it next wakes.
+  pub readonly timed_from: Minute?,
   spells: List<Span>,
 }
   claim habit_spec.are_spells(
@@ -23,10 +25,12 @@ pub type Suspect {
   claim every minute in @bursts { not habit_spec.is_in(@schedule.known_off, minute) }
   // It tries at just the minutes that its habit says, and each is listed once.
   claim every minute in @bursts {
-    habit_spec.tries_at(@schedule, @source.habit, @period, minute)
+    habit_spec.tries_at(@schedule, @source.habit, @period, @timed_from, minute)
   }
   claim every minute in @period.from..@period.until {
-    if habit_spec.tries_at(@schedule, @source.habit, @period, minute) { @bursts.has(minute) }
+    if habit_spec.tries_at(@schedule, @source.habit, @period, @timed_from, minute) {
+      @bursts.has(minute)
+    }
   }
   claim habit_spec.is_ascending(@bursts)
 
@@ -36,35 +40,69 @@ pub fn Suspect.new(device: Device, source: Source, tests: List<Span>, period: Sp
   claim result.schedule.known_off == device.schedule.known_off + tests
   claim result.schedule.usual == device.schedule.usual
   claim result.schedule.also_on == device.schedule.also_on and result.period == period
+  claim result.timed_from is none
 
   schedule = Schedule { ..device.schedule, known_off: device.schedule.known_off + tests }
 
   // A device that was already awake when the password changed keeps its rhythm, so look back.
-  spells = schedule.awake_spells(Span { from: midnight(period.from) - week, until: period.until })
-  bursts = bursts_since(period.from, spells, source.habit)
-  Suspect { source, device_name: device.name, schedule, bursts, period, spells }
+  spells = schedule.awake_spells(Span { from: earliest_waking(period), until: period.until })
+  bursts = bursts_since(period.from, spells, source.habit, none)
+  Suspect { source, device_name: device.name, schedule, bursts, period, timed_from: none, spells }
 }
+
+fn earliest_waking(period: Span) -> Minute { midnight(period.from) - week }
 
 pub fn Suspect.with_habit(self, habit: Habit) -> Suspect {
   claim result.source == Source { ..@source, habit }
   claim result.device_name == @device_name and result.schedule == @schedule
-  claim result.period == @period
+  claim result.period == @period and result.timed_from is none
 
-  bursts = bursts_since(@period.from, @spells, habit)
-  Suspect { ..self, source: Source { ..@source, habit }, bursts }
+  bursts = bursts_since(@period.from, @spells, habit, none)
+  Suspect { ..self, source: Source { ..@source, habit }, bursts, timed_from: none }
+}
+
+pub fn Suspect.with_timing(self, timed_from: Minute) -> Suspect {
+  claim result.is_same_source_as(self) and result.timed_from == timed_from
+
+  Suspect {
+    ..self,
+    bursts: bursts_since(@period.from, @spells, @source.habit, timed_from),
+    timed_from,
+  }
+}
+
+// All that was entered about them is the same, so only their timing can differ.
+pub spec fn Suspect.is_same_source_as(self, other: Suspect) -> Bool {
+  @source == other.source
+    and @device_name == other.device_name
+    and @schedule == other.schedule
+    and @period == other.period
+}
+
+pub fn Suspect.has_assumed_rhythm_at(self, at: Minute) -> Bool {
+  claim if result {
+    habit_spec.is_rhythm_assumed(@schedule, @source.habit, @period, at)
+  }
+
+  earliest = earliest_waking(@period)
+  @source.habit.interval is not none
+    and @schedule.is_awake(earliest - 1)
+    and @spells.any(spell => spell.from == earliest and at < spell.until)
+    and @schedule.known_off.all(off => off.from > at or off.length() <= 0)
 }
 
 pub fn Suspect.name(self) -> Text { "{@source.name} on {@device_name}" }
 
-fn bursts_since(since: Minute, spells: [Span], habit: Habit) -> List<Minute> {
+fn bursts_since(since: Minute, spells: [Span], habit: Habit, timed_from: Minute?) -> List<Minute> {
   proved require habit_spec.are_apart(spells)
   claim every minute in result {
-    minute >= since and any spell in spells { habit_spec.is_due_in(spell, habit, minute) }
+    minute >= since
+      and any spell in spells { habit_spec.is_due_in(spell, habit, timed_from, minute) }
   }
 
   claim every spell in spells {
     every minute in since..spell.until {
-      if habit_spec.is_due_in(spell, habit, minute) { result.has(minute) }
+      if habit_spec.is_due_in(spell, habit, timed_from, minute) { result.has(minute) }
     }
   }
 
@@ -74,36 +112,35 @@ fn bursts_since(since: Minute, spells: [Span], habit: Habit) -> List<Minute> {
   for i, spell in spells {
     invariant habit_spec.is_ascending(bursts)
     invariant every minute in bursts {
-      any done in spells[..i] { habit_spec.is_due_in(done, habit, minute) }
+      any done in spells[..i] { habit_spec.is_due_in(done, habit, timed_from, minute) }
     }
 
     invariant every done in spells[..i] {
       every minute in done.from..done.until {
-        if habit_spec.is_due_in(done, habit, minute) { bursts.has(minute) }
+        if habit_spec.is_due_in(done, habit, timed_from, minute) { bursts.has(minute) }
       }
     }
 
-    bursts.append(bursts_during(spell, habit))
+    bursts.append(bursts_during(spell, habit, timed_from))
   }
 
   bursts.filter(minute => minute >= since)
 }
 
-fn bursts_during(spell: Span, habit: Habit) -> List<Minute> {
-  claim every minute in result {
-    spell.has(minute) and habit_spec.is_due(habit, minute - spell.from)
-  }
-
+fn bursts_during(spell: Span, habit: Habit, timed_from: Minute?) -> List<Minute> {
+  claim every minute in result { habit_spec.is_due_in(spell, habit, timed_from, minute) }
   claim every minute in spell.from..spell.until {
-    if habit_spec.is_due(habit, minute - spell.from) { result.has(minute) }
+    if habit_spec.is_due_in(spell, habit, timed_from, minute) { result.has(minute) }
   }
 
   claim habit_spec.is_ascending(result)
 
-  var bursts = List<Minute>(), next = spell.from
+  beat = max(spell.from, timed_from else spell.from)
+  interval = habit.interval else return if spell.has(beat) { [beat] } else { [] }
+  var bursts = List<Minute>(), next = spell.from + (beat - spell.from).floor_mod(interval)
   while next < spell.until {
     bursts.push(next)
-    next += (habit.interval else break)
+    next += interval
   }
 
   bursts

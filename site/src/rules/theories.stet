@@ -43,6 +43,8 @@ pub data Stretch {
 
 pub type Theory {
   pub readonly members: List<Size>,
+  // These members are timed from the first lockout, so matching that one came free.
+  pub readonly timed: List<Size>,
   pub readonly stretches: List<Stretch>,
   // These suspects don't reach the limit even if no real lockout interrupts their count.
   pub readonly never_locks: Bool,
@@ -141,7 +143,8 @@ pub fn Evidence.judge(self, members: List<Size>) -> Theory {
   never_locks = stretches.all(
     stretch => stretch.explanation is none and stretch.false_alarms.is_empty()
   ) and @locks(members, replay_period(@history)).is_empty()
-  Theory { members, stretches, never_locks }
+  timed = members.filter(member => @suspects[member].timed_from is not none)
+  Theory { members, timed, stretches, never_locks }
 }
 
 fn Evidence.replay_up_to(self, members: [Size], from: Minute, lockout_at: Minute) -> Stretch {
@@ -189,6 +192,8 @@ fn Evidence.could_explain(self, lock: Lock, lockout_at: Minute) -> Bool {
 fn Evidence.has_alibi(self, suspect: Size, at: Minute) -> Bool {
   @suspects[suspect].schedule.is_known_off(at)
 }
+
+pub fn Theory.has_free_match(self) -> Bool { not @timed.is_empty() }
 
 pub fn Theory.lockout_count(self) -> Int {
   @stretches.count(stretch => stretch.lockout_at is not none)

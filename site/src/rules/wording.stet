@@ -29,9 +29,12 @@ pub fn score_text(analysis: Analysis, theory: Theory) -> Text {
     return "Never locks it alone. Awake for {awake_count(analysis.evidence, theory.members)} of {lockouts}."
   }
 
-  explains = "Explains {theory.explained_count()} of {lockouts}"
-  if theory.false_alarm_count() == 0 { return "{explains}, and predicts no others." }
-  "{explains}, and predicts {theory.false_alarm_count()} that didn't happen."
+  alarms = theory.false_alarm_count()
+  predicts = if alarms == 0 { "no others" } else { "{alarms} that didn't happen" }
+  score = "Explains {theory.explained_count()} of {lockouts}, and predicts {predicts}."
+  if not theory.has_free_match() { return score }
+  verb = if theory.timed.size == 1 { "is" } else { "are" }
+  "{score} {analysis.names(theory.timed)} {verb} timed from the first lockout."
 }
 
 // What else the technician should know about the likeliest theory.

@@ -44,7 +44,7 @@ fn ask(update: Update, in_example: Minute) {
 
 view Suggestion(suspect: Size) {
   live source = desk.findings.evidence.suspects[suspect].source.id
-  live forecast = judge_trial(desk.case, desk.findings.contenders, suspect, SwitchOff {
+  live forecast = judge_trial(desk.case, desk.findings.evidence.suspects, desk.findings.contenders, suspect, SwitchOff {
     source: @source,
     from: @checked_until,
   })
