@@ -23,15 +23,18 @@ pub fn better_habits(evidence: Evidence, likeliest: Theory) -> List<Guess> {
     if best_habit(evidence, suspect, fit(likeliest)) is some(guess) { guesses.push(guess) }
   }
 
-  guesses.sorted_by(guess => -fit(guess.theory))
+  guesses.sorted_by(guess => standing(guess.theory))
 }
+
+// The lowest is best. As in the lineup, a free match ranks below an equal fit without one.
+fn standing(theory: Theory) -> (Int, Bool) { (-fit(theory), theory.has_free_match()) }
 
 // The mildest habits are tried first, so they win a tie.
 fn best_habit(evidence: Evidence, suspect: Size, fit_to_beat: Int) -> Guess? {
   claim if result is some(guess) { is_fair(evidence, guess) and is_replayed(evidence, guess) }
   claim if result is some(guess) { fit(guess.theory) > fit_to_beat }
 
-  var supposed = copy evidence, best_fit = fit_to_beat
+  var supposed = copy evidence
   var best: Guess? = none
   for tries in common_tries {
     invariant differs_only_in(supposed, evidence, suspect)
@@ -41,8 +44,8 @@ fn best_habit(evidence: Evidence, suspect: Size, fit_to_beat: Int) -> Guess? {
       supposed.suspects[suspect] =
         with_best_timing(evidence, evidence.suspects[suspect].with_habit(habit))
       theory = supposed.judge([suspect])
-      if fit(theory) <= best_fit { continue }
-      best_fit = fit(theory)
+      if fit(theory) <= fit_to_beat { continue }
+      if best is some(earlier) and standing(earlier.theory) <= standing(theory) { continue }
       best = Guess { suspect, habit, theory }
     }
   }

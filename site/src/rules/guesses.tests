@@ -1,6 +1,8 @@
 import ./analysis { analyze }
 import ./cases { Case, SwitchOff }
-import ./fixtures { between, gadget, history_of, jan, locked_off_the_hour, weekdays }
+import ./fixtures {
+  around_the_clock, between, feb, gadget, history_of, jan, locked_off_the_hour, new_case, weekdays,
+}
 
 // Neither locks the account as entered. With five tries, the first would on Monday, and the second
 // on Monday and Tuesday.
@@ -52,4 +54,19 @@ test "the timing is chosen afresh for each habit, and taking the offer gives the
   expect (guess.theory.timed, guess.theory.explained_count()) == ([0], 4)
   case.set_habit(1, guess.habit)
   expect analyze(case).ranking[0] == guess.theory
+}
+
+test "an offer with a free match gives way to an equal fit without one" {
+  // Timed from this lockout, even one try every 20 minutes would explain it.
+  var case = new_case(feb("15 06:41"), [feb("15 08:03")])
+  case.devices = [gadget(1, around_the_clock, 1, none)]
+  expect offers(case).map(guess => (guess.habit, guess.theory.has_free_match()))
+    == [(Habit { tries: 5, interval: 240 }, false)]
+}
+
+test "an offer with a free match is listed after another source's equal offer" {
+  var case = locked_off_the_hour(2)
+  for id in [1, 2] { case.set_habit(id, Habit { tries: 1, interval: none }) }
+  expect offers(case).map(guess => (guess.suspect, fit(guess.theory)))
+    == [(1, 1_000_000), (0, 1_000_000)]
 }
