@@ -1,7 +1,7 @@
 // All that the page concludes from a case.
 import ./blame_spec
 import ./cases { Case, SwitchOff }
-import ./confirmation { Verdict, is_quiet_enough, verdict }
+import ./confirmation { Verdict, is_accounted_for, is_quiet_enough, verdict, was_quiet_for }
 import ./forecast { Contender, contenders_among, time_to_lock_twice }
 import ./minutes { Minute, no_end }
 import ./ranking { all_theories, rank, suggest }
@@ -9,7 +9,6 @@ import ./suspects { Suspect }
 import ./theories { Evidence, Theory, replay_period }
 import ./theory_spec
 import ./timing { with_best_timing }
-import ./turn_spec
 
 // A trial has no verdict if the suspect was switched back on, and there had been no lockout.
 pub data Trial { suspect: Size, switch_off: SwitchOff, verdict: Verdict? }
@@ -48,7 +47,7 @@ pub fn analyze(case: Case) -> Analysis {
   claim every trial in result.trials { is_justified(case, trial.switch_off, trial.verdict) }
 
   // A fix is never confirmed until each device has had its turn, or is named as untested.
-  claim every trial in result.trials { gives_every_turn(case, trial.verdict) }
+  claim every trial in result.trials { gives_every_turn(case, trial.switch_off, trial.verdict) }
 
   // A verdict is about a switch-off that was entered, and names the source that was switched off.
   claim every trial in result.trials {
@@ -84,12 +83,12 @@ pub spec fn is_justified(case: Case, switch_off: SwitchOff, found: Verdict?) -> 
     }
 }
 
-pub spec fn gives_every_turn(case: Case, found: Verdict?) -> Bool {
+// The turns lie in a time when the suspect was off, the account was open, and nothing came back on.
+pub spec fn gives_every_turn(case: Case, switch_off: SwitchOff, found: Verdict?) -> Bool {
   some(:confirmed(wait)) = found else return true
-  every device in case.devices {
-    turn_spec.has_turn_within(device.schedule, wait.from, case.history.checked_until)
-      or (turn_spec.gets_no_turn(device.schedule, wait.from) and wait.untested().has(device.name))
-  }
+  was_quiet_for(case.history, case.policy, switch_off.from, case.history.checked_until - wait.from)
+    and (every other in case.switch_offs { (other.until else wait.from) <= wait.from })
+    and every device in case.devices { is_accounted_for(device, wait, case.history.checked_until) }
 }
 
 // This also forecasts the wait for a switch-off that isn't in the case yet.
@@ -101,7 +100,7 @@ pub fn judge_trial(
   switch_off: SwitchOff,
 ) -> Verdict? {
   claim is_justified(case, switch_off, result)
-  claim gives_every_turn(case, result)
+  claim gives_every_turn(case, switch_off, result)
 
   left_on = Case { ..case, switch_offs: case.switch_offs.filter(other => other != switch_off) }
   found = verdict(

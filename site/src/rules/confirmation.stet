@@ -3,6 +3,7 @@ import ./devices { Device }
 import ./history { History }
 import ./minutes { Minute, hour }
 import ./policy { Policy }
+import ./turn_spec
 import ./turns { Turn, first_turn }
 
 pub data Wait {
@@ -75,6 +76,16 @@ pub fn verdict(
     every back_on in others_back_on { is_quiet_enough(history, policy, back_on) }
   }
 
+  // All of the wait was quiet, and each device had a turn within it or is listed as untested.
+  claim if result is :confirmed(wait) {
+    was_quiet_for(history, policy, off_at, history.checked_until - wait.from)
+      and every back_on in others_back_on { back_on <= wait.from }
+  }
+
+  claim if result is :confirmed(wait) {
+    every device in devices { is_accounted_for(device, wait, history.checked_until) }
+  }
+
   // It's confirmed just when the log has been checked up to this verdict's own due time. That stays
   // put from one check to the next only if `replayed_wait` does.
   claim if result is :waiting(wait) { history.checked_until < wait.due() }
@@ -104,6 +115,11 @@ pub fn verdict(
   if quiet >= wait.needed() { :confirmed(wait) } else { :waiting(wait) }
 }
 
+pub spec fn is_accounted_for(device: Device, wait: Wait, checked_until: Minute) -> Bool {
+  turn_spec.has_turn_within(device.schedule, wait.from, checked_until)
+    or (turn_spec.gets_no_turn(device.schedule, wait.from) and wait.untested().has(device.name))
+}
+
 // The quiet has lasted for twice the usual gap, and for an hour longer than every gap.
 pub spec fn is_quiet_enough(history: History, policy: Policy, off_at: Minute) -> Bool {
   usual_gap = history.usual_gap() else return false
@@ -112,7 +128,7 @@ pub spec fn is_quiet_enough(history: History, policy: Policy, off_at: Minute) ->
 }
 
 // For the last `length` minutes that were checked, the suspect was off and the account stayed open.
-spec fn was_quiet_for(history: History, policy: Policy, off_at: Minute, length: Int) -> Bool {
+pub spec fn was_quiet_for(history: History, policy: Policy, off_at: Minute, length: Int) -> Bool {
   start = history.checked_until - length
   last = history.lockouts.last() else return false
   was_unlocked = last.unlocked_at is some(at) and at <= start
