@@ -1,6 +1,6 @@
 // A case is everything that the technician has entered about one employee.
 import json { Json }
-import ./devices { Device, DeviceKind, Habit }
+import ./devices { Device, DeviceKind, Habit, Source }
 import ./habit_spec
 import ./history { History }
 import ./minutes { ClockTime, Minute, Span, day, midnight, no_end, weekday, working_days }
@@ -171,7 +171,7 @@ pub fn Case.next_kind_to_ask_about(self) -> DeviceKind? {
 pub fn Case.set_habit(edit self, source_id: Int, habit: Habit) {
   for edit device in @devices {
     for edit source in device.sources {
-      if source.id == source_id { source.habit = habit }
+      if source.id == source_id { source = Source { ..source, habit, is_known: true } }
     }
   }
 }

@@ -14,7 +14,7 @@ pub table App    | label: Str       | tries: Tries | interval: Interval? {
 }
 
 pub fn App.source(self, id: Int) -> Source {
-  Source { id, name: @label, habit: Habit { tries: @tries, interval: @interval } }
+  Source { id, name: @label, habit: Habit { tries: @tries, interval: @interval }, is_known: false }
 }
 
 pub table kind_label(kind: DeviceKind) -> Str {

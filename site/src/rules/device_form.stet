@@ -6,7 +6,7 @@ pub type Power = off | on
 
 pub data HoursRow { key id: Int, days: List<Int>, from: Text, until: Text }
 pub data SpellRow { key id: Int, power: Power, from: Text, until: Text }
-pub data SourceRow { key id: Int, name: Text, tries: Text, interval: Text }
+pub data SourceRow { key id: Int, name: Text, tries: Text, interval: Text, is_known: Bool }
 
 pub data DeviceForm {
   id: Int,
@@ -47,7 +47,8 @@ pub fn SpellRow.of(id: Int, power: Power, span: Span) -> SpellRow {
 
 pub fn SourceRow.of(source: Source) -> SourceRow {
   interval = source.habit.interval.map(minutes => "{minutes}") else ""
-  SourceRow { id: source.id, name: source.name, tries: "{source.habit.tries}", interval }
+  tries = "{source.habit.tries}"
+  SourceRow { id: source.id, name: source.name, tries, interval, is_known: source.is_known }
 }
 
 // `others` are the case's devices. The findings go by name, so no two may share one.
@@ -109,7 +110,7 @@ fn SourceRow.to_source(self) -> Source {
     fail Problem { message: "{name} needs from 1 to 10,080 minutes between tries, or a blank." }
   }
 
-  Source { id: @id, name, habit: Habit { tries, interval } }
+  Source { id: @id, name, habit: Habit { tries, interval }, is_known: @is_known }
 }
 
 fn read_tries(text: Str) -> Tries? { Tries.of(try text.trim().to_int()) }

@@ -54,7 +54,13 @@ pub type Interval = Int where 1 <= it <= 10_080, "Enter from 1 to 10,080 minutes
 pub data Habit { tries: Tries, interval: Interval? }
 
 // Something on a device that may still hold the old password, such as a mail app or a mapped drive.
-pub data Source { key id: Int, name: Text, habit: Habit }
+pub data Source {
+  key id: Int,
+  name: Text,
+  habit: Habit,
+  // Otherwise the habit is only a guess. Cases that were saved without this count as known.
+  is_known: Bool = true,
+}
 
 pub type DeviceKind = phone | work_laptop | home_laptop | tablet | other
 

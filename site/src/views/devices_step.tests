@@ -1,4 +1,4 @@
-import test_tabs { css, open_tab }
+import test_tabs { BrowserTab, css, open_tab }
 
 with test_tabs
 
@@ -77,4 +77,34 @@ test "the replay stays with the source that was picked, as others come and go" {
     tab.click(label)
     expect tab.texts(css(".members > span")) == ["VPN on Home laptop"]
   }
+}
+
+test "a new source's habit is a guess until it's changed or ticked, and the tick is saved" {
+  set_time_limit(120s)
+  tab = open_tab("/")
+  for label in ["New case", "Devices", "Yes", "Add Wi-Fi", "Add VPN", "Add Outlook"] {
+    tab.click(label)
+  }
+
+  tab.type("Source 1", "Work mail")
+  expect ticks(tab) == [false, false, false, false]
+  tab.type("Tries 2", "4")
+  tab.type("Minutes between tries 3", "")
+  tab.click("I know this habit 4")
+  expect ticks(tab) == [false, true, true, true]
+  for label in ["I know this habit 2", "Save device"] { tab.click(label) }
+  tab.reload()
+  for label in ["Devices", "Edit Phone"] { tab.click(label) }
+  expect ticks(tab) == [false, false, true, true]
+  expect (tab.value("Tries 2"), tab.value("Minutes between tries 3")) == ("4", "")
+}
+
+test "the example's habits are known" {
+  tab = open_tab("/")
+  for label in ["Devices", "Edit Work laptop"] { tab.click(label) }
+  expect ticks(tab) == [true, true]
+}
+
+fn ticks(tab: BrowserTab) -> List<Bool> {
+  List.filled_by(tab.count(css(".known")), i => tab.is_checked("I know this habit {i + 1}"))
 }

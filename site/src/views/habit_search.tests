@@ -19,4 +19,6 @@ test "the search finds how often the phone really retries" {
   for label in ["Try other habits", "Use this habit for Mail on Phone"] { tab.click(label) }
   expect tab.texts(css(".conclusion p")) == ["Explains 2 of 2 lockouts, and predicts no others."]
   expect not tab.is_visible("Try other habits")
+  for label in ["Devices", "Edit Phone"] { tab.click(label) }
+  expect tab.is_checked("I know this habit 1")
 }
