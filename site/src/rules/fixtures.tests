@@ -1,5 +1,5 @@
 import ./cases { Case }
-import ./catalog { new_device }
+import ./catalog { App, new_device }
 import ./devices { Device, Habit, Hours, Interval, Schedule, Source, Tries }
 import ./history { History }
 import ./minutes { Minute, Span, parse_clock, parse_field }
@@ -72,4 +72,26 @@ pub fn locked_off_the_hour(count: Size) -> Case {
   case.devices[1].schedule.usual = [weekdays("09:30", "17:00")]
   for id in [1, 2] { case.set_habit(id, Habit { tries: 5, interval: 240 }) }
   case
+}
+
+// The laptop is the culprit, with five tries every four hours. It has a mapped drive and Outlook,
+// and all three habits are the starting guesses.
+pub fn locked_by_the_laptop() -> Case {
+  times: [Str] =
+    ["15 13:22", "16 09:21", "16 13:21", "17 09:04", "17 13:04", "18 09:12", "18 13:12"]
+  var case = new_case(feb("15 09:15"), times.map(feb))
+  case.devices[1].sources.push(App.outlook.source(3))
+  case
+}
+
+// The same habit gives just these, and the laptop has only its mapped drive.
+pub fn locked_on_the_hour(count: Size) -> Case {
+  times: [Str] = ["15 13:00", "16 09:00", "16 13:00", "17 09:00"]
+  new_case(feb("15 09:15"), times[..count].map(feb))
+}
+
+// Five tries every two hours would fit the laptop, and the phone too.
+pub fn locked_all_monday() -> Case {
+  times: [Str] = ["15 09:00", "15 11:00", "15 13:00", "15 15:00"]
+  new_case(feb("15 08:00"), times.map(feb))
 }

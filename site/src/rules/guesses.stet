@@ -6,8 +6,8 @@ import ./theories { Evidence, Theory }
 import ./theory_spec
 import ./timing { with_best_timing }
 
-const common_tries: List<Tries> = [1, 2, 3, 5, 10]
-const common_intervals: List<Interval?> = [none, 240, 120, 60, 45, 30, 20, 15, 10, 5]
+pub const common_tries: List<Tries> = [1, 2, 3, 5, 10]
+pub const common_intervals: List<Interval?> = [none, 240, 120, 60, 45, 30, 20, 15, 10, 5]
 
 pub data Guess { key suspect: Size, habit: Habit, theory: Theory }
 

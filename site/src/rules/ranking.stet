@@ -3,6 +3,8 @@ import ./blame_spec
 import ./theories { Evidence, Theory }
 import ./theory_spec
 
+pub const partial_fit = 400_000
+
 // The lockouts that it explains, in millionths of all the lockouts and false alarms.
 pub fn fit(theory: Theory) -> Int { fit_with(theory, theory.false_alarm_count()) }
 
@@ -27,7 +29,7 @@ pub fn strength(theory: Theory) -> Strength {
   // One lockout could match by luck, besides any that came free.
   needed = if theory.has_free_match() { 3 } else { 2 }
   if fit(theory) >= 750_000 and theory.explained_count() >= needed { return :strong }
-  if fit(theory) >= 400_000 { :partial } else { :weak }
+  if fit(theory) >= partial_fit { :partial } else { :weak }
 }
 
 pub fn fit_equally(a: Theory, b: Theory) -> Bool { fit(a) == fit(b) }

@@ -16,7 +16,7 @@ pub spec fn times_made(evidence: Evidence, members: [Size], attempt: Attempt) ->
     :sign_in(at) => evidence.sign_ins.count_of(at)
     :failure(failure) => {
       suspect = evidence.suspects.get(failure.suspect) else return 0
-      habit = suspect.source.habit
+      habit = suspect.worked_out else suspect.source.habit
       is_due =
         habit_spec.tries_at(suspect.schedule, habit, suspect.period, suspect.timed_from, failure.at)
       if members.has(failure.suspect) and is_due { habit.tries } else { 0 }

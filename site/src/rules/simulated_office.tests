@@ -3,13 +3,14 @@
 import ./analysis { analyze }
 import ./cases { Case, SignIns, SwitchOff }
 import ./confirmation { Wait }
-import ./devices { Device, Hours }
+import ./devices { Device, Habit, Hours, Interval, Tries }
 import ./fixtures { gadget, jan }
 import ./history { History }
 import ./minutes { Span, every_day }
 import ./policy { Policy }
 import ./ranking { fit_at_last_lockout }
 import ./theories { replay_period }
+import ./working_out { work_out }
 
 // Times are in steps of five minutes or whole hours, so that they often tie.
 type Hour = Int where 0 <= it < 24
@@ -179,4 +180,67 @@ test "if the wrong source is switched off, the real culprit shows itself within 
   some(:waiting(wait)) = analyze(case).trials[0].verdict else return
   what_follows = office.play([culprit], until: wait.due())
   expect what_follows.lockouts.any(lockout => lockout.at > called_at)
+}
+
+// Enters the habit as known, and reads its share of the lockouts off the lineup.
+fn score_if_entered(case: Case, habit: Habit) -> (Int, F64, Bool) {
+  var supposed = copy case
+  supposed.set_habit(1, habit)
+  theory = analyze(supposed).ranking[0]
+  count = case.history.lockouts.size
+  alarms = theory.stretches[..count].sum(stretch => stretch.false_alarms.size)
+  explained = theory.explained_count()
+  (explained, F64(explained) / F64(max(count + alarms, 1)), theory.has_free_match())
+}
+
+// The ticket's rule, the slow way.
+fn habit_by_the_book(case: Case) -> (Habit, Bool)? {
+  (_, entered_fit, _) = score_if_entered(case, case.devices[0].sources[0].habit)
+  all_tries: [Tries] = [10, 5, 3, 2, 1]
+  all_intervals: [Interval?] = [5, 10, 15, 20, 30, 45, 60, 120, 240, none]
+  var qualified = List<(Habit, F64, Bool)>()
+  for interval in all_intervals {
+    for tries in all_tries {
+      habit = Habit { tries, interval }
+      (explained, fit, is_timed) = score_if_entered(case, habit)
+      if explained >= 3 and fit >= 0.4 and fit > entered_fit {
+        qualified.push((habit, fit, is_timed))
+      }
+    }
+  }
+
+  best = try qualified.min_by(((habit, fit, is_timed)) => {
+    (-fit, is_timed, habit.tries, -Int(habit.interval else 10_080))
+  })
+
+  (best.0, best.2)
+}
+
+test "the habit that's worked out is the one that entering each in turn would pick" (
+  office: Office,
+  culprit: Gadget,
+  suspected: Gadget,
+  is_same_routine: Bool,
+  never_sleeps: Bool,
+  hours_in: Hour,
+  minutes_late: u8,
+) {
+  set_time_limit(120s)
+  real = Gadget { ..culprit, asleep_for: if never_sleeps { 0 } else { culprit.asleep_for } }
+  told = if is_same_routine {
+    Gadget { ..real, tries: suspected.tries, pause: suspected.pause }
+  } else {
+    suspected
+  }
+
+  history = office.play(
+    [real],
+    until: changed_at + (hours_in + 4) * 60,
+    booted_at: week_before + minutes_late,
+  )
+  var case = office.as_entered(history, [told])
+  case.devices[0].sources[0].is_known = false
+  evidence = analyze(case).evidence
+  found = work_out(evidence, evidence.suspects[0])
+  expect found.map(it => (it.habit(), it.timed_from is not none)) == habit_by_the_book(case)
 }

@@ -5,7 +5,10 @@ import ./minutes { Minute, Span, midnight, week }
 
 // Only this file can make one, so nothing else can give a device an attempt.
 pub type Suspect {
+  // This is always as it was entered.
   pub readonly source: Source,
+  // The habit that it's replayed with instead, since that fits the lockouts better.
+  pub readonly worked_out: Habit?,
   pub readonly device_name: Text,
   pub readonly schedule: Schedule,
   // The minutes at which it tries the password, in order.
@@ -15,6 +18,8 @@ pub type Suspect {
   pub readonly timed_from: Minute?,
   spells: List<Span>,
 }
+  // A known habit is never replaced.
+  claim if @source.is_known { @worked_out is none }
   claim habit_spec.are_spells(
     @spells,
     @schedule,
@@ -25,10 +30,10 @@ pub type Suspect {
   claim every minute in @bursts { not habit_spec.is_in(@schedule.known_off, minute) }
   // It tries at just the minutes that its habit says, and each is listed once.
   claim every minute in @bursts {
-    habit_spec.tries_at(@schedule, @source.habit, @period, @timed_from, minute)
+    habit_spec.tries_at(@schedule, @worked_out else @source.habit, @period, @timed_from, minute)
   }
   claim every minute in @period.from..@period.until {
-    if habit_spec.tries_at(@schedule, @source.habit, @period, @timed_from, minute) {
+    if habit_spec.tries_at(@schedule, @worked_out else @source.habit, @period, @timed_from, minute) {
       @bursts.has(minute)
     }
   }
@@ -40,38 +45,50 @@ pub fn Suspect.new(device: Device, source: Source, tests: List<Span>, period: Sp
   claim result.schedule.known_off == device.schedule.known_off + tests
   claim result.schedule.usual == device.schedule.usual
   claim result.schedule.also_on == device.schedule.also_on and result.period == period
-  claim result.timed_from is none
+  claim result.timed_from is none and result.worked_out is none
 
   schedule = Schedule { ..device.schedule, known_off: device.schedule.known_off + tests }
 
   // A device that was already awake when the password changed keeps its rhythm, so look back.
   spells = schedule.awake_spells(Span { from: earliest_waking(period), until: period.until })
   bursts = bursts_since(period.from, spells, source.habit, none)
-  Suspect { source, device_name: device.name, schedule, bursts, period, timed_from: none, spells }
+  Suspect { source, worked_out: none, device_name: device.name, schedule, bursts, period, timed_from: none, spells }
 }
 
 fn earliest_waking(period: Span) -> Minute { midnight(period.from) - week }
 
+pub fn Suspect.habit(self) -> Habit { @worked_out else @source.habit }
+
+// The suspect as it would be if this habit had been entered.
 pub fn Suspect.with_habit(self, habit: Habit) -> Suspect {
   claim result.source == Source { ..@source, habit }
   claim result.device_name == @device_name and result.schedule == @schedule
-  claim result.period == @period and result.timed_from is none
+  claim result.period == @period and result.timed_from is none and result.worked_out is none
 
   bursts = bursts_since(@period.from, @spells, habit, none)
-  Suspect { ..self, source: Source { ..@source, habit }, bursts, timed_from: none }
+  Suspect { ..self, source: Source { ..@source, habit }, worked_out: none, bursts, timed_from: none }
+}
+
+pub fn Suspect.with_worked_out(self, habit: Habit) -> Suspect {
+  proved require not @source.is_known
+  claim result.is_same_source_as(self) and result.worked_out == habit and result.timed_from is none
+
+  bursts = bursts_since(@period.from, @spells, habit, none)
+  Suspect { ..self, worked_out: habit, bursts, timed_from: none }
 }
 
 pub fn Suspect.with_timing(self, timed_from: Minute) -> Suspect {
   claim result.is_same_source_as(self) and result.timed_from == timed_from
+  claim result.worked_out == @worked_out
 
   Suspect {
     ..self,
-    bursts: bursts_since(@period.from, @spells, @source.habit, timed_from),
+    bursts: bursts_since(@period.from, @spells, @habit(), timed_from),
     timed_from,
   }
 }
 
-// All that was entered about them is the same, so only their timing can differ.
+// All that was entered about them is the same, so only what was guessed can differ.
 pub spec fn Suspect.is_same_source_as(self, other: Suspect) -> Bool {
   @source == other.source
     and @device_name == other.device_name
@@ -81,11 +98,11 @@ pub spec fn Suspect.is_same_source_as(self, other: Suspect) -> Bool {
 
 pub fn Suspect.has_assumed_rhythm_at(self, at: Minute) -> Bool {
   claim if result {
-    habit_spec.is_rhythm_assumed(@schedule, @source.habit, @period, at)
+    habit_spec.is_rhythm_assumed(@schedule, @habit(), @period, at)
   }
 
   earliest = earliest_waking(@period)
-  @source.habit.interval is not none
+  @habit().interval is not none
     and @schedule.is_awake(earliest - 1)
     and @spells.any(spell => spell.from == earliest and at < spell.until)
     and @schedule.known_off.all(off => off.from > at or off.length() <= 0)

@@ -70,7 +70,7 @@ pub fn Evidence.attempts(self, members: [Size], span: Span) -> List<Attempt> {
     invariant attempts.sorted((a, b) => replay_spec.turn(a) < replay_spec.turn(b))
 
     bursts = within(@suspects[suspect].bursts, span)
-    attempts.append(failures_of(suspect, bursts, @suspects[suspect].source.habit.tries))
+    attempts.append(failures_of(suspect, bursts, @suspects[suspect].habit().tries))
   }
 
   attempts.sort_by(attempt => attempt.at())

@@ -4,13 +4,14 @@ import ./habit_spec
 import ./history { History }
 import ./ranking { fit_at_last_lockout }
 import ./suspects { Suspect }
-import ./theories { Evidence }
+import ./theories { Evidence, Theory }
 
 // Quiet after the last lockout has no say in this, or checking the log could move the end of a
 // wait.
 pub fn with_best_timing(evidence: Evidence, assumed: Suspect) -> Suspect {
   proved require assumed.timed_from is none
   claim result.is_same_source_as(assumed) and is_allowed(evidence.history, result)
+  claim result.worked_out == assumed.worked_out
 
   first = evidence.history.lockouts.first() else return assumed
   if not assumed.has_assumed_rhythm_at(first.at) { return assumed }
@@ -19,12 +20,16 @@ pub fn with_best_timing(evidence: Evidence, assumed: Suspect) -> Suspect {
 }
 
 fn fit_alone(evidence: Evidence, suspect: Suspect) -> Int {
-  fit_at_last_lockout(Evidence { ..evidence, suspects: [suspect] }.judge([0]))
+  fit_at_last_lockout(judge_alone(evidence, suspect))
+}
+
+pub fn judge_alone(evidence: Evidence, suspect: Suspect) -> Theory {
+  Evidence { ..evidence, suspects: [suspect] }.judge([0])
 }
 
 // The only other timing is from the first lockout, for a source that hadn't been off by then.
 pub spec fn is_allowed(history: History, suspect: Suspect) -> Bool {
   at = suspect.timed_from else return true
   history.lockouts.first()?.at == at
-    and habit_spec.is_rhythm_assumed(suspect.schedule, suspect.source.habit, suspect.period, at)
+    and habit_spec.is_rhythm_assumed(suspect.schedule, suspect.habit(), suspect.period, at)
 }

@@ -1,0 +1,46 @@
+// Callers know when their devices are on, but never how often an app retries. Where a habit is only
+// a guess, this works it out from the lockouts.
+import ./devices { Habit }
+import ./guesses { common_intervals, common_tries }
+import ./ranking { fit_at_last_lockout, partial_fit }
+import ./suspects { Suspect }
+import ./theories { Evidence }
+import ./timing { judge_alone, with_best_timing }
+
+// Any fewer could be matched by luck, with so many habits to pick from.
+const fewest_explained = 3
+
+// Gives the suspect with the best habit that qualifies, if one does. As with its timing, quiet
+// after the last lockout has no say, or checking the log could move the end of a wait.
+pub fn work_out(evidence: Evidence, entered: Suspect) -> Suspect? {
+  claim if entered.source.is_known { result is none }
+  claim if result is some(found) {
+    found.is_same_source_as(entered)
+      and found.worked_out is not none
+      and timing.is_allowed(evidence.history, found)
+  }
+
+  if entered.source.is_known { return none }
+  entered_fit = fit_at_last_lockout(judge_alone(evidence, entered))
+  var best: Suspect? = none, best_standing = (0, false)
+
+  // Fewer tries come first, and then longer intervals, so those win a tie.
+  for tries in common_tries {
+    for interval in common_intervals {
+      supposed = with_best_timing(evidence, entered.with_worked_out(Habit { tries, interval }))
+      theory = judge_alone(evidence, supposed)
+      fit = fit_at_last_lockout(theory)
+      if theory.explained_count() < fewest_explained or fit < partial_fit or fit <= entered_fit {
+        continue
+      }
+
+      standing = (fit, not theory.has_free_match())
+      if standing > best_standing {
+        best = supposed
+        best_standing = standing
+      }
+    }
+  }
+
+  best
+}
