@@ -5,16 +5,21 @@ import ./confirmation { Verdict, is_accounted_for, is_quiet_enough, verdict, was
 import ./forecast { Contender, contenders_among, time_to_lock_twice }
 import ./minutes { Minute, no_end }
 import ./ranking { all_theories, rank, suggest }
-import ./suspects { Suspect }
 import ./theories { Evidence, Theory, replay_period }
 import ./theory_spec
 import ./timing { with_best_timing }
+import ./working_out { work_out }
 
 // A trial has no verdict if the suspect was switched back on, and there had been no lockout.
 pub data Trial { suspect: Size, switch_off: SwitchOff, verdict: Verdict? }
 
 pub data Analysis {
+  // This has the habits that were entered, which are all that pairs use.
   evidence: Evidence,
+  // This has each worked-out habit in place of the guess.
+  worked_out: Evidence,
+  // Each suspect alone, with the habit that was entered.
+  as_entered: List<Theory>,
   ranking: List<Theory>,
   contenders: List<Contender>,
   trials: List<Trial>,
@@ -37,7 +42,9 @@ pub fn analyze(case: Case) -> Analysis {
     any theory in result.ranking { theory.members == [suspect] }
   }
 
-  claim every theory in result.ranking { theory_spec.is_replayed(result.evidence, theory) }
+  claim every theory in result.ranking {
+    theory_spec.is_replayed(result.evidence_for(theory), theory)
+  }
 
   // A device is never blamed for attempts made while it was known to be off.
   claim every theory in result.ranking { blame_spec.is_fair(result.evidence.suspects, theory) }
@@ -61,16 +68,31 @@ pub fn analyze(case: Case) -> Analysis {
     suspects: entered.suspects.map(it => with_best_timing(entered, it)),
   }
 
-  theories = all_theories(evidence)
-  ranking = rank(evidence, theories)
-  contenders = contenders_among(theories)
+  worked_out = Evidence {
+    ..evidence,
+    suspects: evidence.suspects.map(it => work_out(evidence, it) else it),
+  }
+
+  var theories = all_theories(evidence)
+  as_entered = theories[..evidence.suspects.size].list()
+  for position, suspect in worked_out.suspects {
+    if suspect.worked_out is not none { theories[position] = worked_out.judge([position]) }
+  }
+
+  ranking = rank(evidence, theories, as_entered)
+  contenders = contenders_among(theories, as_entered)
   trials = case.switch_offs.filter_map(switch_off => {
     suspect = try evidence.suspects.find_where(it => it.source.id == switch_off.source)
-    found = judge_trial(case, evidence.suspects, contenders, suspect, switch_off)
+    found = judge_trial(case, contenders, suspect, switch_off)
     Trial { suspect, switch_off, verdict: found }
   })
 
-  Analysis { evidence, ranking, contenders, trials }
+  Analysis { evidence, worked_out, as_entered, ranking, contenders, trials }
+}
+
+// What this entry in the lineup was replayed from.
+pub fn Analysis.evidence_for(self, theory: Theory) -> read Evidence {
+  if theory.worked_out is none { @evidence } else { @worked_out }
 }
 
 // The quiet counts only while the suspect was off, and all that's now back on was on.
@@ -94,7 +116,6 @@ pub spec fn gives_every_turn(case: Case, switch_off: SwitchOff, found: Verdict?)
 // This also forecasts the wait for a switch-off that isn't in the case yet.
 pub fn judge_trial(
   case: Case,
-  suspects: [Suspect],
   contenders: [Contender],
   suspect: Size,
   switch_off: SwitchOff,
@@ -107,7 +128,7 @@ pub fn judge_trial(
     case.history,
     case.policy,
     switch_off.from,
-    from => time_to_lock_twice(left_on, suspects, contenders, suspect, from),
+    from => time_to_lock_twice(left_on, contenders, suspect, from),
     others_back_on: case.switch_offs.filter_map(other => other.until),
     devices: case.devices,
   )

@@ -77,8 +77,9 @@ pub fn locked_off_the_hour(count: Size) -> Case {
 // The laptop is the culprit, with five tries every four hours. It has a mapped drive and Outlook,
 // and all three habits are the starting guesses.
 pub fn locked_by_the_laptop() -> Case {
-  times: [Str] =
-    ["15 13:22", "16 09:21", "16 13:21", "17 09:04", "17 13:04", "18 09:12", "18 13:12"]
+  times: [Str] = [
+    "15 13:22", "16 09:21", "16 13:21", "17 09:04", "17 13:04", "18 09:12", "18 13:12",
+  ]
   var case = new_case(feb("15 09:15"), times.map(feb))
   case.devices[1].sources.push(App.outlook.source(3))
   case

@@ -1,51 +1,57 @@
 // A quiet weekend says nothing about a laptop that's only used at work. So this replays the coming
 // week, to see how long a test has to go on.
 import ./cases { Case }
+import ./devices { Habit }
 import ./history { max_days }
 import ./minutes { Minute, Span, day, hour, week }
+import ./policy { Lock }
 import ./ranking { fit_at_last_lockout, is_worth_listing }
 import ./replay_spec
-import ./suspects { Suspect }
-import ./theories { Theory }
+import ./theories { Evidence, Theory }
 
 // An entry in the lineup as it stood at the last lockout. Later quiet can reorder the real lineup,
 // and that mustn't move the end of a wait.
-pub type Contender { members: List<Size>, fit: Int }
+pub type Contender { members: List<Size>, fit: Int, worked_out: Habit?, timed: List<Size> }
   claim replay_spec.are_members(@members)
 
-pub fn contenders_among(theories: [Theory]) -> List<Contender> {
+pub fn contenders_among(theories: [Theory], as_entered: [Theory]) -> List<Contender> {
   theories.filter_map(theory => {
-    if not is_worth_listing(theory, theories, fit_at_last_lockout) { return none }
-    Contender { members: theory.members, fit: fit_at_last_lockout(theory) }
+    if not is_worth_listing(theory, as_entered, fit_at_last_lockout) { return none }
+    Contender {
+      members: theory.members,
+      fit: fit_at_last_lockout(theory),
+      worked_out: theory.worked_out,
+      timed: theory.timed,
+    }
   })
 }
 
+// The lockouts that it would cause, with the habit and the timings that it has in the lineup.
+fn Contender.locks(self, evidence: Evidence, span: Span) -> List<Lock> {
+  suspects = @members.map(member => {
+    entered = evidence.suspects[member]
+    suspect = if @worked_out is some(habit) { entered.with_habit(habit) } else { entered }
+    if @timed.has(member) { suspect.with_timing(evidence.history.lockouts[0].at) } else { suspect }
+  })
+
+  Evidence { ..evidence, suspects }.locks(List.filled_by(suspects.size, i => Size(i)), span)
+}
+
 // The time by which each contender that the test is about would have locked the account twice. If
-// the suspect wouldn't lock it at all, it's given a whole week's routine. `suspects` are the
-// lineup's, whose timings it keeps.
-pub fn time_to_lock_twice(
-  case: Case,
-  suspects: [Suspect],
-  contenders: [Contender],
-  suspect: Size,
-  from: Minute,
-) -> Int {
+// the suspect wouldn't lock it at all, it's given a whole week's routine.
+pub fn time_to_lock_twice(case: Case, contenders: [Contender], suspect: Size, from: Minute) -> Int {
   coming_week = Span { from, until: from + week }
 
   // A device that never sleeps gets its rhythm from the start of the case. A wait that begins after
   // the case's last day can't be confirmed, so it needn't look all the way back.
   start = max(case.history.changed_at, from - max_days * day)
   var evidence = case.evidence(Span { ..coming_week, from: start })
-  for position, kept in suspects {
-    at = kept.timed_from else continue
-    evidence.suspects[position] = evidence.suspects[position].with_timing(at)
-  }
 
   // Someone would have to unlock the account between the two.
   if evidence.policy.lock_minutes == 0 { evidence.policy.lock_minutes = hour }
   var longest = 0, would_show_itself = false
   for contender in at_issue(contenders, suspect) {
-    locks = evidence.locks(contender.members, coming_week)
+    locks = contender.locks(evidence, coming_week)
     if locks.is_empty() { continue }
     if contender.members.has(suspect) { would_show_itself = true }
     second_at = locks.get(1)?.at() else coming_week.until

@@ -1,5 +1,6 @@
 // Puts the theories in order, and picks the suspect to switch off.
 import ./blame_spec
+import ./minutes { day }
 import ./theories { Evidence, Theory }
 import ./theory_spec
 
@@ -28,8 +29,17 @@ pub fn strength(theory: Theory) -> Strength {
 
   // One lockout could match by luck, besides any that came free.
   needed = if theory.has_free_match() { 3 } else { 2 }
-  if fit(theory) >= 750_000 and theory.explained_count() >= needed { return :strong }
+  is_enough =
+    theory.explained_count() >= needed and (theory.worked_out is none or has_held_up(theory))
+  if fit(theory) >= 750_000 and is_enough { return :strong }
   if fit(theory) >= partial_fit { :partial } else { :weak }
+}
+
+// A worked-out habit was picked to fit, so it has to explain four lockouts, over a day or more.
+fn has_held_up(theory: Theory) -> Bool {
+  times =
+    theory.stretches.filter_map(it => if it.explanation is none { none } else { it.lockout_at })
+  times.size >= 4 and times[times.size - 1] - times[0] >= day
 }
 
 pub fn fit_equally(a: Theory, b: Theory) -> Bool { fit(a) == fit(b) }
@@ -59,15 +69,15 @@ pub fn all_theories(evidence: Evidence) -> List<Theory> {
 }
 
 // A pair has to score better than either of its halves, and each has to have a part in a real
-// lockout. `theories` is from `all_theories`.
-pub fn is_worth_listing(theory: Theory, theories: [Theory], score: fn(Theory) -> Int) -> Bool {
+// lockout. `as_entered` has every suspect alone, in order, with the habit that was entered.
+pub fn is_worth_listing(theory: Theory, as_entered: [Theory], score: fn(Theory) -> Int) -> Bool {
   theory.members.size == 1 or theory.members.all(member => {
-    score(theory) > score(theories[member]) and theory.blame(member) > 0
+    score(theory) > score(as_entered[member]) and theory.blame(member) > 0
   })
 }
 
 // The theories that are worth listing, likeliest first.
-pub fn rank(evidence: Evidence, theories: [Theory]) -> List<Theory> {
+pub fn rank(evidence: Evidence, theories: [Theory], as_entered: [Theory]) -> List<Theory> {
   claim every theory in result { theories.has(theory) }
   claim every theory in theories {
     if theory.members.size == 1 { result.has(theory) }
@@ -78,10 +88,11 @@ pub fn rank(evidence: Evidence, theories: [Theory]) -> List<Theory> {
     theory.members.size == 1 or every member in theory.members { theory.blame(member) > 0 }
   }
 
-  var ranking = theories.filter(theory => is_worth_listing(theory, theories, fit))
+  var ranking = theories.filter(theory => is_worth_listing(theory, as_entered, fit))
   ranking.sort_by(theory => {
     (
       -fit(theory),
+      theory.worked_out is not none,
       theory.members.size,
       theory.has_free_match(),
       minutes_out(theory),
@@ -92,10 +103,10 @@ pub fn rank(evidence: Evidence, theories: [Theory]) -> List<Theory> {
   ranking
 }
 
-// True of a pair, neither of which would ever lock the account by itself.
-pub fn is_only_together(ranking: [Theory], pair: Theory) -> Bool {
+// True of a pair, neither of which would ever lock the account by itself, as entered.
+pub fn is_only_together(as_entered: [Theory], pair: Theory) -> Bool {
   pair.members.size == 2 and pair.members.all(member => {
-    ranking.any(alone => alone.members == [member] and alone.never_locks)
+    as_entered.any(alone => alone.members == [member] and alone.never_locks)
   })
 }
 

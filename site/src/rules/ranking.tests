@@ -5,7 +5,10 @@ const late_four = gadget(2, weekdays("10:10", "12:00"), 4, none)
 const evening_five = gadget(3, weekdays("19:00", "21:00"), 5, none)
 const morning_five = gadget(4, weekdays("10:05", "12:00"), 5, none)
 
-fn ranked(evidence: Evidence) -> List<Theory> { rank(evidence, all_theories(evidence)) }
+fn ranked(evidence: Evidence) -> List<Theory> {
+  theories = all_theories(evidence)
+  rank(evidence, theories, theories)
+}
 
 test "a pair is found although neither half ever locks the account" {
   history = history_of(["04 10:10", "05 10:10"], "05 23:00")

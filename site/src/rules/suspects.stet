@@ -33,7 +33,13 @@ pub type Suspect {
     habit_spec.tries_at(@schedule, @worked_out else @source.habit, @period, @timed_from, minute)
   }
   claim every minute in @period.from..@period.until {
-    if habit_spec.tries_at(@schedule, @worked_out else @source.habit, @period, @timed_from, minute) {
+    if habit_spec.tries_at(
+      @schedule,
+      @worked_out else @source.habit,
+      @period,
+      @timed_from,
+      minute,
+    ) {
       @bursts.has(minute)
     }
   }
@@ -52,7 +58,16 @@ pub fn Suspect.new(device: Device, source: Source, tests: List<Span>, period: Sp
   // A device that was already awake when the password changed keeps its rhythm, so look back.
   spells = schedule.awake_spells(Span { from: earliest_waking(period), until: period.until })
   bursts = bursts_since(period.from, spells, source.habit, none)
-  Suspect { source, worked_out: none, device_name: device.name, schedule, bursts, period, timed_from: none, spells }
+  Suspect {
+    source,
+    worked_out: none,
+    device_name: device.name,
+    schedule,
+    bursts,
+    period,
+    timed_from: none,
+    spells,
+  }
 }
 
 fn earliest_waking(period: Span) -> Minute { midnight(period.from) - week }
@@ -66,7 +81,13 @@ pub fn Suspect.with_habit(self, habit: Habit) -> Suspect {
   claim result.period == @period and result.timed_from is none and result.worked_out is none
 
   bursts = bursts_since(@period.from, @spells, habit, none)
-  Suspect { ..self, source: Source { ..@source, habit }, worked_out: none, bursts, timed_from: none }
+  Suspect {
+    ..self,
+    source: Source { ..@source, habit },
+    worked_out: none,
+    bursts,
+    timed_from: none,
+  }
 }
 
 pub fn Suspect.with_worked_out(self, habit: Habit) -> Suspect {
@@ -81,11 +102,7 @@ pub fn Suspect.with_timing(self, timed_from: Minute) -> Suspect {
   claim result.is_same_source_as(self) and result.timed_from == timed_from
   claim result.worked_out == @worked_out
 
-  Suspect {
-    ..self,
-    bursts: bursts_since(@period.from, @spells, @habit(), timed_from),
-    timed_from,
-  }
+  Suspect { ..self, bursts: bursts_since(@period.from, @spells, @habit(), timed_from), timed_from }
 }
 
 // All that was entered about them is the same, so only what was guessed can differ.

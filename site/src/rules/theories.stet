@@ -1,7 +1,7 @@
 // A theory says which suspects have the old password. It's judged by replaying their attempts, and
 // comparing the lockouts that come out with the ones that really happened.
 import ./blame_spec
-import ./devices { Tries }
+import ./devices { Habit, Tries }
 import ./habit_spec
 import ./history { History }
 import ./minutes { Minute, Span }
@@ -45,6 +45,8 @@ pub type Theory {
   pub readonly members: List<Size>,
   // These members are timed from the first lockout, so matching that one came free.
   pub readonly timed: List<Size>,
+  // The habit that its one member is replayed with, if that isn't the one entered.
+  pub readonly worked_out: Habit?,
   pub readonly stretches: List<Stretch>,
   // These suspects don't reach the limit even if no real lockout interrupts their count.
   pub readonly never_locks: Bool,
@@ -144,7 +146,8 @@ pub fn Evidence.judge(self, members: List<Size>) -> Theory {
     stretch => stretch.explanation is none and stretch.false_alarms.is_empty()
   ) and @locks(members, replay_period(@history)).is_empty()
   timed = members.filter(member => @suspects[member].timed_from is not none)
-  Theory { members, timed, stretches, never_locks }
+  worked_out = members.filter_map(member => @suspects[member].worked_out).first()
+  Theory { members, timed, worked_out, stretches, never_locks }
 }
 
 fn Evidence.replay_up_to(self, members: [Size], from: Minute, lockout_at: Minute) -> Stretch {

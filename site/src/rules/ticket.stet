@@ -4,7 +4,7 @@ import ./analysis { Analysis }
 import ./cases { Case }
 import ./minutes { time_text }
 import ./ranking { strength }
-import ./wording { policy_text, remarks, score_text, strength_text }
+import ./wording { policy_text, remarks, score_text, strength_text, worked_out_text }
 
 pub fn ticket_lines(case: Case, analysis: Analysis) -> List<Text> {
   history = case.history
@@ -26,8 +26,9 @@ pub fn ticket_lines(case: Case, analysis: Analysis) -> List<Text> {
 
 fn likeliest(analysis: Analysis) -> Text {
   if analysis.ranking.first() is some(best) and best.explained_count() > 0 {
+    habit = worked_out_text(best).map(text => ", with {text}") else ""
     summary: List<Text> = [
-      "{analysis.names(best.members)}.",
+      "{analysis.names(best.members)}{habit}.",
       "{strength_text(strength(best))}.",
       score_text(analysis, best),
     ]

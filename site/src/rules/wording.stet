@@ -23,6 +23,10 @@ pub fn habit_text(habit: Habit) -> Text {
   "{tries} every {length_text(interval)}"
 }
 
+pub fn worked_out_text(theory: Theory) -> Text? {
+  "{habit_text(try theory.worked_out)}, worked out from the lockouts"
+}
+
 pub fn score_text(analysis: Analysis, theory: Theory) -> Text {
   lockouts = theory.lockout_count().with_noun("lockout", "lockouts")
   if theory.never_locks {
@@ -40,7 +44,7 @@ pub fn score_text(analysis: Analysis, theory: Theory) -> Text {
 // What else the technician should know about the likeliest theory.
 pub fn remarks(analysis: Analysis, best: Theory) -> List<Text> {
   var sentences = List<Text>()
-  if is_only_together(analysis.ranking, best) {
+  if is_only_together(analysis.as_entered, best) {
     sentences.push(
       "Neither locks the account alone. Only together do they reach the limit of {analysis.evidence.policy.limit}."
     )

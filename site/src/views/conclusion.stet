@@ -1,7 +1,7 @@
 import icons { Icon }
 import ../desk
 import ../rules/theories { Theory }
-import ../rules/wording { habit_text, remarks, score_text }
+import ../rules/wording { habit_text, remarks, score_text, worked_out_text }
 import ./lineup { FitBadge }
 
 pub view Conclusion() {
@@ -42,10 +42,11 @@ view Likeliest(best: Theory) {
   <ul>
     for place, member in best.members key place {
       suspect = desk.findings.evidence.suspects.get(member) else continue
+      habit = worked_out_text(best) else habit_text(suspect.source.habit)
       <li class="member-{place}">
         <strong>{suspect.name()}</strong>
         <small class="muted">
-          "{habit_text(suspect.source.habit)} · {best.blame(member)} of {best.members.sum(it => best.blame(it))} counted failures"
+          "{habit} · {best.blame(member)} of {best.members.sum(it => best.blame(it))} counted failures"
         </small>
       </li>
     }

@@ -1,5 +1,5 @@
 import test_tabs { css }
-import ../rules/fixtures { feb, locked_off_the_hour }
+import ../rules/fixtures { feb, locked_all_monday, locked_by_the_laptop, locked_off_the_hour }
 import ../rules/minutes { Span }
 import ./saved_case { open_case }
 
@@ -44,4 +44,73 @@ test "once the phone has been off, it counts from waking" {
     == ["Mapped drive on Work laptop", "Explains 2 of 4 lockouts, and predicts no others."]
   tab.click(css(".lineup li:nth-child(2) button"))
   expect tab.texts(css(".pins .explained")) == ["1"]
+}
+
+const worked_out = "5 tries every 4 h, worked out from the lockouts"
+
+test "a worked-out habit is labeled wherever it's given, and the answers stay as entered" {
+  set_time_limit(120s)
+  tab = open_case(locked_by_the_laptop())
+  score = "Explains 4 of 7 lockouts, and predicts 3 that didn't happen."
+  expect tab.texts(css(".lineup :is(strong, small, .badge)"))[..11] == [
+    "1. Mapped drive on Work laptop",
+    worked_out,
+    score,
+    "Partial fit",
+    "2. Outlook on Work laptop",
+    worked_out,
+    score,
+    "Partial fit",
+    "3. Mail on Phone and Mapped drive on Work laptop",
+    "Explains 4 of 7 lockouts, and predicts 47 that didn't happen.",
+    "Weak fit",
+  ]
+  expect tab.texts(css(".conclusion :is(strong, small)"))
+    == ["Mapped drive on Work laptop", "{worked_out} · 20 of 20 counted failures"]
+  expect tab.texts(css(".members small")) == [worked_out]
+  expect tab.texts(css(".note p")).has(
+    "Likeliest: Mapped drive on Work laptop, with {worked_out}. Partial fit. {score} The times fit Outlook on Work laptop just as well, so only a test can tell."
+  )
+
+  // This saves the case again.
+  for label in ["Devices", "No"] { tab.click(label) }
+  tab.reload()
+  for label in ["Devices", "Edit Work laptop"] { tab.click(label) }
+  expect tab.texts(css(".device p"))[1] == "Mapped drive: 3 tries every 4 h"
+  expect (tab.value("Tries 1"), tab.value("Minutes between tries 1")) == ("3", "240")
+  expect not tab.is_checked("I know this habit 1")
+}
+
+test "a source's own replay has its worked-out habit, and its pair's has the one entered" {
+  set_time_limit(120s)
+  tab = open_case(locked_by_the_laptop())
+  tab.click(css(".lineup li:nth-child(2) button"))
+  tab.click("Zoom to Tue 16 Feb")
+  expect tab.attribute(css(".attempts"), "d") == "M540 0V1M780 0V1"
+  expect tab.has_text(css(".steps"), "Outlook on Work laptop fails 5 times, and the account locks.")
+  tab.click(css(".lineup li:nth-child(3) button"))
+  expect tab.count(css(".members small")) == 0
+  tab.click("Zoom to lockout 2")
+
+  // The phone gets in first, at 09:00.
+  expect tab.has_text(css(".steps"), "Mapped drive on Work laptop tries 3 times while it's locked")
+}
+
+test "a worked-out habit says when it's timed from the first lockout" {
+  tab = open_case(locked_all_monday())
+  expect tab.texts(css(".lineup li:nth-child(2) small")) == [
+    "5 tries every 2 h, worked out from the lockouts",
+    "Explains 4 of 4 lockouts, and predicts no others. {timed}",
+  ]
+}
+
+test "in a case that was saved before there was a tick box, every habit is known" {
+  set_time_limit(120s)
+  tab = open_case(locked_by_the_laptop())
+  saved = tab.stored(:local, "cases") else panic("not saved")
+  tab.store(:local, "cases", saved.replace(`,"is_known":false`, ""))
+  tab.reload()
+  expect tab.texts(css(".next-step h3")) == ["Switch off Mail on Phone"]
+  for label in ["Devices", "Edit Work laptop"] { tab.click(label) }
+  expect tab.is_checked("I know this habit 1") and tab.is_checked("I know this habit 2")
 }

@@ -104,7 +104,12 @@ view Sources(edit rows: List<SourceRow>) {
       <div class="answer source">
         <input aria-label="Source {i + 1}" value={edit @rows[i].name}/>
         <span class="input">
-          <input inputmode="numeric" aria-label="Tries {i + 1}" value={edit @rows[i].tries} on.input={@rows[i].is_known = true}/>
+          <input
+            inputmode="numeric"
+            aria-label="Tries {i + 1}"
+            value={edit @rows[i].tries}
+            on.input={@rows[i].is_known = true}
+          />
           <span>"tries"</span>
         </span>
         <span class="input">
@@ -119,7 +124,11 @@ view Sources(edit rows: List<SourceRow>) {
         </span>
         <Remove label="Remove source {i + 1}" on.click={@rows.retain(other => other.id != row.id)}/>
         <label class="known">
-          <input type="checkbox" aria-label="I know this habit {i + 1}" checked={edit @rows[i].is_known}/>
+          <input
+            type="checkbox"
+            aria-label="I know this habit {i + 1}"
+            checked={edit @rows[i].is_known}
+          />
           "I know this habit"
         </label>
       </div>

@@ -1,10 +1,16 @@
 import test_tabs { css, open_tab }
+import ../rules/fixtures { locked_on_the_hour }
+import ./saved_case { open_case }
 
 with test_tabs
 
 test "the search finds how often the phone really retries" {
   tab = open_tab("/")
-  for label in ["New case", "Devices", "Yes", "Save device", "Lockouts"] { tab.click(label) }
+
+  // If the habit were only a guess, the page would work it out unasked.
+  for label in ["New case", "Devices", "Yes", "I know this habit 1", "Save device", "Lockouts"] {
+    tab.click(label)
+  }
 
   // A try every 20 minutes locks it after 80, and starts again at the first try after each lock.
   for at in ["01:20", "03:20", "05:20"] {
@@ -19,6 +25,19 @@ test "the search finds how often the phone really retries" {
   for label in ["Try other habits", "Use this habit for Mail on Phone"] { tab.click(label) }
   expect tab.texts(css(".conclusion p")) == ["Explains 2 of 2 lockouts, and predicts no others."]
   expect not tab.is_visible("Try other habits")
-  for label in ["Devices", "Edit Phone"] { tab.click(label) }
-  expect tab.is_checked("I know this habit 1")
+}
+
+test "using an offered habit makes it known" {
+  // Two lockouts are too few to work anything out.
+  tab = open_case(locked_on_the_hour(2))
+  for label in [
+    "Try other habits",
+    "Use this habit for Mapped drive on Work laptop",
+    "Devices",
+    "Edit Work laptop",
+  ] {
+    tab.click(label)
+  }
+
+  expect tab.is_checked("I know this habit 1") and tab.value("Tries 1") == "5"
 }

@@ -1,7 +1,7 @@
 import ../desk
 import ../rules/ranking { strength }
 import ../rules/theories { Theory }
-import ../rules/wording { score_text, strength_text }
+import ../rules/wording { score_text, strength_text, worked_out_text }
 
 const short_list = 6
 
@@ -13,7 +13,7 @@ pub view Lineup(shown: Size, on.pick: List<Size>) {
     <hgroup>
       <h2>"The lineup"</h2>
       <p>
-        "Each source alone, and each pair that fits better than its halves. Pick one to replay it."
+        "Each source alone, and each pair that fits better than its halves do as entered. Pick one to replay it."
       </p>
     </hgroup>
     <ol class="lineup">
@@ -22,6 +22,7 @@ pub view Lineup(shown: Size, on.pick: List<Size>) {
         <li>
           <button class="plain" aria-pressed={place == shown} on.click={on.pick(theory.members)}>
             <strong>"{place + 1}. {desk.findings.names(theory.members)}"</strong>
+            if worked_out_text(theory) is some(habit) { <small>{habit}</small> }
             <small class="muted">{score_text(desk.findings, theory)}</small>
             <span class="tally">
               for i in 0..theory.lockout_count() {

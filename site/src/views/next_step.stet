@@ -44,13 +44,10 @@ fn ask(update: Update, in_example: Minute) {
 
 view Suggestion(suspect: Size) {
   live source = desk.findings.evidence.suspects[suspect].source.id
-  live forecast = judge_trial(
-    desk.case,
-    desk.findings.evidence.suspects,
-    desk.findings.contenders,
-    suspect,
-    SwitchOff { source: @source, from: @checked_until },
-  )
+  live forecast = judge_trial(desk.case, desk.findings.contenders, suspect, SwitchOff {
+    source: @source,
+    from: @checked_until,
+  })
 
   <h3>"Switch off {desk.findings.names([suspect])}"</h3>
   match @forecast {

@@ -3,6 +3,7 @@ import ../desk
 import ../rules/ledger { entries }
 import ../rules/minutes { Minute, Span, day, day_text, hour, midnight, time_text }
 import ../rules/theories { Theory }
+import ../rules/wording { worked_out_text }
 import ./tables { LockoutTable, StepTable }
 import ./timeline { Timeline }
 
@@ -27,7 +28,7 @@ pub view Replay(theory: Theory) {
   live place = @siblings.find(@chosen)
   live zoom: Zoom = if @place is none { :whole_case } else { @chosen }
   live window = window_of(@zoom, @whole)
-  live ledger = entries(desk.findings.evidence, theory)
+  live ledger = entries(desk.findings.evidence_for(theory), theory)
 
   <section class="sheet replay" id="replay" tabindex="-1">
     <header>
@@ -39,6 +40,7 @@ pub view Replay(theory: Theory) {
               <span class="swatch"></span>" {desk.findings.names([member])}"
             </span>
           }
+          if worked_out_text(theory) is some(habit) { <small>{habit}</small> }
         </p>
       </hgroup>
       if @place is some(place) {

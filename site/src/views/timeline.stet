@@ -19,7 +19,7 @@ pub view Timeline(
     <Axis window={window} on.day={on.day(value)}/>
     <Pins theory={theory} window={window} on.lockout={on.lockout(value)}/>
     <Count theory={theory} ledger={ledger} window={window}/>
-    for position, suspect in @evidence.suspects key position {
+    for position, suspect in desk.findings.evidence_for(theory).suspects key position {
       <SuspectLane suspect={suspect} place={theory.members.find(Size(position))} window={window}/>
     }
     if not @evidence.sign_ins.is_empty() {
