@@ -6,7 +6,9 @@ import ./minutes { length_text, time_text }
 pub const out_of_time_text = "The fix can't be confirmed within the case's 90 days"
 
 pub fn trial_text(analysis: Analysis, trial: Trial) -> Text {
-  began = "{analysis.names([trial.suspect])} was switched off on {time_text(trial.switch_off.from)}"
+  suspects = analysis.sharing(trial).map(it => it.suspect)
+  verb = if suspects.size == 1 { "was" } else { "were" }
+  began = "{analysis.names(suspects)} {verb} switched off on {time_text(trial.switch_off.from)}"
   ended = trial.switch_off.until.map(at => ", until {time_text(at)}") else ""
   "{began}{ended}. {outcome_text(trial)}"
 }
@@ -52,7 +54,9 @@ pub fn untested_text(trial: Trial) -> Text? {
 pub fn cleanup_text(analysis: Analysis, trial: Trial) -> Text {
   off = analysis.switched_off()
   advice = "Update the password saved for {analysis.names(off)} before switching back on."
-  theory = analysis.ranking.first_where(it => it.members.has(trial.suspect)) else return advice
+  tested = analysis.sharing(trial).map(it => it.suspect)
+  theory = analysis.ranking.first_where(it => it.members.any(member => tested.has(member)))
+    else return advice
   partners = theory.members.filter(member => not off.has(member))
   if partners.is_empty() { return advice }
   "{advice} {analysis.names(partners)} probably has the old one too."

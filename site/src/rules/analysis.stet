@@ -2,7 +2,7 @@
 import ./blame_spec
 import ./cases { Case, SwitchOff }
 import ./confirmation { Verdict, is_accounted_for, is_quiet_enough, verdict, was_quiet_for }
-import ./forecast { Contender, contenders_among, time_to_lock_twice }
+import ./forecast { Contender, contenders_among, replayed_wait }
 import ./minutes { Minute, no_end }
 import ./ranking { all_theories, rank, suggest }
 import ./theories { Evidence, Theory, replay_period }
@@ -12,6 +12,9 @@ import ./working_out { work_out }
 
 // A trial has no verdict if the suspect was switched back on, and there had been no lockout.
 pub data Trial { suspect: Size, switch_off: SwitchOff, verdict: Verdict? }
+
+// The suspect is off, and there has been no lockout since.
+fn Trial.is_standing(self) -> Bool { @verdict is some(found) and found is not :locked_again(_) }
 
 pub data Analysis {
   // This has the habits that were entered, which are all that pairs use.
@@ -81,11 +84,16 @@ pub fn analyze(case: Case) -> Analysis {
 
   ranking = rank(evidence, theories, as_entered)
   contenders = contenders_among(theories, as_entered)
-  trials = case.switch_offs.filter_map(switch_off => {
-    suspect = try evidence.suspects.find_where(it => it.source.id == switch_off.source)
-    found = judge_trial(case, contenders, suspect, switch_off)
-    Trial { suspect, switch_off, verdict: found }
-  })
+  var trials = List<Trial>()
+  for switch_off in case.switch_offs {
+    suspect = evidence.suspects.find_where(it => it.source.id == switch_off.source) else continue
+    found = match trials.first_where(it => it.switch_off.runs_with(switch_off)) {
+      some(earlier) => earlier.verdict
+      none => judge_trial(case, contenders, switch_off)
+    }
+
+    trials.push(Trial { suspect, switch_off, verdict: found })
+  }
 
   Analysis { evidence, worked_out, as_entered, ranking, contenders, trials }
 }
@@ -113,27 +121,30 @@ pub spec fn gives_every_turn(case: Case, switch_off: SwitchOff, found: Verdict?)
     and every device in case.devices { is_accounted_for(device, wait, case.history.checked_until) }
 }
 
-// This also forecasts the wait for a switch-off that isn't in the case yet.
-pub fn judge_trial(
-  case: Case,
-  contenders: [Contender],
-  suspect: Size,
-  switch_off: SwitchOff,
-) -> Verdict? {
+fn judge_trial(case: Case, contenders: [Contender], switch_off: SwitchOff) -> Verdict? {
   claim is_justified(case, switch_off, result)
   claim gives_every_turn(case, switch_off, result)
 
-  left_on = Case { ..case, switch_offs: case.switch_offs.filter(other => other != switch_off) }
   found = verdict(
     case.history,
     case.policy,
     switch_off.from,
-    from => time_to_lock_twice(left_on, contenders, suspect, from),
+    from => replayed_wait(case, contenders, switch_off, from),
     others_back_on: case.switch_offs.filter_map(other => other.until),
     devices: case.devices,
   )
   back_on = switch_off.until else return found
   if found is :locked_again(at) and at < back_on { found } else { none }
+}
+
+// The wait that there would be if these sources were switched off at the last check of the log.
+pub fn Analysis.forecast(self, case: Case, sources: [Int]) -> Verdict? {
+  planned = sources.map(source => SwitchOff { source, from: case.history.checked_until })
+  judge_trial(
+    Case { ..case, switch_offs: case.switch_offs + planned },
+    @contenders,
+    try planned.first(),
+  )
 }
 
 pub fn Analysis.switched_off(self) -> List<Size> {
@@ -199,7 +210,15 @@ pub fn Analysis.names(self, members: [Size]) -> Text {
   members.map(member => @evidence.suspects[member].name()).join(" and ")
 }
 
-// The latest test that's still standing, with the suspect off and no lockout since.
-pub fn Analysis.current_trial(self) -> Trial? {
-  @trials.last_where(trial => trial.verdict is some(found) and found is not :locked_again(_))
+pub fn Analysis.current_trial(self) -> Trial? { @trials.last_where(trial => trial.is_standing()) }
+
+// The tests that share this one's wait, including itself.
+pub fn Analysis.sharing(self, trial: Trial) -> List<Trial> {
+  if not trial.is_standing() { return [trial] }
+  @trials.filter(other => other.switch_off.runs_with(trial.switch_off))
+}
+
+// A shared wait is reported once, by the last of its tests.
+pub fn Analysis.trials_to_report(self) -> List<Trial> {
+  @trials.filter(trial => @sharing(trial).last() == trial)
 }

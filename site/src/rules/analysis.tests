@@ -73,7 +73,7 @@ test "the wait keeps the replay's rhythm for a device that never sleeps" {
 
 // This locks the account at 09:00 on each of `days`, and is switched off on Tuesday the 12th at
 // noon.
-fn replayed_wait(days: List<Int>, policy: Policy) -> Int? {
+fn wait_on_days(days: List<Int>, policy: Policy) -> Int? {
   var history = history_of(["05 09:00", "12 09:00"], "12 12:00")
   history.set_unlock(jan("12 09:00"), jan("12 09:10"))
   analysis = analyze(Case {
@@ -89,11 +89,11 @@ fn replayed_wait(days: List<Int>, policy: Policy) -> Int? {
 }
 
 test "the wait allows for two more lockouts, even where a lock has to be ended by hand" {
-  expect replayed_wait([1, 2, 3], Policy { lock_minutes: each(0, 30) }) == 45 * hour + 15
+  expect wait_on_days([1, 2, 3], Policy { lock_minutes: each(0, 30) }) == 45 * hour + 15
 }
 
 test "a source that wouldn't lock twice in a week is given the whole week" {
-  expect replayed_wait([1], Policy {}) == week
+  expect wait_on_days([1], Policy {}) == week
 }
 
 test "a lockout during a test still counts once the source is back on" {

@@ -14,6 +14,11 @@ pub data SignIns { days: List<Int> = working_days, times: List<ClockTime> = [] }
 // The help desk switched off the source that has this id, as a test.
 pub data SwitchOff { source: Int, from: Minute, until: Minute? = none }
 
+// They began on the same minute, and neither source is back on.
+pub fn SwitchOff.runs_with(self, other: SwitchOff) -> Bool {
+  @from == other.from and @until is none and other.until is none
+}
+
 pub data Case is Json {
   key id: Int,
   employee: Text = "",
@@ -133,7 +138,7 @@ fn SignIns.on_day(self, day_number: Int) -> List<Minute> {
   @times.map(time => day_number * day + time)
 }
 
-fn Case.source_ids(self) -> List<Int> {
+pub fn Case.source_ids(self) -> List<Int> {
   @devices.flat_map(device => device.sources.map(source => source.id))
 }
 

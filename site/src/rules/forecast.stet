@@ -1,6 +1,6 @@
 // A quiet weekend says nothing about a laptop that's only used at work. So this replays the coming
 // week, to see how long a test has to go on.
-import ./cases { Case }
+import ./cases { Case, SwitchOff }
 import ./devices { Habit }
 import ./history { max_days }
 import ./minutes { Minute, Span, day, hour, week }
@@ -37,9 +37,27 @@ fn Contender.locks(self, evidence: Evidence, span: Span) -> List<Lock> {
   Evidence { ..evidence, suspects }.locks(List.filled_by(suspects.size, i => Size(i)), span)
 }
 
+// Tests that run together share the longest of their waits.
+pub fn replayed_wait(
+  case: Case,
+  contenders: [Contender],
+  switch_off: SwitchOff,
+  from: Minute,
+) -> Int {
+  var longest = 0
+  for off in case.switch_offs {
+    if not off.runs_with(switch_off) { continue }
+    suspect = case.source_ids().find(off.source) else continue
+    left_on = Case { ..copy case, switch_offs: case.switch_offs.filter(other => other != off) }
+    longest = max(longest, time_to_lock_twice(left_on, contenders, suspect, from))
+  }
+
+  longest
+}
+
 // The time by which each contender that the test is about would have locked the account twice. If
 // the suspect wouldn't lock it at all, it's given a whole week's routine.
-pub fn time_to_lock_twice(case: Case, contenders: [Contender], suspect: Size, from: Minute) -> Int {
+fn time_to_lock_twice(case: Case, contenders: [Contender], suspect: Size, from: Minute) -> Int {
   coming_week = Span { from, until: from + week }
 
   // A device that never sleeps gets its rhythm from the start of the case. A wait that begins after

@@ -168,6 +168,40 @@ test "a quiet wait ends at just the time that was first given" (
   expect analyze(case).trials[0].verdict is some(:confirmed(_))
 }
 
+test "so does a wait that's shared, or that rests on worked-out habits" (
+  office: Office,
+  gadgets: (Gadget, Gadget, Gadget),
+  are_known: (Bool, Bool),
+  is_shared: Bool,
+  hours_in: Hour,
+  minutes_late: u8,
+) {
+  set_time_limit(120s)
+  (culprit, second, third) = gadgets
+  called_at = changed_at + (hours_in + 4) * 60
+  history = office.play([culprit], until: called_at, booted_at: week_before + minutes_late)
+
+  // The culprit's hours are right, but its habit is entered as the third's.
+  told = Gadget { ..culprit, tries: third.tries, pause: third.pause }
+  var case = office.as_entered(history, [told, second, third])
+  case.devices[0].sources[0].is_known = are_known.0
+  case.devices[1].sources[0].is_known = are_known.1
+  case.switch_offs.push(SwitchOff { source: 1, from: called_at + 1 })
+  if is_shared {
+    case.switch_offs.push(SwitchOff { source: 2, from: called_at + 1 })
+  }
+
+  some(:waiting(wait)) = analyze(case).trials[0].verdict else return
+  case.history.set_checked_until(wait.due() - 1)
+  for trial in analyze(case).trials {
+    some(:waiting(later)) = trial.verdict else panic("not waiting")
+    expect Wait { ..later, quiet: wait.quiet } == wait
+  }
+
+  case.history.set_checked_until(wait.due())
+  expect analyze(case).trials.all(trial => trial.verdict is some(:confirmed(_)))
+}
+
 test "if the wrong source is switched off, the real culprit shows itself within the wait" (
   office: Office,
   innocent: Gadget,

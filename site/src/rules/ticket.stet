@@ -16,7 +16,7 @@ pub fn ticket_lines(case: Case, analysis: Analysis) -> List<Text> {
     "Policy: {policy_text(case.policy)}",
     "Likeliest: {likeliest(analysis)}",
   ]
-  var tests = analysis.trials.map(trial => "Test: {trial_text(analysis, trial)}")
+  var tests = analysis.trials_to_report().map(trial => "Test: {trial_text(analysis, trial)}")
   if analysis.current_trial() is some(trial) and untested_text(trial) is some(line) {
     tests.push(line)
   }

@@ -5,6 +5,7 @@ h3 { font: 700 1.4rem/1.25 var(--font-heading); overflow-wrap: anywhere }
 progress { width: 100% }
 .row { --gap: 0.375rem }
 .earlier button { flex: none }
+.sharing { padding-block: 0.25rem }
 
 dl { display: grid; gap: 0.125rem; margin: 0; color: var(--muted-foreground); font-size: 0.8125rem }
 dl div { display: flex; grid-column: 1 / -1; justify-content: space-between; gap: 0.75rem }

@@ -3,8 +3,7 @@ import icons { Icon }
 import widgets/menus
 import ../desk
 import ../rules/advice { cleanup_text, out_of_time_text, reasons, trial_text, untested_text }
-import ../rules/analysis { Trial, judge_trial }
-import ../rules/cases { SwitchOff }
+import ../rules/analysis { Trial }
 import ../rules/confirmation { Wait }
 import ../rules/minutes { Minute, length_text, time_text }
 import ../rules/updates { Update }
@@ -31,7 +30,7 @@ pub view NextStep() {
       <h3>"Ask about other devices"</h3>
       <p>"Everything that fits these lockouts has been tested."</p>
     }
-    for i, trial in desk.findings.trials key i {
+    for i, trial in desk.findings.trials_to_report() key i {
       if @current != trial { <EarlierTrial trial={trial}/> }
     }
   </section>
@@ -44,10 +43,7 @@ fn ask(update: Update, in_example: Minute) {
 
 view Suggestion(suspect: Size) {
   live source = desk.findings.evidence.suspects[suspect].source.id
-  live forecast = judge_trial(desk.case, desk.findings.contenders, suspect, SwitchOff {
-    source: @source,
-    from: @checked_until,
-  })
+  live forecast = desk.findings.forecast(desk.case, [@source])
 
   <h3>"Switch off {desk.findings.names([suspect])}"</h3>
   match @forecast {
@@ -112,8 +108,9 @@ view Watch(trial: Trial) {
     <button on.click={ask(:locked, max(@checked_until, trial.switch_off.from) + 1)}>
       "It locked again"
     </button>
-    if trial.verdict is not some(:confirmed(_)) { <BackOn trial={trial}/> }
+    if not is_shared(trial) and trial.verdict is not some(:confirmed(_)) { <BackOn trial={trial}/> }
   </div>
+  if is_shared(trial) { <Sharing trial={trial}/> }
 }
 
 view Reasons(wait: Wait) {
@@ -129,17 +126,32 @@ view Reasons(wait: Wait) {
 view EarlierTrial(trial: Trial) {
   <div class="fact earlier">
     <small>{trial_text(desk.findings, trial)}</small>
-    if trial.switch_off.until is none { <BackOn trial={trial}/> }
+    if not is_shared(trial) and trial.switch_off.until is none { <BackOn trial={trial}/> }
   </div>
+  if is_shared(trial) { <Sharing trial={trial}/> }
 }
 
-view BackOn(trial: Trial) {
+fn is_shared(trial: Trial) -> Bool { desk.findings.sharing(trial).size > 1 }
+
+// Each source in a shared wait can come back on by itself.
+view Sharing(trial: Trial) {
+  for one in desk.findings.sharing(trial) key one.suspect {
+    name = desk.findings.names([one.suspect])
+    <div class="fact sharing">
+      <small>{name}</small>
+      <BackOn trial={one} aria-label="It's back on: {name}"/>
+    </div>
+  }
+}
+
+view BackOn(trial: Trial, ...button) {
   <button
     class="ghost"
     on.click={ask(
       :switched_on(trial.switch_off.source),
       max(@checked_until, trial.switch_off.from),
     )}
+    ...
   >
     "It's back on"
   </button>

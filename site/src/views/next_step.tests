@@ -1,5 +1,6 @@
 import test_tabs { BrowserTab, css, open_blank_tab, open_tab }
-import ../rules/fixtures { feb, jan, locked_on_friday, new_case }
+import ../rules/cases { SwitchOff }
+import ../rules/fixtures { feb, jan, locked_by_the_laptop, locked_on_friday, new_case }
 import ../rules/minutes { Span, day }
 import ./saved_case { open_case }
 
@@ -165,4 +166,69 @@ test "a wait that would end after the case's 90 days isn't announced" {
   )
   answer(tab, button, "2026-12-09T09:00")
   expect tab.has_text(css(".earlier"), ending)
+}
+
+const both = "Mapped drive on Work laptop and Outlook on Work laptop"
+
+fn with_laptop_off() -> BrowserTab {
+  var case = locked_by_the_laptop()
+  for source in [2, 3] {
+    case.switch_offs.push(SwitchOff { source, from: feb("18 14:00") })
+  }
+
+  open_case(case)
+}
+
+test "a shared wait is shown once, and confirms both on its last minute" {
+  set_time_limit(120s)
+  tab = with_laptop_off()
+  expect tab.texts(css(".next-step h3")) == ["Wait until Sat 20 Feb, 05:26"]
+  expect tab.texts(css(".next-step dd"))[2] == "23 h 15 min"
+  outcome = "{both} were switched off on Thu 18 Feb, 14:00. It has been quiet for 0 min of the 1 day 15 h 26 min needed."
+  expect tab.texts(css(".next-step p")) == [outcome] and tab.count(css(".earlier")) == 0
+  expect tab.texts(css(".note p"))[6..]
+    == ["Test: {outcome}", "Next: Check the log again after Sat 20 Feb, 05:26."]
+  answer(tab, "Still quiet", "2027-02-20T05:25")
+  expect heading(tab) == "Wait until Sat 20 Feb, 05:26"
+  answer(tab, "Still quiet", "2027-02-20T05:26")
+  expect heading(tab) == "The fix is confirmed"
+  expect tab.texts(css(".next-step strong"))
+    == ["Update the password saved for {both} before switching back on."]
+}
+
+test "when one source in a shared wait is back on, the wait restarts for the other" {
+  set_time_limit(120s)
+  tab = with_laptop_off()
+  expect tab.texts(css(".sharing small")).join(" and ") == both
+  answer(tab, "It's back on: Outlook on Work laptop", "2027-02-19T15:00")
+  expect heading(tab) == "Wait until Mon 22 Feb, 17:00"
+  expect tab.texts(css(".next-step p"))[0].starts_with("Mapped drive on Work laptop was switched")
+  expect tab.has_text(
+    css(".earlier"),
+    "Outlook on Work laptop was switched off on Thu 18 Feb, 14:00, until Fri 19 Feb, 15:00.",
+  )
+}
+
+test "another lockout ends both tests, and leaves no habit that qualifies" {
+  set_time_limit(120s)
+  tab = with_laptop_off()
+  expect tab.has_text(css(".lineup"), "worked out")
+  answer(tab, "It locked again", "2027-02-19T09:10")
+  expect tab.texts(css(".earlier small"))
+      .map(it => it.contains("locked again on Fri 19 Feb, 09:10"))
+    == [true, true]
+  expect not tab.has_text(css(".lineup"), "worked out")
+  expect heading(tab) == "Switch off Mail on Phone"
+}
+
+test "a shared wait is shown once even after a later test" {
+  set_time_limit(120s)
+  var case = locked_by_the_laptop()
+  for (source, at) in [(2, "18 14:00"), (3, "18 14:00"), (1, "18 15:00")] {
+    case.switch_offs.push(SwitchOff { source, from: feb(at) })
+  }
+
+  tab = open_case(case)
+  expect tab.texts(css(".earlier small")).map(it => it.starts_with("{both} were")) == [true]
+  expect tab.texts(css(".sharing small")).join(" and ") == both
 }
