@@ -151,19 +151,21 @@ pub fn Analysis.switched_off(self) -> List<Size> {
   @trials.filter(trial => trial.switch_off.until is none).map(trial => trial.suspect)
 }
 
-pub fn Analysis.suggestion(self) -> Size? {
+pub fn Analysis.suggestion(self) -> List<Size> {
   // It never names what's being tested, or what has been off ever since before a lockout.
-  claim if result is some(suspect) { not @switched_off().has(suspect) }
-  claim if result is some(position) and @evidence.suspects.get(position) is some(suspect) {
-    every span in suspect.schedule.known_off {
-      every lockout in @evidence.history.lockouts {
-        span.until != no_end or lockout.at <= span.from
+  claim every suspect in result { not @switched_off().has(suspect) }
+  claim every position in result {
+    if @evidence.suspects.get(position) is some(suspect) {
+      every span in suspect.schedule.known_off {
+        every lockout in @evidence.history.lockouts {
+          span.until != no_end or lockout.at <= span.from
+        }
       }
     }
   }
 
   // It doesn't give up while anything that explains a lockout is on, and hasn't been ruled out.
-  claim if result is none {
+  claim if result.is_empty() {
     every theory in @ranking {
       theory.explained_count() == 0
         or (every member in theory.members { @out_of_action_now().has(member) })
@@ -204,6 +206,10 @@ fn Analysis.left_off_before(self, at: Minute) -> List<Size> {
   }
 
   positions
+}
+
+pub fn Analysis.source_ids(self, members: [Size]) -> List<Int> {
+  members.map(member => @evidence.suspects[member].source.id)
 }
 
 pub fn Analysis.names(self, members: [Size]) -> Text {

@@ -16,7 +16,7 @@ test "the example's phone and mapped drive explain every lockout" {
   best = analysis.ranking[0]
   expect analysis.names(best.members) == "Mail on Phone and Mapped drive on Work laptop"
   expect (best.explained_count(), best.false_alarm_count()) == (6, 0)
-  expect analysis.suggestion() == 1
+  expect analysis.suggestion() == [1]
 }
 
 test "a mapped drive isn't blamed while its laptop was off" {
@@ -169,7 +169,7 @@ test "a test that was cut short doesn't clear its suspect" {
     switch_offs: [SwitchOff { source: 1, from: jan("04 12:00"), until: jan("04 12:05") }],
   }
 
-  expect analyze(case).suggestion() == 0
+  expect analyze(case).suggestion() == [0]
 }
 
 test "two culprits aren't cleared by being switched off one at a time" {
@@ -177,7 +177,7 @@ test "two culprits aren't cleared by being switched off one at a time" {
     SwitchOff { source: 1, from: jan("04 12:00"), until: jan("04 20:00") },
     SwitchOff { source: 2, from: jan("04 20:00"), until: jan("05 10:00") },
   ]
-  expect analyze(Case { ..two_culprits, switch_offs }).suggestion() == 0
+  expect analyze(Case { ..two_culprits, switch_offs }).suggestion() == [0]
 }
 
 test "a device that has been off since before the last lockout isn't the one to switch off" {
@@ -189,5 +189,5 @@ test "a device that has been off since before the last lockout isn't the one to 
   // If it went off after that, it may be the fix, and recording that is how the wait begins.
   (off_since, expected) = each(("04 14:00", 1), ("04 19:45", 0))
   case.devices[0].schedule.known_off.push(Span { from: jan(off_since), until: no_end })
-  expect analyze(case).suggestion() == Size(expected)
+  expect analyze(case).suggestion() == [Size(expected)]
 }

@@ -1,4 +1,4 @@
-// Puts the theories in order, and picks the suspect to switch off.
+// Puts the theories in order, and picks the suspects to switch off.
 import ./blame_spec
 import ./minutes { day }
 import ./theories { Evidence, Theory }
@@ -117,9 +117,9 @@ pub fn suggest(
   ranking: [Theory],
   off_at_each_lockout: [List<Size>],
   off_now: [Size],
-) -> Size? {
-  claim if result is some(choice) { not off_now.has(choice) }
-  claim if result is none {
+) -> List<Size> {
+  claim every choice in result { not off_now.has(choice) }
+  claim if result.is_empty() {
     every theory in ranking {
       theory.explained_count() == 0
         or (every member in theory.members { off_now.has(member) })
@@ -137,8 +137,28 @@ pub fn suggest(
       (off_at_each_lockout.any(off => off.has(member)), -theory.blame(member))
     })
 
-    if best is some(choice) { return choice }
+    choice = best else continue
+    if theory.worked_out is none { return [choice] }
+    return with_guessed_neighbors(
+      evidence,
+      choice,
+      off_now + off_at_each_lockout.flat_map(off => off),
+    )
   }
 
-  none
+  []
+}
+
+// The times can't tell one device's guessed sources apart, so they're tested in one go.
+fn with_guessed_neighbors(evidence: Evidence, choice: Size, left_out: [Size]) -> List<Size> {
+  device_name = evidence.suspects[choice].device_name
+  var positions = List<Size>()
+  for position, suspect in evidence.suspects {
+    is_neighbor = suspect.device_name == device_name and not suspect.source.is_known
+    if position == choice or (is_neighbor and not left_out.has(position)) {
+      positions.push(position)
+    }
+  }
+
+  positions
 }

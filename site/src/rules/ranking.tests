@@ -19,7 +19,7 @@ test "a pair is found although neither half ever locks the account" {
 
   // Only two of the late burst's four are counted before the lock.
   expect (ranking[0].blame(0), ranking[0].blame(2)) == (4, 6)
-  expect suggest(evidence, ranking, [], []) == 2
+  expect suggest(evidence, ranking, [], []) == [2]
 }
 
 test "a bystander isn't paired with a suspect that explains everything alone" {
@@ -39,14 +39,14 @@ test "two separate culprits are both named, and are tested until both are off" {
     evidence_of(history_of(["04 10:05", "04 19:00"], "04 23:00"), [morning_five, evening_five])
   ranking = ranked(evidence)
   expect ranking[0].members == [0, 1] and not is_only_together(ranking, ranking[0])
-  expect suggest(evidence, ranking, [[0]], []) == 1
-  expect suggest(evidence, ranking, [[0], [1]], [1]) == 0
-  expect suggest(evidence, ranking, [[0], [1]], [0, 1]) is none
-  expect suggest(evidence, ranking, [[0, 1]], [1]) is none
+  expect suggest(evidence, ranking, [[0]], []) == [1]
+  expect suggest(evidence, ranking, [[0], [1]], [1]) == [0]
+  expect suggest(evidence, ranking, [[0], [1]], [0, 1]).is_empty()
+  expect suggest(evidence, ranking, [[0, 1]], [1]).is_empty()
 }
 
 test "if no replay fits, the suggestion is whatever was awake, or else nothing" {
-  (at, expected) = each(("04 11:30", some(1)), ("04 15:00", none))
+  (at, expected) = each<(Str, List<Size>)>(("04 11:30", [1]), ("04 15:00", []))
   evidence = evidence_of(history_of([at], "04 16:00"), [hourly_three, late_four])
   expect suggest(evidence, ranked(evidence), [], []) == expected
 }

@@ -40,8 +40,9 @@ fn likeliest(analysis: Analysis) -> Text {
 
 fn next_step(analysis: Analysis) -> Text {
   trial = analysis.current_trial() else {
-    suspect = analysis.suggestion() else return "Ask about other devices."
-    return "Switch off {analysis.names([suspect])}."
+    suspects = analysis.suggestion()
+    if suspects.is_empty() { return "Ask about other devices." }
+    return "Switch off {analysis.names(suspects)}."
   }
 
   match trial.verdict {

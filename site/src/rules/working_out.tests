@@ -1,5 +1,6 @@
 import ./analysis { analyze }
 import ./cases { Case, SwitchOff }
+import ./catalog { App }
 import ./example { example_case }
 import ./fixtures {
   feb, gadget, locked_all_monday, locked_by_the_laptop, locked_on_friday, locked_on_the_hour,
@@ -107,6 +108,12 @@ test "of two worked-out habits that fit equally, the one with a free match ranks
 test "a worked-out habit ranks below an entered one that fits equally" {
   expect lineup(locked_on_friday(), 2)
     == [([0], none, 5, 0, :strong), ([1], Habit { tries: 1, interval: 15 }, 5, 0, :partial)]
+
+  // The suggestion doesn't come from a worked-out habit, so it names just one source.
+  var case = locked_on_friday()
+  expect analyze(case).suggestion() == [0]
+  case.devices[0].sources.push(App.outlook.source(3))
+  expect analyze(case).suggestion() == [0]
 }
 
 test "a worked-out habit ranks below a pair that fits equally" {
@@ -132,6 +139,7 @@ test "with every box unticked, the example's pair is still first" {
   analysis = analyze(case)
   expect remarks(analysis, analysis.ranking[0])
     == ["Neither locks the account alone. Only together do they reach the limit of 5."]
+  expect analysis.suggestion() == [1]
 }
 
 test "the wait uses the worked-out habit, and its timing" {
@@ -142,4 +150,39 @@ test "the wait uses the worked-out habit, and its timing" {
   // It would have locked the account at 17:00 and 19:00, and the tolerance is 15 minutes.
   some(:waiting(wait)) = analyze(case).trials[0].verdict else panic("not waiting")
   expect wait.from + wait.replayed == feb("15 19:15")
+}
+
+test "the suggestion names the device's guessed sources, and no known one" {
+  var case = locked_by_the_laptop()
+  expect analyze(case).suggestion() == [1, 2]
+  case.devices[1].sources[1].is_known = true
+  expect analyze(case).suggestion() == [1]
+  expect analyze(case).ranking.filter(it => it.members == [2]).map(strength) == [:no_match]
+  case.devices[1].sources[0].is_known = true
+  expect analyze(case).suggestion() == [0]
+}
+
+test "it also names a guessed source for which no habit was worked out" {
+  var case = locked_by_the_laptop()
+  case.devices[1].sources[0].habit = five_every_4_h
+
+  // The drive's guess needs no working out, so it's first, and is suggested alone.
+  expect analyze(case).suggestion() == [1]
+
+  // A short test on Wednesday upsets its rhythm, and no habit mends that.
+  case.switch_offs.push(SwitchOff { source: 2, from: feb("17 10:00"), until: feb("17 11:30") })
+  expect habits(case)[1..] == [none, five_every_4_h]
+  expect analyze(case).suggestion() == [1, 2]
+}
+
+test "it leaves out a source that's off now, or was off for a test at a lockout" {
+  var case = locked_by_the_laptop()
+  case.devices[1].sources.push(App.vpn.source(4))
+  (from, until, expected) = each<(Str, Str?, List<Size>)>(
+    ("18 14:00", none, [2, 3]),
+    ("15 13:00", "15 14:00", [2, 3]),
+    ("15 14:00", "15 15:00", [1, 2, 3]),
+  )
+  case.switch_offs.push(SwitchOff { source: 2, from: feb(from), until: until.map(feb) })
+  expect analyze(case).suggestion() == expected
 }

@@ -15,7 +15,7 @@ pub view NextStep() {
   live current = desk.findings.current_trial()
   live suggestion = desk.findings.suggestion()
 
-  if @suggestion is none and desk.findings.trials.is_empty() { return }
+  if @suggestion.is_empty() and desk.findings.trials.is_empty() { return }
   <section
     class="sheet next-step"
     class.fixed={@current?.verdict is some(:confirmed(_))}
@@ -24,8 +24,8 @@ pub view NextStep() {
     <h2 class="eyebrow">"Next step"</h2>
     if @current is some(trial) {
       <Watch trial={trial}/>
-    } else if @suggestion is some(suspect) {
-      <Suggestion suspect={suspect}/>
+    } else if not @suggestion.is_empty() {
+      <Suggestion suspects={@suggestion}/>
     } else {
       <h3>"Ask about other devices"</h3>
       <p>"Everything that fits these lockouts has been tested."</p>
@@ -41,11 +41,14 @@ fn ask(update: Update, in_example: Minute) {
   ask_when(update, if desk.case.is_example { min(in_example, desk.now()) } else { desk.now() })
 }
 
-view Suggestion(suspect: Size) {
-  live source = desk.findings.evidence.suspects[suspect].source.id
-  live forecast = desk.findings.forecast(desk.case, [@source])
+view Suggestion(suspects: [Size]) {
+  live sources = desk.findings.source_ids(suspects)
+  live forecast = desk.findings.forecast(desk.case, @sources)
 
-  <h3>"Switch off {desk.findings.names([suspect])}"</h3>
+  <h3>"Switch off {desk.findings.names(suspects)}"</h3>
+  if suspects.size > 1 {
+    <p>"The times can't tell these apart, so test them in one go."</p>
+  }
   match @forecast {
     some(:waiting(wait)) => {
       <p>
@@ -62,14 +65,14 @@ view Suggestion(suspect: Size) {
     </p>
   }
   <div class="row">
-    <button class="primary" on.click={ask(:switched_off(@source), @checked_until)}>
+    <button class="primary" on.click={ask(:switched_off(@sources), @checked_until)}>
       <Icon name={icons.power}/>"It's switched off"
     </button>
     <menus.Menu class="ghost">
       view label() { "Test another" }
       for position, other in desk.findings.evidence.suspects key position {
         if desk.findings.switched_off().has(Size(position)) { continue }
-        <menus.MenuItem on.click={ask(:switched_off(other.source.id), @checked_until)}>
+        <menus.MenuItem on.click={ask(:switched_off([other.source.id]), @checked_until)}>
           {other.name()}
         </menus.MenuItem>
       }

@@ -232,3 +232,33 @@ test "a shared wait is shown once even after a later test" {
   expect tab.texts(css(".earlier small")).map(it => it.starts_with("{both} were")) == [true]
   expect tab.texts(css(".sharing small")).join(" and ") == both
 }
+
+test "one press switches off both of the laptop's guessed sources, and one Undo takes that back" {
+  set_time_limit(120s)
+  tab = open_case(locked_by_the_laptop())
+  expect heading(tab) == "Switch off {both}"
+  expect tab.texts(css(".note p"))[6..] == ["Next: Switch off {both}."]
+  expect tab.texts(css(".next-step strong")) == ["1 day 15 h 26 min"]
+  answer(tab, "It's switched off", "2027-02-18T14:00")
+  expect heading(tab) == "Wait until Sat 20 Feb, 05:26"
+  expect tab.texts(css(".sharing small")).join(" and ") == both
+  tab.click("Undo")
+  expect tab.texts(css(".note p"))[6..] == ["Next: Switch off {both}."]
+
+  tab.click("Test another")
+  answer(tab, "Outlook on Work laptop", "2027-02-18T14:00")
+  expect tab.texts(css(".next-step p"))[0].starts_with("Outlook on Work laptop was switched off")
+  expect tab.count(css(".sharing")) == 0
+}
+
+test "the suggestion follows the laptop's tick boxes" {
+  set_time_limit(120s)
+  tab = open_case(locked_by_the_laptop())
+  for label in ["Devices", "Edit Work laptop", "I know this habit 2", "Save device"] {
+    tab.click(label)
+  }
+
+  expect heading(tab) == "Switch off Mapped drive on Work laptop"
+  for label in ["Edit Work laptop", "I know this habit 1", "Save device"] { tab.click(label) }
+  expect heading(tab) == "Switch off Mail on Phone"
+}

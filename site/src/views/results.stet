@@ -10,11 +10,12 @@ import ./ticket_note { TicketNote }
 pub view Results() {
   // The sources of the theory that was picked. The likeliest is shown until one is.
   var picked = List<Int>()
-  live shown =
-    desk.findings.ranking.find_where(theory => source_ids(theory.members) == @picked) else 0
+  live shown = desk.findings.ranking.find_where(
+    theory => desk.findings.source_ids(theory.members) == @picked
+  ) else 0
 
   fn pick(members: List<Size>) {
-    @picked = source_ids(members)
+    @picked = desk.findings.source_ids(members)
     Window.focus("replay")
   }
 
@@ -28,8 +29,4 @@ pub view Results() {
       <TicketNote/>
     }
   </div>
-}
-
-fn source_ids(members: [Size]) -> List<Int> {
-  members.map(member => desk.findings.evidence.suspects[member].source.id)
 }
