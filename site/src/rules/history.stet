@@ -42,6 +42,11 @@ pub fn History.new(changed_at: Minute) -> History {
 
 pub fn History.period(self) -> Span { Span { from: @changed_at, until: @checked_until + 1 } }
 
+pub fn History.up_to_last_lockout(self) -> History {
+  checked_until = @lockouts.map(lockout => lockout.at).max() else @changed_at
+  History { ..self, checked_until, last_check: none }
+}
+
 // Nothing later can be entered.
 pub fn History.last_minute(self) -> Minute { @changed_at + max_days * day }
 

@@ -23,8 +23,13 @@ fn fit_alone(evidence: Evidence, suspect: Suspect) -> Int {
   fit_at_last_lockout(judge_alone(evidence, suspect))
 }
 
+// This leaves out the quiet since the last lockout, which would only take time to replay.
 pub fn judge_alone(evidence: Evidence, suspect: Suspect) -> Theory {
-  Evidence { ..evidence, suspects: [suspect] }.judge([0])
+  Evidence {
+    ..evidence,
+    history: evidence.history.up_to_last_lockout(),
+    suspects: [suspect],
+  }.judge([0])
 }
 
 // The only other timing is from the first lockout, for a source that hadn't been off by then.

@@ -40,6 +40,9 @@ pub fn work_out(evidence: Evidence, entered: Suspect) -> Suspect? {
         best_standing = standing
       }
     }
+
+    // These tries already lock the account at one go, so more would give just the same replays.
+    if tries >= evidence.policy.limit { break }
   }
 
   best

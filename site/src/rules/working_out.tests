@@ -1,12 +1,14 @@
 import ./analysis { analyze }
 import ./cases { Case, SwitchOff }
 import ./catalog { App }
+import ./devices { Tries }
 import ./example { example_case }
 import ./fixtures {
   feb, gadget, locked_all_monday, locked_by_the_laptop, locked_on_friday, locked_on_the_hour,
   weekdays,
 }
 import ./minutes { Span, no_end }
+import ./policy { Limit }
 import ./ranking { Strength, strength }
 import ./wording { remarks }
 
@@ -44,6 +46,14 @@ test "a habit has to fit better than the one entered, even if it's milder" {
   case.devices[1].sources[0].habit = Habit { tries: 10, interval: 240 }
   expect habits(case)[1] is none
   expect habits(locked_on_friday()) == [none, Habit { tries: 1, interval: 15 }]
+}
+
+test "the fewest tries that fit are kept, whatever the limit" {
+  (limit, tries) = each<(Limit, Tries)>((3, 3), (4, 5), (6, 10), (10, 10))
+  var case = locked_on_the_hour(4)
+  case.policy.limit = limit
+  case.devices[1].sources[0].habit = Habit { tries: 1, interval: none }
+  expect habits(case)[1] == Habit { tries, interval: 240 }
 }
 
 test "the timing is chosen afresh for each habit" {
