@@ -5,10 +5,11 @@ import ./confirmation { Verdict, is_accounted_for, is_quiet_enough, verdict, was
 import ./forecast { Contender, contenders_among, replayed_wait }
 import ./minutes { Minute, no_end }
 import ./ranking { all_theories, rank, suggest }
+import ./suspects { Suspect }
 import ./theories { Evidence, Theory, replay_period }
 import ./theory_spec
 import ./timing { with_best_timing }
-import ./working_out { work_out }
+import ./working_out { differs_only_in_guesses, work_out_habits }
 
 // A trial has no verdict if the suspect was switched back on, and there had been no lockout.
 pub data Trial { suspect: Size, switch_off: SwitchOff, verdict: Verdict? }
@@ -36,9 +37,16 @@ pub fn analyze(case: Case) -> Analysis {
     case.history.checked_until + 241,
   )
 
+  // A known habit is never replaced. An entry is replayed with just the habits entered, unless it's
+  // one guessed source, and names the habit that was worked out for it.
+  claim every suspect in result.evidence.suspects { suspect.worked_out is none }
+  claim differs_only_in_guesses(result.worked_out, result.evidence)
+  claim every theory in result.ranking { names_its_habit(result.worked_out, theory) }
+
   // A source counts from its waking, unless that's only assumed and it's timed from the first
   // lockout.
   claim every suspect in result.evidence.suspects { timing.is_allowed(case.history, suspect) }
+  claim every suspect in result.worked_out.suspects { timing.is_allowed(case.history, suspect) }
 
   // Every source is in the lineup, and each entry shows just what the policy makes of its attempts.
   claim every suspect in 0..result.evidence.suspects.size {
@@ -59,6 +67,9 @@ pub fn analyze(case: Case) -> Analysis {
   // A fix is never confirmed until each device has had its turn, or is named as untested.
   claim every trial in result.trials { gives_every_turn(case, trial.switch_off, trial.verdict) }
 
+  // Tests that began on the same minute, and are still running, share one verdict and so one wait.
+  claim share_their_waits(result.trials)
+
   // A verdict is about a switch-off that was entered, and names the source that was switched off.
   claim every trial in result.trials {
     case.switch_offs.has(trial.switch_off)
@@ -71,36 +82,41 @@ pub fn analyze(case: Case) -> Analysis {
     suspects: entered.suspects.map(it => with_best_timing(entered, it)),
   }
 
-  worked_out = Evidence {
-    ..evidence,
-    suspects: evidence.suspects.map(it => work_out(evidence, it) else it),
-  }
-
-  var theories = all_theories(evidence)
-  as_entered = theories[..evidence.suspects.size].list()
-  for position, suspect in worked_out.suspects {
-    if suspect.worked_out is not none { theories[position] = worked_out.judge([position]) }
-  }
-
+  worked_out = work_out_habits(evidence)
+  entered_theories = all_theories(evidence)
+  as_entered = entered_theories[..evidence.suspects.size].list()
+  theories = entered_theories.map(theory => with_worked_out_habit(evidence, worked_out, theory))
   ranking = rank(evidence, theories, as_entered)
   contenders = contenders_among(theories, as_entered)
-  var trials = List<Trial>()
-  for switch_off in case.switch_offs {
-    suspect = evidence.suspects.find_where(it => it.source.id == switch_off.source) else continue
-    found = match trials.first_where(it => it.switch_off.runs_with(switch_off)) {
-      some(earlier) => earlier.verdict
-      none => judge_trial(case, contenders, switch_off)
-    }
-
-    trials.push(Trial { suspect, switch_off, verdict: found })
-  }
-
+  trials = judge_trials(case, evidence.suspects, contenders)
   Analysis { evidence, worked_out, as_entered, ranking, contenders, trials }
+}
+
+// A source's own entry is replayed again if a habit was worked out for it. A pair never is.
+fn with_worked_out_habit(entered: Evidence, worked_out: Evidence, theory: Theory) -> Theory {
+  proved require differs_only_in_guesses(worked_out, entered)
+  claim result.members == theory.members
+  claim result == theory
+    or (result.worked_out is not none
+      and names_its_habit(worked_out, result)
+      and theory_spec.is_replayed(worked_out, result)
+      and blame_spec.is_fair(entered.suspects, result))
+
+  [only] = theory.members else return theory
+  if worked_out.suspects[only].worked_out is none { theory } else { worked_out.judge([only]) }
 }
 
 // What this entry in the lineup was replayed from.
 pub fn Analysis.evidence_for(self, theory: Theory) -> read Evidence {
   if theory.worked_out is none { @evidence } else { @worked_out }
+}
+
+pub spec fn names_its_habit(worked_out: Evidence, theory: Theory) -> Bool {
+  habit = theory.worked_out else return true
+  theory.members.size == 1
+    and worked_out.suspects.get(theory.members[0]) is some(suspect)
+    and suspect.worked_out == habit
+    and not suspect.source.is_known
 }
 
 // The quiet counts only while the suspect was off, and all that's now back on was on.
@@ -119,6 +135,38 @@ pub spec fn gives_every_turn(case: Case, switch_off: SwitchOff, found: Verdict?)
   was_quiet_for(case.history, case.policy, switch_off.from, case.history.checked_until - wait.from)
     and (every other in case.switch_offs { (other.until else wait.from) <= wait.from })
     and every device in case.devices { is_accounted_for(device, wait, case.history.checked_until) }
+}
+
+pub spec fn share_their_waits(trials: [Trial]) -> Bool {
+  every a in trials {
+    every b in trials {
+      are_both_off = a.switch_off.until is none and b.switch_off.until is none
+      if are_both_off and a.switch_off.from == b.switch_off.from { a.verdict == b.verdict }
+    }
+  }
+}
+
+fn judge_trials(case: Case, suspects: [Suspect], contenders: [Contender]) -> List<Trial> {
+  claim every trial in result { is_justified(case, trial.switch_off, trial.verdict) }
+  claim every trial in result { gives_every_turn(case, trial.switch_off, trial.verdict) }
+  claim share_their_waits(result)
+  claim every trial in result {
+    case.switch_offs.has(trial.switch_off)
+      and suspects.get(trial.suspect)?.source.id == trial.switch_off.source
+  }
+
+  var trials = List<Trial>()
+  for switch_off in case.switch_offs {
+    suspect = suspects.find_where(it => it.source.id == switch_off.source) else continue
+    found = match trials.first_where(it => it.switch_off.runs_with(switch_off)) {
+      some(earlier) => earlier.verdict
+      none => judge_trial(case, contenders, switch_off)
+    }
+
+    trials.push(Trial { suspect, switch_off, verdict: found })
+  }
+
+  trials
 }
 
 fn judge_trial(case: Case, contenders: [Contender], switch_off: SwitchOff) -> Verdict? {

@@ -37,7 +37,9 @@ pub fn Case.evidence(self, period: Span) -> Evidence {
   // Each suspect is known to be off whenever its device was, and whenever it was switched off.
   claim every suspect in result.suspects { @knows_when_on_and_off(suspect) }
   claim @is_given_in_full(result, period.from, period.until)
-  claim every suspect in result.suspects { suspect.timed_from is none }
+  claim every suspect in result.suspects {
+    suspect.timed_from is none and suspect.worked_out is none
+  }
 
   var suspects = List<Suspect>()
   for i, device in @devices {
@@ -45,7 +47,10 @@ pub fn Case.evidence(self, period: Span) -> Evidence {
       invariant suspects.map(it => it.source)
         == @devices[..i].flat_map(it => it.sources) + device.sources[..j]
       invariant every it in suspects {
-        @knows_when_on_and_off(it) and it.period == period and it.timed_from is none
+        @knows_when_on_and_off(it)
+          and it.period == period
+          and it.timed_from is none
+          and it.worked_out is none
       }
 
       suspects.push(Suspect(device, source, @off_for_tests(source.id), period))

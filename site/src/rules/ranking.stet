@@ -55,6 +55,10 @@ pub fn awake_count(evidence: Evidence, members: [Size]) -> Int {
 pub fn all_theories(evidence: Evidence) -> List<Theory> {
   claim every theory in result { blame_spec.is_fair(evidence.suspects, theory) }
   claim every theory in result { theory_spec.is_replayed(evidence, theory) }
+  claim if evidence.suspects.all(suspect => suspect.worked_out is none) {
+    every theory in result { theory.worked_out is none }
+  }
+
   claim every suspect in 0..evidence.suspects.size {
     any theory in result { theory.members == [suspect] }
   }

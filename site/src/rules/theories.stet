@@ -119,6 +119,11 @@ pub fn Evidence.locks(self, members: [Size], span: Span) -> List<Lock> {
 pub fn Evidence.judge(self, members: List<Size>) -> Theory {
   proved require replay_spec.are_members(members)
   claim result.members == members
+  claim if members.size == 1 { result.worked_out == @suspects[members[0]].worked_out }
+  claim if result.worked_out is not none {
+    any member in members { @suspects[member].worked_out is not none }
+  }
+
   claim blame_spec.is_fair(@suspects, result)
   claim theory_spec.is_replayed(self, result)
 

@@ -10,6 +10,21 @@ import ./timing { judge_alone, with_best_timing }
 // Any fewer could be matched by luck, with so many habits to pick from.
 const fewest_explained = 3
 
+pub fn work_out_habits(entered: Evidence) -> Evidence {
+  proved require every suspect in entered.suspects { timing.is_allowed(entered.history, suspect) }
+  claim differs_only_in_guesses(result, entered)
+  claim every suspect in result.suspects { timing.is_allowed(entered.history, suspect) }
+
+  Evidence { ..entered, suspects: entered.suspects.map(it => work_out(entered, it) else it) }
+}
+
+// Only the habits that were worked out, and their timings, are different.
+pub spec fn differs_only_in_guesses(worked_out: Evidence, entered: Evidence) -> Bool {
+  Evidence { ..worked_out, suspects: entered.suspects } == entered
+    and worked_out.suspects.size == entered.suspects.size
+    and every i, suspect in entered.suspects { worked_out.suspects[i].is_same_source_as(suspect) }
+}
+
 // Gives the suspect with the best habit that qualifies, if one does. As with its timing, quiet
 // after the last lockout has no say, or checking the log could move the end of a wait.
 pub fn work_out(evidence: Evidence, entered: Suspect) -> Suspect? {
