@@ -104,6 +104,29 @@ test "the real culprits fit to the minute, and nothing that fits worse is named 
   second: Gadget,
   is_pair: Bool,
 ) {
+  expect_culprits_found(office, first, bystander, second, is_pair)
+}
+
+// Drawn offices seldom give this.
+test "half of a real pair gets the wrong timing only where that fits it better alone" {
+  first = Gadget { wakes: 0, asleep_for: 0, off_at: 0, off_for: 1, tries: 1, pause: 1 }
+  office = Office { limit: 1, reset: 1, lock: 1, signs_in: 0 }
+  expect_culprits_found(
+    office,
+    first,
+    Gadget { ..first, pause: none },
+    Gadget { ..first, pause: 9 },
+    true,
+  )
+}
+
+fn expect_culprits_found(
+  office: Office,
+  first: Gadget,
+  bystander: Gadget,
+  second: Gadget,
+  is_pair: Bool,
+) {
   culprits: List<Gadget> = if is_pair { [first, second] } else { [first] }
   history = office.play(culprits)
   case = office.as_entered(history, [first, bystander, second])
