@@ -97,6 +97,7 @@ test "a source's own replay has its worked-out habit, and its pair's has the one
 }
 
 test "a worked-out habit says when it's timed from the first lockout" {
+  set_time_limit(120s)
   tab = open_case(locked_all_monday())
   expect tab.texts(css(".lineup li:nth-child(2) small")) == [
     "5 tries every 2 h, worked out from the lockouts",

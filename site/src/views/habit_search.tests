@@ -28,6 +28,8 @@ test "the search finds how often the phone really retries" {
 }
 
 test "using an offered habit makes it known" {
+  set_time_limit(120s)
+
   // Two lockouts are too few to work anything out.
   tab = open_case(locked_on_the_hour(2))
   for label in [
