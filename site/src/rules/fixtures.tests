@@ -96,3 +96,17 @@ pub fn locked_all_monday() -> Case {
   times: [Str] = ["15 09:00", "15 11:00", "15 13:00", "15 15:00"]
   new_case(feb("15 08:00"), times.map(feb))
 }
+
+// The laptop is the only device. It caused four of these, and the caller the second and the fifth.
+pub fn locked_by_both(count: Size) -> Case {
+  times: [Str] = ["15 13:00", "16 08:20", "16 09:00", "16 13:00", "17 08:10", "17 09:00"]
+  var case = new_case(feb("15 09:15"), times[..count].map(feb))
+  case.remove_device(1)
+  case
+}
+
+// Marks the lockouts that have these numbers in the list as the caller's mistakes.
+pub fn marked(take case: Case, numbers: [Int]) -> Case {
+  for number in numbers { case.history.set_mistake(case.history.lockouts[number - 1].at, true) }
+  case
+}

@@ -6,7 +6,12 @@ import ./policy { Policy }
 // The replay visits every minute, so without a limit a mistyped year would hang the page.
 pub const max_days = 90
 
-pub data Lockout { key at: Minute, unlocked_at: Minute? = none }
+pub data Lockout {
+  key at: Minute,
+  unlocked_at: Minute? = none,
+  // The caller typed the old password. The account did lock, but that says nothing of the devices.
+  is_mistake: Bool = false,
+}
 
 pub table Refusal  | message: Str {
   before_change    | "That's before the password was changed."
@@ -95,6 +100,16 @@ pub fn History.set_unlock(edit self, locked_at: Minute, unlocked_at: Minute?) {
   }
 
   @lockouts[position].unlocked_at = unlocked_at
+}
+
+pub fn History.set_mistake(edit self, at: Minute, is_mistake: Bool) {
+  // Only that lockout's mark changes, so clearing it puts the case back as it was.
+  claim self == History { ..old self, lockouts: @lockouts }
+  claim @lockouts.size == old @lockouts.size and every i, before in old @lockouts {
+    @lockouts[i] == if before.at == at { Lockout { ..before, is_mistake } } else { before }
+  }
+
+  @lockouts = @lockouts.map(it => if it.at == at { Lockout { ..it, is_mistake } } else { it })
 }
 
 fn History.check_range(self, at: Minute) {

@@ -4,14 +4,14 @@ import ./analysis { Analysis }
 import ./cases { Case }
 import ./minutes { time_text }
 import ./ranking { strength }
-import ./wording { policy_text, remarks, score_text, strength_text, worked_out_text }
+import ./wording { lockout_text, policy_text, remarks, score_text, strength_text, worked_out_text }
 
 pub fn ticket_lines(case: Case, analysis: Analysis) -> List<Text> {
   history = case.history
   facts: List<Text> = [
     "Repeated lockouts: {case.caller()}",
     "Password changed: {time_text(history.changed_at)}",
-    "Lockouts: {history.lockouts.map(lockout => time_text(lockout.at)).join("; ")}",
+    "Lockouts: {history.lockouts.map(lockout_text).join("; ")}",
     "Checked up to: {time_text(history.checked_until)}",
     "Policy: {policy_text(case.policy)}",
     "Likeliest: {likeliest(analysis)}",

@@ -1,6 +1,7 @@
 // The sentences in which the page reports its findings.
 import ./analysis { Analysis }
 import ./devices { Habit, Hours, Schedule }
+import ./history { Lockout }
 import ./ledger { Entry }
 import ./minutes {
   Span, clock_text, every_day, length_text, midnight, no_end, time_text, weekday_names,
@@ -15,6 +16,10 @@ pub table strength_text(strength: Strength) -> Str {
   :partial  => "Partial fit"
   :weak     => "Weak fit"
   :no_match => "No match"
+}
+
+pub fn lockout_text(lockout: Lockout) -> Text {
+  "{time_text(lockout.at)}{if lockout.is_mistake { " (caller's mistake)" } else { "" }}"
 }
 
 pub fn habit_text(habit: Habit) -> Text {

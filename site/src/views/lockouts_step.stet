@@ -45,7 +45,7 @@ view AddLockout() {
 }
 
 view LockoutItem(position: Size, lockout: Lockout) {
-  <li>
+  <li class.mistake={lockout.is_mistake}>
     <span class="place">"{position + 1}"</span>
     <div>
       <strong>{time_text(lockout.at)}</strong>
@@ -56,6 +56,15 @@ view LockoutItem(position: Size, lockout: Lockout) {
       } else if desk.case.policy.lock_minutes == 0 {
         <small class="warning">"Still locked"</small>
       }
+      <label>
+        <input
+          type="checkbox"
+          aria-label="Caller's mistake {position + 1}"
+          checked={lockout.is_mistake}
+          on.change={desk.change(case => case.history.set_mistake(lockout.at, checked))}
+        />
+        "Caller's mistake"
+      </label>
     </div>
     <button
       class="ghost icon small"
