@@ -110,3 +110,13 @@ pub fn marked(take case: Case, numbers: [Int]) -> Case {
   for number in numbers { case.history.set_mistake(case.history.lockouts[number - 1].at, true) }
   case
 }
+
+// The phone is the only device, with five tries every four hours from 01:37. The caller caused the
+// first lockout.
+pub fn locked_by_the_caller_first() -> Case {
+  times: [Str] = ["15 10:20", "15 13:37", "15 17:37", "15 21:37"]
+  var case = new_case(feb("15 10:00"), times.map(feb))
+  case.remove_device(2)
+  case.set_habit(1, Habit { tries: 5, interval: 240 })
+  case
+}

@@ -31,7 +31,8 @@ fn Contender.locks(self, evidence: Evidence, span: Span) -> List<Lock> {
   suspects = @members.map(member => {
     entered = evidence.suspects[member]
     suspect = if @worked_out is some(habit) { entered.with_habit(habit) } else { entered }
-    if @timed.has(member) { suspect.with_timing(evidence.history.lockouts[0].at) } else { suspect }
+    if not @timed.has(member) { return suspect }
+    suspect.with_timing(evidence.history.unmarked()[0].at)
   })
 
   Evidence { ..evidence, suspects }.locks(List.filled_by(suspects.size, i => Size(i)), span)

@@ -47,6 +47,9 @@ pub fn History.new(changed_at: Minute) -> History {
 
 pub fn History.period(self) -> Span { Span { from: @changed_at, until: @checked_until + 1 } }
 
+// The lockouts that are evidence about the devices.
+pub fn History.unmarked(self) -> List<Lockout> { @lockouts.filter(it => not it.is_mistake) }
+
 pub fn History.up_to_last_lockout(self) -> History {
   checked_until = @lockouts.map(lockout => lockout.at).max() else @changed_at
   History { ..self, checked_until, last_check: none }

@@ -9,9 +9,10 @@ pub const partial_fit = 400_000
 // The lockouts that it explains, in millionths of all the lockouts and false alarms.
 pub fn fit(theory: Theory) -> Int { fit_with(theory, theory.false_alarm_count()) }
 
+// A mistake of the caller's isn't the last lockout, even if it came later.
 pub fn fit_at_last_lockout(theory: Theory) -> Int {
-  since = theory.stretches[theory.lockout_count()]
-  fit_with(theory, theory.false_alarm_count() - since.false_alarms.size)
+  last = theory.stretches.find_last_where(stretch => stretch.is_scored()) else return 0
+  fit_with(theory, theory.stretches[..last + 1].sum(stretch => stretch.false_alarms.size))
 }
 
 fn fit_with(theory: Theory, false_alarms: Int) -> Int {
@@ -44,9 +45,9 @@ fn has_held_up(theory: Theory) -> Bool {
 
 pub fn fit_equally(a: Theory, b: Theory) -> Bool { fit(a) == fit(b) }
 
-// The number of real lockouts for which all of these suspects were awake.
+// The number of unmarked lockouts for which all of these suspects were awake.
 pub fn awake_count(evidence: Evidence, members: [Size]) -> Int {
-  evidence.history.lockouts.count(lockout => {
+  evidence.history.unmarked().count(lockout => {
     members.all(member => evidence.suspects[member].schedule.is_awake(lockout.at))
   })
 }

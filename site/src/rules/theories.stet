@@ -3,7 +3,7 @@
 import ./blame_spec
 import ./devices { Habit, Tries }
 import ./habit_spec
-import ./history { History }
+import ./history { History, Lockout }
 import ./minutes { Minute, Span }
 import ./policy { Attempt, Failure, Lock, Policy, replay }
 import ./replay_spec
@@ -36,7 +36,11 @@ pub data Evidence {
 pub data Stretch {
   span: Span,
   lockout_at: Minute?,
+  is_mistake: Bool,
   explanation: Lock?,
+  // This would have explained the lockout, but that was the caller's mistake. The caller may just
+  // have got there first, so it counts neither way.
+  set_aside: Lock?,
   // The replay also made these lockouts, and the real account didn't.
   false_alarms: List<Lock>,
 }
@@ -132,12 +136,13 @@ pub fn Evidence.judge(self, members: List<Size>) -> Theory {
     invariant stretches.size == position and from == theory_spec.start_of(self, stretches, position)
     invariant every i, done in stretches {
       done.lockout_at == @history.lockouts[i].at
+        and done.is_mistake == @history.lockouts[i].is_mistake
         and done.span.from == theory_spec.start_of(self, stretches, i)
     }
 
     invariant every done in stretches { theory_spec.is_replayed_stretch(self, members, done) }
 
-    stretch = @replay_up_to(members, from, lockout.at)
+    stretch = @replay_up_to(members, from, lockout)
     from = stretch.span.until
     if not @history.lacks_unlock(position, @policy) {
       from = max(from, lockout.reopened_at(@policy) else @history.period().until)
@@ -148,40 +153,52 @@ pub fn Evidence.judge(self, members: List<Size>) -> Theory {
 
   stretches.push(@replay_the_rest(members, from))
   never_locks = stretches.all(
-    stretch => stretch.explanation is none and stretch.false_alarms.is_empty()
+    it => it.explanation is none and it.set_aside is none and it.false_alarms.is_empty()
   ) and @locks(members, replay_period(@history)).is_empty()
   timed = members.filter(member => @suspects[member].timed_from is not none)
   worked_out = members.filter_map(member => @suspects[member].worked_out).first()
   Theory { members, timed, worked_out, stretches, never_locks }
 }
 
-fn Evidence.replay_up_to(self, members: [Size], from: Minute, lockout_at: Minute) -> Stretch {
+fn Evidence.replay_up_to(self, members: [Size], from: Minute, lockout: Lockout) -> Stretch {
   proved require replay_spec.are_members(members)
   claim blame_spec.is_fair_stretch(@suspects, members, result)
   claim theory_spec.is_replayed_stretch(self, members, result)
-  claim result.span.from == from and result.lockout_at == lockout_at
+  claim result.span.from == from and result.lockout_at == lockout.at
+  claim result.is_mistake == lockout.is_mistake
 
-  locks = @locks(members, Span { from, until: lockout_at + @tolerance + 1 })
+  // Once the caller has locked the account, no later try can be the cause.
+  (lockout_at, is_mistake) = (lockout.at, lockout.is_mistake)
+  last = if is_mistake { lockout_at } else { lockout_at + @tolerance }
+  locks = @locks(members, Span { from, until: last + 1 })
   candidates = locks.filter(lock => @could_explain(lock, lockout_at))
-  explanation = copy candidates.min_by(lock => (lock.at() - lockout_at).abs())
-  explained_at = explanation?.at()
-  span = Span { from, until: max(from, max(lockout_at, explained_at else lockout_at) + 1) }
-  false_alarms = locks.filter(lock => span.has(lock.at()) and explained_at != lock.at())
-  Stretch { span, lockout_at, explanation, false_alarms }
+  nearest = copy candidates.min_by(lock => (lock.at() - lockout_at).abs())
+  matched_at = nearest?.at()
+  span = Span { from, until: max(from, max(lockout_at, matched_at else lockout_at) + 1) }
+  Stretch {
+    span,
+    lockout_at,
+    is_mistake,
+    explanation: if is_mistake { none } else { nearest },
+    set_aside: if is_mistake { nearest } else { none },
+    false_alarms: locks.filter(lock => span.has(lock.at()) and matched_at != lock.at()),
+  }
 }
 
 fn Evidence.replay_the_rest(self, members: [Size], from: Minute) -> Stretch {
   proved require replay_spec.are_members(members)
   claim blame_spec.is_fair_stretch(@suspects, members, result)
   claim theory_spec.is_replayed_stretch(self, members, result)
-  claim result.span.from == from and result.lockout_at is none
+  claim result.span.from == from and result.lockout_at is none and not result.is_mistake
 
   until = @history.period().until
   false_alarms = @locks(members, Span { from, until })
   Stretch {
     span: Span { from, until: max(from, until) },
     lockout_at: none,
+    is_mistake: false,
     explanation: none,
+    set_aside: none,
     false_alarms,
   }
 }
@@ -203,9 +220,8 @@ fn Evidence.has_alibi(self, suspect: Size, at: Minute) -> Bool {
 
 pub fn Theory.has_free_match(self) -> Bool { not @timed.is_empty() }
 
-pub fn Theory.lockout_count(self) -> Int {
-  @stretches.count(stretch => stretch.lockout_at is not none)
-}
+// The caller's mistakes aren't counted.
+pub fn Theory.lockout_count(self) -> Int { @stretches.count(stretch => stretch.is_scored()) }
 
 pub fn Theory.explained_count(self) -> Int {
   @stretches.count(stretch => stretch.explanation is not none)
@@ -221,6 +237,9 @@ pub fn Theory.blame(self, suspect: Size) -> Int {
     stretch => stretch.explanation?.blamed.count(failure => failure.suspect == suspect) else 0
   )
 }
+
+// It ends in a lockout that a source is expected to explain.
+pub fn Stretch.is_scored(self) -> Bool { @lockout_at is not none and not @is_mistake }
 
 // How much later than the real lockout the replay locked.
 pub fn Stretch.minutes_late(self) -> Int? { (try @explanation).at() - (try @lockout_at) }

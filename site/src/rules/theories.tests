@@ -1,3 +1,4 @@
+import ./devices { Device }
 import ./fixtures { between, evidence_of, gadget, history_of, jan, weekdays }
 
 // This fails at 09:00, 09:10 and so on, and so reaches the limit at 09:40.
@@ -78,4 +79,42 @@ test "a device that was known to be off raises no false alarm" {
   device.schedule.known_off.push(between("04 09:35", "04 10:00"))
   theory = evidence_of(history_of([], "04 12:00"), [device]).judge([0])
   expect false_alarms(theory) == [jan("04 10:40")]
+}
+
+// The caller caused the lockouts at `mistakes`, and the log was checked up to noon.
+fn judge_with_mistakes(device: Device, mistakes: [Str], others: [Str] = []) -> Theory {
+  var history = history_of(mistakes + others, "04 12:00")
+  for at in mistakes { history.set_mistake(jan(at), true) }
+  evidence_of(history, [device]).judge([0])
+}
+
+test "the replay starts afresh after the caller's mistake, since the account really was locked" {
+  theory = judge_with_mistakes(steady, ["04 09:30"], others: ["04 10:40"])
+  expect lateness(theory) == [none, some(0), none] and false_alarms(theory) == []
+  expect (theory.explained_count(), theory.lockout_count()) == (1, 1)
+}
+
+test "a replayed lockout that's near the caller's mistake counts neither way" {
+  burst = gadget(1, weekdays("09:00", "11:00"), 5, none)
+  (at, alarm_count) =
+    each(("04 08:30", 1), ("04 08:31", 0), ("04 09:00", 0), ("04 09:15", 0), ("04 09:16", 1))
+  theory = judge_with_mistakes(burst, [at])
+  expect (theory.explained_count(), theory.blame(0), theory.lockout_count()) == (0, 0, 0)
+  expect theory.false_alarm_count() == alarm_count and not theory.never_locks
+}
+
+test "a mistake sets aside only the nearest replayed lockout" {
+  var history = history_of(["04 10:05"], "04 10:05")
+  history.set_mistake(jan("04 10:05"), true)
+  var evidence = evidence_of(history, [gadget(1, weekdays("09:00", "11:00"), 5, 30)])
+  evidence.tolerance = 240
+  expect false_alarms(evidence.judge([0])) == [jan("04 09:00"), jan("04 09:30")]
+}
+
+test "a mistake doesn't take the replayed lockout that explains the next one" {
+  var history = history_of(["04 08:50", "04 09:02"], "04 12:00")
+  history.set_mistake(jan("04 08:50"), true)
+  history.set_unlock(jan("04 08:50"), jan("04 08:55"))
+  theory = evidence_of(history, [gadget(1, weekdays("09:00", "11:00"), 5, none)]).judge([0])
+  expect lateness(theory) == [none, some(-2), none]
 }

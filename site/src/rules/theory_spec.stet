@@ -31,31 +31,36 @@ spec fn could_match(evidence: Evidence, lock: Lock, lockout_at: Int) -> Bool {
     and blame_spec.ignores_no_alibi(evidence.suspects, lock.blamed, lockout_at)
 }
 
-// A real lockout is explained by the nearest of `locks` that could match it, if there is one.
+spec fn match_of(stretch: Stretch) -> Lock? {
+  if stretch.is_mistake { stretch.set_aside } else { stretch.explanation }
+}
+
+// A real lockout is matched with the nearest of `locks` that could match it, if there is one.
 spec fn has_best_match(evidence: Evidence, stretch: Stretch, locks: [Lock]) -> Bool {
-  at = stretch.lockout_at else return stretch.explanation is none
-  best = stretch.explanation else return every lock in locks { not could_match(evidence, lock, at) }
+  at = stretch.lockout_at else return match_of(stretch) is none
+  best = match_of(stretch) else return every lock in locks { not could_match(evidence, lock, at) }
   locks.has(best) and could_match(evidence, best, at) and every lock in locks {
     if could_match(evidence, lock, at) { distance(best, at) <= distance(lock, at) }
   }
 }
 
-// The stretch runs to its real lockout, or to the explanation if that's later. Every other lockout
-// that the replay has by then is a false alarm.
+// The stretch runs to its real lockout, or to the match if that's later. Every other lockout that
+// the replay has by then is a false alarm. The match explains it, unless it's the caller's mistake.
 pub spec fn reports(evidence: Evidence, stretch: Stretch, locks: [Lock]) -> Bool {
   end = stretch.lockout_at else evidence.history.checked_until
-  explained_at = stretch.explanation?.at()
+  matched_at = match_of(stretch)?.at()
   has_best_match(evidence, stretch, locks)
-    and stretch.span.until == max(stretch.span.from, max(end, explained_at else end) + 1)
+    and (if stretch.is_mistake { stretch.explanation is none } else { stretch.set_aside is none })
+    and stretch.span.until == max(stretch.span.from, max(end, matched_at else end) + 1)
     and stretch.false_alarms
-      == locks.filter(lock => lock.at() < stretch.span.until and explained_at != lock.at())
+      == locks.filter(lock => lock.at() < stretch.span.until and matched_at != lock.at())
 }
 
 pub spec fn is_replayed_stretch(evidence: Evidence, members: [Size], stretch: Stretch) -> Bool {
   opaque
 
   last = if stretch.lockout_at is some(at) {
-    at + evidence.tolerance
+    if stretch.is_mistake { at } else { at + evidence.tolerance }
   } else {
     evidence.history.checked_until
   }
@@ -98,6 +103,7 @@ pub spec fn is_replayed(evidence: Evidence, theory: Theory) -> Bool {
   theory.stretches.size == history.lockouts.size + 1
     and (every i, stretch in theory.stretches {
       stretch.lockout_at == history.lockouts.get(i)?.at
+        and stretch.is_mistake == (history.lockouts.get(i)?.is_mistake else false)
         and stretch.span.from == start_of(evidence, theory.stretches, i)
         and is_replayed_stretch(evidence, theory.members, stretch)
     })

@@ -13,7 +13,7 @@ pub fn with_best_timing(evidence: Evidence, assumed: Suspect) -> Suspect {
   claim result.is_same_source_as(assumed) and is_allowed(evidence.history, result)
   claim result.worked_out == assumed.worked_out
 
-  first = evidence.history.lockouts.first() else return assumed
+  first = evidence.history.unmarked().first() else return assumed
   if not assumed.has_assumed_rhythm_at(first.at) { return assumed }
   other = assumed.with_timing(first.at)
   if fit_alone(evidence, other) > fit_alone(evidence, assumed) { other } else { assumed }
@@ -32,9 +32,10 @@ pub fn judge_alone(evidence: Evidence, suspect: Suspect) -> Theory {
   }.judge([0])
 }
 
-// The only other timing is from the first lockout, for a source that hadn't been off by then.
+// The only other timing is from the first unmarked lockout, for a source that hadn't been off by
+// then.
 pub spec fn is_allowed(history: History, suspect: Suspect) -> Bool {
   at = suspect.timed_from else return true
-  history.lockouts.first()?.at == at
+  history.lockouts.first_where(lockout => not lockout.is_mistake)?.at == at
     and habit_spec.is_rhythm_assumed(suspect.schedule, suspect.habit(), suspect.period, at)
 }

@@ -67,12 +67,14 @@ pub fn remarks(analysis: Analysis, best: Theory) -> List<Text> {
 }
 
 pub fn match_text(stretch: Stretch) -> Text {
+  if stretch.is_mistake { return "Caller's mistake" }
   late = stretch.minutes_late() else return "Not explained"
   if late == 0 { return "On the minute" }
   "{length_text(late.abs())} {if late > 0 { "later" } else { "earlier" }}"
 }
 
 pub fn blame_text(analysis: Analysis, theory: Theory, stretch: Stretch) -> Text {
+  if stretch.is_mistake { return "Left out of the fit" }
   lock = stretch.explanation else return "None"
   shares = theory.members.filter_map(member => {
     count = lock.blamed.count(failure => failure.suspect == member)

@@ -4,13 +4,13 @@ import ./catalog { App }
 import ./devices { Tries }
 import ./example { example_case }
 import ./fixtures {
-  feb, gadget, locked_all_monday, locked_by_the_laptop, locked_on_friday, locked_on_the_hour,
-  weekdays,
+  feb, gadget, locked_all_monday, locked_by_both, locked_by_the_caller_first, marked,
+  locked_by_the_laptop, locked_on_friday, locked_on_the_hour, weekdays,
 }
 import ./minutes { Span, no_end }
 import ./policy { Limit }
 import ./ranking { Strength, strength }
-import ./wording { remarks }
+import ./wording { remarks, score_text }
 
 const five_every_4_h = Habit { tries: 5, interval: 240 }
 
@@ -195,4 +195,39 @@ test "it leaves out a source that's off now, or was off for a test at a lockout"
   )
   case.switch_offs.push(SwitchOff { source: 2, from: feb(from), until: until.map(feb) })
   expect analyze(case).suggestion() == expected
+}
+
+test "the caller's mistakes are left out of the fit" {
+  expect lineup(locked_by_both(6), 1) == [([0], five_every_4_h, 4, 0, :partial)]
+  expect lineup(marked(locked_by_both(6), [2, 5]), 1) == [([0], five_every_4_h, 4, 0, :strong)]
+}
+
+test "a mistake isn't one of the three lockouts that a habit has to explain" {
+  few = analyze(marked(locked_by_both(3), [2]))
+  expect few.ranking[0].worked_out is none
+  expect score_text(few, few.ranking[0]) == "Never locks it alone. Awake for 2 of 2 lockouts."
+  expect lineup(marked(locked_by_both(4), [2]), 1) == [([0], five_every_4_h, 3, 0, :partial)]
+
+  // The laptop was awake for the third, and the habit would explain it.
+  fewer = analyze(marked(locked_by_both(4), [2, 3]))
+  expect score_text(fewer, fewer.ranking[0]) == "Never locks it alone. Awake for 2 of 2 lockouts."
+}
+
+test "a later mistake doesn't bring the quiet before it into the choice of habit" {
+  var case = locked_on_the_hour(4)
+  case.history.add(feb("28 12:00"))
+  expect habits(case) == [none, none]
+  expect habits(marked(case, [5])) == [none, five_every_4_h]
+}
+
+test "a source is timed from the first lockout that isn't marked, in the wait too" {
+  expect lineup(locked_by_the_caller_first(), 1) == [([0], none, 1, 2, :weak)]
+  var case = marked(locked_by_the_caller_first(), [1])
+  expect lineup(case, 1) == [([0], none, 3, 0, :strong)]
+  expect analyze(case).evidence.suspects[0].timed_from == feb("15 13:37")
+
+  // It would have locked the account at 01:37 and 05:37, and the tolerance is 15 minutes.
+  case.switch_offs.push(SwitchOff { source: 1, from: feb("15 22:30") })
+  some(:waiting(wait)) = analyze(case).trials[0].verdict else panic("not waiting")
+  expect wait.from + wait.replayed == feb("16 05:52")
 }

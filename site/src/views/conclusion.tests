@@ -1,5 +1,7 @@
 import test_tabs { css }
-import ../rules/fixtures { feb, locked_all_monday, locked_by_the_laptop, locked_off_the_hour }
+import ../rules/fixtures {
+  feb, locked_all_monday, locked_by_both, locked_by_the_laptop, locked_off_the_hour,
+}
 import ../rules/minutes { Span }
 import ./saved_case { open_case }
 
@@ -114,4 +116,29 @@ test "in a case that was saved before there was a tick box, every habit is known
   expect tab.texts(css(".next-step h3")) == ["Switch off Mail on Phone"]
   for label in ["Devices", "Edit Work laptop"] { tab.click(label) }
   expect tab.is_checked("I know this habit 1") and tab.is_checked("I know this habit 2")
+}
+
+test "a marked lockout keeps its place and number, and is neither explained nor unexplained" {
+  set_time_limit(120s)
+  tab = open_case(locked_by_both(6))
+  unmarked = tab.texts(css(".results"))
+  for number in [2, 5] { tab.click("Caller's mistake {number}") }
+  expect tab.texts(css(".conclusion :is(.badge, p)"))
+    == ["Strong fit", "Explains 4 of 4 lockouts, and predicts no others."]
+  expect (tab.count(css(".lineup .dot")), tab.count(css(".lineup .explained"))) == (4, 4)
+  expect tab.texts(css(".lockout-list .mistake .place")) == ["2", "5"]
+  expect tab.texts(css(".pins .explained")) == ["1", "3", "4", "6"]
+  expect tab.texts(css(".pins .mistake")) == ["2", "5"]
+  expect tab.attribute("Zoom to lockout 2 (caller's mistake)", "data-tip")
+    == "Tue 16 Feb, 08:20 (caller's mistake)"
+  expect tab.texts(css(".legend li")).has("Caller's mistake")
+  expect tab.texts(css(".compared td:nth-child(2)")) == [
+    "On the minute", "Caller's mistake", "On the minute", "On the minute", "Caller's mistake",
+    "On the minute",
+  ]
+  expect tab.texts(css(".compared td"))[3..6]
+    == ["2. Tue 16 Feb, 08:20", "Caller's mistake", "Left out of the fit"]
+
+  for number in [2, 5] { tab.click("Caller's mistake {number}") }
+  expect tab.texts(css(".results")) == unmarked
 }

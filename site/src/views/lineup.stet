@@ -25,11 +25,9 @@ pub view Lineup(shown: Size, on.pick: List<Size>) {
             if worked_out_text(theory) is some(habit) { <small>{habit}</small> }
             <small class="muted">{score_text(desk.findings, theory)}</small>
             <span class="tally">
-              for i in 0..theory.lockout_count() {
-                <span
-                  class="dot"
-                  class.explained={theory.stretches[i].explanation is not none}
-                ></span>
+              for i, stretch in theory.stretches key i {
+                if not stretch.is_scored() { continue }
+                <span class="dot" class.explained={stretch.explanation is not none}></span>
               }
               <FitBadge theory={theory}/>
             </span>

@@ -12,7 +12,7 @@ pub LockoutRow is fields.Fields
 
 pub view LockoutTable(theory: Theory) {
   live rows =
-    List.filled_by(theory.lockout_count(), i => lockout_row(i + 1, theory, theory.stretches[i]))
+    List.filled_by(theory.stretches.size - 1, i => lockout_row(i + 1, theory, theory.stretches[i]))
   live columns = [
     column("real", "Real lockout", sortable: false, width: 180),
     column("replayed", "The replay locks", sortable: false, width: 150),

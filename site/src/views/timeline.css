@@ -38,6 +38,7 @@ path { vector-effect: non-scaling-stroke }
 }
 
 .pin.explained { background: var(--lockout); color: var(--paper) }
+.pin.mistake { border-color: var(--muted-foreground); border-radius: 2px; background: var(--desk); color: var(--muted-foreground) }
 .track .pin { position: absolute; bottom: 0; width: 1.375rem; height: 1.375rem; translate: -50% }
 
 /* The pins take turns on two rows, so that neighbors don't hide each other. */

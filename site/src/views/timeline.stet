@@ -34,6 +34,9 @@ pub view Timeline(
   <ul class="legend" aria-label="Legend">
     <li><span class="pin explained"></span>"Explained"</li>
     <li><span class="pin"></span>"Not explained"</li>
+    if theory.stretches.any(stretch => stretch.is_mistake) {
+      <li><span class="pin mistake"></span>"Caller's mistake"</li>
+    }
     <li><span class="cross">"×"</span>"Only in the replay"</li>
     <li><span class="chip-of locked"></span>"Locked"</li>
     <li><span class="chip-of awake"></span>"Awake"</li>
@@ -71,12 +74,14 @@ view Pins(theory: Theory, window: Span, on.lockout: Minute) {
       for i, stretch in theory.stretches key i {
         at = stretch.lockout_at else continue
         if not window.has(at) { continue }
+        mark = if stretch.is_mistake { " (caller's mistake)" } else { "" }
         <button
           class="plain pin"
+          class.mistake={stretch.is_mistake}
           class.explained={stretch.explanation is not none}
           style.left="{percent_along(window, at)}%"
-          aria-label="Zoom to lockout {i + 1}"
-          data-tip={time_text(at)}
+          aria-label="Zoom to lockout {i + 1}{mark}"
+          data-tip="{time_text(at)}{mark}"
           on.click={on.lockout(at)}
         >
           "{i + 1}"
