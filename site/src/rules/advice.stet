@@ -1,6 +1,7 @@
 // What to tell the technician about each test.
 import ./analysis { Analysis, Trial }
 import ./confirmation { Wait }
+import ./history { History }
 import ./minutes { length_text, time_text }
 
 pub const out_of_time_text = "The fix can't be confirmed within the case's 90 days"
@@ -10,22 +11,33 @@ pub fn trial_text(analysis: Analysis, trial: Trial) -> Text {
   verb = if suspects.size == 1 { "was" } else { "were" }
   began = "{analysis.names(suspects)} {verb} switched off on {time_text(trial.switch_off.from)}"
   ended = trial.switch_off.until.map(at => ", until {time_text(at)}") else ""
-  "{began}{ended}. {outcome_text(trial)}"
+  "{began}{ended}. {outcome_text(analysis.evidence.history, trial)}"
 }
 
-fn outcome_text(trial: Trial) -> Text {
+fn outcome_text(history: History, trial: Trial) -> Text {
   verdict = trial.verdict else return "Since it's back on, the test confirms nothing."
   match verdict {
     :locked_again(at) =>
       "The account locked again on {time_text(at)}, so something else is trying the old password."
     :still_locked => "The account is still locked, so the wait hasn't begun."
     :no_usual_gap =>
-      "It takes two lockouts to know the usual gap, so no quiet spell can confirm this fix."
+      "It takes two {kind_of_lockout(history)}s to know the usual gap, so no quiet spell can confirm this fix."
     :out_of_time => "The wait would run past the end of the case."
     :waiting(wait) =>
-      "It has been quiet for {length_text(wait.quiet)} of the {length_text(wait.needed())} needed."
+      "{restart_text(history, trial)}It has been quiet for {length_text(wait.quiet)} of the {length_text(wait.needed())} needed."
     :confirmed(wait) => "It has been quiet for {length_text(wait.quiet)}, and the usual gap was {length_text(wait.usual_gap)}."
   }
+}
+
+// Once some are marked, the number that count isn't the number listed.
+pub fn kind_of_lockout(history: History) -> Str {
+  if history.lockouts.any(lockout => lockout.is_mistake) { "unmarked lockout" } else { "lockout" }
+}
+
+// Only the caller's mistakes can come during a test that's still standing.
+fn restart_text(history: History, trial: Trial) -> Text {
+  mistake = history.lockouts.last_where(lockout => lockout.at > trial.switch_off.from) else return ""
+  "The wait started again after the caller's mistake on {time_text(mistake.at)}. "
 }
 
 // The wait is the longest of these.

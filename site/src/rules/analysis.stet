@@ -11,10 +11,10 @@ import ./theory_spec
 import ./timing { with_best_timing }
 import ./working_out { differs_only_in_guesses, work_out_habits }
 
-// A trial has no verdict if the suspect was switched back on, and there had been no lockout.
+// A trial has no verdict if the suspect was switched back on, and no lockout had failed it.
 pub data Trial { suspect: Size, switch_off: SwitchOff, verdict: Verdict? }
 
-// The suspect is off, and there has been no lockout since.
+// The suspect is off, and there has been no lockout since, but for the caller's mistakes.
 fn Trial.is_standing(self) -> Bool { @verdict is some(found) and found is not :locked_again(_) }
 
 pub data Analysis {
@@ -200,30 +200,32 @@ pub fn Analysis.switched_off(self) -> List<Size> {
 }
 
 pub fn Analysis.suggestion(self) -> List<Size> {
-  // It never names what's being tested, or what has been off ever since before a lockout.
+  // It never names what's being tested, or what has been off ever since before an unmarked lockout.
   claim every suspect in result { not @switched_off().has(suspect) }
   claim every position in result {
     if @evidence.suspects.get(position) is some(suspect) {
       every span in suspect.schedule.known_off {
         every lockout in @evidence.history.lockouts {
-          span.until != no_end or lockout.at <= span.from
+          span.until != no_end or lockout.at <= span.from or lockout.is_mistake
         }
       }
     }
   }
 
   // It doesn't give up while anything that explains a lockout is on, and hasn't been ruled out.
+  // The caller's mistakes rule nothing out.
   claim if result.is_empty() {
     every theory in @ranking {
       theory.explained_count() == 0
         or (every member in theory.members { @out_of_action_now().has(member) })
         or any lockout in @evidence.history.lockouts {
-          every member in theory.members { @out_of_action_at(lockout.at).has(member) }
+          not lockout.is_mistake
+            and every member in theory.members { @out_of_action_at(lockout.at).has(member) }
         }
     }
   }
 
-  off_at_each_lockout = @evidence.history.lockouts.map(lockout => @out_of_action_at(lockout.at))
+  off_at_each_lockout = @evidence.history.unmarked().map(lockout => @out_of_action_at(lockout.at))
   suggest(@evidence, @ranking, off_at_each_lockout, @out_of_action_now())
 }
 
@@ -231,7 +233,7 @@ pub fn Analysis.suggestion(self) -> List<Size> {
 // recording it as switched off is how the wait begins.
 fn Analysis.out_of_action_now(self) -> List<Size> {
   last_lockout =
-    @evidence.history.lockouts.map(lockout => lockout.at).max() else return @switched_off()
+    @evidence.history.unmarked().map(lockout => lockout.at).max() else return @switched_off()
   @switched_off() + @left_off_before(last_lockout)
 }
 

@@ -1,6 +1,6 @@
 import ./devices { Hours }
 import ./example { example_case }
-import ./fixtures { around_the_clock, between, gadget, history_of, jan, weekdays }
+import ./fixtures { around_the_clock, between, gadget, history_of, jan, marked, weekdays }
 import ./minutes { Span, hour, week }
 import ./policy { Policy }
 
@@ -190,4 +190,14 @@ test "a device that has been off since before the last lockout isn't the one to 
   (off_since, expected) = each(("04 14:00", 1), ("04 19:45", 0))
   case.devices[0].schedule.known_off.push(Span { from: jan(off_since), until: no_end })
   expect analyze(case).suggestion() == [Size(expected)]
+}
+
+test "a device that has been off since before only a mistake is still the one to switch off" {
+  var case = Case {
+    ..two_culprits,
+    history: history_of(["04 09:00", "04 11:00", "04 19:30"], "04 20:00"),
+  }
+
+  case.devices[0].schedule.known_off.push(Span { from: jan("04 14:00"), until: no_end })
+  expect analyze(marked(case, [3])).suggestion() == [0]
 }

@@ -9,6 +9,7 @@ import ./turns { Turn, first_turn }
 pub data Wait {
   // The quiet spell begins once the suspect is off and the account is open. It begins again if
   // another source comes back on, since that one's being off may have been what kept it quiet.
+  // So it does after a mistake of the caller's, since a locked account hides every device's tries.
   from: Minute,
   // The minutes of it that have been checked.
   quiet: Int,
@@ -90,12 +91,17 @@ pub fn verdict(
   // put from one check to the next only if `replayed_wait` does.
   claim if result is :waiting(wait) { history.checked_until < wait.due() }
   claim if result is :confirmed(wait) { history.checked_until >= wait.due() }
-  claim (result is :locked_again(_)) == any lockout in history.lockouts { lockout.at > off_at }
+
+  // Any later lockout fails the test, unless it was the caller's mistake.
+  claim (result is :locked_again(_))
+    == any lockout in history.lockouts { lockout.at > off_at and not lockout.is_mistake }
+
+  claim if result is :locked_again(at) { is_unmarked_lockout(history, at) }
 
   // A wait is announced only if the log can be checked up to its end.
   claim if result is :waiting(wait) { wait.due() <= history.changed_at + 90 * 1440 }
 
-  if history.lockouts.first_where(lockout => lockout.at > off_at) is some(lockout) {
+  if history.unmarked().first_where(lockout => lockout.at > off_at) is some(lockout) {
     return :locked_again(lockout.at)
   }
 
@@ -113,6 +119,10 @@ pub fn verdict(
   wait = Wait { from, quiet, usual_gap, longest_gap, replayed: replayed_wait(from), turns }
   if wait.due() > history.last_minute() { return :out_of_time }
   if quiet >= wait.needed() { :confirmed(wait) } else { :waiting(wait) }
+}
+
+pub spec fn is_unmarked_lockout(history: History, at: Minute) -> Bool {
+  any lockout in history.lockouts { lockout.at == at and not lockout.is_mistake }
 }
 
 pub spec fn is_accounted_for(device: Device, wait: Wait, checked_until: Minute) -> Bool {

@@ -68,3 +68,25 @@ test "a wait is announced just when its end can be entered as quiet, and that co
   found = verdict(history, Policy {}, off_at, _ => replayed)
   expect if nudge <= 0 { found is :confirmed(_) } else { found == :out_of_time }
 }
+
+// The usual gap is three hours, and the caller locks the account at 18:00.
+fn with_a_mistake(checked_until: Str) -> History {
+  var history = history_of(["04 09:00", "04 12:00", "04 18:00"], checked_until)
+  history.set_mistake(jan("04 18:00"), true)
+  history
+}
+
+test "the caller's mistake doesn't fail a test, and the wait starts when the account reopens" {
+  off_at = jan("04 13:00")
+  expect due(verdict(with_a_mistake("05 00:29"), Policy {}, off_at, _ => 0)) == jan("05 00:30")
+  var history = with_a_mistake("05 00:30")
+  expect verdict(history, Policy {}, off_at, _ => 0) is :confirmed(_)
+  history.add(jan("04 20:00"))
+  expect verdict(history, Policy {}, off_at, _ => 0) == :locked_again(jan("04 20:00"))
+}
+
+test "an account that the caller left locked confirms nothing" {
+  var history = with_a_mistake("31 00:00")
+  history.set_unlock(jan("04 12:00"), jan("04 12:10"))
+  expect verdict(history, Policy { lock_minutes: 0 }, jan("04 13:00"), _ => 0) == :still_locked
+}

@@ -145,17 +145,19 @@ pub fn History.locked_spans(self, policy: Policy) -> List<Span> {
   })
 }
 
-// The time from each lockout to the next.
+// The time from each unmarked lockout to the next.
 pub fn History.gaps(self) -> List<Int> {
-  claim result.size == max(@lockouts.size - 1, 0)
-  claim every i in 0..result.size { result[i] == @lockouts[i + 1].at - @lockouts[i].at }
+  spec counted = @lockouts.filter(lockout => not lockout.is_mistake)
+  claim result.size == max(counted.size - 1, 0)
+  claim every i in 0..result.size { result[i] == counted[i + 1].at - counted[i].at }
 
-  List.filled_by(max(@lockouts.size - 1, 0), i => @lockouts[i + 1].at - @lockouts[i].at)
+  unmarked = @unmarked()
+  List.filled_by(max(unmarked.size - 1, 0), i => unmarked[i + 1].at - unmarked[i].at)
 }
 
 // The usual gap is the median, or the longer of the two in the middle.
 pub fn History.usual_gap(self) -> Int? {
-  claim (result is none) == (@lockouts.size < 2)
+  claim (result is none) == (@lockouts.count(lockout => not lockout.is_mistake) < 2)
   claim if result is some(usual) { is_median(usual, @gaps()) }
 
   gaps = @gaps().sorted()

@@ -87,3 +87,11 @@ test "what's known always runs to the last lockout or the last check" (edits: Li
     expect history.checked_until == max(last_check, history.lockouts.last()?.at else 0)
   }
 }
+
+test "the gaps are between unmarked lockouts, and a usual gap takes two of them" {
+  var history = history_of(["04 09:00", "04 10:00", "04 12:00", "04 15:00", "05 09:00"], "09 00:00")
+  for at in ["04 09:00", "04 12:00", "05 09:00"] { history.set_mistake(jan(at), true) }
+  expect (history.gaps(), history.usual_gap()) == ([300], some(300))
+  history.set_mistake(jan("04 15:00"), true)
+  expect history.gaps() == [] and history.usual_gap() is none
+}

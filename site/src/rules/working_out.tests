@@ -231,3 +231,10 @@ test "a source is timed from the first lockout that isn't marked, in the wait to
   some(:waiting(wait)) = analyze(case).trials[0].verdict else panic("not waiting")
   expect wait.from + wait.replayed == feb("16 05:52")
 }
+
+test "a source that was off for a test only at a mistake is still suggested with its neighbors" {
+  var case = locked_by_the_laptop()
+  case.history.add(feb("18 20:00"))
+  case.switch_offs.push(SwitchOff { source: 3, from: feb("18 19:00"), until: feb("18 21:00") })
+  expect analyze(marked(case, [8])).suggestion() == [1, 2]
+}

@@ -2,7 +2,9 @@
 import icons { Icon }
 import widgets/menus
 import ../desk
-import ../rules/advice { cleanup_text, out_of_time_text, reasons, trial_text, untested_text }
+import ../rules/advice {
+  cleanup_text, kind_of_lockout, out_of_time_text, reasons, trial_text, untested_text,
+}
 import ../rules/analysis { Trial }
 import ../rules/confirmation { Wait }
 import ../rules/minutes { Minute, length_text, time_text }
@@ -61,7 +63,7 @@ view Suggestion(suspects: [Size]) {
     some(:still_locked) => <p>"Then unlock the account. The wait starts from there."</p>
     some(:out_of_time) => <p>"{out_of_time_text}."</p>
     else => <p>
-      "With only one lockout there's no usual gap yet, so waiting can't confirm the fix."
+      "With only one {kind_of_lockout(desk.case.history)} there's no usual gap yet, so waiting can't confirm the fix."
     </p>
   }
   <div class="row">

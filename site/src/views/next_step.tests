@@ -1,6 +1,8 @@
 import test_tabs { BrowserTab, css, open_blank_tab, open_tab }
 import ../rules/cases { SwitchOff }
-import ../rules/fixtures { feb, jan, locked_by_the_laptop, locked_on_friday, new_case }
+import ../rules/fixtures {
+  feb, jan, locked_by_both, locked_by_the_laptop, locked_on_friday, marked, new_case,
+}
 import ../rules/minutes { Span, day }
 import ./saved_case { open_case }
 
@@ -261,4 +263,54 @@ test "the suggestion follows the laptop's tick boxes" {
   expect heading(tab) == "Switch off Mapped drive on Work laptop"
   for label in ["Edit Work laptop", "I know this habit 1", "Save device"] { tab.click(label) }
   expect heading(tab) == "Switch off Mail on Phone"
+}
+
+test "the wait goes by the gaps between unmarked lockouts" {
+  set_time_limit(120s)
+  tab = open_case(marked(locked_by_both(6), [2, 5]))
+  answer(tab, "It's switched off", "2027-02-17T10:00")
+  expect tab.texts(css(".next-step dt"))[0] == "Twice the usual gap of 20 h"
+  expect heading(tab) == "Wait until Fri 19 Feb, 02:00"
+  for number in [2, 5] { tab.click("Caller's mistake {number}") }
+  expect tab.texts(css(".next-step dt"))[0] == "Twice the usual gap of 4 h"
+  expect heading(tab) == "Wait until Thu 18 Feb, 17:00"
+}
+
+fn with_drive_off_after_mistakes() -> BrowserTab {
+  var case = marked(locked_by_both(6), [2, 5])
+  case.switch_offs.push(SwitchOff { source: 2, from: feb("17 10:00") })
+  open_case(case)
+}
+
+test "once a lockout during a test is marked, it no longer rules the source out" {
+  set_time_limit(120s)
+  tab = with_drive_off_after_mistakes()
+  answer(tab, "It's back on", "2027-02-18T08:55")
+  tab.type("Lockout time", "2027-02-18T08:05")
+  tab.click("Add lockout")
+  answer(tab, "Update", "2027-02-18T08:55")
+  expect tab.has_text(css(".earlier"), "The account locked again on Thu 18 Feb, 08:05")
+  expect heading(tab) == "Ask about other devices"
+
+  tab.click("Caller's mistake 7")
+  expect tab.has_text(css(".earlier"), "Since it's back on, the test confirms nothing.")
+  expect heading(tab) == "Switch off Mapped drive on Work laptop"
+  expect tab.texts(css(".conclusion :is(.badge, p)"))
+    == ["Strong fit", "Explains 4 of 4 lockouts, and predicts no others."]
+  expect not tab.screen().contains("something else")
+}
+
+test "a mistake during a standing test starts the wait again, and the page says so" {
+  set_time_limit(120s)
+  tab = with_drive_off_after_mistakes()
+  answer(tab, "It locked again", "2027-02-18T08:05")
+  tab.click("Caller's mistake 7")
+
+  // It reopened at 08:35, and twice the usual gap is 40 hours.
+  expect heading(tab) == "Wait until Sat 20 Feb, 00:35"
+  expect tab.texts(css(".next-step p")) == [
+    "Mapped drive on Work laptop was switched off on Wed 17 Feb, 10:00. The wait started again after the caller's mistake on Thu 18 Feb, 08:05. It has been quiet for 0 min of the 1 day 16 h needed.",
+  ]
+  answer(tab, "Still quiet", "2027-02-20T00:35")
+  expect heading(tab) == "The fix is confirmed"
 }
