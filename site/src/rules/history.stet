@@ -50,6 +50,10 @@ pub fn History.period(self) -> Span { Span { from: @changed_at, until: @checked_
 // The lockouts that are evidence about the devices.
 pub fn History.unmarked(self) -> List<Lockout> { @lockouts.filter(it => not it.is_mistake) }
 
+pub fn History.has_only_mistakes(self) -> Bool {
+  not @lockouts.is_empty() and @lockouts.all(lockout => lockout.is_mistake)
+}
+
 pub fn History.up_to_last_lockout(self) -> History {
   checked_until = @lockouts.map(lockout => lockout.at).max() else @changed_at
   History { ..self, checked_until, last_check: none }

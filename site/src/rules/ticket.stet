@@ -4,7 +4,10 @@ import ./analysis { Analysis }
 import ./cases { Case }
 import ./minutes { time_text }
 import ./ranking { strength }
-import ./wording { lockout_text, policy_text, remarks, score_text, strength_text, worked_out_text }
+import ./wording {
+  lockout_text, only_mistakes_text, policy_text, remarks, score_text, strength_text,
+  worked_out_text,
+}
 
 pub fn ticket_lines(case: Case, analysis: Analysis) -> List<Text> {
   history = case.history
@@ -25,6 +28,10 @@ pub fn ticket_lines(case: Case, analysis: Analysis) -> List<Text> {
 }
 
 fn likeliest(analysis: Analysis) -> Text {
+  if analysis.evidence.history.has_only_mistakes() {
+    return "{only_mistakes_text}, so nothing points to a device."
+  }
+
   if analysis.ranking.first() is some(best) and best.explained_count() > 0 {
     habit = worked_out_text(best).map(text => ", with {text}") else ""
     summary: List<Text> = [
@@ -40,6 +47,7 @@ fn likeliest(analysis: Analysis) -> Text {
 
 fn next_step(analysis: Analysis) -> Text {
   trial = analysis.current_trial() else {
+    if analysis.evidence.history.has_only_mistakes() { return "Watch for another lockout." }
     suspects = analysis.suggestion()
     if suspects.is_empty() { return "Ask about other devices." }
     return "Switch off {analysis.names(suspects)}."

@@ -11,6 +11,8 @@ import ./policy { Policy }
 import ./ranking { Strength, awake_count, fit_equally, is_only_together }
 import ./theories { Stretch, Theory }
 
+pub const only_mistakes_text = "Every lockout is marked as the caller's mistake"
+
 pub table strength_text(strength: Strength) -> Str {
   :strong   => "Strong fit"
   :partial  => "Partial fit"

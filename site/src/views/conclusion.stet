@@ -1,7 +1,7 @@
 import icons { Icon }
 import ../desk
 import ../rules/theories { Theory }
-import ../rules/wording { habit_text, remarks, score_text, worked_out_text }
+import ../rules/wording { habit_text, only_mistakes_text, remarks, score_text, worked_out_text }
 import ./lineup { FitBadge }
 
 pub view Conclusion() {
@@ -9,6 +9,10 @@ pub view Conclusion() {
     if desk.case.history.lockouts.is_empty() {
       <Hint title="Start with the lockouts">
         "Enter when the account locked, and then ask about each device. The likeliest source appears here as you go."
+      </Hint>
+    } else if desk.case.history.has_only_mistakes() {
+      <Hint title={only_mistakes_text}>
+        "So nothing points to a device, and there's nothing to switch off. If the account locks by itself, add that lockout."
       </Hint>
     } else if desk.findings.ranking.is_empty() {
       <Hint title="Now ask about the devices">

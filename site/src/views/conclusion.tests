@@ -1,6 +1,8 @@
 import test_tabs { css }
+import ../rules/cases { Case, SwitchOff }
 import ../rules/fixtures {
-  feb, locked_all_monday, locked_by_both, locked_by_the_laptop, locked_off_the_hour,
+  marked, new_case, feb, locked_all_monday, locked_by_both, locked_by_the_laptop,
+  locked_off_the_hour,
 }
 import ../rules/minutes { Span }
 import ./saved_case { open_case }
@@ -141,4 +143,49 @@ test "a marked lockout keeps its place and number, and is neither explained nor 
 
   for number in [2, 5] { tab.click("Caller's mistake {number}") }
   expect tab.texts(css(".results")) == unmarked
+}
+
+// The laptop is the only device, and the first lockout is marked.
+fn one_of_each() -> Case {
+  var case = new_case(feb("15 09:15"), [feb("15 18:00"), feb("16 09:00")])
+  case.remove_device(1)
+  marked(case, [1])
+}
+
+const only_mistakes = "Every lockout is marked as the caller's mistake"
+
+test "if every lockout is marked, no source is named, and the note can still be copied" {
+  set_time_limit(120s)
+  tab = open_case(one_of_each())
+  expect tab.texts(css(".next-step :is(h3, p)")) == [
+    "Switch off Mapped drive on Work laptop",
+    "With only one unmarked lockout there's no usual gap yet, so waiting can't confirm the fix.",
+  ]
+  tab.click("Remove lockout 2")
+  expect tab.texts(css(".conclusion h2")) == [only_mistakes]
+  expect not tab.has_text(css(".results"), "Mapped drive")
+  expect tab.count(css(".next-step, .lineup, .guesses")) == 0
+  expect tab.texts(css(".pins .mistake")) == ["1"]
+  expect tab.texts(css(".compared td"))[..2] == ["1. Mon 15 Feb, 18:00", "Caller's mistake"]
+  tab.click("Copy the note")
+  lines = (tab.copied() else panic("not copied")).lines()
+  expect lines[2] == "Lockouts: Mon 15 Feb, 18:00 (caller's mistake)"
+  expect lines[5..] == [
+    "Likeliest: {only_mistakes}, so nothing points to a device.",
+    "Next: Watch for another lockout.",
+  ]
+}
+
+test "mistakes alone don't send the technician looking for a device" {
+  set_time_limit(120s)
+  var case = marked(one_of_each(), [2])
+  case.switch_offs.push(SwitchOff { source: 2, from: feb("15 19:00"), until: feb("16 10:00") })
+  has_laptop = each(true, false)
+  if not has_laptop { case.remove_device(2) }
+  tab = open_case(case)
+  expect tab.texts(css(".conclusion h2")) == [only_mistakes]
+  expect tab.count(css(".next-step h3", text: "Watch for another lockout"))
+    == if has_laptop { 1 } else { 0 }
+  expect tab.texts(css(".note p")).last() == "Next: Watch for another lockout."
+  expect not tab.screen().contains("trying the old password")
 }

@@ -28,6 +28,8 @@ pub view NextStep() {
       <Watch trial={trial}/>
     } else if not @suggestion.is_empty() {
       <Suggestion suspects={@suggestion}/>
+    } else if desk.case.history.has_only_mistakes() {
+      <h3>"Watch for another lockout"</h3>
     } else {
       <h3>"Ask about other devices"</h3>
       <p>"Everything that fits these lockouts has been tested."</p>

@@ -20,6 +20,7 @@ pub view Timeline(
     <Pins theory={theory} window={window} on.lockout={on.lockout(value)}/>
     <Count theory={theory} ledger={ledger} window={window}/>
     for position, suspect in desk.findings.evidence_for(theory).suspects key position {
+      if theory.members.is_empty() { continue }
       <SuspectLane suspect={suspect} place={theory.members.find(Size(position))} window={window}/>
     }
     if not @evidence.sign_ins.is_empty() {
