@@ -5,7 +5,7 @@ import ./cases { Case }
 import ./minutes { time_text }
 import ./ranking { strength }
 import ./wording {
-  lockout_text, only_mistakes_text, policy_text, remarks, score_text, strength_text,
+  mark_text, only_mistakes_text, policy_text, remarks, score_text, strength_text,
   worked_out_text,
 }
 
@@ -14,7 +14,7 @@ pub fn ticket_lines(case: Case, analysis: Analysis) -> List<Text> {
   facts: List<Text> = [
     "Repeated lockouts: {case.caller()}",
     "Password changed: {time_text(history.changed_at)}",
-    "Lockouts: {history.lockouts.map(lockout_text).join("; ")}",
+    "Lockouts: {history.lockouts.map(it => time_text(it.at) + mark_text(it.is_mistake)).join("; ")}",
     "Checked up to: {time_text(history.checked_until)}",
     "Policy: {policy_text(case.policy)}",
     "Likeliest: {likeliest(analysis)}",

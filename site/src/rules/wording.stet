@@ -1,7 +1,6 @@
 // The sentences in which the page reports its findings.
 import ./analysis { Analysis }
 import ./devices { Habit, Hours, Schedule }
-import ./history { Lockout }
 import ./ledger { Entry }
 import ./minutes {
   Span, clock_text, every_day, length_text, midnight, no_end, time_text, weekday_names,
@@ -20,9 +19,8 @@ pub table strength_text(strength: Strength) -> Str {
   :no_match => "No match"
 }
 
-pub fn lockout_text(lockout: Lockout) -> Text {
-  "{time_text(lockout.at)}{if lockout.is_mistake { " (caller's mistake)" } else { "" }}"
-}
+// This follows a lockout's time or number.
+pub fn mark_text(is_mistake: Bool) -> Str { if is_mistake { " (caller's mistake)" } else { "" } }
 
 pub fn habit_text(habit: Habit) -> Text {
   tries = habit.tries.with_noun("try", "tries")
@@ -86,11 +84,14 @@ pub fn blame_text(analysis: Analysis, theory: Theory, stretch: Stretch) -> Text 
   shares.join(", ")
 }
 
-pub fn entry_text(analysis: Analysis, entry: Entry) -> Text {
+pub fn entry_text(analysis: Analysis, theory: Theory, entry: Entry) -> Text {
   policy = analysis.evidence.policy
   times = if entry.times == 1 { "once" } else { "{entry.times} times" }
+  is_locked = entry.counts.sum() == policy.limit
   match entry.event {
-    :failed(suspect) if entry.counts.sum() == policy.limit =>
+    :failed(suspect) if is_locked and theory.stretches.any(it => it.set_aside?.at() == entry.at) =>
+      "{analysis.names([suspect])} fails {times}, and the replay locks. That's set aside, since the real lockout was the caller's mistake."
+    :failed(suspect) if is_locked =>
       "{analysis.names([suspect])} fails {times}, and the account locks."
     :failed(suspect) => "{analysis.names([suspect])} fails {times}."
     :ignored(suspect) =>

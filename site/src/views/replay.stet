@@ -77,7 +77,7 @@ pub view Replay(theory: Theory) {
     if @zoom == :whole_case {
       <LockoutTable theory={theory}/>
     } else {
-      <StepTable ledger={@ledger.filter(entry => @window.has(entry.at))}/>
+      <StepTable theory={theory} ledger={@ledger.filter(entry => @window.has(entry.at))}/>
     }
   </section>
 }

@@ -40,12 +40,12 @@ fn lockout_row(number: Int, theory: Theory, stretch: Stretch) -> LockoutRow {
 pub data StepRow { number: Int, time: Text, what: Text, counts: List<Int> }
 pub StepRow is fields.Fields
 
-pub view StepTable(ledger: List<Entry>) {
+pub view StepTable(theory: Theory, ledger: List<Entry>) {
   live limit = desk.case.policy.limit
   live rows = List.filled_by(ledger.size, i => StepRow {
     number: i,
     time: clock_text(ledger[i].at),
-    what: entry_text(desk.findings, ledger[i]),
+    what: entry_text(desk.findings, theory, ledger[i]),
     counts: ledger[i].counts,
   })
 

@@ -33,3 +33,14 @@ test "the steps say that the count starts again after a real lockout" {
     == "After the real lockout, the count starts again."
   expect tab.count(css(".steps td", text: "13:22")) == 1
 }
+
+test "the steps don't put the caller's mistake down to a source that would have locked it too" {
+  set_time_limit(120s)
+  tab = open_tab("/")
+  for label in ["Caller's mistake 1", "Zoom to lockout 1 (caller's mistake)"] { tab.click(label) }
+  expect tab.texts(css(".steps td:nth-child(2)"))[4..6] == [
+    "Mail on Phone fails 2 times.",
+    "Mapped drive on Work laptop fails 3 times, and the replay locks. That's set aside, since the real lockout was the caller's mistake.",
+  ]
+  expect tab.count(css(".count .cross")) == 0
+}

@@ -5,6 +5,7 @@ import ../rules/ledger { Entry }
 import ../rules/minutes { Minute, Span, clock_text, day, day_text, short_day_text, time_text }
 import ../rules/suspects { Suspect }
 import ../rules/theories { Theory }
+import ../rules/wording { mark_text }
 
 live evidence = desk.findings.evidence
 
@@ -75,7 +76,7 @@ view Pins(theory: Theory, window: Span, on.lockout: Minute) {
       for i, stretch in theory.stretches key i {
         at = stretch.lockout_at else continue
         if not window.has(at) { continue }
-        mark = if stretch.is_mistake { " (caller's mistake)" } else { "" }
+        mark = mark_text(stretch.is_mistake)
         <button
           class="plain pin"
           class.mistake={stretch.is_mistake}
