@@ -62,6 +62,7 @@ fn Office.play(
   culprits: [Gadget],
   until: Int = checked_until,
   booted_at: Int = week_before,
+  mistakes: [Int] = [],
 ) -> History {
   bursts = culprits.map(culprit => culprit.burst_times(booted_at, until))
   var history = History(changed_at), count = 0, reset_timer = 0, lock_timer = 0
@@ -76,8 +77,9 @@ fn Office.play(
       reset_timer = @reset * 5
     }
 
-    if count >= @limit {
+    if count >= @limit or mistakes.has(now) {
       history.add(now)
+      history.set_mistake(now, mistakes.has(now))
       count = 0
       lock_timer = @lock * 5
     }
@@ -170,6 +172,69 @@ test "a culprit that never sleeps is found, whenever it was last started" (
     expect found.explained_count() == history.lockouts.size
     expect found.stretches[..history.lockouts.size].all(stretch => stretch.false_alarms.is_empty())
   }
+}
+
+type Slot = Int where 0 <= it < 180
+
+// The caller locks the account on these five-minute marks, unless it's locked already.
+fn times_of(slots: [Slot]) -> List<Int> { slots.map(slot => changed_at + slot * 5) }
+
+test "the caller's mistakes never count for a source, or against the real culprit" (
+  office: Office,
+  culprit: Gadget,
+  bystander: Gadget,
+  slots: List<Slot>,
+) {
+  set_time_limit(120s)
+  history = office.play([culprit], until: tuesday - 1, mistakes: times_of(slots))
+  analysis = analyze(office.as_entered(history, [culprit, bystander]))
+  own = history.lockouts.filter(lockout => not lockout.is_mistake).map(lockout => lockout.at)
+  for theory in analysis.ranking {
+    expect theory.lockout_count() == own.size
+    for stretch in theory.stretches {
+      expect stretch.explanation is none or own.any(at => stretch.lockout_at == at)
+    }
+  }
+
+  truth = analysis.ranking.first_where(theory => theory.members == [0]) else panic("not listed")
+  expect (truth.explained_count(), truth.false_alarm_count()) == (own.size, 0)
+  expect analysis.suggestion().is_empty() == own.is_empty()
+}
+
+test "mistakes during a test of the real culprit neither fail it nor change the habit" (
+  office: Office,
+  culprit: Gadget,
+  other: Gadget,
+  hours_in: Hour,
+  slots: List<Slot>,
+) {
+  set_time_limit(120s)
+  called_at = changed_at + (hours_in + 4) * 60
+  told = Gadget { ..culprit, tries: other.tries, pause: other.pause }
+  var case = office.as_entered(office.play([culprit], until: called_at), [told, other])
+  case.devices[0].sources[0].is_known = false
+  case.switch_offs.push(SwitchOff { source: 1, from: called_at + 1 })
+  before = analyze(case)
+  for slot in slots {
+    at = called_at + 2 + slot * 5
+    case.history.add(at) catch :already_listed { continue }
+    case.history.set_mistake(at, true)
+  }
+
+  after = analyze(case)
+  expect after.contenders == before.contenders
+  some(:waiting(first)) = before.trials[0].verdict else {
+    expect after.trials[0].verdict == before.trials[0].verdict
+    return
+  }
+
+  some(:waiting(wait)) = after.trials[0].verdict else panic("not waiting")
+  expect (wait.usual_gap, wait.longest_gap) == (first.usual_gap, first.longest_gap)
+  expect case.history.lockouts.all(lockout => lockout.at + office.lock * 5 <= wait.from)
+  case.history.set_checked_until(wait.due() - 1)
+  expect analyze(case).trials[0].verdict is some(:waiting(_))
+  case.history.set_checked_until(wait.due())
+  expect analyze(case).trials[0].verdict is some(:confirmed(_))
 }
 
 test "a quiet wait ends at just the time that was first given" (
