@@ -20,11 +20,9 @@ fn outcome_text(history: History, trial: Trial) -> Text {
     :locked_again(at) =>
       "The account locked again on {time_text(at)}, so something else is trying the old password."
     :still_locked => "The account is still locked, so the wait hasn't begun."
-    :no_usual_gap =>
-      "It takes two {kind_of_lockout(history)}s to know the usual gap, so no quiet spell can confirm this fix."
+    :no_usual_gap => "It takes two {kind_of_lockout(history)}s to know the usual gap, so no quiet spell can confirm this fix."
     :out_of_time => "The wait would run past the end of the case."
-    :waiting(wait) =>
-      "{restart_text(history, trial)}It has been quiet for {length_text(wait.quiet)} of the {length_text(wait.needed())} needed."
+    :waiting(wait) => "{restart_text(history, trial)}It has been quiet for {length_text(wait.quiet)} of the {length_text(wait.needed())} needed."
     :confirmed(wait) => "It has been quiet for {length_text(wait.quiet)}, and the usual gap was {length_text(wait.usual_gap)}."
   }
 }
@@ -36,7 +34,8 @@ pub fn kind_of_lockout(history: History) -> Str {
 
 // Only the caller's mistakes can come during a test that's still standing.
 fn restart_text(history: History, trial: Trial) -> Text {
-  mistake = history.lockouts.last_where(lockout => lockout.at > trial.switch_off.from) else return ""
+  mistake =
+    history.lockouts.last_where(lockout => lockout.at > trial.switch_off.from) else return ""
   "The wait started again after the caller's mistake on {time_text(mistake.at)}. "
 }
 

@@ -107,7 +107,10 @@ pub fn locked_by_both(count: Size) -> Case {
 
 // Marks the lockouts that have these numbers in the list as the caller's mistakes.
 pub fn marked(take case: Case, numbers: [Int]) -> Case {
-  for number in numbers { case.history.set_mistake(case.history.lockouts[number - 1].at, true) }
+  for number in numbers {
+    case.history.set_mistake(case.history.lockouts[number - 1].at, true)
+  }
+
   case
 }
 

@@ -5,8 +5,7 @@ import ./cases { Case }
 import ./minutes { time_text }
 import ./ranking { strength }
 import ./wording {
-  mark_text, only_mistakes_text, policy_text, remarks, score_text, strength_text,
-  worked_out_text,
+  mark_text, only_mistakes_text, policy_text, remarks, score_text, strength_text, worked_out_text,
 }
 
 pub fn ticket_lines(case: Case, analysis: Analysis) -> List<Text> {

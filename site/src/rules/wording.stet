@@ -20,7 +20,9 @@ pub table strength_text(strength: Strength) -> Str {
 }
 
 // This follows a lockout's time or number.
-pub fn mark_text(is_mistake: Bool) -> Str { if is_mistake { " (caller's mistake)" } else { "" } }
+pub fn mark_text(is_mistake: Bool) -> Str {
+  if is_mistake { " (caller's mistake)" } else { "" }
+}
 
 pub fn habit_text(habit: Habit) -> Text {
   tries = habit.tries.with_noun("try", "tries")
@@ -89,8 +91,7 @@ pub fn entry_text(analysis: Analysis, theory: Theory, entry: Entry) -> Text {
   times = if entry.times == 1 { "once" } else { "{entry.times} times" }
   is_locked = entry.counts.sum() == policy.limit
   match entry.event {
-    :failed(suspect) if is_locked and theory.stretches.any(it => it.set_aside?.at() == entry.at) =>
-      "{analysis.names([suspect])} fails {times}, and the replay locks. That's set aside, since the real lockout was the caller's mistake."
+    :failed(suspect) if is_locked and theory.stretches.any(it => it.set_aside?.at() == entry.at) => "{analysis.names([suspect])} fails {times}, and the replay locks. That's set aside, since the real lockout was the caller's mistake."
     :failed(suspect) if is_locked =>
       "{analysis.names([suspect])} fails {times}, and the account locks."
     :failed(suspect) => "{analysis.names([suspect])} fails {times}."
