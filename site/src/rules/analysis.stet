@@ -61,6 +61,10 @@ pub fn analyze(case: Case) -> Analysis {
   claim every theory in result.ranking { blame_spec.is_fair(result.evidence.suspects, theory) }
   claim every suspect in result.evidence.suspects { case.knows_when_on_and_off(suspect) }
 
+  // No source is said to explain the caller's mistake, and no test is failed by one.
+  claim every theory in result.ranking { blame_spec.explains_no_mistake(case.history, theory) }
+  claim every trial in result.trials { is_failed_fairly(case, trial.verdict) }
+
   // A quiet spell shorter than the usual gap never confirms a fix.
   claim every trial in result.trials { is_justified(case, trial.switch_off, trial.verdict) }
 
@@ -100,7 +104,8 @@ fn with_worked_out_habit(entered: Evidence, worked_out: Evidence, theory: Theory
     or (result.worked_out is not none
       and names_its_habit(worked_out, result)
       and theory_spec.is_replayed(worked_out, result)
-      and blame_spec.is_fair(entered.suspects, result))
+      and blame_spec.is_fair(entered.suspects, result)
+      and blame_spec.explains_no_mistake(entered.history, result))
 
   [only] = theory.members else return theory
   if worked_out.suspects[only].worked_out is none { theory } else { worked_out.judge([only]) }
@@ -117,6 +122,10 @@ pub spec fn names_its_habit(worked_out: Evidence, theory: Theory) -> Bool {
     and worked_out.suspects.get(theory.members[0]) is some(suspect)
     and suspect.worked_out == habit
     and not suspect.source.is_known
+}
+
+pub spec fn is_failed_fairly(case: Case, found: Verdict?) -> Bool {
+  if found is some(:locked_again(at)) { confirmation.is_unmarked_lockout(case.history, at) }
 }
 
 // The quiet counts only while the suspect was off, and all that's now back on was on.
@@ -149,6 +158,7 @@ pub spec fn share_their_waits(trials: [Trial]) -> Bool {
 fn judge_trials(case: Case, suspects: [Suspect], contenders: [Contender]) -> List<Trial> {
   claim every trial in result { is_justified(case, trial.switch_off, trial.verdict) }
   claim every trial in result { gives_every_turn(case, trial.switch_off, trial.verdict) }
+  claim every trial in result { is_failed_fairly(case, trial.verdict) }
   claim share_their_waits(result)
   claim every trial in result {
     case.switch_offs.has(trial.switch_off)
@@ -172,6 +182,7 @@ fn judge_trials(case: Case, suspects: [Suspect], contenders: [Contender]) -> Lis
 fn judge_trial(case: Case, contenders: [Contender], switch_off: SwitchOff) -> Verdict? {
   claim is_justified(case, switch_off, result)
   claim gives_every_turn(case, switch_off, result)
+  claim is_failed_fairly(case, result)
 
   found = verdict(
     case.history,

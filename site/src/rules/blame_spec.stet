@@ -1,4 +1,5 @@
 // What it means to blame fairly. None of this runs: every theory is proved to meet it.
+import ./history { History }
 import ./policy { Failure, Lock }
 import ./suspects { Suspect }
 import ./theories { Stretch, Theory }
@@ -40,4 +41,15 @@ pub spec fn is_fair_stretch(suspects: [Suspect], members: [Size], stretch: Stret
 
 pub spec fn is_fair(suspects: [Suspect], theory: Theory) -> Bool {
   every stretch in theory.stretches { is_fair_stretch(suspects, theory.members, stretch) }
+}
+
+// Each lockout that the theory is said to explain is listed, and isn't the caller's mistake.
+pub spec fn explains_no_mistake(history: History, theory: Theory) -> Bool {
+  every i, stretch in theory.stretches {
+    if stretch.explanation is not none {
+      history.lockouts.get(i) is some(lockout)
+        and stretch.lockout_at == lockout.at
+        and not lockout.is_mistake
+    }
+  }
 }

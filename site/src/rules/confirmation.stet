@@ -108,11 +108,14 @@ pub fn verdict(
   usual_gap = history.usual_gap() else return :no_usual_gap
   longest_gap = history.gaps().max() else return :no_usual_gap
   last = history.lockouts[history.lockouts.size - 1]
+  prove every lockout in history.lockouts { lockout.at <= last.at }
   reopened_at = last.reopened_at(policy) else return :still_locked
 
   // An account that someone had to unlock was locked until then, whatever the policy says.
   last_unlock = history.lockouts.map(lockout => lockout.unlocked_at else lockout.at).max()
-  open_from = max(reopened_at, last_unlock else reopened_at)
+
+  // The last lockout is later than the switch-off if it was the caller's mistake.
+  open_from = max(last.at, max(reopened_at, last_unlock else reopened_at))
   from = max(open_from, max(off_at, others_back_on.max() else off_at))
   quiet = max(history.checked_until - from, 0)
   turns = devices.map(device => first_turn(device, from))

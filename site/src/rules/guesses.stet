@@ -13,7 +13,8 @@ pub data Guess { key suspect: Size, habit: Habit, theory: Theory }
 
 // Each suspect's best common habit, if that would beat `likeliest` alone. The best comes first.
 pub fn better_habits(evidence: Evidence, likeliest: Theory) -> List<Guess> {
-  // An offer blames only its own suspect, and never for a time when that was known to be off.
+  // An offer blames only its own suspect, and never for a time when that was known to be off, or
+  // for the caller's mistake.
   claim every guess in result { is_fair(evidence, guess) }
   claim every guess in result { is_replayed(evidence, guess) }
   claim every guess in result { fit(guess.theory) > fit(likeliest) }
@@ -54,7 +55,9 @@ fn best_habit(evidence: Evidence, suspect: Size, fit_to_beat: Int) -> Guess? {
 }
 
 pub spec fn is_fair(evidence: Evidence, guess: Guess) -> Bool {
-  guess.theory.members == [guess.suspect] and blame_spec.is_fair(evidence.suspects, guess.theory)
+  guess.theory.members == [guess.suspect]
+    and blame_spec.is_fair(evidence.suspects, guess.theory)
+    and blame_spec.explains_no_mistake(evidence.history, guess.theory)
 }
 
 // Its score comes from a replay with the habit that it offers, at a timing that's allowed, and with

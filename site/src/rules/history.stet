@@ -48,7 +48,11 @@ pub fn History.new(changed_at: Minute) -> History {
 pub fn History.period(self) -> Span { Span { from: @changed_at, until: @checked_until + 1 } }
 
 // The lockouts that are evidence about the devices.
-pub fn History.unmarked(self) -> List<Lockout> { @lockouts.filter(it => not it.is_mistake) }
+pub fn History.unmarked(self) -> List<Lockout> {
+  claim every i in 1..result.size { result[i - 1].at < result[i].at }
+
+  @lockouts.filter(lockout => not lockout.is_mistake)
+}
 
 pub fn History.has_only_mistakes(self) -> Bool {
   not @lockouts.is_empty() and @lockouts.all(lockout => lockout.is_mistake)
@@ -80,6 +84,10 @@ pub fn History.set_checked_until(edit self, at: Minute) {
 
 pub fn History.add(edit self, at: Minute) {
   claim if fails { identical(self, old self) } else { @lockouts.any(lockout => lockout.at == at) }
+
+  // The other lockouts keep their marks, and the new one has none.
+  claim every lockout in old @lockouts { @lockouts.has(lockout) }
+  claim every lockout in @lockouts { (old @lockouts).has(lockout) or lockout == Lockout { at } }
 
   @check_range(at)
   if @lockouts.any(lockout => lockout.at == at) { fail Refusal.already_listed }
@@ -154,6 +162,7 @@ pub fn History.gaps(self) -> List<Int> {
   spec counted = @lockouts.filter(lockout => not lockout.is_mistake)
   claim result.size == max(counted.size - 1, 0)
   claim every i in 0..result.size { result[i] == counted[i + 1].at - counted[i].at }
+  claim every gap in result { gap > 0 }
 
   unmarked = @unmarked()
   List.filled_by(max(unmarked.size - 1, 0), i => unmarked[i + 1].at - unmarked[i].at)

@@ -55,6 +55,7 @@ pub fn awake_count(evidence: Evidence, members: [Size]) -> Int {
 // Every suspect alone, in order, and then every pair.
 pub fn all_theories(evidence: Evidence) -> List<Theory> {
   claim every theory in result { blame_spec.is_fair(evidence.suspects, theory) }
+  claim every theory in result { blame_spec.explains_no_mistake(evidence.history, theory) }
   claim every theory in result { theory_spec.is_replayed(evidence, theory) }
   claim if evidence.suspects.all(suspect => suspect.worked_out is none) {
     every theory in result { theory.worked_out is none }

@@ -129,6 +129,7 @@ pub fn Evidence.judge(self, members: List<Size>) -> Theory {
   }
 
   claim blame_spec.is_fair(@suspects, result)
+  claim blame_spec.explains_no_mistake(@history, result)
   claim theory_spec.is_replayed(self, result)
 
   var stretches = List<Stretch>(), from = @history.changed_at
@@ -137,6 +138,7 @@ pub fn Evidence.judge(self, members: List<Size>) -> Theory {
     invariant every i, done in stretches {
       done.lockout_at == @history.lockouts[i].at
         and done.is_mistake == @history.lockouts[i].is_mistake
+        and (not done.is_mistake or done.explanation is none)
         and done.span.from == theory_spec.start_of(self, stretches, i)
     }
 
@@ -166,6 +168,7 @@ fn Evidence.replay_up_to(self, members: [Size], from: Minute, lockout: Lockout) 
   claim theory_spec.is_replayed_stretch(self, members, result)
   claim result.span.from == from and result.lockout_at == lockout.at
   claim result.is_mistake == lockout.is_mistake
+  claim if lockout.is_mistake { result.explanation is none }
 
   // Once the caller has locked the account, no later try can be the cause.
   (lockout_at, is_mistake) = (lockout.at, lockout.is_mistake)
@@ -175,7 +178,7 @@ fn Evidence.replay_up_to(self, members: [Size], from: Minute, lockout: Lockout) 
   nearest = copy candidates.min_by(lock => (lock.at() - lockout_at).abs())
   matched_at = nearest?.at()
   span = Span { from, until: max(from, max(lockout_at, matched_at else lockout_at) + 1) }
-  Stretch {
+  stretch = Stretch {
     span,
     lockout_at,
     is_mistake,
@@ -183,6 +186,9 @@ fn Evidence.replay_up_to(self, members: [Size], from: Minute, lockout: Lockout) 
     set_aside: if is_mistake { nearest } else { none },
     false_alarms: locks.filter(lock => span.has(lock.at()) and matched_at != lock.at()),
   }
+
+  prove theory_spec.reports(self, stretch, locks)
+  stretch
 }
 
 fn Evidence.replay_the_rest(self, members: [Size], from: Minute) -> Stretch {
