@@ -53,8 +53,10 @@ pub fn add_lockouts(
   var skipped = List<(Text, Text)>()
   for line in pasted.lines() {
     if line.is_blank() { continue }
+    spec before = case.history.lockouts
     if find_time(line, order) is some(at) {
       record(edit case, :locked, at, now) catch refusal { skipped.push((line, refusal.message)) }
+      prove every lockout in before { case.history.lockouts.has(lockout) }
     } else {
       skipped.push((line, why_unread(line, order)))
     }
