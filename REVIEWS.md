@@ -48,3 +48,39 @@ These follow README.md's choices and limits, but could hurt a user. Those that e
 - **Some pasted times are hours out, and only the preview shows it.** `2027-02-15 13:07 US/Eastern`, and lines under a heading of `Date (UTC)`, are read as local. `2/15/2027 1:07 in the afternoon` and `1:07 de la tarde` are read as 01:07.
 - **A change of the clocks spoils a perfect fit.** A phone that's known to lock the account every four hours, four times before the change on 14 March and four times after, is a "Weak fit", 4 of 8.
 - **A switch-off's time can't be corrected after a reload.** Undo has gone by then, and after **It's back on**, an earlier time is refused as overlapping.
+
+## 8 January 2027, a second review, of commit ea00cf4
+
+One more bug, seen in the built page in Chromium. The code hasn't changed since the review above, so its four bugs stand, and the numbers go on from there. Dates and starting answers are as above. "The four lockouts" are on the 15th at 13:00, the 16th at 09:00 and 13:00, and the 17th at 09:00.
+
+### What was tried
+
+- About 4,800 random clicks and entries, with 255 Undos. After 1,096 of the edits, the page was compared with a fresh tab on the same saved case. There was no panic and no stale finding, and each Undo gave back the cases as they had been.
+- 300 drawn cases. All 173 uses of **Use this habit** gave the promised score, and all 289 forecasts matched the wait once the switch-off was recorded.
+- Following the advice to its end: two culprits, switching back on, after a confirmed fix, and a device that's away.
+- Dates typed key by key, two-digit years, a half-cleared date, odd numbers in the policy, four time zones, the clipboard, and long names on a phone's screen.
+- Saved cases: cut short, in the older layout, and 400 at once. A list that's cut short is reported, and a copy is kept in storage.
+- Ten sources in one shared wait, and a limit of 1 with locks of a minute. With 200 lockouts, an edit took about 2 seconds.
+
+### Bugs
+
+**5. The page says to switch off a laptop that it knows has been off through the latest lockouts, and is still off.**
+
+- Input: the phone and the work laptop, on 1 March. It has the four lockouts, and two more on the 18th at 11:20 and the 19th at 15:40. The laptop has gone for repair, so it's Off from the 17th at 10:00 to 15 March at 09:00.
+- Right answer: "Switch off Mail on Phone", with a wait of 1 day 16 h. The page says just that if the exception's end is left blank. The account has locked twice with the laptop off, so switching it off can change nothing. README.md calls it proved that "the page never suggests a source that was left off before an unmarked lockout and is still off".
+- The page: the next step and the ticket note say "Switch off Mapped drive on Work laptop", and the wait is 7 days. Once that's recorded, the same note calls the laptop untested.
+- The claim covers only an Off exception with no end, so README.md's sentence says more than is proved.
+
+### For the owner to decide
+
+These follow README.md and the tickets, or aren't covered by them, but could hurt a user.
+
+- **With two culprits, the page can reach a dead end.** The work laptop and the home laptop lock it on the 15th at 13:00 and 19:00, and on the 16th and 17th at 09:00, 13:00 and 19:00. Follow the advice: Mapped drive is off on the 18th from 08:00 to 22:00, and it locks at 19:00. VPN is off from the 19th at 08:00, and it locks at 09:00. The page says "Everything that fits these lockouts has been tested", though Mapped drive is on, and explains that last lockout. **Test another** has gone too, so switching both off can't be recorded or confirmed.
+- **Nothing says to leave a source off after a failed test.** Take the same case, with both habits known as 5 tries every 240 minutes. The pair is a "Strong fit", but only one half is suggested at a time, though the other locks the account alone. With each put back on after its test, five tests failed, and the sixth suggestion was again Mapped drive alone.
+- **Finishing the job takes the confirmation out of the ticket note.** Take the four lockouts, and the work laptop with Outlook added. Both sources are off on the 17th at 10:00, and confirmed on the 22nd at 08:00. Update their passwords as advised, and press each **It's back on**. The note now says that the tests confirm nothing, and to switch both off. There's no way to record that a password was updated.
+- **After a confirmed fix, the likeliest source can be the device that the quiet has cleared.** With the phone and the work laptop, it locked on the 15th at 11:50 and the 16th at 14:10. Mapped drive is off from 15:00 that day, and confirmed on the 26th at 15:00. Beside "The fix is confirmed", the likeliest source is Mail on Phone, which "predicts 178 that didn't happen". Unlike bug 2, no pair is involved.
+- **A very long lock is waited out, with no word about unlocking.** Take the four lockouts and the work laptop, with locks of 99,999 minutes, and Mapped drive off on the 17th at 10:00. The page says "Wait until Tue 4 May, 19:39". It says "Unlock the account" only when locks last 0 minutes.
+- **A paste takes any line with a time for a lockout.** `2/15/2027 1:20:40 PM 4767 Information A user account was unlocked` and `Password last set 2/15/2027 9:15:03 AM` are both offered as lockouts, and the preview shows only their times. In a German browser the order starts as month first, so `02.03.2027 13:07` is read as 3 February.
+- **A lockout that's logged twice, a minute apart, counts twice.** With each of the four lockouts doubled, "Strong fit" falls to "Partial fit", 4 of 8, and the usual gap from 20 h to 1 min.
+- **A reload can open another caller's case.** With a case in each of two tabs, reloading the first shows the one that the second opened. Only the banner names the caller.
+- **Undo can't be undone.** Delete a case, and then start another. Getting the first back with Undo erases the second for good.
