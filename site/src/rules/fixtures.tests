@@ -123,3 +123,12 @@ pub fn locked_by_the_caller_first() -> Case {
   case.set_habit(1, Habit { tries: 5, interval: 240 })
   case
 }
+
+// The work laptop's mapped drive causes the lockouts by day, and the home laptop's VPN the rest.
+pub fn locked_by_two_laptops() -> Case {
+  times: [Str] = [
+    "15 13:00", "15 19:00", "16 09:00", "16 13:00", "16 19:00", "17 09:00", "17 13:00", "17 19:00",
+  ]
+  devices: List<Device> = [new_device(:work_laptop, 2), new_device(:home_laptop, 3)]
+  Case { ..new_case(feb("15 09:15"), times.map(feb)), devices }
+}

@@ -1,7 +1,8 @@
 import test_tabs { BrowserTab, css, open_blank_tab, open_tab }
 import ../rules/cases { SwitchOff }
 import ../rules/fixtures {
-  feb, jan, locked_by_both, locked_by_the_laptop, locked_on_friday, marked, new_case,
+  feb, jan, locked_by_both, locked_by_the_laptop, locked_by_two_laptops, locked_on_friday, marked,
+  new_case,
 }
 import ../rules/minutes { Span, day }
 import ./saved_case { open_case }
@@ -313,4 +314,60 @@ test "a mistake during a standing test starts the wait again, and the page says 
   ]
   answer(tab, "Still quiet", "2027-02-20T00:35")
   expect heading(tab) == "The fix is confirmed"
+}
+
+fn last_line(tab: BrowserTab) -> Text? { tab.texts(css(".note p")).last() }
+
+test "a suggestion says to leave off what's already off for a test" {
+  set_time_limit(120s)
+  tab = open_case(locked_by_two_laptops())
+  expect last_line(tab) == "Next: Switch off Mapped drive on Work laptop."
+  expect tab.count(css(".leave-off")) == 0
+  answer(tab, "It's switched off", "2027-02-18T08:00")
+  answer(tab, "It locked again", "2027-02-18T19:00")
+  expect heading(tab) == "Switch off VPN on Home laptop"
+  expect tab.texts(css(".next-step .leave-off")) == ["Leave Mapped drive on Work laptop off."]
+  expect last_line(tab)
+    == "Next: Switch off VPN on Home laptop. Leave Mapped drive on Work laptop off."
+  answer(tab, "It's back on", "2027-02-18T22:00")
+  expect last_line(tab) == "Next: Switch off VPN on Home laptop."
+  expect tab.count(css(".leave-off")) == 0
+}
+
+// The mapped drive is back on, and the VPN is still off.
+fn with_each_laptop_tested(locked_again_at: Str) -> BrowserTab {
+  var case = locked_by_two_laptops()
+  for at in ["18 19:00", locked_again_at] { case.history.add(feb(at)) }
+  case.switch_offs = [
+    SwitchOff { source: 2, from: feb("18 08:00"), until: feb("18 22:00") },
+    SwitchOff { source: 3, from: feb("19 08:00") },
+  ]
+  open_case(case)
+}
+
+test "two culprits that each failed a test are switched off together, and confirmed" {
+  set_time_limit(120s)
+  tab = with_each_laptop_tested("19 09:00")
+  expect heading(tab) == "Switch off Mapped drive on Work laptop"
+  expect tab.texts(css(".next-step .leave-off")) == ["Leave VPN on Home laptop off."]
+  expect last_line(tab)
+    == "Next: Switch off Mapped drive on Work laptop. Leave VPN on Home laptop off."
+  answer(tab, "It's switched off", "2027-02-19T10:00")
+  expect heading(tab) == "Wait until Mon 22 Feb, 17:00"
+  answer(tab, "Still quiet", "2027-02-22T17:00")
+  expect heading(tab) == "The fix is confirmed"
+  expect tab.texts(css(".next-step strong")) == [
+    "Update the password saved for VPN on Home laptop and Mapped drive on Work laptop before switching back on.",
+  ]
+}
+
+test "when nothing explains the latest lockout, another test can still be recorded" {
+  set_time_limit(120s)
+  tab = with_each_laptop_tested("19 11:00")
+  expect heading(tab) == "Ask about other devices"
+  expect last_line(tab) == "Next: Ask about other devices."
+  tab.click("Test another")
+  expect tab.texts(css("[role=menuitem]")) == ["Mapped drive on Work laptop"]
+  answer(tab, "Mapped drive on Work laptop", "2027-02-19T12:00")
+  expect heading(tab).starts_with("Wait until")
 }
