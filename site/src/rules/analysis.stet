@@ -236,8 +236,26 @@ pub fn Analysis.suggestion(self) -> List<Size> {
     }
   }
 
+  // Nor while a source that isn't off explains the latest unmarked lockout by itself, whatever
+  // tests it has failed.
+  claim if result.is_empty() {
+    every theory in @ranking {
+      if is_still_at_it(@evidence, theory) { @switched_off().has(theory.members[0]) }
+    }
+  }
+
   off_at_each_lockout = @evidence.history.unmarked().map(lockout => @out_of_action_at(lockout.at))
   suggest(@evidence, @ranking, off_at_each_lockout, @out_of_action_now())
+}
+
+// It's one source, which wasn't off at the latest unmarked lockout, and explains that.
+spec fn is_still_at_it(evidence: Evidence, theory: Theory) -> Bool {
+  [only] = theory.members else return false
+  suspect = evidence.suspects.get(only) else return false
+  latest = evidence.history.lockouts.last_where(lockout => not lockout.is_mistake) else return false
+  not suspect.schedule.is_known_off(latest.at) and any stretch in theory.stretches {
+    stretch.lockout_at == latest.at and stretch.explanation is not none
+  }
 }
 
 // A device that was left off after the last lockout isn't counted, since it may be the fix, and

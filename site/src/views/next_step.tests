@@ -371,3 +371,36 @@ test "when nothing explains the latest lockout, another test can still be record
   answer(tab, "Mapped drive on Work laptop", "2027-02-19T12:00")
   expect heading(tab).starts_with("Wait until")
 }
+
+type Tested = not_yet | back_on | still_off
+
+test "unless a wait is running, whatever is on can be tested, and whatever is off is to stay off" {
+  set_time_limit(120s)
+
+  // One laptop was awake for the first of these, neither for the second, and one for the third.
+  var case = new_case(feb("15 09:15"), [feb(each("16 09:00", "16 18:00", "16 19:00"))])
+  case.devices = locked_by_two_laptops().devices
+  var on = List<Text>(), off = List<Text>()
+  for (source, name) in [(2, "Mapped drive on Work laptop"), (3, "VPN on Home laptop")] {
+    tested = Tested.all[each(0..Tested.all.size)]
+    if tested == :still_off { off.push(name) } else { on.push(name) }
+    if tested == :not_yet { continue }
+    until: Int? = if tested == :back_on { feb("16 20:00") } else { none }
+    case.switch_offs.push(SwitchOff { source, from: feb("16 08:00"), until })
+  }
+
+  tab = open_case(case)
+  is_suggesting = heading(tab).starts_with("Switch off")
+  warnings: List<Text> = if is_suggesting and not off.is_empty() {
+    ["Leave {off.join(" and ")} off."]
+  } else {
+    []
+  }
+
+  expect tab.texts(css(".next-step .leave-off")) == warnings
+  expect last_line(tab) == (["Next: {heading(tab)}."].list() + warnings).join(" ")
+  expect tab.is_disabled("Test another") == on.is_empty()
+  if on.is_empty() { return }
+  tab.click("Test another")
+  expect tab.texts(css("[role=menuitem]")) == on
+}
