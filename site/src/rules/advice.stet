@@ -61,6 +61,12 @@ pub fn untested_text(trial: Trial) -> Text? {
   "Untested: {names.join(" and ")}. {subject} no turn in the first seven days of quiet, and may still have the old password."
 }
 
+// This goes with each suggestion. With two culprits, it's quiet only once both are off.
+pub fn leave_off_text(analysis: Analysis) -> Text? {
+  off = analysis.switched_off()
+  if off.is_empty() { none } else { "Leave {analysis.names(off)} off." }
+}
+
 // Switching off half of a pair stops the lockouts, but leaves the other half failing.
 pub fn cleanup_text(analysis: Analysis, trial: Trial) -> Text {
   off = analysis.switched_off()

@@ -4,7 +4,7 @@ import ./cases { Case, SwitchOff }
 import ./confirmation { Verdict, is_accounted_for, is_quiet_enough, verdict, was_quiet_for }
 import ./forecast { Contender, contenders_among, replayed_wait }
 import ./minutes { Minute, no_end }
-import ./ranking { all_theories, rank, suggest }
+import ./ranking { all_theories, lone_cause, rank, suggest }
 import ./suspects { Suspect }
 import ./theories { Evidence, Theory, replay_period }
 import ./theory_spec
@@ -245,24 +245,27 @@ pub fn Analysis.suggestion(self) -> List<Size> {
   }
 
   off_at_each_lockout = @evidence.history.unmarked().map(lockout => @out_of_action_at(lockout.at))
-  suggest(@evidence, @ranking, off_at_each_lockout, @out_of_action_now())
+  off_now = @out_of_action_now()
+  untested = suggest(@evidence, @ranking, off_at_each_lockout, off_now)
+  if not untested.is_empty() { return untested }
+
+  // Two culprits each fail a test, since the other locks the account meanwhile.
+  last_lockout = @evidence.history.last_unmarked_at() else return []
+  if lone_cause(@ranking, last_lockout, off_now) is some(cause) { [cause] } else { [] }
 }
 
 // It's one source, which wasn't off at the latest unmarked lockout, and explains that.
 spec fn is_still_at_it(evidence: Evidence, theory: Theory) -> Bool {
   [only] = theory.members else return false
   suspect = evidence.suspects.get(only) else return false
-  latest = evidence.history.lockouts.last_where(lockout => not lockout.is_mistake) else return false
-  not suspect.schedule.is_known_off(latest.at) and any stretch in theory.stretches {
-    stretch.lockout_at == latest.at and stretch.explanation is not none
-  }
+  latest = evidence.history.last_unmarked_at() else return false
+  latest < no_end and not suspect.schedule.is_known_off(latest) and theory.explains(latest)
 }
 
 // A device that was left off after the last lockout isn't counted, since it may be the fix, and
 // recording it as switched off is how the wait begins.
 fn Analysis.out_of_action_now(self) -> List<Size> {
-  last_lockout =
-    @evidence.history.unmarked().map(lockout => lockout.at).max() else return @switched_off()
+  last_lockout = @evidence.history.last_unmarked_at() else return @switched_off()
   @switched_off() + @left_off_before(last_lockout)
 }
 

@@ -201,3 +201,24 @@ test "a device that has been off since before only a mistake is still the one to
   case.devices[0].schedule.known_off.push(Span { from: jan("04 14:00"), until: no_end })
   expect analyze(marked(case, [3])).suggestion() == [0]
 }
+
+test "once all have failed a test, the likeliest that explains the last unmarked lockout is next" {
+  var case = Case {
+    id: 1,
+    history: history_of(["04 09:00", "04 11:00", "04 19:30", "05 11:00", "05 19:30"], "05 20:00"),
+    devices: [
+      gadget(1, weekdays("19:20", "23:00"), 5, 60),
+      gadget(2, weekdays("19:30", "23:00"), 5, none),
+      gadget(3, weekdays("09:00", "12:00"), 5, 120),
+    ],
+  }
+
+  for source in [1, 2, 3] {
+    case.switch_offs.push(SwitchOff { source, from: jan("04 19:00"), until: jan("04 20:00") })
+  }
+
+  expect analyze(case).suggestion() == [1]
+  expect analyze(marked(case, [5])).suggestion() == [2]
+  case.switch_offs.push(SwitchOff { source: 2, from: jan("05 19:35") })
+  expect analyze(case).suggestion() == [0]
+}

@@ -54,6 +54,18 @@ pub fn History.unmarked(self) -> List<Lockout> {
   @lockouts.filter(lockout => not lockout.is_mistake)
 }
 
+pub fn History.last_unmarked_at(self) -> Minute? {
+  claim every lockout in @lockouts {
+    lockout.is_mistake or (result is some(last) and lockout.at <= last)
+  }
+
+  claim if result is some(last) {
+    any lockout in @lockouts { lockout.at == last and not lockout.is_mistake }
+  }
+
+  @unmarked().map(lockout => lockout.at).max()
+}
+
 pub fn History.has_only_mistakes(self) -> Bool {
   not @lockouts.is_empty() and @lockouts.all(lockout => lockout.is_mistake)
 }

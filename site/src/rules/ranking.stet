@@ -1,6 +1,6 @@
 // Puts the theories in order, and picks the suspects to switch off.
 import ./blame_spec
-import ./minutes { day }
+import ./minutes { Minute, day }
 import ./theories { Evidence, Theory }
 import ./theory_spec
 
@@ -153,6 +153,21 @@ pub fn suggest(
   }
 
   []
+}
+
+// The likeliest source that isn't off now, and explains the lockout by itself.
+pub fn lone_cause(ranking: [Theory], lockout_at: Minute, off_now: [Size]) -> Size? {
+  claim if result is some(cause) { not off_now.has(cause) }
+  claim (result is none) == every theory in ranking {
+    if theory.members is [only] and theory.explains(lockout_at) { off_now.has(only) }
+  }
+
+  for theory in ranking {
+    [only] = theory.members else continue
+    if not off_now.has(only) and theory.explains(lockout_at) { return only }
+  }
+
+  none
 }
 
 // The times can't tell one device's guessed sources apart, so they're tested in one go.

@@ -233,6 +233,14 @@ pub fn Theory.explained_count(self) -> Int {
   @stretches.count(stretch => stretch.explanation is not none)
 }
 
+pub fn Theory.explains(self, lockout_at: Minute) -> Bool {
+  claim result == any stretch in @stretches {
+    stretch.lockout_at == lockout_at and stretch.explanation is not none
+  }
+
+  @stretches.any(stretch => stretch.lockout_at == lockout_at and stretch.explanation is not none)
+}
+
 pub fn Theory.false_alarm_count(self) -> Int {
   @stretches.sum(stretch => stretch.false_alarms.size)
 }

@@ -1,5 +1,5 @@
 // The case in plain text, for whoever picks up the ticket next.
-import ./advice { cleanup_text, out_of_time_text, trial_text, untested_text }
+import ./advice { cleanup_text, leave_off_text, out_of_time_text, trial_text, untested_text }
 import ./analysis { Analysis }
 import ./cases { Case }
 import ./minutes { time_text }
@@ -49,7 +49,8 @@ fn next_step(analysis: Analysis) -> Text {
     if analysis.evidence.history.has_only_mistakes() { return "Watch for another lockout." }
     suspects = analysis.suggestion()
     if suspects.is_empty() { return "Ask about other devices." }
-    return "Switch off {analysis.names(suspects)}."
+    leave_off = leave_off_text(analysis).map(text => " {text}") else ""
+    return "Switch off {analysis.names(suspects)}.{leave_off}"
   }
 
   match trial.verdict {

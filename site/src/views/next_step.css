@@ -3,6 +3,7 @@
 .fixed h3 { color: var(--good) }
 h3 { font: 700 1.4rem/1.25 var(--font-heading); overflow-wrap: anywhere }
 progress { width: 100% }
+.leave-off { font-weight: 600 }
 .row { --gap: 0.375rem }
 .earlier button { flex: none }
 .sharing { padding-block: 0.25rem }

@@ -3,7 +3,8 @@ import icons { Icon }
 import widgets/menus
 import ../desk
 import ../rules/advice {
-  cleanup_text, kind_of_lockout, out_of_time_text, reasons, trial_text, untested_text,
+  cleanup_text, kind_of_lockout, leave_off_text, out_of_time_text, reasons, trial_text,
+  untested_text,
 }
 import ../rules/analysis { Trial }
 import ../rules/confirmation { Wait }
@@ -16,8 +17,10 @@ live checked_until = desk.case.history.checked_until
 pub view NextStep() {
   live current = desk.findings.current_trial()
   live suggestion = desk.findings.suggestion()
+  live has_leads =
+    not desk.case.history.unmarked().is_empty() and not desk.findings.ranking.is_empty()
 
-  if @suggestion.is_empty() and desk.findings.trials.is_empty() { return }
+  if not @has_leads and desk.findings.trials.is_empty() { return }
   <section
     class="sheet next-step"
     class.fixed={@current?.verdict is some(:confirmed(_))}
@@ -32,7 +35,10 @@ pub view NextStep() {
       <h3>"Watch for another lockout"</h3>
     } else {
       <h3>"Ask about other devices"</h3>
-      <p>"Everything that fits these lockouts has been tested."</p>
+      if not desk.findings.trials.is_empty() {
+        <p>"Everything that fits these lockouts has been tested."</p>
+      }
+      <div class="row"><TestAnother/></div>
     }
     for i, trial in desk.findings.trials_to_report() key i {
       if @current != trial { <EarlierTrial trial={trial}/> }
@@ -53,6 +59,7 @@ view Suggestion(suspects: [Size]) {
   if suspects.size > 1 {
     <p>"The times can't tell these apart, so test them in one go."</p>
   }
+  if leave_off_text(desk.findings) is some(warning) { <p class="leave-off">{warning}</p> }
   match @forecast {
     some(:waiting(wait)) => {
       <p>
@@ -72,16 +79,23 @@ view Suggestion(suspects: [Size]) {
     <button class="primary" on.click={ask(:switched_off(@sources), @checked_until)}>
       <Icon name={icons.power}/>"It's switched off"
     </button>
-    <menus.Menu class="ghost">
-      view label() { "Test another" }
-      for position, other in desk.findings.evidence.suspects key position {
-        if desk.findings.switched_off().has(Size(position)) { continue }
-        <menus.MenuItem on.click={ask(:switched_off([other.source.id]), @checked_until)}>
-          {other.name()}
-        </menus.MenuItem>
-      }
-    </menus.Menu>
+    <TestAnother class="ghost"/>
   </div>
+}
+
+view TestAnother(...button) {
+  live suspects = desk.findings.evidence.suspects
+  live off = desk.findings.switched_off()
+
+  <menus.Menu disabled={@off.size == @suspects.size} ...>
+    view label() { "Test another" }
+    for position, other in @suspects key position {
+      if @off.has(Size(position)) { continue }
+      <menus.MenuItem on.click={ask(:switched_off([other.source.id]), @checked_until)}>
+        {other.name()}
+      </menus.MenuItem>
+    }
+  </menus.Menu>
 }
 
 view Watch(trial: Trial) {
