@@ -132,3 +132,14 @@ pub fn locked_by_two_laptops() -> Case {
   devices: List<Device> = [new_device(:work_laptop, 2), new_device(:home_laptop, 3)]
   Case { ..new_case(feb("15 09:15"), times.map(feb)), devices }
 }
+
+// The laptop causes all but the second lockout, which is marked, and was over at 09:05.
+pub fn locked_just_after_a_mistake(mistake_at: Str, next_at: Str) -> Case {
+  times: [Str] = ["15 13:00", mistake_at, next_at, "16 13:00"]
+  var case = marked(new_case(feb("15 09:15"), times.map(feb)), [2])
+  if feb(mistake_at) + 30 > feb("16 09:05") {
+    case.history.set_unlock(feb(mistake_at), feb("16 09:05"))
+  }
+
+  case
+}

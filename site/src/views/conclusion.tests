@@ -1,8 +1,9 @@
 import test_tabs { css }
 import ../rules/cases { Case, SwitchOff }
+import ../rules/devices { Habit }
 import ../rules/fixtures {
   marked, new_case, feb, locked_all_monday, locked_by_both, locked_by_the_laptop,
-  locked_off_the_hour,
+  locked_just_after_a_mistake, locked_off_the_hour,
 }
 import ../rules/minutes { Span }
 import ./saved_case { open_case }
@@ -188,4 +189,29 @@ test "mistakes alone don't send the technician looking for a device" {
     == if has_laptop { 1 } else { 0 }
   expect tab.texts(css(".note p")).last() == "Next: Watch for another lockout."
   expect not tab.screen().contains("trying the old password")
+}
+
+test "the caller's mistake doesn't cost the culprit the lockout that follows it" {
+  set_time_limit(120s)
+  tab = open_case(locked_just_after_a_mistake(each("16 09:02", "16 08:35"), "16 09:10"))
+  expect tab.texts(css(".lineup :is(strong, small)"))[..3] == [
+    "1. Mapped drive on Work laptop",
+    worked_out,
+    "Explains 3 of 3 lockouts, and predicts no others.",
+  ]
+  expect tab.texts(css(".next-step h3")) == ["Switch off Mapped drive on Work laptop"]
+  expect tab.texts(css(".compared td:nth-child(2)"))
+    == ["On the minute", "Caller's mistake", "10 min earlier", "On the minute"]
+}
+
+test "a lockout after the caller's mistake is explained up to the tolerance, and no further" {
+  set_time_limit(120s)
+  (at, badge, count) = each(("16 09:15", "Strong fit", 3), ("16 09:16", "Partial fit", 2))
+  var case = locked_just_after_a_mistake("16 09:02", at)
+  case.set_habit(2, Habit { tries: 5, interval: 240 })
+  expect open_case(case).texts(css(".conclusion :is(.badge, strong, p)")) == [
+    badge,
+    "Mapped drive on Work laptop",
+    "Explains {count} of 3 lockouts, and predicts no others.",
+  ]
 }
