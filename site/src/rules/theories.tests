@@ -1,5 +1,6 @@
 import ./devices { Device }
 import ./fixtures { between, evidence_of, gadget, history_of, jan, weekdays }
+import ./policy { ResetFrom }
 
 // This fails at 09:00, 09:10 and so on, and so reaches the limit at 09:40.
 const steady = gadget(1, weekdays("09:00", "11:00"), 1, 10)
@@ -117,4 +118,60 @@ test "a mistake doesn't take the replayed lockout that explains the next one" {
   history.set_unlock(jan("04 08:50"), jan("04 08:55"))
   theory = evidence_of(history, [gadget(1, weekdays("09:00", "11:00"), 5, none)]).judge([0])
   expect lateness(theory) == [none, some(-2), none]
+}
+
+type Few = Int where 1 <= it <= 6
+type Pause = Int where 1 <= it <= 40
+data DrawnLockout { after: Pause, unlocked_after: Few?, is_mistake: Bool }
+type DrawnLockouts = List<DrawnLockout> where 2 <= it.size <= 8
+
+fn history_from(drawn: [DrawnLockout]) -> History {
+  var history = history_of([], "04 15:00"), at = jan("04 08:45")
+  for lockout in drawn {
+    at += lockout.after
+    history.add(at)
+    history.set_mistake(at, lockout.is_mistake)
+    if lockout.unlocked_after is some(minutes) { history.set_unlock(at, at + minutes - 1) }
+  }
+
+  history
+}
+
+test "a lockout just after the caller's mistakes is explained if it would be without them" (
+  drawn: DrawnLockouts,
+  habits: (Few, Pause, Few, Pause),
+  off: (Pause, Few),
+  rules: (Few, Pause, ResetFrom, Pause),
+  tolerance: Pause,
+) {
+  history = history_from(drawn)
+  var first = gadget(1, weekdays("09:00", "15:00"), habits.0, habits.1)
+  off_from = jan("04 09:00") + off.0
+  first.schedule.known_off.push(Span { from: off_from, until: off_from + off.1 })
+  policy = Policy {
+    limit: rules.0,
+    reset_minutes: rules.1,
+    reset_from: rules.2,
+    lock_minutes: rules.3 - 1,
+  }
+
+  devices = [first, gadget(2, weekdays("09:10", "15:00"), habits.2, habits.3)]
+  evidence = Evidence { ..evidence_of(history, devices), policy, tolerance }
+  members = each<List<Size>>([0], [0, 1])
+  theory = evidence.judge(members)
+  for i, lockout in history.lockouts {
+    if i == 0 or lockout.is_mistake or not history.lockouts[i - 1].is_mistake { continue }
+    if lockout.at - history.locked_spans(policy)[i - 1].until > tolerance { continue }
+    var without = copy evidence
+    for earlier in reverse history.lockouts[..i] {
+      if not earlier.is_mistake { break }
+      without.history.remove(earlier.at)
+    }
+
+    if without.judge(members).explains(lockout.at) { expect theory.explains(lockout.at) }
+  }
+
+  // No replayed lockout explains two real ones, or is also said not to have happened.
+  scored = theory.stretches.filter_map(stretch => stretch.explanation?.at()) + false_alarms(theory)
+  expect Set.of(scored).size == scored.size
 }
