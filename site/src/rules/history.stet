@@ -151,11 +151,17 @@ pub fn Lockout.reopened_at(self, policy: Policy) -> Minute? {
   min(expiry, @unlocked_at else expiry)
 }
 
+// When it reopened, if it locked again at `next_at`. It's none if that takes an unlock that wasn't
+// entered.
+pub fn Lockout.reopened_by(self, next_at: Minute, policy: Policy) -> Minute? {
+  reopened_at = try @reopened_at(policy)
+  if reopened_at <= next_at { reopened_at } else { none }
+}
+
 // True if the next lockout shows that someone unlocked this one, at a time that wasn't entered.
 pub fn History.lacks_unlock(self, position: Size, policy: Policy) -> Bool {
   next = @lockouts.get(position + 1) else return false
-  reopened_at = @lockouts[position].reopened_at(policy) else return true
-  reopened_at > next.at
+  @lockouts[position].reopened_by(next.at, policy) is none
 }
 
 pub fn History.locked_spans(self, policy: Policy) -> List<Span> {

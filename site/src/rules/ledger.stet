@@ -13,6 +13,8 @@ pub type Event =
   | timed_out
   | reopened
   | restarted
+  // A second replay, without the caller's mistakes, locks at this time.
+  | looked_past_mistakes(Minute)
 
 pub data Entry {
   at: Minute,
@@ -34,6 +36,11 @@ pub fn entries(evidence: Evidence, theory: Theory) -> List<Entry> {
     }
 
     ledger.append(entries_during(evidence, theory.members, stretch.span))
+    if stretch.looks_past_mistakes and stretch.explanation is some(lock) {
+      counts = copy ledger[ledger.size - 1].counts
+      event = Event.looked_past_mistakes(lock.at())
+      ledger.push(Entry { at: stretch.span.until - 1, event, counts })
+    }
   }
 
   ledger

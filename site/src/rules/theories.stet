@@ -38,6 +38,9 @@ pub data Stretch {
   lockout_at: Minute?,
   is_mistake: Bool,
   explanation: Lock?,
+  // The explanation comes from a second replay, without the caller's mistakes that came just
+  // before.
+  looks_past_mistakes: Bool = false,
   // This would have explained the lockout, but that was the caller's mistake. The caller may just
   // have got there first, so it counts neither way.
   set_aside: Lock?,
@@ -142,9 +145,16 @@ pub fn Evidence.judge(self, members: List<Size>) -> Theory {
         and done.span.from == theory_spec.start_of(self, stretches, i)
     }
 
-    invariant every done in stretches { theory_spec.is_replayed_stretch(self, members, done) }
+    invariant every i, done in stretches {
+      theory_spec.is_replayed_stretch(
+        self,
+        members,
+        done,
+        theory_spec.second_start(self, stretches, i),
+      )
+    }
 
-    stretch = @replay_up_to(members, from, lockout)
+    stretch = @replay_up_to(members, from, lockout, @second_start(stretches))
     from = stretch.span.until
     if not @history.lacks_unlock(position, @policy) {
       from = max(from, lockout.reopened_at(@policy) else @history.period().until)
@@ -159,13 +169,48 @@ pub fn Evidence.judge(self, members: List<Size>) -> Theory {
   ) and @locks(members, replay_period(@history)).is_empty()
   timed = members.filter(member => @suspects[member].timed_from is not none)
   worked_out = members.filter_map(member => @suspects[member].worked_out).first()
-  Theory { members, timed, worked_out, stretches, never_locks }
+  Theory { members, timed, worked_out, stretches: scored_once(stretches), never_locks }
 }
 
-fn Evidence.replay_up_to(self, members: [Size], from: Minute, lockout: Lockout) -> Stretch {
+// Hours are rough, so the tries behind a lockout that comes just after the account reopened may lie
+// before that in the replay. If it was the caller who had locked it, starting afresh mustn't lose
+// them. This gives where the next stretch would then have started, without those mistakes.
+fn Evidence.second_start(self, done: [Stretch]) -> Minute? {
+  claim result == theory_spec.second_start(self, done, done.size)
+
+  lockout = @history.lockouts[done.size]
+  earlier = @history.lockouts[..done.size]
+  mistake = try earlier.last()
+  if lockout.is_mistake or not mistake.is_mistake { return none }
+  reopened_at = mistake.reopened_by(lockout.at, @policy) else mistake.at
+  if lockout.at - reopened_at > @tolerance { return none }
+  previous = earlier.find_last_where(it => not it.is_mistake) else return @history.changed_at
+  ended = done[previous].span.until
+  max(ended, earlier[previous].reopened_by(lockout.at, @policy) else ended)
+}
+
+// A second replay may explain a lockout with one that the first took for a false alarm.
+fn scored_once(take stretches: List<Stretch>) -> List<Stretch> {
+  claim theory_spec.is_scored_once(result, stretches)
+
+  matched = stretches.filter(it => it.looks_past_mistakes).map(it => it.explanation?.at())
+  if matched.is_empty() { return stretches }
+  stretches.map(stretch => Stretch {
+    ..stretch,
+    false_alarms: stretch.false_alarms.filter(alarm => not matched.has(alarm.at())),
+  })
+}
+
+fn Evidence.replay_up_to(
+  self,
+  members: [Size],
+  from: Minute,
+  lockout: Lockout,
+  second_start: Minute?,
+) -> Stretch {
   proved require replay_spec.are_members(members)
   claim blame_spec.is_fair_stretch(@suspects, members, result)
-  claim theory_spec.is_replayed_stretch(self, members, result)
+  claim theory_spec.is_replayed_stretch(self, members, result, second_start)
   claim result.span.from == from and result.lockout_at == lockout.at
   claim result.is_mistake == lockout.is_mistake
   claim if lockout.is_mistake { result.explanation is none }
@@ -174,8 +219,14 @@ fn Evidence.replay_up_to(self, members: [Size], from: Minute, lockout: Lockout) 
   (lockout_at, is_mistake) = (lockout.at, lockout.is_mistake)
   last = if is_mistake { lockout_at } else { lockout_at + @tolerance }
   locks = @locks(members, Span { from, until: last + 1 })
-  candidates = locks.filter(lock => @could_explain(lock, lockout_at))
-  nearest = copy candidates.min_by(lock => (lock.at() - lockout_at).abs())
+  afresh = @nearest_match(locks, lockout_at)
+  second_look = if afresh is none and second_start is some(start) {
+    @nearest_match(@locks(members, Span { from: start, until: last + 1 }), lockout_at)
+  } else {
+    none
+  }
+
+  nearest = if afresh is none { second_look } else { afresh }
   matched_at = nearest?.at()
   span = Span { from, until: max(from, max(lockout_at, matched_at else lockout_at) + 1) }
   stretch = Stretch {
@@ -183,10 +234,12 @@ fn Evidence.replay_up_to(self, members: [Size], from: Minute, lockout: Lockout) 
     lockout_at,
     is_mistake,
     explanation: if is_mistake { none } else { nearest },
+    looks_past_mistakes: second_look is not none,
     set_aside: if is_mistake { nearest } else { none },
     false_alarms: locks.filter(lock => span.has(lock.at()) and matched_at != lock.at()),
   }
 
+  prove theory_spec.is_matched(self, members, stretch, locks, second_start)
   prove theory_spec.reports(self, stretch, locks)
   stretch
 }
@@ -194,7 +247,7 @@ fn Evidence.replay_up_to(self, members: [Size], from: Minute, lockout: Lockout) 
 fn Evidence.replay_the_rest(self, members: [Size], from: Minute) -> Stretch {
   proved require replay_spec.are_members(members)
   claim blame_spec.is_fair_stretch(@suspects, members, result)
-  claim theory_spec.is_replayed_stretch(self, members, result)
+  claim theory_spec.is_replayed_stretch(self, members, result, none)
   claim result.span.from == from and result.lockout_at is none and not result.is_mistake
 
   until = @history.period().until
@@ -207,6 +260,13 @@ fn Evidence.replay_the_rest(self, members: [Size], from: Minute) -> Stretch {
     set_aside: none,
     false_alarms,
   }
+}
+
+fn Evidence.nearest_match(self, locks: [Lock], lockout_at: Minute) -> Lock? {
+  claim theory_spec.is_best_match(self, result, locks, lockout_at)
+
+  candidates = locks.filter(lock => @could_explain(lock, lockout_at))
+  copy candidates.min_by(lock => (lock.at() - lockout_at).abs())
 }
 
 // The tolerance must not carry the blame across a time when a suspect was known to be off. So the

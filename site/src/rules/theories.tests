@@ -175,3 +175,23 @@ test "a lockout just after the caller's mistakes is explained if it would be wit
   scored = theory.stretches.filter_map(stretch => stretch.explanation?.at()) + false_alarms(theory)
   expect Set.of(scored).size == scored.size
 }
+
+test "the replay looks past the caller's mistakes only within the tolerance of the reopening" {
+  var history = history_of(["04 09:12", "04 09:14", "04 09:40"], "04 09:40")
+  for at in ["04 09:12", "04 09:14"] { history.set_mistake(jan(at), true) }
+  (unlocked_at, late) = each(("04 09:25", some(0)), ("04 09:24", none))
+  history.set_unlock(jan("04 09:14"), jan(unlocked_at))
+  expect lateness(evidence_of(history, [steady]).judge([0])) == [none, none, late, none]
+}
+
+test "a replayed lockout that explains the one after a mistake isn't also a false alarm" {
+  var history = history_of(["04 09:02", "04 09:10"], "04 09:10")
+  history.set_mistake(jan("04 09:02"), true)
+  history.set_unlock(jan("04 09:02"), jan("04 09:05"))
+
+  // It was off when the caller locked the account, so its lockout at 09:00 isn't set aside.
+  var burst = gadget(1, weekdays("09:00", "11:00"), 5, none)
+  burst.schedule.known_off.push(between("04 09:01", "04 09:03"))
+  theory = evidence_of(history, [burst]).judge([0])
+  expect lateness(theory) == [none, some(-10), none] and false_alarms(theory) == []
+}

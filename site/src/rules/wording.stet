@@ -103,6 +103,7 @@ pub fn entry_text(analysis: Analysis, theory: Theory, entry: Entry) -> Text {
     :timed_out => "The reset time of {length_text(policy.reset_minutes)} runs out."
     :reopened => "The lock runs out."
     :restarted => "After the real lockout, the count starts again."
+    :looked_past_mistakes(at) => "Without the caller's mistake, the replay locks on {time_text(at)}. That explains the real lockout after the mistake."
   }
 }
 

@@ -1,4 +1,6 @@
 import test_tabs { css, open_tab }
+import ../rules/fixtures { locked_just_after_a_mistake }
+import ./saved_case { open_case }
 
 with test_tabs
 
@@ -43,4 +45,18 @@ test "the steps don't put the caller's mistake down to a source that would have 
     "Mapped drive on Work laptop fails 3 times, and the replay locks. That's set aside, since the real lockout was the caller's mistake.",
   ]
   expect tab.count(css(".count .cross")) == 0
+}
+
+test "the steps say when a lockout is explained only without the caller's mistake" {
+  set_time_limit(120s)
+  tab = open_case(locked_just_after_a_mistake("16 08:35", "16 09:10"))
+  tab.click("Zoom to lockout 3")
+  expect tab.texts(css(".steps td"))[..6] == [
+    "09:05",
+    "After the real lockout, the count starts again.",
+    "0 of 5",
+    "09:10",
+    "Without the caller's mistake, the replay locks on Tue 16 Feb, 09:00. That explains the real lockout after the mistake.",
+    "0 of 5",
+  ]
 }
