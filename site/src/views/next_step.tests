@@ -1,8 +1,8 @@
 import test_tabs { BrowserTab, css, open_blank_tab, open_tab }
 import ../rules/cases { SwitchOff }
 import ../rules/fixtures {
-  feb, jan, locked_by_both, locked_by_the_laptop, locked_by_two_laptops, locked_on_friday, marked,
-  new_case,
+  feb, jan, locked_by_both, locked_by_the_laptop, locked_by_two_laptops, locked_on_friday,
+  locked_on_the_hour, marked, new_case,
 }
 import ../rules/minutes { Span, day }
 import ./saved_case { open_case }
@@ -403,4 +403,38 @@ test "unless a wait is running, whatever is on can be tested, and whatever is of
   if on.is_empty() { return }
   tab.click("Test another")
   expect tab.texts(css("[role=menuitem]")) == on
+}
+
+// The laptop went for repair on the 17th, and the account has locked twice since.
+fn with_laptop_away(off: List<Span>, checked: Str) -> BrowserTab {
+  var case = locked_on_the_hour(4)
+  for at in ["18 11:20", "19 15:40"] { case.history.add(feb(at)) }
+  case.history.set_checked_until(feb(checked))
+  case.devices[1].schedule.known_off = off
+  open_case(case)
+}
+
+test "a laptop that's away for repair isn't the one to switch off, though its return is entered" {
+  set_time_limit(120s)
+  (left, back) = (feb("17 10:00"), feb("15 09:00") + 28 * day)
+  tab = if each(false, true) {
+    met = feb("20 00:00")
+    with_laptop_away([Span { from: left, until: met }, Span { from: met, until: back }], "22 09:00")
+  } else {
+    with_laptop_away([Span { from: left, until: back }], "19 15:40")
+  }
+
+  expect tab.texts(css(".conclusion strong")) == ["Mapped drive on Work laptop"]
+  expect tab.texts(css(".conclusion p"))[0].starts_with("Explains 4 of 6 lockouts")
+  expect heading(tab) == "Switch off Mail on Phone"
+  expect last_line(tab) == "Next: Switch off Mail on Phone."
+  expect tab.texts(css(".next-step strong")) == ["1 day 16 h"]
+}
+
+test "the laptop is suggested again once the log is checked up to its return" {
+  set_time_limit(120s)
+  (checked, source) =
+    each(("22 08:59", "Mail on Phone"), ("22 09:00", "Mapped drive on Work laptop"))
+  tab = with_laptop_away([Span { from: feb("17 10:00"), until: feb("22 09:00") }], checked)
+  expect heading(tab) == "Switch off {source}"
 }
