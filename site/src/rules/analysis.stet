@@ -3,6 +3,8 @@ import ./blame_spec
 import ./cases { Case, SwitchOff }
 import ./confirmation { Verdict, is_accounted_for, is_quiet_enough, verdict, was_quiet_for }
 import ./forecast { Contender, contenders_among, replayed_wait }
+import ./habit_spec
+import ./history { History }
 import ./minutes { Minute, no_end }
 import ./ranking { all_theories, lone_cause, rank, suggest }
 import ./suspects { Suspect }
@@ -223,6 +225,16 @@ pub fn Analysis.suggestion(self) -> List<Size> {
     }
   }
 
+  // Nor does it name a source whose device was off for every minute from before an unmarked lockout
+  // through the last check of the log, however that was entered.
+  claim every position in result {
+    if @evidence.suspects.get(position) is some(suspect) {
+      every lockout in @evidence.history.lockouts {
+        lockout.is_mistake or not is_away(@evidence.history, suspect, lockout.at)
+      }
+    }
+  }
+
   // It doesn't give up while anything that explains a lockout is on, and hasn't been ruled out.
   // The caller's mistakes rule nothing out.
   claim if result.is_empty() {
@@ -252,6 +264,12 @@ pub fn Analysis.suggestion(self) -> List<Size> {
   // Two culprits each fail a test, since the other locks the account meanwhile.
   last_lockout = @evidence.history.last_unmarked_at() else return []
   if lone_cause(@ranking, last_lockout, off_now) is some(cause) { [cause] } else { [] }
+}
+
+spec fn is_away(history: History, suspect: Suspect, since_before: Minute) -> Bool {
+  every minute in since_before - 1..=history.checked_until {
+    habit_spec.is_in(suspect.device_off, minute)
+  }
 }
 
 // It's one source, which wasn't off at the latest unmarked lockout, and explains that.

@@ -10,7 +10,10 @@ pub type Suspect {
   // The habit that it's replayed with instead, since that fits the lockouts better.
   pub readonly worked_out: Habit?,
   pub readonly device_name: Text,
+  // This is off whenever its device was, and whenever it was switched off for a test.
   pub readonly schedule: Schedule,
+  // When the whole device was known to be off.
+  pub readonly device_off: List<Span>,
   // The minutes at which it tries the password, in order.
   pub readonly bursts: List<Minute>,
   pub readonly period: Span,
@@ -26,6 +29,7 @@ pub type Suspect {
     habit_spec.earliest_waking(@period.from),
     @period.until,
   )
+  claim every span in @device_off { @schedule.known_off.has(span) }
   // It never tries while it's known to be off.
   claim every minute in @bursts { not habit_spec.is_in(@schedule.known_off, minute) }
   // It tries at just the minutes that its habit says, and each is listed once.
@@ -49,6 +53,7 @@ pub type Suspect {
 pub fn Suspect.new(device: Device, source: Source, tests: List<Span>, period: Span) -> Suspect {
   claim result.source == source and result.device_name == device.name
   claim result.schedule.known_off == device.schedule.known_off + tests
+  claim result.device_off == device.schedule.known_off
   claim result.schedule.usual == device.schedule.usual
   claim result.schedule.also_on == device.schedule.also_on and result.period == period
   claim result.timed_from is none and result.worked_out is none
@@ -63,6 +68,7 @@ pub fn Suspect.new(device: Device, source: Source, tests: List<Span>, period: Sp
     worked_out: none,
     device_name: device.name,
     schedule,
+    device_off: device.schedule.known_off,
     bursts,
     period,
     timed_from: none,
@@ -110,6 +116,7 @@ pub spec fn Suspect.is_same_source_as(self, other: Suspect) -> Bool {
   @source == other.source
     and @device_name == other.device_name
     and @schedule == other.schedule
+    and @device_off == other.device_off
     and @period == other.period
 }
 
