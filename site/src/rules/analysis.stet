@@ -292,15 +292,25 @@ fn Analysis.out_of_action_at(self, at: Minute) -> List<Size> {
   running.map(trial => trial.suspect) + @left_off_before(at)
 }
 
+// A device that's still off at the last check of the log counts as left off, even if its return has
+// been entered.
 fn Analysis.left_off_before(self, at: Minute) -> List<Size> {
   claim every position, suspect in @evidence.suspects {
     result.has(position)
-      == any span in suspect.schedule.known_off { span.from < at and span.until == no_end }
+      == (is_away(@evidence.history, suspect, at)
+        or any span in suspect.schedule.known_off { span.from < at and span.until == no_end })
+  }
+
+  claim every position, suspect in @evidence.suspects {
+    if result.has(position) and at <= @evidence.history.checked_until and at < no_end {
+      suspect.schedule.is_known_off(at)
+    }
   }
 
   var positions = List<Size>()
   for position, suspect in @evidence.suspects {
-    if suspect.schedule.known_off.any(span => span.from < at and span.until == no_end) {
+    has_no_end = suspect.schedule.known_off.any(span => span.from < at and span.until == no_end)
+    if has_no_end or suspect.device_off_since(@evidence.history.period().until) < at {
       positions.push(position)
     }
   }

@@ -222,3 +222,31 @@ test "once all have failed a test, the likeliest that explains the last unmarked
   case.switch_offs.push(SwitchOff { source: 2, from: jan("05 19:35") })
   expect analyze(case).suggestion() == [0]
 }
+
+test "a device counts as left off only if its exceptions leave no break" {
+  var case = Case {
+    ..two_culprits,
+    history: history_of(["04 09:00", "04 11:00", "04 19:30"], "04 20:00"),
+  }
+
+  (went_off, off_again, expected) = each(
+    ("04 19:29", "04 19:45", 1),
+    ("04 19:29", "04 19:40", 1),
+    ("04 19:29", "04 19:46", 0),
+    ("04 19:30", "04 19:45", 0),
+  )
+  case.devices[0].schedule.known_off = [
+    between(off_again, "04 20:01"),
+    between(went_off, "04 19:45"),
+  ]
+  expect analyze(case).suggestion() == [Size(expected)]
+}
+
+test "a source that came back on after the last check of the log isn't taken for left off" {
+  switch_offs: List<SwitchOff> = [
+    SwitchOff { source: 2, from: jan("04 20:00"), until: jan("05 12:00") },
+    SwitchOff { source: 1, from: jan("04 12:00"), until: jan("04 20:00") },
+    SwitchOff { source: 1, from: jan("05 09:30") },
+  ]
+  expect analyze(Case { ..two_culprits, switch_offs }).suggestion() == [1]
+}

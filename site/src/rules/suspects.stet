@@ -132,6 +132,17 @@ pub fn Suspect.has_assumed_rhythm_at(self, at: Minute) -> Bool {
     and @schedule.known_off.all(off => off.from > at or off.length() <= 0)
 }
 
+// When its device went off, if it then stayed off without a break until `end`. Otherwise it's
+// `end`.
+pub fn Suspect.device_off_since(self, end: Minute) -> Minute {
+  claim result <= end and not habit_spec.is_in(@device_off, result - 1)
+  claim every minute in result..end { habit_spec.is_in(@device_off, minute) }
+
+  var since = end
+  while @device_off.first_where(span => span.has(since - 1)) is some(span) { since = span.from }
+  since
+}
+
 pub fn Suspect.name(self) -> Text { "{@source.name} on {@device_name}" }
 
 fn bursts_since(since: Minute, spells: [Span], habit: Habit, timed_from: Minute?) -> List<Minute> {
