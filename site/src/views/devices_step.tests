@@ -1,4 +1,6 @@
 import test_tabs { BrowserTab, css, open_tab }
+import ../rules/fixtures { locked_on_the_hour }
+import ./saved_case { open_case }
 
 with test_tabs
 
@@ -107,4 +109,49 @@ test "the example's habits are known" {
 
 fn ticks(tab: BrowserTab) -> List<Bool> {
   List.filled_by(tab.count(css(".known")), i => tab.is_checked("I know this habit {i + 1}"))
+}
+
+const changed_elsewhere =
+  "This device was changed elsewhere, so nothing was saved. Cancel, and open it again."
+
+// The laptop is the only device, and its editor is open.
+fn editing_the_laptop() -> BrowserTab {
+  var case = locked_on_the_hour(4)
+  case.remove_device(1)
+  tab = open_case(case)
+  for label in ["Devices", "Edit Work laptop"] { tab.click(label) }
+  tab
+}
+
+test "saving a device doesn't erase the source and the tests that another tab added" {
+  set_time_limit(120s)
+  (first, second) = (editing_the_laptop(), open_tab("/"))
+  for label in ["Devices", "Edit Work laptop", "Add Outlook", "Save device", "It's switched off"] {
+    second.click(label)
+  }
+
+  second.type("Date and time", "2027-02-17T10:00")
+  second.click("Save")
+  first.click("Save device")
+  expect first.texts(css("dialog [role=alert]")) == [changed_elsewhere]
+
+  // Opened again, it has the other tab's answers, and can be saved.
+  for label in ["Cancel", "Edit Work laptop"] { first.click(label) }
+  first.type("Device name", "Old laptop")
+  first.click("Save device")
+  first.reload()
+  expect first.texts(css(".sharing small"))
+    == ["Mapped drive on Old laptop", "Outlook on Old laptop"]
+}
+
+test "a lockout that another tab added neither blocks saving a device nor is lost" {
+  set_time_limit(120s)
+  (first, second) = (editing_the_laptop(), open_tab("/"))
+  second.type("Lockout time", "2027-02-17T13:00")
+  second.click("Add lockout")
+  for label in ["Add Outlook", "Save device"] { first.click(label) }
+  first.reload()
+  expect first.count(css(".lockout-list li")) == 5
+  first.click("Devices")
+  expect first.count(css(".device p")) == 2
 }
