@@ -1,6 +1,10 @@
+import json
 import test_tabs { BrowserTab, css, open_tab }
-import ../rules/fixtures { locked_on_the_hour }
-import ./saved_case { open_case }
+import ../rules/cases { SwitchOff }
+import ../rules/catalog { App }
+import ../rules/devices { Habit }
+import ../rules/fixtures { feb, locked_on_the_hour }
+import ./saved_case { open_case, store_case }
 
 with test_tabs
 
@@ -154,4 +158,51 @@ test "a lockout that another tab added neither blocks saving a device nor is los
   expect first.count(css(".lockout-list li")) == 5
   first.click("Devices")
   expect first.count(css(".device p")) == 2
+}
+
+table Elsewhere         | refusal: Str? {
+  renamed               | changed_elsewhere
+  hours_changed         | changed_elsewhere
+  habit_used            | changed_elsewhere
+  source_added          | changed_elsewhere
+  removed               | changed_elsewhere
+  dropped_source_tested | changed_elsewhere
+  name_taken            | "Another device is already called Old laptop."
+  kept_source_tested    | none
+  phone_removed         | none
+  policy_changed        | none
+}
+
+test "whatever another tab saves while a device is being edited, it's kept" {
+  set_time_limit(120s)
+  var case = locked_on_the_hour(0)
+  case.devices[1].sources.push(App.outlook.source(3))
+  tab = open_case(case)
+  for label in ["Devices", "Edit Work laptop", "Remove source 2"] { tab.click(label) }
+  tab.type("Device name", "Old laptop")
+
+  change = Elsewhere.all[each(0..Elsewhere.all.size)]
+  match change {
+    :renamed => case.devices[1].name = "Desk laptop"
+    :hours_changed => case.devices[1].schedule.usual = []
+    :habit_used => case.set_habit(2, Habit { tries: 5, interval: 240 })
+    :source_added => case.devices[1].sources.push(App.vpn.source(4))
+    :removed => case.remove_device(2)
+    :dropped_source_tested => case.switch_offs.push(SwitchOff { source: 3, from: feb("15 10:00") })
+    :name_taken => case.devices[0].name = "Old laptop"
+    :kept_source_tested => case.switch_offs.push(SwitchOff { source: 2, from: feb("15 10:00") })
+    :phone_removed => case.remove_device(1)
+    :policy_changed => case.policy.limit = 3
+  }
+
+  store_case(tab, case, is_heard: each(true, false))
+  tab.click("Save device")
+  expect tab.texts(css("dialog [role=alert]")).first() == change.refusal
+  if change.refusal is none {
+    edit laptop = case.devices[case.devices.size - 1]
+    laptop.name = "Old laptop"
+    laptop.sources.truncate(1)
+  }
+
+  expect (tab.stored(:local, "cases") else "").contains(json.encode(case))
 }

@@ -5,7 +5,13 @@ import ../rules/cases { Case }
 // Opens the page on a case that was saved earlier.
 pub fn open_case(case: Case) -> BrowserTab {
   tab = open_tab("/")
-  tab.store(:local, "cases", "\{\"cases\": [{json.encode(case)}], \"last_opened\": {case.id}}")
+  store_case(tab, case)
   tab.reload()
   tab
+}
+
+// Saves it as another tab would. A tab that's frozen doesn't hear of that.
+pub fn store_case(tab: BrowserTab, case: Case, is_heard: Bool = true) {
+  text = "\{\"cases\": [{json.encode(case)}], \"last_opened\": {case.id}}"
+  tab.store(:local, "cases", text, is_heard: is_heard)
 }
