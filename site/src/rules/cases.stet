@@ -1,5 +1,6 @@
 // A case is everything that the technician has entered about one employee.
 import json { Json }
+import ./device_form { DeviceForm, Problem }
 import ./devices { Device, DeviceKind, Habit, Source }
 import ./habit_spec
 import ./history { History }
@@ -148,16 +149,42 @@ pub fn Case.source_ids(self) -> List<Int> {
   @devices.flat_map(device => device.sources.map(source => source.id))
 }
 
-// Adds the device, or replaces the one that has its id.
-pub fn Case.save_device(edit self, device: Device) {
-  if @devices.find_where(other => other.id == device.id) is some(position) {
-    @devices[position] = device
+const changed_elsewhere = Problem {
+  message: "This device was changed elsewhere, so nothing was saved. Cancel, and open it again.",
+}
+
+// Adds the device, or replaces the one that has its id. `opened` is the case as it was when the form
+// was opened, since another tab may have saved it meanwhile.
+pub fn Case.save_device(edit self, form: DeviceForm, opened: Case) {
+  claim if fails { identical(self, old self) }
+
+  // It replaces only the answers that the form showed, and drops no test that's newer than those.
+  claim if succeeds { old @device(form.id) == opened.device(form.id) }
+  claim every off in old @switch_offs { @switch_offs.has(off) or opened.switch_offs.has(off) }
+
+  // The rest of the case is kept.
+  claim every other in old @devices { other.id == form.id or @devices.has(other) }
+  claim every off in old @switch_offs { @switch_offs.has(off) == @source_ids().has(off.source) or fails }
+  claim self == Case { ..old self, devices: @devices, switch_offs: @switch_offs }
+
+  if @device(form.id) != opened.device(form.id) { fail changed_elsewhere }
+  device = form.to_device(@devices)
+  var saved = copy self
+  if @devices.find_where(other => other.id == form.id) is some(position) {
+    saved.devices[position] = device
   } else {
-    @devices.push(device)
+    saved.devices.push(device)
   }
 
-  @drop_tests_of_removed_sources()
+  saved.drop_tests_of_removed_sources()
+  if @switch_offs.any(off => not saved.switch_offs.has(off) and not opened.switch_offs.has(off)) {
+    fail changed_elsewhere
+  }
+
+  self = saved
 }
+
+fn Case.device(self, id: Int) -> Device? { @devices.first_where(device => device.id == id) }
 
 pub fn Case.remove_device(edit self, id: Int) {
   @devices.retain(device => device.id != id)

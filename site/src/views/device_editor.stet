@@ -9,16 +9,16 @@ import ./day_picker { DayPicker }
 
 // This is an AlertDialog so that a stray click outside it doesn't lose the answers.
 pub view DeviceEditor(device: Device, on.close) {
+  var opened = desk.case
   var typed = DeviceForm.of(device)
   var problem: Text? = none
 
   fn save() {
-    finished = @typed.to_device(desk.case.devices) catch found {
+    desk.change(case => case.save_device(@typed, @opened)) catch found {
       @problem = found.message
       return
     }
 
-    desk.change(case => case.save_device(finished))
     on.close()
   }
 

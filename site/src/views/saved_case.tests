@@ -1,12 +1,12 @@
 import json
-import test_tabs { BrowserTab, open_tab }
+import test_tabs { BrowserTab, open_blank_tab }
 import ../rules/cases { Case }
 
 // Opens the page on a case that was saved earlier.
 pub fn open_case(case: Case) -> BrowserTab {
-  tab = open_tab("/")
+  tab = open_blank_tab()
   store_case(tab, case)
-  tab.reload()
+  tab.visit("/")
   tab
 }
 
