@@ -1,0 +1,22 @@
+import test_tabs { css }
+import ../rules/cases { Case }
+import ../rules/fixtures { locked_on_the_hour }
+import ./saved_case { open_case }
+
+with test_tabs
+
+test "there's a note before any device has been entered" {
+  tab = open_case(Case { ..locked_on_the_hour(1), employee: "Ana", devices: [] })
+  expect tab.texts(css(".conclusion h2")) == ["Now ask about the devices"]
+  expect tab.count(css(".next-step")) == 0
+  tab.click("Copy the note")
+  expect tab.copied() == """
+    Repeated lockouts: Ana
+    Password changed: Mon 15 Feb, 09:15
+    Lockouts: Mon 15 Feb, 13:00
+    Checked up to: Mon 15 Feb, 13:00
+    Policy: At 5 failures the account locks for 30 min. The count resets 30 min after the latest failure. A good sign-in clears the count.
+    Likeliest: No device has been entered yet.
+    Next: Ask about the devices.
+    """
+}
