@@ -1,6 +1,6 @@
 import test_tabs { css }
 import ../rules/cases { Case }
-import ../rules/fixtures { locked_on_the_hour }
+import ../rules/fixtures { locked_on_the_hour, marked }
 import ./saved_case { open_case }
 
 with test_tabs
@@ -19,4 +19,14 @@ test "there's a note before any device has been entered" {
     Likeliest: No device has been entered yet.
     Next: Ask about the devices.
     """
+}
+
+test "there's a note just when a lockout is listed, whatever else has been entered" {
+  set_time_limit(120s)
+  (count, marks) = each<(Size, List<Int>)>((0, []), (1, []), (1, [1]), (2, [2]))
+  var case = marked(locked_on_the_hour(count), marks)
+  case.devices.truncate(each(0, 2))
+  tab = open_case(case)
+  expect tab.is_visible("Copy the note") == (count > 0)
+  expect tab.count(css(".note")) == min(count, 1)
 }
