@@ -31,7 +31,8 @@ fn likeliest(analysis: Analysis) -> Text {
     return "{only_mistakes_text}, so nothing points to a device."
   }
 
-  if analysis.ranking.first() is some(best) and best.explained_count() > 0 {
+  best = analysis.ranking.first() else return "No device has been entered yet."
+  if best.explained_count() > 0 {
     habit = worked_out_text(best).map(text => ", with {text}") else ""
     summary: List<Text> = [
       "{analysis.names(best.members)}{habit}.",
@@ -47,6 +48,7 @@ fn likeliest(analysis: Analysis) -> Text {
 fn next_step(analysis: Analysis) -> Text {
   trial = analysis.current_trial() else {
     if analysis.evidence.history.has_only_mistakes() { return "Watch for another lockout." }
+    if analysis.ranking.is_empty() { return "Ask about the devices." }
     suspects = analysis.suggestion()
     if suspects.is_empty() { return "Ask about other devices." }
     leave_off = leave_off_text(analysis).map(text => " {text}") else ""

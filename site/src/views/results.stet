@@ -24,13 +24,12 @@ pub view Results() {
     if desk.case.history.has_only_mistakes() {
       // The lockouts are still drawn, but no source is replayed against them.
       <Replay theory={desk.findings.evidence.judge([])}/>
-      <TicketNote/>
     } else if not desk.case.history.lockouts.is_empty() and not desk.findings.ranking.is_empty() {
       likeliest = desk.findings.ranking[0]
       if strength(likeliest) != :strong { <HabitSearch likeliest={likeliest}/> }
       <Replay theory={desk.findings.ranking[@shown]}/>
       <Lineup shown={@shown} on.pick={pick(value)}/>
-      <TicketNote/>
     }
+    if not desk.case.history.lockouts.is_empty() { <TicketNote/> }
   </div>
 }
