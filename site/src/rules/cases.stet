@@ -153,8 +153,8 @@ const changed_elsewhere = Problem {
   message: "This device was changed elsewhere, so nothing was saved. Cancel, and open it again.",
 }
 
-// Adds the device, or replaces the one that has its id. `opened` is the case as it was when the form
-// was opened, since another tab may have saved it meanwhile.
+// Adds the device, or replaces the one that has its id. `opened` is the case as it was when the
+// form was opened, since another tab may have saved it meanwhile.
 pub fn Case.save_device(edit self, form: DeviceForm, opened: Case) {
   claim if fails { identical(self, old self) }
 
@@ -164,7 +164,10 @@ pub fn Case.save_device(edit self, form: DeviceForm, opened: Case) {
 
   // The rest of the case is kept.
   claim every other in old @devices { other.id == form.id or @devices.has(other) }
-  claim every off in old @switch_offs { @switch_offs.has(off) == @source_ids().has(off.source) or fails }
+  claim every off in old @switch_offs {
+    @switch_offs.has(off) == @source_ids().has(off.source) or fails
+  }
+
   claim self == Case { ..old self, devices: @devices, switch_offs: @switch_offs }
 
   if @device(form.id) != opened.device(form.id) { fail changed_elsewhere }
