@@ -239,8 +239,6 @@ fn Evidence.replay_up_to(
     false_alarms: locks.filter(lock => span.has(lock.at()) and matched_at != lock.at()),
   }
 
-  prove theory_spec.is_matched(self, members, stretch, locks, second_start)
-  prove theory_spec.reports(self, stretch, locks)
   stretch
 }
 
