@@ -1,11 +1,11 @@
 import test_tabs { BrowserTab, css, open_tab }
+import ./helpers { enter }
 
 with test_tabs
 
 fn start_case(tab: BrowserTab, name: Str) {
   tab.click("New case")
-  tab.type("Who is locked out?", name)
-  tab.press("tab")
+  enter(tab, "Who is locked out?", name)
 }
 
 test "cases are kept apart, and a deleted one comes back with Undo" {
@@ -89,8 +89,7 @@ test "an answer stays with its case, even if another tab has just deleted that" 
   tab = open_tab("/")
   tab.click("New case")
   save_unheard(tab, none)
-  tab.type("Who is locked out?", "Ana")
-  tab.press("tab")
+  enter(tab, "Who is locked out?", "Ana")
   tab.reload()
   expect tab.texts(css(".banner")) == ["Ana. This case is saved in this browser only."]
 }

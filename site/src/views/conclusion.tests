@@ -6,7 +6,7 @@ import ../rules/fixtures {
   locked_just_after_a_mistake, locked_off_the_hour,
 }
 import ../rules/minutes { Span }
-import ./saved_case { open_case }
+import ./helpers { answer, last_line, open_case }
 
 with test_tabs
 
@@ -25,9 +25,7 @@ test "a phone that retries off the hour is named, suggested and waited for" {
   expect tab.texts(css(".next-step h3")) == ["Switch off Mail on Phone"]
 
   // It would have locked the account at 01:37 and 05:37, and the tolerance is 15 minutes.
-  tab.click("It's switched off")
-  tab.type("Date and time", "2027-02-15T22:30")
-  tab.click("Save")
+  answer(tab, "It's switched off", "2027-02-15T22:30")
   expect tab.texts(css(".next-step dd")) == ["8 h", "5 h", "7 h 22 min", "1 day"]
   expect tab.texts(css(".next-step h3")) == ["Wait until Tue 16 Feb, 22:30"]
 }
@@ -187,7 +185,7 @@ test "mistakes alone don't send the technician looking for a device" {
   expect tab.texts(css(".conclusion h2")) == [only_mistakes]
   expect tab.count(css(".next-step h3", text: "Watch for another lockout"))
     == if has_laptop { 1 } else { 0 }
-  expect tab.texts(css(".note p")).last() == "Next: Watch for another lockout."
+  expect last_line(tab) == "Next: Watch for another lockout."
   expect not tab.screen().contains("trying the old password")
 }
 

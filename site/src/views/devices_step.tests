@@ -4,7 +4,7 @@ import ../rules/cases { SwitchOff }
 import ../rules/catalog { App }
 import ../rules/devices { Habit }
 import ../rules/fixtures { feb, locked_on_the_hour }
-import ./saved_case { open_case, store_case }
+import ./helpers { add_lockout, answer, open_case, store_case }
 
 with test_tabs
 
@@ -14,10 +14,7 @@ test "a whole interview finds the phone" {
   tab.click("Next: Lockouts")
 
   // Mail fails each quarter of an hour from midnight, and again once each lock has run out.
-  for at in ["2027-03-01T01:00", "2027-03-01T02:30"] {
-    tab.type("Lockout time", at)
-    tab.click("Add lockout")
-  }
+  for at in ["2027-03-01T01:00", "2027-03-01T02:30"] { add_lockout(tab, at) }
 
   expect tab.is_visible("Now ask about the devices")
   tab.click("Devices")
@@ -130,12 +127,8 @@ fn editing_the_laptop() -> BrowserTab {
 test "saving a device doesn't erase the source and the tests that another tab added" {
   set_time_limit(120s)
   (first, second) = (editing_the_laptop(), open_tab("/"))
-  for label in ["Devices", "Edit Work laptop", "Add Outlook", "Save device", "It's switched off"] {
-    second.click(label)
-  }
-
-  second.type("Date and time", "2027-02-17T10:00")
-  second.click("Save")
+  for label in ["Devices", "Edit Work laptop", "Add Outlook", "Save device"] { second.click(label) }
+  answer(second, "It's switched off", "2027-02-17T10:00")
   first.click("Save device")
   expect first.texts(css("dialog [role=alert]")) == [changed_elsewhere]
 
@@ -151,8 +144,7 @@ test "saving a device doesn't erase the source and the tests that another tab ad
 test "a lockout that another tab added neither blocks saving a device nor is lost" {
   set_time_limit(120s)
   (first, second) = (editing_the_laptop(), open_tab("/"))
-  second.type("Lockout time", "2027-02-17T13:00")
-  second.click("Add lockout")
+  add_lockout(second, "2027-02-17T13:00")
   for label in ["Add Outlook", "Save device"] { first.click(label) }
   first.reload()
   expect first.count(css(".lockout-list li")) == 5

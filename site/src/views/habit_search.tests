@@ -1,6 +1,6 @@
 import test_tabs { css, open_tab }
 import ../rules/fixtures { locked_on_the_hour }
-import ./saved_case { open_case }
+import ./helpers { add_lockout, open_case }
 
 with test_tabs
 
@@ -13,10 +13,7 @@ test "the search finds how often the phone really retries" {
   }
 
   // A try every 20 minutes locks it after 80, and starts again at the first try after each lock.
-  for at in ["01:20", "03:20", "05:20"] {
-    tab.type("Lockout time", "2027-03-01T{at}")
-    tab.click("Add lockout")
-  }
+  for at in ["01:20", "03:20", "05:20"] { add_lockout(tab, "2027-03-01T{at}") }
 
   tab.click("Try other habits")
   expect tab.texts(css(".guesses strong")) == ["Mail on Phone, with 1 try every 20 min"]

@@ -1,16 +1,7 @@
 import test_tabs { BrowserTab, css, open_tab, role }
+import ./helpers { add_lockout, answer, enter }
 
 with test_tabs
-
-fn add_lockout(tab: BrowserTab, at: Str) {
-  tab.type("Lockout time", at)
-  tab.click("Add lockout")
-}
-
-fn enter(tab: BrowserTab, label: Str, text: Str) {
-  tab.type(label, text)
-  tab.press("tab")
-}
 
 fn score(tab: BrowserTab) -> Text { tab.texts(css(".conclusion p"))[0] }
 
@@ -68,9 +59,7 @@ test "when locks don't run out, the page asks for each unlock" {
   tab.click("Policy")
   enter(tab, "Minutes that a lock lasts (0 is until unlocked)", "0")
   tab.click("Lockouts")
-  tab.click("Set unlock time 4")
-  tab.type("Date and time", "2027-02-16T17:00")
-  tab.click("Save")
+  answer(tab, "Set unlock time 4", "2027-02-16T17:00")
   expect tab.texts(css(".lockout-list small"))[3..]
     == ["Unlocked Tue 16 Feb, 17:00", "Unlock time missing, so taken as at once", "Still locked"]
 }

@@ -1,6 +1,6 @@
 import test_tabs { BrowserTab, css }
 import ../rules/fixtures { locked_by_both, marked }
-import ./saved_case { open_case }
+import ./helpers { add_lockout, open_case }
 
 with test_tabs
 
@@ -35,8 +35,7 @@ test "pasting a marked lockout leaves it marked, and new lockouts are unmarked" 
     == ["Mon 15 Feb, 10:00", "Skipping “2027-02-16 08:20”. That lockout is already listed."]
   tab.click("Add 1 lockout")
   expect marks(tab) == [3, 6]
-  tab.type("Lockout time", "2027-02-17T07:00")
-  tab.click("Add lockout")
+  add_lockout(tab, "2027-02-17T07:00")
   expect marks(tab) == [3, 7]
 }
 

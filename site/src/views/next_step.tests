@@ -5,17 +5,9 @@ import ../rules/fixtures {
   locked_on_the_hour, marked, new_case,
 }
 import ../rules/minutes { Span, day }
-import ./saved_case { open_case }
+import ./helpers { add_lockout, answer, enter, heading, last_line, open_case }
 
 with test_tabs
-
-fn answer(tab: BrowserTab, button: Str, at: Str) {
-  tab.click(button)
-  tab.type("Date and time", at)
-  tab.click("Save")
-}
-
-fn heading(tab: BrowserTab) -> Text { tab.texts(css(".next-step h3"))[0] }
 
 test "the wait is explained, and confirms the fix on its last minute and no sooner" {
   tab = open_tab("/")
@@ -80,8 +72,7 @@ test "the wait doesn't begin while the account is locked" {
   tab = open_tab("/")
   answer(tab, "It's switched off", "2027-02-18T18:00")
   tab.click("Policy")
-  tab.type("Minutes that a lock lasts (0 is until unlocked)", "0")
-  tab.press("tab")
+  enter(tab, "Minutes that a lock lasts (0 is until unlocked)", "0")
   expect heading(tab) == "Unlock the account"
 
   // The pair would lock it at 16:50 that Friday, and then not until 12:50 on Monday.
@@ -287,8 +278,7 @@ test "once a lockout during a test is marked, it no longer rules the source out"
   set_time_limit(120s)
   tab = with_drive_off_after_mistakes()
   answer(tab, "It's back on", "2027-02-18T08:55")
-  tab.type("Lockout time", "2027-02-18T08:05")
-  tab.click("Add lockout")
+  add_lockout(tab, "2027-02-18T08:05")
   answer(tab, "Update", "2027-02-18T08:55")
   expect tab.has_text(css(".earlier"), "The account locked again on Thu 18 Feb, 08:05")
   expect heading(tab) == "Ask about other devices"
@@ -315,8 +305,6 @@ test "a mistake during a standing test starts the wait again, and the page says 
   answer(tab, "Still quiet", "2027-02-20T00:35")
   expect heading(tab) == "The fix is confirmed"
 }
-
-fn last_line(tab: BrowserTab) -> Text? { tab.texts(css(".note p")).last() }
 
 test "a suggestion says to leave off what's already off for a test" {
   set_time_limit(120s)

@@ -1,6 +1,6 @@
 import test_tabs { css, open_tab }
 import ../rules/fixtures { locked_just_after_a_mistake }
-import ./saved_case { open_case }
+import ./helpers { open_case }
 
 with test_tabs
 

@@ -1,7 +1,7 @@
 import test_tabs { css }
 import ../rules/cases { Case }
 import ../rules/fixtures { locked_on_the_hour, marked }
-import ./saved_case { open_case }
+import ./helpers { open_case }
 
 with test_tabs
 

@@ -1,4 +1,5 @@
 import test_tabs { BrowserTab, css, open_tab }
+import ./helpers { answer }
 
 with test_tabs
 
@@ -54,8 +55,7 @@ test "a day's pins and hatching sit at their times" {
 
 test "the account is drawn as locked only until it was unlocked" {
   tab = open_tab("/")
-  tab.click("Set unlock time 2")
-  tab.type("Date and time", "2027-02-15T16:48")
-  for label in ["Save", "Zoom to lockout 2"] { tab.click(label) }
+  answer(tab, "Set unlock time 2", "2027-02-15T16:48")
+  tab.click("Zoom to lockout 2")
   expect tab.attribute(css(".count .locked"), "d") == "M137 0H138V1H137Z"
 }
