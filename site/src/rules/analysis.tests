@@ -1,15 +1,13 @@
 import ./devices { Hours }
 import ./example { example_case }
-import ./fixtures { around_the_clock, between, gadget, history_of, jan, marked, weekdays }
+import ./fixtures {
+  around_the_clock, between, gadget, history_of, jan, marked, wait_of, weekdays, with_off,
+}
 import ./minutes { Span, hour, week }
 import ./policy { Policy }
 
 const dana = example_case(1, jan("04 00:00"))
 const mapped_drive = 2
-
-fn with_drive_off(at: Str) -> Case {
-  Case { ..dana, switch_offs: [SwitchOff { source: mapped_drive, from: jan(at) }] }
-}
 
 test "the example's phone and mapped drive explain every lockout" {
   analysis = analyze(dana)
@@ -28,9 +26,9 @@ test "a mapped drive isn't blamed while its laptop was off" {
 }
 
 test "a weekend doesn't confirm the fix of something that's only on at work" {
-  var case = with_drive_off("08 17:00")
+  var case = with_off(dana, [mapped_drive], jan("08 17:00"))
   case.history.set_checked_until(jan("11 20:29"))
-  some(:waiting(wait)) = analyze(case).trials[0].verdict else panic("not waiting")
+  wait = wait_of(case)
   expect wait.from + wait.replayed == jan("11 17:05")
 
   // The home laptop's turn comes later still.
@@ -39,8 +37,7 @@ test "a weekend doesn't confirm the fix of something that's only on at work" {
 }
 
 test "once it's back on, neither quiet nor a lockout is put down to the test" {
-  var case = with_drive_off("07 17:30")
-  case.switch_offs[0].until = jan("07 18:00")
+  var case = with_off(dana, [mapped_drive], jan("07 17:30"), until: jan("07 18:00"))
   case.history.set_checked_until(jan("20 00:00"))
   expect analyze(case).trials[0].verdict is none
   case.history.add(jan("08 12:50"))
@@ -48,44 +45,42 @@ test "once it's back on, neither quiet nor a lockout is put down to the test" {
 }
 
 test "removing a device removes its tests" {
-  var case = with_drive_off("07 17:30")
+  var case = with_off(dana, [mapped_drive], jan("07 17:30"))
   case.remove_device(2)
   expect case.switch_offs.is_empty()
 }
 
 test "the wait keeps the replay's rhythm for a device that never sleeps" {
-  analysis = analyze(Case {
+  var case = Case {
     id: 1,
     history: history_of(["04 14:00", "04 21:00", "05 04:00"], "05 05:00"),
     devices: [
       gadget(2, weekdays("06:00", "07:00"), 5, none),
       gadget(1, around_the_clock, 5, 7 * hour),
     ],
-    switch_offs: [SwitchOff { source: 1, from: jan("05 05:00") }],
-  })
+  }
 
-  expect analysis.ranking[0].explained_count() == 3
+  case = with_off(case, [1], jan("05 05:00"))
+  expect analyze(case).ranking[0].explained_count() == 3
 
   // It would have locked the account at 11:00 and 18:00, and the tolerance is 15 minutes.
-  some(:waiting(wait)) = analysis.trials[0].verdict else panic("not waiting")
+  wait = wait_of(case)
   expect wait.from + wait.replayed == jan("05 18:15")
 }
 
 // This locks the account at 09:00 on each of `days`, and is switched off on Tuesday the 12th at
 // noon.
-fn wait_on_days(days: List<Int>, policy: Policy) -> Int? {
+fn wait_on_days(days: List<Int>, policy: Policy) -> Int {
   var history = history_of(["05 09:00", "12 09:00"], "12 12:00")
   history.set_unlock(jan("12 09:00"), jan("12 09:10"))
-  analysis = analyze(Case {
+  case = Case {
     id: 1,
     history,
     policy,
     devices: [gadget(1, Hours { days, from: 9 * hour, until: 10 * hour }, 5, none)],
-    switch_offs: [SwitchOff { source: 1, from: jan("12 12:00") }],
-  })
+  }
 
-  :waiting(wait) = (try analysis.trials[0].verdict) else return none
-  wait.replayed
+  wait_of(with_off(case, [1], jan("12 12:00"))).replayed
 }
 
 test "the wait allows for two more lockouts, even where a lock has to be ended by hand" {
@@ -97,27 +92,23 @@ test "a source that wouldn't lock twice in a week is given the whole week" {
 }
 
 test "a lockout during a test still counts once the source is back on" {
-  var case = with_drive_off("07 17:30")
+  var case = with_off(dana, [mapped_drive], jan("07 17:30"), until: jan("07 18:00"))
   case.history.add(jan("07 17:59"))
-  case.switch_offs[0].until = jan("07 18:00")
   expect analyze(case).trials[0].verdict == some(:locked_again(jan("07 17:59")))
 }
 
 test "the wait starts again when another source comes back on" {
-  analysis = analyze(Case {
+  var case = Case {
     id: 1,
     history: history_of(["04 09:00", "04 10:00", "04 11:00", "04 12:00", "04 14:00"], "04 19:01"),
     devices: [
       gadget(1, weekdays("09:00", "23:00"), 5, 120),
       gadget(2, weekdays("10:00", "23:00"), 5, 120),
     ],
-    switch_offs: [
-      SwitchOff { source: 1, from: jan("04 12:30"), until: jan("04 19:00") },
-      SwitchOff { source: 2, from: jan("04 14:30") },
-    ],
-  })
+  }
 
-  some(:waiting(wait)) = analysis.trials[1].verdict else panic("not waiting")
+  case = with_off(case, [1], jan("04 12:30"), until: jan("04 19:00"))
+  wait = wait_of(with_off(case, [2], jan("04 14:30")), position: 1)
   expect (wait.from, wait.quiet) == (jan("04 19:00"), 1)
 }
 
@@ -129,26 +120,26 @@ test "a wait isn't put back when the quiet clears the suspect's partner" {
       gadget(1, weekdays("09:00", "11:30"), 5, 60),
       gadget(2, weekdays("12:00", "23:00"), 5, 60),
     ],
-    switch_offs: [SwitchOff { source: 1, from: jan("04 12:30") }],
   }
+
+  case = with_off(case, [1], jan("04 12:30"))
 
   // The suspect is asleep until the morning, when it would lock the account at 09:00 and 10:00.
   case.history.set_checked_until(jan(each("04 12:30", "04 14:30", "05 10:14")))
-  some(:waiting(wait)) = analyze(case).trials[0].verdict else panic("not waiting")
+  wait = wait_of(case)
   expect (wait.from + wait.replayed, wait.due()) == (jan("05 10:15"), jan("05 23:00"))
 }
 
 test "a weekend doesn't clear an office laptop that fits as well as what was switched off" {
   var history = history_of(["08 10:00", "08 12:00", "08 14:00", "08 16:00"], "08 21:00")
   history.set_changed_at(jan("08 09:00"))
-  analysis = analyze(Case {
+  case = Case {
     id: 1,
     history,
     devices: [gadget(1, around_the_clock, 5, 120), gadget(2, weekdays("10:00", "17:00"), 5, 120)],
-    switch_offs: [SwitchOff { source: 1, from: jan("08 17:00") }],
-  })
+  }
 
-  some(:waiting(wait)) = analysis.trials[0].verdict else panic("not waiting")
+  wait = wait_of(with_off(case, [1], jan("08 17:00")))
   expect (wait.from + wait.replayed, wait.due()) == (jan("11 12:15"), jan("11 17:00"))
 }
 
@@ -163,21 +154,15 @@ const two_culprits = Case {
 }
 
 test "a test that was cut short doesn't clear its suspect" {
-  case = Case {
-    ..two_culprits,
-    history: history_of(["04 09:00", "04 11:00"], "04 12:00"),
-    switch_offs: [SwitchOff { source: 1, from: jan("04 12:00"), until: jan("04 12:05") }],
-  }
-
+  var case = Case { ..two_culprits, history: history_of(["04 09:00", "04 11:00"], "04 12:00") }
+  case = with_off(case, [1], jan("04 12:00"), until: jan("04 12:05"))
   expect analyze(case).suggestion() == [0]
 }
 
 test "two culprits aren't cleared by being switched off one at a time" {
-  switch_offs: List<SwitchOff> = [
-    SwitchOff { source: 1, from: jan("04 12:00"), until: jan("04 20:00") },
-    SwitchOff { source: 2, from: jan("04 20:00"), until: jan("05 10:00") },
-  ]
-  expect analyze(Case { ..two_culprits, switch_offs }).suggestion() == [0]
+  var case = with_off(two_culprits, [1], jan("04 12:00"), until: jan("04 20:00"))
+  case = with_off(case, [2], jan("04 20:00"), until: jan("05 10:00"))
+  expect analyze(case).suggestion() == [0]
 }
 
 test "a device that has been off since before the last lockout isn't the one to switch off" {
@@ -213,13 +198,10 @@ test "once all have failed a test, the likeliest that explains the last unmarked
     ],
   }
 
-  for source in [1, 2, 3] {
-    case.switch_offs.push(SwitchOff { source, from: jan("04 19:00"), until: jan("04 20:00") })
-  }
-
+  case = with_off(case, [1, 2, 3], jan("04 19:00"), until: jan("04 20:00"))
   expect analyze(case).suggestion() == [1]
   expect analyze(marked(case, [5])).suggestion() == [2]
-  case.switch_offs.push(SwitchOff { source: 2, from: jan("05 19:35") })
+  case = with_off(case, [2], jan("05 19:35"))
   expect analyze(case).suggestion() == [0]
 }
 
@@ -243,10 +225,8 @@ test "a device counts as left off only if its exceptions leave no break" {
 }
 
 test "a source that came back on after the last check of the log isn't taken for left off" {
-  switch_offs: List<SwitchOff> = [
-    SwitchOff { source: 2, from: jan("04 20:00"), until: jan("05 12:00") },
-    SwitchOff { source: 1, from: jan("04 12:00"), until: jan("04 20:00") },
-    SwitchOff { source: 1, from: jan("05 09:30") },
-  ]
-  expect analyze(Case { ..two_culprits, switch_offs }).suggestion() == [1]
+  var case = with_off(two_culprits, [2], jan("04 20:00"), until: jan("05 12:00"))
+  case = with_off(case, [1], jan("04 12:00"), until: jan("04 20:00"))
+  case = with_off(case, [1], jan("05 09:30"))
+  expect analyze(case).suggestion() == [1]
 }

@@ -1,10 +1,7 @@
-import ./fixtures { history_of, jan }
+import ./fixtures { history_of, jan, wait_in }
 import ./minutes { day }
 
-fn due(found: Verdict) -> Minute? {
-  :waiting(wait) = found else return none
-  wait.due()
-}
+fn due(found: Verdict) -> Minute? { wait_in(found)?.due() }
 
 test "the wait is twice the usual gap, from when the account reopened" {
   lockouts: [Str] = ["04 09:00", "04 12:00", "04 15:00"]

@@ -1,5 +1,7 @@
-import ./cases { Case }
+import ./analysis { analyze }
+import ./cases { Case, SwitchOff }
 import ./catalog { App, new_device }
+import ./confirmation { Verdict, Wait }
 import ./devices { Device, Habit, Hours, Interval, Schedule, Source, Tries }
 import ./history { History }
 import ./minutes { Minute, Span, parse_clock, parse_field }
@@ -112,6 +114,23 @@ pub fn marked(take case: Case, numbers: [Int]) -> Case {
   }
 
   case
+}
+
+// Records a test of each of these sources. They're still off, unless there's an `until`.
+pub fn with_off(take case: Case, sources: [Int], from: Minute, until: Minute? = none) -> Case {
+  for source in sources { case.switch_offs.push(SwitchOff { source, from, until }) }
+  case
+}
+
+// It's none unless the verdict is to wait.
+pub fn wait_in(verdict: Verdict?) -> Wait? {
+  :waiting(wait) = (try verdict) else return none
+  wait
+}
+
+// The wait for the case's first test, or the one at `position`, which has to be running.
+pub fn wait_of(case: Case, position: Size = 0) -> Wait {
+  wait_in(analyze(case).trials[position].verdict) else panic("not waiting")
 }
 
 // The phone is the only device, with five tries every four hours from 01:37. The caller caused the

@@ -1,7 +1,8 @@
 import ./analysis { analyze }
-import ./cases { Case, SwitchOff }
+import ./cases { Case }
 import ./fixtures {
   around_the_clock, between, feb, gadget, history_of, jan, locked_off_the_hour, new_case, weekdays,
+  with_off,
 }
 
 // Neither locks the account as entered. With five tries, the first would on Monday, and the second
@@ -39,7 +40,7 @@ test "no habit is offered for a source that was off at its lockouts, even within
   if each(true, false) {
     case.devices[1].schedule.known_off.push(between("04 09:03", "06 00:00"))
   } else {
-    case.switch_offs.push(SwitchOff { source: 8, from: jan("04 09:03") })
+    case = with_off(case, [8], jan("04 09:03"))
   }
 
   expect offers(case).map(guess => guess.suspect) == [0]

@@ -1,10 +1,10 @@
 // The proofs tie the code to its specs. This checks both against an office that's played out a
 // minute at a time, with countdowns, and shares nothing with them.
 import ./analysis { analyze }
-import ./cases { Case, SignIns, SwitchOff }
+import ./cases { Case, SignIns }
 import ./confirmation { Wait }
 import ./devices { Device, Habit, Hours, Interval, Tries }
-import ./fixtures { gadget, jan }
+import ./fixtures { gadget, jan, wait_in, wait_of, with_off }
 import ./history { History }
 import ./minutes { Span, every_day }
 import ./policy { Policy }
@@ -213,7 +213,7 @@ test "mistakes during a test of the real culprit neither fail it nor change the 
   told = Gadget { ..culprit, tries: other.tries, pause: other.pause }
   var case = office.as_entered(office.play([culprit], until: called_at), [told, other])
   case.devices[0].sources[0].is_known = false
-  case.switch_offs.push(SwitchOff { source: 1, from: called_at + 1 })
+  case = with_off(case, [1], called_at + 1)
   before = analyze(case)
   for slot in slots {
     at = called_at + 2 + slot * 5
@@ -223,12 +223,12 @@ test "mistakes during a test of the real culprit neither fail it nor change the 
 
   after = analyze(case)
   expect after.contenders == before.contenders
-  some(:waiting(first)) = before.trials[0].verdict else {
+  first = wait_in(before.trials[0].verdict) else {
     expect after.trials[0].verdict == before.trials[0].verdict
     return
   }
 
-  some(:waiting(wait)) = after.trials[0].verdict else panic("not waiting")
+  wait = wait_of(case)
   expect (wait.usual_gap, wait.longest_gap) == (first.usual_gap, first.longest_gap)
   expect case.history.lockouts.all(lockout => lockout.at + office.lock * 5 <= wait.from)
   case.history.set_checked_until(wait.due() - 1)
@@ -247,10 +247,10 @@ test "a quiet wait ends at just the time that was first given" (
   called_at = changed_at + hours_in * 60
   history = office.play([first, second], until: called_at, booted_at: week_before + minutes_late)
   var case = office.as_entered(history, [first, second])
-  case.switch_offs.push(SwitchOff { source: 1, from: called_at + 1 })
-  some(:waiting(wait)) = analyze(case).trials[0].verdict else return
+  case = with_off(case, [1], called_at + 1)
+  wait = wait_in(analyze(case).trials[0].verdict) else return
   case.history.set_checked_until(wait.due() - 1)
-  some(:waiting(later)) = analyze(case).trials[0].verdict else panic("not waiting")
+  later = wait_of(case)
   expect Wait { ..later, quiet: wait.quiet } == wait
   case.history.set_checked_until(wait.due())
   expect analyze(case).trials[0].verdict is some(:confirmed(_))
@@ -274,16 +274,12 @@ test "so does a wait that's shared, or that rests on worked-out habits" (
   var case = office.as_entered(history, [told, second, third])
   case.devices[0].sources[0].is_known = are_known.0
   case.devices[1].sources[0].is_known = are_known.1
-  case.switch_offs.push(SwitchOff { source: 1, from: called_at + 1 })
-  if is_shared {
-    case.switch_offs.push(SwitchOff { source: 2, from: called_at + 1 })
-  }
-
-  some(:waiting(wait)) = analyze(case).trials[0].verdict else return
+  case = with_off(case, [1], called_at + 1)
+  if is_shared { case = with_off(case, [2], called_at + 1) }
+  wait = wait_in(analyze(case).trials[0].verdict) else return
   case.history.set_checked_until(wait.due() - 1)
   for trial in analyze(case).trials {
-    some(:waiting(later)) = trial.verdict else panic("not waiting")
-    expect Wait { ..later, quiet: wait.quiet } == wait
+    expect wait_in(trial.verdict).map(later => Wait { ..later, quiet: wait.quiet }) == wait
   }
 
   case.history.set_checked_until(wait.due())
@@ -298,8 +294,8 @@ test "if the wrong source is switched off, the real culprit shows itself within 
 ) {
   called_at = changed_at + hours_in * 60
   var case = office.as_entered(office.play([culprit], until: called_at), [innocent, culprit])
-  case.switch_offs.push(SwitchOff { source: 1, from: called_at + 1 })
-  some(:waiting(wait)) = analyze(case).trials[0].verdict else return
+  case = with_off(case, [1], called_at + 1)
+  wait = wait_in(analyze(case).trials[0].verdict) else return
   what_follows = office.play([culprit], until: wait.due())
   expect what_follows.lockouts.any(lockout => lockout.at > called_at)
 }
@@ -315,7 +311,8 @@ fn score_if_entered(case: Case, habit: Habit) -> (Int, F64, Bool) {
   (explained, F64(explained) / F64(max(count + alarms, 1)), theory.has_free_match())
 }
 
-// The ticket's rule, the slow way.
+// The habit that README.md says is worked out, and whether it's timed from the first lockout. This
+// enters each habit in turn, and shares no code with the search.
 fn habit_by_the_book(case: Case) -> (Habit, Bool)? {
   (_, entered_fit, _) = score_if_entered(case, case.devices[0].sources[0].habit)
   all_tries: [Tries] = [10, 5, 3, 2, 1]

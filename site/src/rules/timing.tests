@@ -1,7 +1,9 @@
 import ./analysis { analyze }
-import ./cases { Case, SwitchOff }
+import ./cases { Case }
 import ./devices { Habit, Schedule }
-import ./fixtures { around_the_clock, feb, gadget, locked_off_the_hour, new_case, weekdays }
+import ./fixtures {
+  around_the_clock, feb, gadget, locked_off_the_hour, new_case, weekdays, with_off,
+}
 import ./minutes { Minute, Span, day, no_end }
 import ./ranking { strength }
 
@@ -20,7 +22,7 @@ test "it isn't tried for a source that has been off by the first lockout, for an
   var case = locked_off_the_hour(4)
   off_at = each(first - 20 * day, first - 3 * day, first - 20, first, first + 1)
   if off_at > case.history.changed_at and each(true, false) {
-    case.switch_offs.push(SwitchOff { source: 1, from: off_at, until: off_at + 1 })
+    case = with_off(case, [1], off_at, until: off_at + 1)
   } else {
     case.devices[0].schedule.known_off.push(Span { from: off_at, until: off_at + 1 })
   }

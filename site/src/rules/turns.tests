@@ -1,8 +1,8 @@
 // This checks the wait against devices that are watched a minute at a time.
 import ./analysis { analyze }
-import ./cases { Case, SwitchOff }
+import ./cases { Case }
 import ./devices { Hours }
-import ./fixtures { around_the_clock, gadget, history_of, jan }
+import ./fixtures { around_the_clock, gadget, history_of, jan, wait_of, with_off }
 import ./minutes { hour }
 import ./ticket { ticket_lines }
 
@@ -56,12 +56,13 @@ fn end_of_turn(device: Device, quiet_from: Minute) -> Minute? {
 
 // The first device explains both lockouts, and would lock the account twice more within two hours.
 fn switched_off_at(off_at: Minute, others: [Device]) -> Case {
-  Case {
+  case = Case {
     id: 1,
     history: history_of(["04 08:00", "04 09:00"], "04 09:00"),
     devices: [gadget(1, around_the_clock, 5, hour)] + others,
-    switch_offs: [SwitchOff { source: 1, from: off_at }],
   }
+
+  with_off(case, [1], off_at)
 }
 
 test "the wait ends when the last device has had its turn, and the note names those that get none" (
@@ -74,7 +75,7 @@ test "the wait ends when the last device has had its turn, and the note names th
   var case = switched_off_at(quiet_from, [first.as_entered(2), second.as_entered(3)])
   ends = case.devices.map(device => end_of_turn(device, quiet_from))
   due = ends.filter_map(end => end).max() else panic("the first device is always on")
-  some(:waiting(wait)) = analyze(case).trials[0].verdict else panic("not waiting")
+  wait = wait_of(case)
   last = ends.find(due) else panic("one of them is the latest")
   expect wait.last_turn() == some((case.devices[last].name, due - quiet_from))
   for checked_until in [due - 1, due] {

@@ -1,11 +1,11 @@
 import ./analysis { analyze }
-import ./cases { Case, SwitchOff }
+import ./cases { Case }
 import ./catalog { App }
 import ./devices { Tries }
 import ./example { example_case }
 import ./fixtures {
-  feb, gadget, locked_all_monday, locked_by_both, locked_by_the_caller_first, marked,
-  locked_by_the_laptop, locked_on_friday, locked_on_the_hour, weekdays,
+  feb, gadget, locked_all_monday, locked_by_both, locked_by_the_caller_first, locked_by_the_laptop,
+  locked_on_friday, locked_on_the_hour, marked, wait_of, weekdays, with_off,
 }
 import ./minutes { Span, no_end }
 import ./policy { Limit }
@@ -155,10 +155,10 @@ test "with every box unticked, the example's pair is still first" {
 test "the wait uses the worked-out habit, and its timing" {
   var case = locked_all_monday()
   case.remove_device(2)
-  case.switch_offs.push(SwitchOff { source: 1, from: feb("15 16:00") })
+  case = with_off(case, [1], feb("15 16:00"))
 
   // It would have locked the account at 17:00 and 19:00, and the tolerance is 15 minutes.
-  some(:waiting(wait)) = analyze(case).trials[0].verdict else panic("not waiting")
+  wait = wait_of(case)
   expect wait.from + wait.replayed == feb("15 19:15")
 }
 
@@ -180,7 +180,7 @@ test "it also names a guessed source for which no habit was worked out" {
   expect analyze(case).suggestion() == [1]
 
   // A short test on Wednesday upsets its rhythm, and no habit mends that.
-  case.switch_offs.push(SwitchOff { source: 2, from: feb("17 10:00"), until: feb("17 11:30") })
+  case = with_off(case, [2], feb("17 10:00"), until: feb("17 11:30"))
   expect habits(case)[1..] == [none, five_every_4_h]
   expect analyze(case).suggestion() == [1, 2]
 }
@@ -193,7 +193,7 @@ test "it leaves out a source that's off now, or was off for a test at a lockout"
     ("15 13:00", "15 14:00", [2, 3]),
     ("15 14:00", "15 15:00", [1, 2, 3]),
   )
-  case.switch_offs.push(SwitchOff { source: 2, from: feb(from), until: until.map(feb) })
+  case = with_off(case, [2], feb(from), until: until.map(feb))
   expect analyze(case).suggestion() == expected
 }
 
@@ -227,14 +227,14 @@ test "a source is timed from the first lockout that isn't marked, in the wait to
   expect analyze(case).evidence.suspects[0].timed_from == feb("15 13:37")
 
   // It would have locked the account at 01:37 and 05:37, and the tolerance is 15 minutes.
-  case.switch_offs.push(SwitchOff { source: 1, from: feb("15 22:30") })
-  some(:waiting(wait)) = analyze(case).trials[0].verdict else panic("not waiting")
+  case = with_off(case, [1], feb("15 22:30"))
+  wait = wait_of(case)
   expect wait.from + wait.replayed == feb("16 05:52")
 }
 
 test "a source that was off for a test only at a mistake is still suggested with its neighbors" {
   var case = locked_by_the_laptop()
   case.history.add(feb("18 20:00"))
-  case.switch_offs.push(SwitchOff { source: 3, from: feb("18 19:00"), until: feb("18 21:00") })
+  case = with_off(case, [3], feb("18 19:00"), until: feb("18 21:00"))
   expect analyze(marked(case, [8])).suggestion() == [1, 2]
 }

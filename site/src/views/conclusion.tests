@@ -1,9 +1,9 @@
 import test_tabs { css }
-import ../rules/cases { Case, SwitchOff }
+import ../rules/cases { Case }
 import ../rules/devices { Habit }
 import ../rules/fixtures {
-  marked, new_case, feb, locked_all_monday, locked_by_both, locked_by_the_laptop,
-  locked_just_after_a_mistake, locked_off_the_hour,
+  feb, locked_all_monday, locked_by_both, locked_by_the_laptop, locked_just_after_a_mistake,
+  locked_off_the_hour, marked, new_case, with_off,
 }
 import ../rules/minutes { Span }
 import ./helpers { answer, last_line, open_case }
@@ -178,7 +178,7 @@ test "if every lockout is marked, no source is named, and the note can still be 
 test "mistakes alone don't send the technician looking for a device" {
   set_time_limit(120s)
   var case = marked(one_of_each(), [2])
-  case.switch_offs.push(SwitchOff { source: 2, from: feb("15 19:00"), until: feb("16 10:00") })
+  case = with_off(case, [2], feb("15 19:00"), until: feb("16 10:00"))
   has_laptop = each(true, false)
   if not has_laptop { case.remove_device(2) }
   tab = open_case(case)

@@ -1,9 +1,8 @@
 import json
 import test_tabs { BrowserTab, css, open_tab }
-import ../rules/cases { SwitchOff }
 import ../rules/catalog { App }
 import ../rules/devices { Habit }
-import ../rules/fixtures { feb, locked_on_the_hour }
+import ../rules/fixtures { feb, locked_on_the_hour, with_off }
 import ./helpers { add_lockout, answer, open_case, store_case }
 
 with test_tabs
@@ -180,9 +179,9 @@ test "whatever another tab saves while a device is being edited, it's kept" {
     :habit_used => case.set_habit(2, Habit { tries: 5, interval: 240 })
     :source_added => case.devices[1].sources.push(App.vpn.source(4))
     :removed => case.remove_device(2)
-    :dropped_source_tested => case.switch_offs.push(SwitchOff { source: 3, from: feb("15 10:00") })
+    :dropped_source_tested => case = with_off(case, [3], feb("15 10:00"))
     :name_taken => case.devices[0].name = "Old laptop"
-    :kept_source_tested => case.switch_offs.push(SwitchOff { source: 2, from: feb("15 10:00") })
+    :kept_source_tested => case = with_off(case, [2], feb("15 10:00"))
     :phone_removed => case.remove_device(1)
     :policy_changed => case.policy.limit = 3
   }

@@ -1,8 +1,7 @@
 import test_tabs { BrowserTab, css, open_blank_tab, open_tab }
-import ../rules/cases { SwitchOff }
 import ../rules/fixtures {
   feb, jan, locked_by_both, locked_by_the_laptop, locked_by_two_laptops, locked_on_friday,
-  locked_on_the_hour, marked, new_case,
+  locked_on_the_hour, marked, new_case, with_off,
 }
 import ../rules/minutes { Span, day }
 import ./helpers { add_lockout, answer, enter, heading, last_line, open_case }
@@ -165,12 +164,7 @@ test "a wait that would end after the case's 90 days isn't announced" {
 const both = "Mapped drive on Work laptop and Outlook on Work laptop"
 
 fn with_laptop_off() -> BrowserTab {
-  var case = locked_by_the_laptop()
-  for source in [2, 3] {
-    case.switch_offs.push(SwitchOff { source, from: feb("18 14:00") })
-  }
-
-  open_case(case)
+  open_case(with_off(locked_by_the_laptop(), [2, 3], feb("18 14:00")))
 }
 
 test "a shared wait is shown once, and confirms both on its last minute" {
@@ -217,12 +211,8 @@ test "another lockout ends both tests, and leaves no habit that qualifies" {
 
 test "a shared wait is shown once even after a later test" {
   set_time_limit(120s)
-  var case = locked_by_the_laptop()
-  for (source, at) in [(2, "18 14:00"), (3, "18 14:00"), (1, "18 15:00")] {
-    case.switch_offs.push(SwitchOff { source, from: feb(at) })
-  }
-
-  tab = open_case(case)
+  case = with_off(locked_by_the_laptop(), [2, 3], feb("18 14:00"))
+  tab = open_case(with_off(case, [1], feb("18 15:00")))
   expect tab.texts(css(".earlier small")).map(it => it.starts_with("{both} were")) == [true]
   expect tab.texts(css(".sharing small")).join(" and ") == both
 }
@@ -269,9 +259,7 @@ test "the wait goes by the gaps between unmarked lockouts" {
 }
 
 fn with_drive_off_after_mistakes() -> BrowserTab {
-  var case = marked(locked_by_both(6), [2, 5])
-  case.switch_offs.push(SwitchOff { source: 2, from: feb("17 10:00") })
-  open_case(case)
+  open_case(with_off(marked(locked_by_both(6), [2, 5]), [2], feb("17 10:00")))
 }
 
 test "once a lockout during a test is marked, it no longer rules the source out" {
@@ -326,11 +314,8 @@ test "a suggestion says to leave off what's already off for a test" {
 fn with_each_laptop_tested(locked_again_at: Str) -> BrowserTab {
   var case = locked_by_two_laptops()
   for at in ["18 19:00", locked_again_at] { case.history.add(feb(at)) }
-  case.switch_offs = [
-    SwitchOff { source: 2, from: feb("18 08:00"), until: feb("18 22:00") },
-    SwitchOff { source: 3, from: feb("19 08:00") },
-  ]
-  open_case(case)
+  case = with_off(case, [2], feb("18 08:00"), until: feb("18 22:00"))
+  open_case(with_off(case, [3], feb("19 08:00")))
 }
 
 test "two culprits that each failed a test are switched off together, and confirmed" {
@@ -374,7 +359,7 @@ test "unless a wait is running, whatever is on can be tested, and whatever is of
     if tested == :still_off { off.push(name) } else { on.push(name) }
     if tested == :not_yet { continue }
     until: Int? = if tested == :back_on { feb("16 20:00") } else { none }
-    case.switch_offs.push(SwitchOff { source, from: feb("16 08:00"), until })
+    case = with_off(case, [source], feb("16 08:00"), until: until)
   }
 
   tab = open_case(case)
