@@ -76,9 +76,10 @@ pub fn locked_off_the_hour(count: Size) -> Case {
   case
 }
 
-// The laptop is the culprit, with five tries every four hours. It has a mapped drive and Outlook,
-// and all three habits are the starting guesses.
-pub fn locked_by_the_laptop() -> Case {
+// Something on the laptop makes five tries every four hours, and the times are up to 22 minutes
+// late. They can't tell its mapped drive from its Outlook. All three habits are the starting
+// guesses.
+pub fn locked_by_drive_or_outlook() -> Case {
   times: [Str] = [
     "15 13:22", "16 09:21", "16 13:21", "17 09:04", "17 13:04", "18 09:12", "18 13:12",
   ]
@@ -87,8 +88,8 @@ pub fn locked_by_the_laptop() -> Case {
   case
 }
 
-// The same habit gives just these, and the laptop has only its mapped drive.
-pub fn locked_on_the_hour(count: Size) -> Case {
+// The laptop has only its mapped drive, and five tries every four hours give these to the minute.
+pub fn locked_by_drive_on_the_hour(count: Size) -> Case {
   times: [Str] = ["15 13:00", "16 09:00", "16 13:00", "17 09:00"]
   new_case(feb("15 09:15"), times[..count].map(feb))
 }
@@ -99,8 +100,9 @@ pub fn locked_all_monday() -> Case {
   new_case(feb("15 08:00"), times.map(feb))
 }
 
-// The laptop is the only device. It caused four of these, and the caller the second and the fifth.
-pub fn locked_by_both(count: Size) -> Case {
+// The laptop is the only device. Its mapped drive caused four of these, and the caller the second
+// and the fifth, which aren't marked yet.
+pub fn locked_by_drive_and_caller(count: Size) -> Case {
   times: [Str] = ["15 13:00", "16 08:20", "16 09:00", "16 13:00", "17 08:10", "17 09:00"]
   var case = new_case(feb("15 09:15"), times[..count].map(feb))
   case.remove_device(1)

@@ -1,6 +1,6 @@
 import ./analysis { analyze }
 import ./confirmation { Wait }
-import ./fixtures { feb, locked_by_the_laptop, wait_in, with_off }
+import ./fixtures { feb, locked_by_drive_or_outlook, wait_in, with_off }
 import ./ticket { ticket_lines }
 
 fn waits(case: Case) -> List<Wait> {
@@ -13,7 +13,7 @@ fn test_lines(case: Case) -> List<Text> {
 
 // Outlook is known to try just once, so it would never lock the account, and is given a week.
 fn with_harmless_outlook() -> Case {
-  var case = locked_by_the_laptop()
+  var case = locked_by_drive_or_outlook()
   case.devices[1].sources[1].is_known = true
   case
 }
@@ -47,7 +47,7 @@ test "if the longest wait would run past the case, so does the shared one" {
 }
 
 test "the forecast for several sources is the wait that they then share" {
-  var case = locked_by_the_laptop()
+  var case = locked_by_drive_or_outlook()
   case.history.set_checked_until(feb("18 14:00"))
   if each(true, false) { case.devices[1].sources[1].is_known = true }
   expect analyze(case).forecast(case, [2, 3])

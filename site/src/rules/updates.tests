@@ -1,7 +1,7 @@
-import ./fixtures { feb, locked_by_the_laptop }
+import ./fixtures { feb, locked_by_drive_or_outlook }
 
 test "if one of several switch-offs would be refused, none is recorded" {
-  var case = locked_by_the_laptop()
+  var case = locked_by_drive_or_outlook()
   earlier = SwitchOff { source: each(2, 3), from: feb("18 14:00"), until: feb("18 15:00") }
   case.switch_offs.push(earlier)
   now = feb("19 09:00")

@@ -4,8 +4,9 @@ import ./catalog { App }
 import ./devices { Tries }
 import ./example { example_case }
 import ./fixtures {
-  feb, gadget, locked_all_monday, locked_by_both, locked_by_the_caller_first, locked_by_the_laptop,
-  locked_on_friday, locked_on_the_hour, marked, wait_of, weekdays, with_off,
+  feb, gadget, locked_all_monday, locked_by_drive_and_caller, locked_by_drive_on_the_hour,
+  locked_by_drive_or_outlook, locked_by_the_caller_first, locked_on_friday, marked, wait_of,
+  weekdays, with_off,
 }
 import ./minutes { Span, no_end }
 import ./policy { Limit }
@@ -22,7 +23,7 @@ fn found(case: Case) -> List<Suspect?> {
 fn habits(case: Case) -> List<Habit?> { found(case).map(suspect => suspect?.worked_out) }
 
 test "each guessed source gets the habit that fits, and a known one is left alone" {
-  var case = locked_by_the_laptop()
+  var case = locked_by_drive_or_outlook()
   expect habits(case) == [none, five_every_4_h, five_every_4_h]
   case.devices[1].sources[1].is_known = true
   expect habits(case) == [none, five_every_4_h, none]
@@ -30,19 +31,19 @@ test "each guessed source gets the habit that fits, and a known one is left alon
 
 test "a habit has to explain three lockouts" {
   // The phone would also have locked it four times in the night, and three of seven is enough.
-  expect habits(locked_on_the_hour(3)) == [five_every_4_h, five_every_4_h]
-  expect habits(locked_on_the_hour(2)) == [none, none]
+  expect habits(locked_by_drive_on_the_hour(3)) == [five_every_4_h, five_every_4_h]
+  expect habits(locked_by_drive_on_the_hour(2)) == [none, none]
 }
 
 test "a habit has to fit 40%, which four of ten just does" {
-  var case = locked_by_the_laptop()
+  var case = locked_by_drive_or_outlook()
   expect habits(case)[1] == five_every_4_h
   case.history.add(feb("18 20:00"))
   expect habits(case)[1] is none
 }
 
 test "a habit has to fit better than the one entered, even if it's milder" {
-  var case = locked_on_the_hour(4)
+  var case = locked_by_drive_on_the_hour(4)
   case.devices[1].sources[0].habit = Habit { tries: 10, interval: 240 }
   expect habits(case)[1] is none
   expect habits(locked_on_friday()) == [none, Habit { tries: 1, interval: 15 }]
@@ -50,7 +51,7 @@ test "a habit has to fit better than the one entered, even if it's milder" {
 
 test "the fewest tries that fit are kept, whatever the limit" {
   (limit, tries) = each<(Limit, Tries)>((3, 3), (4, 5), (6, 10), (10, 10))
-  var case = locked_on_the_hour(4)
+  var case = locked_by_drive_on_the_hour(4)
   case.policy.limit = limit
   case.devices[1].sources[0].habit = Habit { tries: 1, interval: none }
   expect habits(case)[1] == Habit { tries, interval: 240 }
@@ -63,7 +64,7 @@ test "the timing is chosen afresh for each habit" {
 }
 
 test "quiet after the last lockout doesn't change the habit" {
-  var case = locked_on_the_hour(4)
+  var case = locked_by_drive_on_the_hour(4)
   case.history.set_checked_until(feb("28 12:00"))
   expect habits(case) == [none, five_every_4_h]
 }
@@ -77,7 +78,7 @@ fn lineup(case: Case, count: Size) -> List<(List<Size>, Habit?, Int, Int, Streng
 }
 
 test "a pair keeps its entered habits, and is listed though its half now fits better" {
-  expect lineup(locked_by_the_laptop(), 3) == [
+  expect lineup(locked_by_drive_or_outlook(), 3) == [
     ([1], five_every_4_h, 4, 3, :partial),
     ([2], five_every_4_h, 4, 3, :partial),
     ([0, 1], none, 4, 47, :weak),
@@ -85,13 +86,13 @@ test "a pair keeps its entered habits, and is listed though its half now fits be
 }
 
 test "a worked-out habit is a strong fit only with four explained lockouts" {
-  expect lineup(locked_on_the_hour(4), 1) == [([1], five_every_4_h, 4, 0, :strong)]
-  expect lineup(locked_on_the_hour(3), 1) == [([1], five_every_4_h, 3, 0, :partial)]
-  expect analyze(locked_on_the_hour(2)).ranking.all(theory => theory.worked_out is none)
+  expect lineup(locked_by_drive_on_the_hour(4), 1) == [([1], five_every_4_h, 4, 0, :strong)]
+  expect lineup(locked_by_drive_on_the_hour(3), 1) == [([1], five_every_4_h, 3, 0, :partial)]
+  expect analyze(locked_by_drive_on_the_hour(2)).ranking.all(theory => theory.worked_out is none)
 }
 
 test "a worked-out habit isn't blamed while its device was off" {
-  var case = locked_on_the_hour(4)
+  var case = locked_by_drive_on_the_hour(4)
   case.devices[1].schedule.known_off.push(Span { from: feb("16 12:00"), until: feb("16 17:00") })
   expect lineup(case, 1) == [([1], five_every_4_h, 3, 0, :partial)]
   expect analyze(case).ranking[0].stretches[2].explanation is none
@@ -99,7 +100,7 @@ test "a worked-out habit isn't blamed while its device was off" {
 
 test "the first and last explained lockouts of a strong fit are 24 hours apart" {
   (last, expected) = each(("16 13:00", Strength.strong), ("16 12:59", Strength.partial))
-  var case = locked_on_the_hour(2)
+  var case = locked_by_drive_on_the_hour(2)
   case.devices[1].schedule.usual = [weekdays("09:00", "17:30")]
 
   // Nothing explains the one at 22:00, so it doesn't count.
@@ -127,7 +128,7 @@ test "a worked-out habit ranks below an entered one that fits equally" {
 }
 
 test "a worked-out habit ranks below a pair that fits equally" {
-  var case = locked_on_the_hour(4)
+  var case = locked_by_drive_on_the_hour(4)
   case.devices += [
     gadget(3, weekdays("09:00", "10:00"), 5, none),
     gadget(4, weekdays("13:00", "14:00"), 5, none),
@@ -163,7 +164,7 @@ test "the wait uses the worked-out habit, and its timing" {
 }
 
 test "the suggestion names the device's guessed sources, and no known one" {
-  var case = locked_by_the_laptop()
+  var case = locked_by_drive_or_outlook()
   expect analyze(case).suggestion() == [1, 2]
   case.devices[1].sources[1].is_known = true
   expect analyze(case).suggestion() == [1]
@@ -173,7 +174,7 @@ test "the suggestion names the device's guessed sources, and no known one" {
 }
 
 test "it also names a guessed source for which no habit was worked out" {
-  var case = locked_by_the_laptop()
+  var case = locked_by_drive_or_outlook()
   case.devices[1].sources[0].habit = five_every_4_h
 
   // The drive's guess needs no working out, so it's first, and is suggested alone.
@@ -186,7 +187,7 @@ test "it also names a guessed source for which no habit was worked out" {
 }
 
 test "it leaves out a source that's off now, or was off for a test at a lockout" {
-  var case = locked_by_the_laptop()
+  var case = locked_by_drive_or_outlook()
   case.devices[1].sources.push(App.vpn.source(4))
   (from, until, expected) = each<(Str, Str?, List<Size>)>(
     ("18 14:00", none, [2, 3]),
@@ -198,23 +199,25 @@ test "it leaves out a source that's off now, or was off for a test at a lockout"
 }
 
 test "the caller's mistakes are left out of the fit" {
-  expect lineup(locked_by_both(6), 1) == [([0], five_every_4_h, 4, 0, :partial)]
-  expect lineup(marked(locked_by_both(6), [2, 5]), 1) == [([0], five_every_4_h, 4, 0, :strong)]
+  expect lineup(locked_by_drive_and_caller(6), 1) == [([0], five_every_4_h, 4, 0, :partial)]
+  expect lineup(marked(locked_by_drive_and_caller(6), [2, 5]), 1)
+    == [([0], five_every_4_h, 4, 0, :strong)]
 }
 
 test "a mistake isn't one of the three lockouts that a habit has to explain" {
-  few = analyze(marked(locked_by_both(3), [2]))
+  few = analyze(marked(locked_by_drive_and_caller(3), [2]))
   expect few.ranking[0].worked_out is none
   expect score_text(few, few.ranking[0]) == "Never locks it alone. Awake for 2 of 2 lockouts."
-  expect lineup(marked(locked_by_both(4), [2]), 1) == [([0], five_every_4_h, 3, 0, :partial)]
+  expect lineup(marked(locked_by_drive_and_caller(4), [2]), 1)
+    == [([0], five_every_4_h, 3, 0, :partial)]
 
   // The laptop was awake for the third, and the habit would explain it.
-  fewer = analyze(marked(locked_by_both(4), [2, 3]))
+  fewer = analyze(marked(locked_by_drive_and_caller(4), [2, 3]))
   expect score_text(fewer, fewer.ranking[0]) == "Never locks it alone. Awake for 2 of 2 lockouts."
 }
 
 test "a later mistake doesn't bring the quiet before it into the choice of habit" {
-  var case = locked_on_the_hour(4)
+  var case = locked_by_drive_on_the_hour(4)
   case.history.add(feb("28 12:00"))
   expect habits(case) == [none, none]
   expect habits(marked(case, [5])) == [none, five_every_4_h]
@@ -233,7 +236,7 @@ test "a source is timed from the first lockout that isn't marked, in the wait to
 }
 
 test "a source that was off for a test only at a mistake is still suggested with its neighbors" {
-  var case = locked_by_the_laptop()
+  var case = locked_by_drive_or_outlook()
   case.history.add(feb("18 20:00"))
   case = with_off(case, [3], feb("18 19:00"), until: feb("18 21:00"))
   expect analyze(marked(case, [8])).suggestion() == [1, 2]

@@ -2,8 +2,8 @@ import test_tabs { css }
 import ../rules/cases { Case }
 import ../rules/devices { Habit }
 import ../rules/fixtures {
-  feb, locked_all_monday, locked_by_both, locked_by_the_laptop, locked_just_after_a_mistake,
-  locked_off_the_hour, marked, new_case, with_off,
+  feb, locked_all_monday, locked_by_drive_and_caller, locked_by_drive_or_outlook,
+  locked_just_after_a_mistake, locked_off_the_hour, marked, new_case, with_off,
 }
 import ../rules/minutes { Span }
 import ./helpers { answer, last_line, open_case }
@@ -53,7 +53,7 @@ const worked_out = "5 tries every 4 h, worked out from the lockouts"
 
 test "a worked-out habit is labeled wherever it's given, and the answers stay as entered" {
   set_time_limit(120s)
-  tab = open_case(locked_by_the_laptop())
+  tab = open_case(locked_by_drive_or_outlook())
   score = "Explains 4 of 7 lockouts, and predicts 3 that didn't happen."
   expect tab.texts(css(".lineup :is(strong, small, .badge)"))[..11] == [
     "1. Mapped drive on Work laptop",
@@ -86,7 +86,7 @@ test "a worked-out habit is labeled wherever it's given, and the answers stay as
 
 test "a source's own replay has its worked-out habit, and its pair's has the one entered" {
   set_time_limit(120s)
-  tab = open_case(locked_by_the_laptop())
+  tab = open_case(locked_by_drive_or_outlook())
   tab.click(css(".lineup li:nth-child(2) button"))
   tab.click("Zoom to Tue 16 Feb")
   expect tab.attribute(css(".attempts"), "d") == "M540 0V1M780 0V1"
@@ -110,7 +110,7 @@ test "a worked-out habit says when it's timed from the first lockout" {
 
 test "in a case that was saved before there was a tick box, every habit is known" {
   set_time_limit(120s)
-  tab = open_case(locked_by_the_laptop())
+  tab = open_case(locked_by_drive_or_outlook())
   saved = tab.stored(:local, "cases") else panic("not saved")
   tab.store(:local, "cases", saved.replace(`,"is_known":false`, ""))
   tab.reload()
@@ -121,7 +121,7 @@ test "in a case that was saved before there was a tick box, every habit is known
 
 test "a marked lockout keeps its place and number, and is neither explained nor unexplained" {
   set_time_limit(120s)
-  tab = open_case(locked_by_both(6))
+  tab = open_case(locked_by_drive_and_caller(6))
   unmarked = tab.texts(css(".results"))
   for number in [2, 5] { tab.click("Caller's mistake {number}") }
   expect tab.texts(css(".conclusion :is(.badge, p)"))

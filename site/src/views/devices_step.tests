@@ -2,7 +2,7 @@ import json
 import test_tabs { BrowserTab, css, open_tab }
 import ../rules/catalog { App }
 import ../rules/devices { Habit }
-import ../rules/fixtures { feb, locked_on_the_hour, with_off }
+import ../rules/fixtures { feb, locked_by_drive_on_the_hour, with_off }
 import ./helpers { add_lockout, answer, open_case, store_case }
 
 with test_tabs
@@ -116,7 +116,7 @@ const changed_elsewhere =
 
 // The laptop is the only device, and its editor is open.
 fn editing_the_laptop() -> BrowserTab {
-  var case = locked_on_the_hour(4)
+  var case = locked_by_drive_on_the_hour(4)
   case.remove_device(1)
   tab = open_case(case)
   for label in ["Devices", "Edit Work laptop"] { tab.click(label) }
@@ -166,7 +166,7 @@ table Elsewhere         | refusal: Str? {
 
 test "whatever another tab saves while a device is being edited, it's kept" {
   set_time_limit(120s)
-  var case = locked_on_the_hour(0)
+  var case = locked_by_drive_on_the_hour(0)
   case.devices[1].sources.push(App.outlook.source(3))
   tab = open_case(case)
   for label in ["Devices", "Edit Work laptop", "Remove source 2"] { tab.click(label) }

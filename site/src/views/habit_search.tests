@@ -1,5 +1,5 @@
 import test_tabs { css, open_tab }
-import ../rules/fixtures { locked_on_the_hour }
+import ../rules/fixtures { locked_by_drive_on_the_hour }
 import ./helpers { add_lockout, open_case }
 
 with test_tabs
@@ -28,7 +28,7 @@ test "using an offered habit makes it known" {
   set_time_limit(120s)
 
   // Two lockouts are too few to work anything out.
-  tab = open_case(locked_on_the_hour(2))
+  tab = open_case(locked_by_drive_on_the_hour(2))
   for label in [
     "Try other habits",
     "Use this habit for Mapped drive on Work laptop",

@@ -1,5 +1,5 @@
 import test_tabs { BrowserTab, css }
-import ../rules/fixtures { locked_by_both, marked }
+import ../rules/fixtures { locked_by_drive_and_caller, marked }
 import ./helpers { add_lockout, open_case }
 
 with test_tabs
@@ -11,7 +11,7 @@ fn marks(tab: BrowserTab) -> List<Int> {
 
 test "a mark can be set, undone and cleared, and outlasts a reload" {
   set_time_limit(120s)
-  tab = open_case(locked_by_both(6))
+  tab = open_case(locked_by_drive_and_caller(6))
   expect marks(tab) == []
   for number in [2, 5] { tab.click("Caller's mistake {number}") }
   expect marks(tab) == [2, 5]
@@ -28,7 +28,7 @@ test "a mark can be set, undone and cleared, and outlasts a reload" {
 
 test "pasting a marked lockout leaves it marked, and new lockouts are unmarked" {
   set_time_limit(120s)
-  tab = open_case(marked(locked_by_both(6), [2, 5]))
+  tab = open_case(marked(locked_by_drive_and_caller(6), [2, 5]))
   tab.click("Paste from a log")
   tab.type(css("textarea"), "2027-02-16 08:20\n2027-02-15 10:00")
   expect tab.texts(css(".preview p"))
@@ -41,7 +41,7 @@ test "pasting a marked lockout leaves it marked, and new lockouts are unmarked" 
 
 test "a case that was saved before there was a mark has none" {
   set_time_limit(120s)
-  tab = open_case(marked(locked_by_both(6), [2, 5]))
+  tab = open_case(marked(locked_by_drive_and_caller(6), [2, 5]))
   saved = tab.stored(:local, "cases") else panic("not saved")
   older = saved.replace(`,"is_mistake":true`, "").replace(`,"is_mistake":false`, "")
   expect not older.contains("mistake")

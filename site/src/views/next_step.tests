@@ -1,7 +1,7 @@
 import test_tabs { BrowserTab, css, open_blank_tab, open_tab }
 import ../rules/fixtures {
-  feb, jan, locked_by_both, locked_by_the_laptop, locked_by_two_laptops, locked_on_friday,
-  locked_on_the_hour, marked, new_case, with_off,
+  feb, jan, locked_by_drive_and_caller, locked_by_drive_on_the_hour, locked_by_drive_or_outlook,
+  locked_by_two_laptops, locked_on_friday, marked, new_case, with_off,
 }
 import ../rules/minutes { Span, day }
 import ./helpers { add_lockout, answer, enter, heading, last_line, open_case }
@@ -164,7 +164,7 @@ test "a wait that would end after the case's 90 days isn't announced" {
 const both = "Mapped drive on Work laptop and Outlook on Work laptop"
 
 fn with_laptop_off() -> BrowserTab {
-  open_case(with_off(locked_by_the_laptop(), [2, 3], feb("18 14:00")))
+  open_case(with_off(locked_by_drive_or_outlook(), [2, 3], feb("18 14:00")))
 }
 
 test "a shared wait is shown once, and confirms both on its last minute" {
@@ -211,7 +211,7 @@ test "another lockout ends both tests, and leaves no habit that qualifies" {
 
 test "a shared wait is shown once even after a later test" {
   set_time_limit(120s)
-  case = with_off(locked_by_the_laptop(), [2, 3], feb("18 14:00"))
+  case = with_off(locked_by_drive_or_outlook(), [2, 3], feb("18 14:00"))
   tab = open_case(with_off(case, [1], feb("18 15:00")))
   expect tab.texts(css(".earlier small")).map(it => it.starts_with("{both} were")) == [true]
   expect tab.texts(css(".sharing small")).join(" and ") == both
@@ -219,7 +219,7 @@ test "a shared wait is shown once even after a later test" {
 
 test "one press switches off both of the laptop's guessed sources, and one Undo takes that back" {
   set_time_limit(120s)
-  tab = open_case(locked_by_the_laptop())
+  tab = open_case(locked_by_drive_or_outlook())
   expect heading(tab) == "Switch off {both}"
   expect tab.texts(css(".note p"))[6..] == ["Next: Switch off {both}."]
   expect tab.texts(css(".next-step strong")) == ["1 day 15 h 26 min"]
@@ -237,7 +237,7 @@ test "one press switches off both of the laptop's guessed sources, and one Undo 
 
 test "the suggestion follows the laptop's tick boxes" {
   set_time_limit(120s)
-  tab = open_case(locked_by_the_laptop())
+  tab = open_case(locked_by_drive_or_outlook())
   for label in ["Devices", "Edit Work laptop", "I know this habit 2", "Save device"] {
     tab.click(label)
   }
@@ -249,7 +249,7 @@ test "the suggestion follows the laptop's tick boxes" {
 
 test "the wait goes by the gaps between unmarked lockouts" {
   set_time_limit(120s)
-  tab = open_case(marked(locked_by_both(6), [2, 5]))
+  tab = open_case(marked(locked_by_drive_and_caller(6), [2, 5]))
   answer(tab, "It's switched off", "2027-02-17T10:00")
   expect tab.texts(css(".next-step dt"))[0] == "Twice the usual gap of 20 h"
   expect heading(tab) == "Wait until Fri 19 Feb, 02:00"
@@ -259,7 +259,7 @@ test "the wait goes by the gaps between unmarked lockouts" {
 }
 
 fn with_drive_off_after_mistakes() -> BrowserTab {
-  open_case(with_off(marked(locked_by_both(6), [2, 5]), [2], feb("17 10:00")))
+  open_case(with_off(marked(locked_by_drive_and_caller(6), [2, 5]), [2], feb("17 10:00")))
 }
 
 test "once a lockout during a test is marked, it no longer rules the source out" {
@@ -380,7 +380,7 @@ test "unless a wait is running, whatever is on can be tested, and whatever is of
 
 // The laptop went for repair on the 17th, and the account has locked twice since.
 fn with_laptop_away(off: List<Span>, checked: Str) -> BrowserTab {
-  var case = locked_on_the_hour(4)
+  var case = locked_by_drive_on_the_hour(4)
   for at in ["18 11:20", "19 15:40"] { case.history.add(feb(at)) }
   case.history.set_checked_until(feb(checked))
   case.devices[1].schedule.known_off = off

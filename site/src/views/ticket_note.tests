@@ -1,12 +1,12 @@
 import test_tabs { css }
 import ../rules/cases { Case }
-import ../rules/fixtures { locked_on_the_hour, marked }
+import ../rules/fixtures { locked_by_drive_on_the_hour, marked }
 import ./helpers { open_case }
 
 with test_tabs
 
 test "there's a note before any device has been entered" {
-  tab = open_case(Case { ..locked_on_the_hour(1), employee: "Ana", devices: [] })
+  tab = open_case(Case { ..locked_by_drive_on_the_hour(1), employee: "Ana", devices: [] })
   expect tab.texts(css(".conclusion h2")) == ["Now ask about the devices"]
   expect tab.count(css(".next-step")) == 0
   tab.click("Copy the note")
@@ -24,7 +24,7 @@ test "there's a note before any device has been entered" {
 test "there's a note just when a lockout is listed, whatever else has been entered" {
   set_time_limit(120s)
   (count, marks) = each<(Size, List<Int>)>((0, []), (1, []), (1, [1]), (2, [2]))
-  var case = marked(locked_on_the_hour(count), marks)
+  var case = marked(locked_by_drive_on_the_hour(count), marks)
   case.devices.truncate(each(0, 2))
   tab = open_case(case)
   expect tab.is_visible("Copy the note") == (count > 0)
