@@ -61,6 +61,17 @@ pub fn new_case(changed_at: Minute, lockouts: [Minute]) -> Case {
   Case { id: 1, history, devices: [new_device(:phone, 1), new_device(:work_laptop, 2)] }
 }
 
+// A new case in which the work laptop is the only device. The password changed on the 15th at 09:15.
+pub fn laptop_case(lockouts: [Str]) -> Case {
+  var case = new_case(feb("15 09:15"), lockouts.map(feb))
+  case.remove_device(1)
+  case
+}
+
+// What the laptop's mapped drive causes, if it makes five tries every four hours.
+pub const four_lockouts: [Str] = ["15 13:00", "16 09:00", "16 13:00", "17 09:00"]
+pub const five_every_4_h = Habit { tries: 5, interval: 240 }
+
 // The phone fits these, and the laptop was awake for all of them.
 pub fn locked_on_friday() -> Case {
   times: [Str] = ["19 10:00", "19 11:30", "19 13:00", "19 14:30", "19 16:00"]
@@ -90,8 +101,7 @@ pub fn locked_by_drive_or_outlook() -> Case {
 
 // The laptop has only its mapped drive, and five tries every four hours give these to the minute.
 pub fn locked_by_drive_on_the_hour(count: Size) -> Case {
-  times: [Str] = ["15 13:00", "16 09:00", "16 13:00", "17 09:00"]
-  new_case(feb("15 09:15"), times[..count].map(feb))
+  new_case(feb("15 09:15"), four_lockouts[..count].map(feb))
 }
 
 // Five tries every two hours would fit the laptop, and the phone too.
@@ -104,9 +114,7 @@ pub fn locked_all_monday() -> Case {
 // and the fifth, which aren't marked yet.
 pub fn locked_by_drive_and_caller(count: Size) -> Case {
   times: [Str] = ["15 13:00", "16 08:20", "16 09:00", "16 13:00", "17 08:10", "17 09:00"]
-  var case = new_case(feb("15 09:15"), times[..count].map(feb))
-  case.remove_device(1)
-  case
+  laptop_case(times[..count])
 }
 
 // Marks the lockouts that have these numbers in the list as the caller's mistakes.
@@ -164,3 +172,4 @@ pub fn locked_just_after_a_mistake(mistake_at: Str, next_at: Str) -> Case {
 
   case
 }
+

@@ -1,12 +1,14 @@
 import test_tabs { css }
 import ../rules/cases { Case }
+import ../rules/catalog { new_device }
 import ../rules/devices { Habit }
 import ../rules/fixtures {
-  feb, locked_all_monday, locked_by_drive_and_caller, locked_by_drive_or_outlook,
-  locked_just_after_a_mistake, locked_off_the_hour, marked, new_case, with_off,
+  feb, five_every_4_h, laptop_case, locked_all_monday, locked_by_drive_and_caller,
+  locked_by_drive_or_outlook, locked_just_after_a_mistake, locked_off_the_hour, marked, new_case,
+  with_off,
 }
 import ../rules/minutes { Span }
-import ./helpers { answer, last_line, open_case }
+import ./helpers { answer, heading, last_line, open_case }
 
 with test_tabs
 
@@ -212,4 +214,28 @@ test "a lockout after the caller's mistake is explained up to the tolerance, and
     "Mapped drive on Work laptop",
     "Explains {count} of 3 lockouts, and predicts no others.",
   ]
+}
+
+test "two culprits are named as a pair that fits better, and the worse offender is suggested" {
+  set_time_limit(120s)
+  var case = laptop_case(["15 13:00", "15 19:00", "16 09:00", "16 13:00", "16 19:00"])
+  case.devices.push(new_device(:home_laptop, 3))
+  for source in [2, 3] { case.set_habit(source, five_every_4_h) }
+  tab = open_case(case)
+  score = "Explains 5 of 5 lockouts, and predicts no others."
+  remark = "The two fit better together than either does alone."
+  expect tab.texts(css(".conclusion :is(.badge, strong, small, p)")) == [
+    "Strong fit",
+    "Mapped drive on Work laptop",
+    "5 tries every 4 h · 15 of 25 counted failures",
+    "VPN on Home laptop",
+    "5 tries every 4 h · 10 of 25 counted failures",
+    score,
+    remark,
+  ]
+  expect tab.texts(css(".note p"))[5..] == [
+    "Likeliest: Mapped drive on Work laptop and VPN on Home laptop. Strong fit. {score} {remark}",
+    "Next: Switch off Mapped drive on Work laptop.",
+  ]
+  expect heading(tab) == "Switch off Mapped drive on Work laptop"
 }

@@ -1,5 +1,5 @@
 import test_tabs { css, open_tab }
-import ../rules/fixtures { locked_by_drive_on_the_hour }
+import ../rules/fixtures { feb, four_lockouts, laptop_case, locked_by_drive_on_the_hour }
 import ./helpers { add_lockout, open_case }
 
 with test_tabs
@@ -39,4 +39,28 @@ test "using an offered habit makes it known" {
   }
 
   expect tab.is_checked("I know this habit 1") and tab.value("Tries 1") == "5"
+}
+
+test "a habit that was worked out isn't offered, until the one entered is ticked as known" {
+  set_time_limit(120s)
+  var case = laptop_case(four_lockouts)
+  case.history.set_checked_until(feb("19 17:00"))
+  tab = open_case(case)
+  score = "Explains 4 of 4 lockouts, and predicts 5 that didn't happen."
+  expect tab.texts(css(".conclusion :is(.badge, small, p)")) == [
+    "Partial fit",
+    "5 tries every 4 h, worked out from the lockouts · 20 of 20 counted failures",
+    score,
+  ]
+  tab.click("Try other habits")
+  expect tab.texts(css(".guesses .fact")) == ["No common habit makes any one source fit better."]
+
+  for label in ["Devices", "Edit Work laptop", "I know this habit 1", "Save device"] {
+    tab.click(label)
+  }
+
+  expect tab.texts(css(".conclusion h2")) == ["Nothing explains these lockouts yet"]
+  tab.click("Try other habits")
+  expect tab.texts(css(".guesses :is(strong, small)"))
+    == ["Mapped drive on Work laptop, with 5 tries every 4 h", score]
 }

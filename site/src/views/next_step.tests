@@ -1,7 +1,8 @@
 import test_tabs { BrowserTab, css, open_blank_tab, open_tab }
+import ../rules/catalog { App }
 import ../rules/fixtures {
-  feb, jan, locked_by_drive_and_caller, locked_by_drive_on_the_hour, locked_by_drive_or_outlook,
-  locked_by_two_laptops, locked_on_friday, marked, new_case, with_off,
+  feb, four_lockouts, jan, laptop_case, locked_by_drive_and_caller, locked_by_drive_on_the_hour,
+  locked_by_drive_or_outlook, locked_by_two_laptops, locked_on_friday, marked, new_case, with_off,
 }
 import ../rules/minutes { Span, day }
 import ./helpers { add_lockout, answer, enter, heading, last_line, open_case }
@@ -410,4 +411,67 @@ test "the laptop is suggested again once the log is checked up to its return" {
     each(("22 08:59", "Mail on Phone"), ("22 09:00", "Mapped drive on Work laptop"))
   tab = with_laptop_away([Span { from: feb("17 10:00"), until: feb("22 09:00") }], checked)
   expect heading(tab) == "Switch off {source}"
+}
+
+fn next_step(tab: BrowserTab) -> List<Text> { tab.texts(css(".next-step :is(h3, p)")) }
+
+test "when locks last until they're unlocked, the steps are to switch off, unlock and wait" {
+  set_time_limit(120s)
+  var case = laptop_case(four_lockouts)
+  case.policy.lock_minutes = 0
+  tab = open_case(case)
+  expect next_step(tab) == [
+    "Switch off Mapped drive on Work laptop",
+    "Then unlock the account. The wait starts from there.",
+  ]
+  answer(tab, "It's switched off", "2027-02-17T10:00")
+  expect next_step(tab) == [
+    "Unlock the account",
+    "Mapped drive on Work laptop was switched off on Wed 17 Feb, 10:00. The account is still locked, so the wait hasn't begun.",
+  ]
+  answer(tab, "It's unlocked", "2027-02-17T10:30")
+  expect heading(tab) == "Wait until Fri 19 Feb, 02:30"
+}
+
+test "when nothing fits, the page asks about other devices, before a test and after it fails" {
+  set_time_limit(120s)
+  tab = open_case(laptop_case(["15 20:00", "16 20:00"]))
+  expect next_step(tab) == ["Ask about other devices"]
+  expect tab.texts(css(".note p"))[5..]
+    == ["Likeliest: Nothing explains these lockouts yet.", "Next: Ask about other devices."]
+  tab.click("Test another")
+  answer(tab, "Mapped drive on Work laptop", "2027-02-17T08:00")
+  expect heading(tab) == "Wait until Wed 24 Feb, 08:00"
+  answer(tab, "It locked again", "2027-02-17T20:00")
+  expect next_step(tab)
+    == ["Ask about other devices", "Everything that fits these lockouts has been tested."]
+  expect tab.is_disabled("Test another")
+}
+
+test "a test after one lockout can't be confirmed, and stays in view if that's removed" {
+  set_time_limit(120s)
+  tab = open_case(laptop_case(["15 13:00"]))
+  answer(tab, "It's switched off", "2027-02-15T14:00")
+  expected: List<Text> = [
+    "This can't be confirmed yet",
+    "Mapped drive on Work laptop was switched off on Mon 15 Feb, 14:00. It takes two lockouts to know the usual gap, so no quiet spell can confirm this fix.",
+  ]
+  expect next_step(tab) == expected
+  expect last_line(tab) == "Next: Watch for another lockout."
+  tab.click("Remove lockout 1")
+  expect next_step(tab) == expected
+  expect tab.texts(css(".conclusion h2")) == ["Start with the lockouts"]
+  expect tab.count(css(".note")) == 0
+}
+
+test "two sources that were tested in one go are both to be left off for the next test" {
+  set_time_limit(120s)
+  var case = locked_by_drive_on_the_hour(4)
+  case.devices[1].sources.push(App.outlook.source(3))
+  tab = open_case(case)
+  expect next_step(tab)[..2]
+    == ["Switch off {both}", "The times can't tell these apart, so test them in one go."]
+  answer(tab, "It's switched off", "2027-02-17T10:00")
+  answer(tab, "It locked again", "2027-02-17T21:00")
+  expect last_line(tab) == "Next: Switch off Mail on Phone. Leave {both} off."
 }
