@@ -1,8 +1,9 @@
 // What to tell the technician about each test.
-import ./analysis { Analysis, Trial }
+import ./analysis { Analysis }
 import ./confirmation { Wait }
 import ./history { History }
 import ./minutes { length_text, time_text }
+import ./trials { Trial }
 
 pub const out_of_time_text = "The fix can't be confirmed within the case's 90 days"
 

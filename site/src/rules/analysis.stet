@@ -1,8 +1,8 @@
 // All that the page concludes from a case.
 import ./blame_spec
 import ./cases { Case, SwitchOff }
-import ./confirmation { Verdict, is_accounted_for, is_quiet_enough, verdict, was_quiet_for }
-import ./forecast { Contender, contenders_among, replayed_wait }
+import ./confirmation { Verdict }
+import ./forecast { Contender, contenders_among }
 import ./habit_spec
 import ./history { History }
 import ./minutes { Minute, no_end }
@@ -11,13 +11,13 @@ import ./suspects { Suspect }
 import ./theories { Evidence, Theory, replay_period }
 import ./theory_spec
 import ./timing { with_best_timing }
-import ./working_out { differs_only_in_guesses, work_out_habits }
-
-// A trial has no verdict if the suspect was switched back on, and no lockout had failed it.
-pub data Trial { suspect: Size, switch_off: SwitchOff, verdict: Verdict? }
-
-// The suspect is off, and there has been no lockout since, but for the caller's mistakes.
-fn Trial.is_standing(self) -> Bool { @verdict is some(found) and found is not :locked_again(_) }
+import ./trials {
+  Trial, gives_every_turn, is_failed_fairly, is_justified, judge_trial, judge_trials,
+  share_their_waits,
+}
+import ./working_out {
+  differs_only_in_guesses, names_its_habit, with_worked_out_habit, work_out_habits,
+}
 
 pub data Analysis {
   // This has the habits that were entered, which are all that pairs use.
@@ -98,104 +98,9 @@ pub fn analyze(case: Case) -> Analysis {
   Analysis { evidence, worked_out, as_entered, ranking, contenders, trials }
 }
 
-// A source's own entry is replayed again if a habit was worked out for it. A pair never is.
-fn with_worked_out_habit(entered: Evidence, worked_out: Evidence, theory: Theory) -> Theory {
-  proved require differs_only_in_guesses(worked_out, entered)
-  claim result.members == theory.members
-  claim result == theory
-    or (result.worked_out is not none
-      and names_its_habit(worked_out, result)
-      and theory_spec.is_replayed(worked_out, result)
-      and blame_spec.is_fair(entered.suspects, result)
-      and blame_spec.explains_no_mistake(entered.history, result))
-
-  [only] = theory.members else return theory
-  if worked_out.suspects[only].worked_out is none { theory } else { worked_out.judge([only]) }
-}
-
 // What this entry in the lineup was replayed from.
 pub fn Analysis.evidence_for(self, theory: Theory) -> read Evidence {
   if theory.worked_out is none { @evidence } else { @worked_out }
-}
-
-pub spec fn names_its_habit(worked_out: Evidence, theory: Theory) -> Bool {
-  habit = theory.worked_out else return true
-  theory.members.size == 1
-    and worked_out.suspects.get(theory.members[0]) is some(suspect)
-    and suspect.worked_out == habit
-    and not suspect.source.is_known
-}
-
-pub spec fn is_failed_fairly(case: Case, found: Verdict?) -> Bool {
-  if found is some(:locked_again(at)) { confirmation.is_unmarked_lockout(case.history, at) }
-}
-
-// The quiet counts only while the suspect was off, and all that's now back on was on.
-pub spec fn is_justified(case: Case, switch_off: SwitchOff, found: Verdict?) -> Bool {
-  if found is not some(:confirmed(_)) { return true }
-  switch_off.until is none
-    and is_quiet_enough(case.history, case.policy, switch_off.from)
-    and every other in case.switch_offs {
-      if other.until is some(back_on) { is_quiet_enough(case.history, case.policy, back_on) }
-    }
-}
-
-// The turns lie in a time when the suspect was off, the account was open, and nothing came back on.
-pub spec fn gives_every_turn(case: Case, switch_off: SwitchOff, found: Verdict?) -> Bool {
-  some(:confirmed(wait)) = found else return true
-  was_quiet_for(case.history, case.policy, switch_off.from, case.history.checked_until - wait.from)
-    and (every other in case.switch_offs { (other.until else wait.from) <= wait.from })
-    and every device in case.devices { is_accounted_for(device, wait, case.history.checked_until) }
-}
-
-pub spec fn share_their_waits(trials: [Trial]) -> Bool {
-  every a in trials {
-    every b in trials {
-      are_both_off = a.switch_off.until is none and b.switch_off.until is none
-      if are_both_off and a.switch_off.from == b.switch_off.from { a.verdict == b.verdict }
-    }
-  }
-}
-
-fn judge_trials(case: Case, suspects: [Suspect], contenders: [Contender]) -> List<Trial> {
-  claim every trial in result { is_justified(case, trial.switch_off, trial.verdict) }
-  claim every trial in result { gives_every_turn(case, trial.switch_off, trial.verdict) }
-  claim every trial in result { is_failed_fairly(case, trial.verdict) }
-  claim share_their_waits(result)
-  claim every trial in result {
-    case.switch_offs.has(trial.switch_off)
-      and suspects.get(trial.suspect)?.source.id == trial.switch_off.source
-  }
-
-  var trials = List<Trial>()
-  for switch_off in case.switch_offs {
-    suspect = suspects.find_where(it => it.source.id == switch_off.source) else continue
-    found = match trials.first_where(it => it.switch_off.runs_with(switch_off)) {
-      some(earlier) => earlier.verdict
-      none => judge_trial(case, contenders, switch_off)
-    }
-
-    trials.push(Trial { suspect, switch_off, verdict: found })
-  }
-
-  trials
-}
-
-fn judge_trial(case: Case, contenders: [Contender], switch_off: SwitchOff) -> Verdict? {
-  claim is_justified(case, switch_off, result)
-  claim gives_every_turn(case, switch_off, result)
-  claim is_failed_fairly(case, result)
-
-  found = verdict(
-    case.history,
-    case.policy,
-    switch_off.from,
-    from => replayed_wait(case, contenders, switch_off, from),
-    others_back_on: case.switch_offs.filter_map(other => other.until),
-    devices: case.devices,
-  )
-  back_on = switch_off.until else return found
-  if found is :locked_again(at) and at < back_on { found } else { none }
 }
 
 // The wait that there would be if these sources were switched off at the last check of the log.

@@ -3,6 +3,7 @@ import ./cases { Case, SwitchOff }
 import ./catalog { App, new_device }
 import ./confirmation { Verdict, Wait }
 import ./devices { Device, Habit, Hours, Interval, Schedule, Source, Tries }
+import ./example { example_case }
 import ./history { History }
 import ./minutes { Minute, Span, parse_clock, parse_field }
 import ./policy { Policy }
@@ -61,7 +62,8 @@ pub fn new_case(changed_at: Minute, lockouts: [Minute]) -> Case {
   Case { id: 1, history, devices: [new_device(:phone, 1), new_device(:work_laptop, 2)] }
 }
 
-// A new case in which the work laptop is the only device. The password changed on the 15th at 09:15.
+// A new case in which the work laptop is the only device. The password changed on the 15th at
+// 09:15.
 pub fn laptop_case(lockouts: [Str]) -> Case {
   var case = new_case(feb("15 09:15"), lockouts.map(feb))
   case.remove_device(1)
@@ -173,3 +175,8 @@ pub fn locked_just_after_a_mistake(mistake_at: Str, next_at: Str) -> Case {
   case
 }
 
+// The worked example, in the week of 4 January.
+pub const dana = example_case(1, jan("04 00:00"))
+
+// The id of her mapped drive.
+pub const mapped_drive = 2

@@ -1,10 +1,12 @@
 // Callers know when their devices are on, but never how often an app retries. Where a habit is only
 // a guess, this works it out from the lockouts.
+import ./blame_spec
 import ./devices { Habit }
 import ./guesses { common_intervals, common_tries }
 import ./ranking { fit_at_last_lockout, partial_fit }
 import ./suspects { Suspect }
-import ./theories { Evidence }
+import ./theories { Evidence, Theory }
+import ./theory_spec
 import ./timing { judge_alone, with_best_timing }
 
 // Any fewer could be matched by luck, with so many habits to pick from.
@@ -61,4 +63,27 @@ pub fn work_out(evidence: Evidence, entered: Suspect) -> Suspect? {
   }
 
   best
+}
+
+// A source's own entry is replayed again if a habit was worked out for it. A pair never is.
+pub fn with_worked_out_habit(entered: Evidence, worked_out: Evidence, theory: Theory) -> Theory {
+  proved require differs_only_in_guesses(worked_out, entered)
+  claim result.members == theory.members
+  claim result == theory
+    or (result.worked_out is not none
+      and names_its_habit(worked_out, result)
+      and theory_spec.is_replayed(worked_out, result)
+      and blame_spec.is_fair(entered.suspects, result)
+      and blame_spec.explains_no_mistake(entered.history, result))
+
+  [only] = theory.members else return theory
+  if worked_out.suspects[only].worked_out is none { theory } else { worked_out.judge([only]) }
+}
+
+pub spec fn names_its_habit(worked_out: Evidence, theory: Theory) -> Bool {
+  habit = theory.worked_out else return true
+  theory.members.size == 1
+    and worked_out.suspects.get(theory.members[0]) is some(suspect)
+    and suspect.worked_out == habit
+    and not suspect.source.is_known
 }

@@ -3,7 +3,11 @@ import ./cases { Case }
 import ./catalog { App }
 import ./devices { Tries }
 import ./example { example_case }
-import ./fixtures { feb, five_every_4_h, gadget, locked_all_monday, locked_by_drive_and_caller, locked_by_drive_on_the_hour, locked_by_drive_or_outlook, locked_by_the_caller_first, locked_on_friday, marked, wait_of, weekdays, with_off }
+import ./fixtures {
+  feb, five_every_4_h, gadget, locked_all_monday, locked_by_drive_and_caller,
+  locked_by_drive_on_the_hour, locked_by_drive_or_outlook, locked_by_the_caller_first,
+  locked_on_friday, marked, wait_of, weekdays, with_off,
+}
 import ./minutes { Span, no_end }
 import ./policy { Limit }
 import ./ranking { Strength, strength }

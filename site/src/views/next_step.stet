@@ -6,9 +6,9 @@ import ../rules/advice {
   cleanup_text, kind_of_lockout, leave_off_text, out_of_time_text, reasons, trial_text,
   untested_text,
 }
-import ../rules/analysis { Trial }
 import ../rules/confirmation { Wait }
 import ../rules/minutes { Minute, length_text, time_text }
+import ../rules/trials { Trial }
 import ../rules/updates { Update }
 import ./when { ask_when }
 
