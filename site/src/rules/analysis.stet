@@ -3,11 +3,9 @@ import ./blame_spec
 import ./cases { Case, SwitchOff }
 import ./confirmation { Verdict }
 import ./forecast { Contender, contenders_among }
-import ./habit_spec
-import ./history { History }
-import ./minutes { Minute, no_end }
-import ./ranking { all_theories, lone_cause, rank, suggest }
-import ./suspects { Suspect }
+import ./minutes { Span, no_end }
+import ./ranking { all_theories, rank }
+import ./suggestion { is_out_of_action, suggest }
 import ./theories { Evidence, Theory, replay_period }
 import ./theory_spec
 import ./timing { with_best_timing }
@@ -82,6 +80,9 @@ pub fn analyze(case: Case) -> Analysis {
       and result.evidence.suspects.get(trial.suspect)?.source.id == trial.switch_off.source
   }
 
+  // What's listed as off for a test counts as off, so it's never suggested.
+  claim every suspect in result.switched_off() { is_out_of_action(result.evidence, suspect) }
+
   entered = case.evidence(replay_period(case.history))
   evidence = Evidence {
     ..entered,
@@ -95,6 +96,13 @@ pub fn analyze(case: Case) -> Analysis {
   ranking = rank(evidence, theories, as_entered)
   contenders = contenders_among(theories, as_entered)
   trials = judge_trials(case, evidence.suspects, contenders)
+  prove every trial in trials {
+    evidence.suspects[trial.suspect].test_spans.has(Span {
+      from: trial.switch_off.from,
+      until: trial.switch_off.until else no_end,
+    })
+  }
+
   Analysis { evidence, worked_out, as_entered, ranking, contenders, trials }
 }
 
@@ -117,111 +125,7 @@ pub fn Analysis.switched_off(self) -> List<Size> {
   @trials.filter(trial => trial.switch_off.until is none).map(trial => trial.suspect)
 }
 
-pub fn Analysis.suggestion(self) -> List<Size> {
-  // It never names what's being tested, or what has been off ever since before an unmarked lockout.
-  claim every suspect in result { not @switched_off().has(suspect) }
-  claim every position in result {
-    if @evidence.suspects.get(position) is some(suspect) {
-      every span in suspect.schedule.known_off {
-        every lockout in @evidence.history.lockouts {
-          span.until != no_end or lockout.at <= span.from or lockout.is_mistake
-        }
-      }
-    }
-  }
-
-  // Nor does it name a source whose device was off for every minute from before an unmarked lockout
-  // through the last check of the log, however that was entered.
-  claim every position in result {
-    if @evidence.suspects.get(position) is some(suspect) {
-      every lockout in @evidence.history.lockouts {
-        lockout.is_mistake or not is_away(@evidence.history, suspect, lockout.at)
-      }
-    }
-  }
-
-  // It doesn't give up while anything that explains a lockout is on, and hasn't been ruled out.
-  // The caller's mistakes rule nothing out.
-  claim if result.is_empty() {
-    every theory in @ranking {
-      theory.explained_count() == 0
-        or (every member in theory.members { @out_of_action_now().has(member) })
-        or any lockout in @evidence.history.lockouts {
-          not lockout.is_mistake
-            and every member in theory.members { @out_of_action_at(lockout.at).has(member) }
-        }
-    }
-  }
-
-  // Nor while a source that isn't off explains the latest unmarked lockout by itself, whatever
-  // tests it has failed.
-  claim if result.is_empty() {
-    every theory in @ranking {
-      if is_still_at_it(@evidence, theory) { @switched_off().has(theory.members[0]) }
-    }
-  }
-
-  off_at_each_lockout = @evidence.history.unmarked().map(lockout => @out_of_action_at(lockout.at))
-  off_now = @out_of_action_now()
-  untested = suggest(@evidence, @ranking, off_at_each_lockout, off_now)
-  if not untested.is_empty() { return untested }
-
-  // Two culprits each fail a test, since the other locks the account meanwhile.
-  last_lockout = @evidence.history.last_unmarked_at() else return []
-  if lone_cause(@ranking, last_lockout, off_now) is some(cause) { [cause] } else { [] }
-}
-
-spec fn is_away(history: History, suspect: Suspect, since_before: Minute) -> Bool {
-  every minute in since_before - 1..=history.checked_until {
-    habit_spec.is_in(suspect.device_off, minute)
-  }
-}
-
-// It's one source, which wasn't off at the latest unmarked lockout, and explains that.
-spec fn is_still_at_it(evidence: Evidence, theory: Theory) -> Bool {
-  [only] = theory.members else return false
-  suspect = evidence.suspects.get(only) else return false
-  latest = evidence.history.last_unmarked_at() else return false
-  latest < no_end and not suspect.schedule.is_known_off(latest) and theory.explains(latest)
-}
-
-// A device that was left off after the last lockout isn't counted, since it may be the fix, and
-// recording it as switched off is how the wait begins.
-fn Analysis.out_of_action_now(self) -> List<Size> {
-  last_lockout = @evidence.history.last_unmarked_at() else return @switched_off()
-  @switched_off() + @left_off_before(last_lockout)
-}
-
-fn Analysis.out_of_action_at(self, at: Minute) -> List<Size> {
-  running = @trials.filter(it => it.switch_off.from < at < (it.switch_off.until else no_end))
-  running.map(trial => trial.suspect) + @left_off_before(at)
-}
-
-// A device that's still off at the last check of the log counts as left off, even if its return has
-// been entered.
-fn Analysis.left_off_before(self, at: Minute) -> List<Size> {
-  claim every position, suspect in @evidence.suspects {
-    result.has(position)
-      == (is_away(@evidence.history, suspect, at)
-        or any span in suspect.schedule.known_off { span.from < at and span.until == no_end })
-  }
-
-  claim every position, suspect in @evidence.suspects {
-    if result.has(position) and at <= @evidence.history.checked_until and at < no_end {
-      suspect.schedule.is_known_off(at)
-    }
-  }
-
-  var positions = List<Size>()
-  for position, suspect in @evidence.suspects {
-    has_no_end = suspect.schedule.known_off.any(span => span.from < at and span.until == no_end)
-    if has_no_end or suspect.device_off_since(@evidence.history.period().until) < at {
-      positions.push(position)
-    }
-  }
-
-  positions
-}
+pub fn Analysis.suggestion(self) -> List<Size> { suggest(@evidence, @ranking) }
 
 pub fn Analysis.source_ids(self, members: [Size]) -> List<Int> {
   members.map(member => @evidence.suspects[member].source.id)

@@ -85,6 +85,7 @@ pub spec fn Case.knows_when_on_and_off(self, suspect: Suspect) -> Bool {
       and suspect.schedule.usual == device.schedule.usual
       and suspect.schedule.also_on == device.schedule.also_on
       and suspect.device_off == device.schedule.known_off
+      and suspect.test_spans == @off_for_tests(suspect.source.id)
       and suspect.schedule.known_off
         == device.schedule.known_off + @off_for_tests(suspect.source.id)
   }

@@ -7,8 +7,9 @@ import ./example { example_case }
 import ./history { History }
 import ./minutes { Minute, Span, parse_clock, parse_field }
 import ./policy { Policy }
+import ./ranking { all_theories, rank }
 import ./suspects { Suspect }
-import ./theories { Evidence, replay_period }
+import ./theories { Evidence, Theory, replay_period }
 
 // A time in January 2027, such as "04 09:30". The 4th is a Monday.
 pub fn jan(text: Str) -> Minute {
@@ -180,3 +181,19 @@ pub const dana = example_case(1, jan("04 00:00"))
 
 // The id of her mapped drive.
 pub const mapped_drive = 2
+
+pub const hourly_three = gadget(1, weekdays("09:00", "10:30"), 3, 60)
+pub const late_four = gadget(2, weekdays("10:10", "12:00"), 4, none)
+pub const evening_five = gadget(3, weekdays("19:00", "21:00"), 5, none)
+pub const morning_five = gadget(4, weekdays("10:05", "12:00"), 5, none)
+
+// The lineup, with the habits and timings as they are.
+pub fn ranked(evidence: Evidence) -> List<Theory> {
+  theories = all_theories(evidence)
+  rank(evidence, theories, theories)
+}
+
+// There's one for each source, which is none if no habit was worked out for it.
+pub fn worked_out_habits(case: Case) -> List<Habit?> {
+  analyze(case).worked_out.suspects.map(suspect => suspect.worked_out)
+}

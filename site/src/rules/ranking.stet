@@ -1,6 +1,6 @@
-// Puts the theories in order, and picks the suspects to switch off.
+// Puts the theories in order, which makes the lineup.
 import ./blame_spec
-import ./minutes { Minute, day }
+import ./minutes { day }
 import ./theories { Evidence, Theory }
 import ./theory_spec
 
@@ -114,72 +114,4 @@ pub fn is_only_together(as_entered: [Theory], pair: Theory) -> Bool {
   pair.members.size == 2 and pair.members.all(member => {
     as_entered.any(alone => alone.members == [member] and alone.never_locks)
   })
-}
-
-// Picks from the likeliest theory that isn't ruled out by a lockout while all its members were off.
-// One that has never been off at a lockout comes first, and then the worst offender.
-pub fn suggest(
-  evidence: Evidence,
-  ranking: [Theory],
-  off_at_each_lockout: [List<Size>],
-  off_now: [Size],
-) -> List<Size> {
-  claim every choice in result { not off_now.has(choice) }
-  claim if result.is_empty() {
-    every theory in ranking {
-      theory.explained_count() == 0
-        or (every member in theory.members { off_now.has(member) })
-        or any off in off_at_each_lockout {
-          every member in theory.members { off.has(member) }
-        }
-    }
-  }
-
-  for theory in ranking {
-    if theory.explained_count() == 0 and awake_count(evidence, theory.members) == 0 { continue }
-    if off_at_each_lockout.any(off => theory.members.all(member => off.has(member))) { continue }
-    choices = theory.members.filter(member => not off_now.has(member))
-    best = choices.min_by(member => {
-      (off_at_each_lockout.any(off => off.has(member)), -theory.blame(member))
-    })
-
-    choice = best else continue
-    if theory.worked_out is none { return [choice] }
-    return with_guessed_neighbors(
-      evidence,
-      choice,
-      off_now + off_at_each_lockout.flat_map(off => off),
-    )
-  }
-
-  []
-}
-
-// The likeliest source that isn't off now, and explains the lockout by itself.
-pub fn lone_cause(ranking: [Theory], lockout_at: Minute, off_now: [Size]) -> Size? {
-  claim if result is some(cause) { not off_now.has(cause) }
-  claim (result is none) == every theory in ranking {
-    if theory.members is [only] and theory.explains(lockout_at) { off_now.has(only) }
-  }
-
-  for theory in ranking {
-    [only] = theory.members else continue
-    if not off_now.has(only) and theory.explains(lockout_at) { return only }
-  }
-
-  none
-}
-
-// The times can't tell one device's guessed sources apart, so they're tested in one go.
-fn with_guessed_neighbors(evidence: Evidence, choice: Size, left_out: [Size]) -> List<Size> {
-  device_name = evidence.suspects[choice].device_name
-  var positions = List<Size>()
-  for position, suspect in evidence.suspects {
-    is_neighbor = suspect.device_name == device_name and not suspect.source.is_known
-    if position == choice or (is_neighbor and not left_out.has(position)) {
-      positions.push(position)
-    }
-  }
-
-  positions
 }

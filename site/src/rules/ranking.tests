@@ -1,13 +1,6 @@
-import ./fixtures { between, evidence_of, gadget, history_of, weekdays }
-
-const hourly_three = gadget(1, weekdays("09:00", "10:30"), 3, 60)
-const late_four = gadget(2, weekdays("10:10", "12:00"), 4, none)
-const evening_five = gadget(3, weekdays("19:00", "21:00"), 5, none)
-const morning_five = gadget(4, weekdays("10:05", "12:00"), 5, none)
-
-fn ranked(evidence: Evidence) -> List<Theory> {
-  theories = all_theories(evidence)
-  rank(evidence, theories, theories)
+import ./fixtures {
+  between, evening_five, evidence_of, gadget, history_of, hourly_three, late_four, morning_five,
+  ranked, weekdays,
 }
 
 test "a pair is found although neither half ever locks the account" {
@@ -19,7 +12,6 @@ test "a pair is found although neither half ever locks the account" {
 
   // Only two of the late burst's four are counted before the lock.
   expect (ranking[0].blame(0), ranking[0].blame(2)) == (4, 6)
-  expect suggest(evidence, ranking, [], []) == [2]
 }
 
 test "a bystander isn't paired with a suspect that explains everything alone" {
@@ -34,21 +26,11 @@ test "false alarms count against a suspect" {
   expect ranking.map(theory => (theory.members[0], strength(theory))) == [(1, :partial), (0, :weak)]
 }
 
-test "two separate culprits are both named, and are tested until both are off" {
+test "two separate culprits are both named" {
   evidence =
     evidence_of(history_of(["04 10:05", "04 19:00"], "04 23:00"), [morning_five, evening_five])
   ranking = ranked(evidence)
   expect ranking[0].members == [0, 1] and not is_only_together(ranking, ranking[0])
-  expect suggest(evidence, ranking, [[0]], []) == [1]
-  expect suggest(evidence, ranking, [[0], [1]], [1]) == [0]
-  expect suggest(evidence, ranking, [[0], [1]], [0, 1]).is_empty()
-  expect suggest(evidence, ranking, [[0, 1]], [1]).is_empty()
-}
-
-test "if no replay fits, the suggestion is whatever was awake, or else nothing" {
-  (at, expected) = each<(Str, List<Size>)>(("04 11:30", [1]), ("04 15:00", []))
-  evidence = evidence_of(history_of([at], "04 16:00"), [hourly_three, late_four])
-  expect suggest(evidence, ranked(evidence), [], []) == expected
 }
 
 test "a pair whose halves are only slower alone isn't said to need both" {

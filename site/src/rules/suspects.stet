@@ -14,6 +14,8 @@ pub type Suspect {
   pub readonly schedule: Schedule,
   // When the whole device was known to be off.
   pub readonly device_off: List<Span>,
+  // When the help desk had this source alone switched off, as a test.
+  pub readonly test_spans: List<Span>,
   // The minutes at which it tries the password, in order.
   pub readonly bursts: List<Minute>,
   pub readonly period: Span,
@@ -29,7 +31,7 @@ pub type Suspect {
     habit_spec.earliest_waking(@period.from),
     @period.until,
   )
-  claim every span in @device_off { @schedule.known_off.has(span) }
+  claim @schedule.known_off == @device_off + @test_spans
   // It never tries while it's known to be off.
   claim every minute in @bursts { not habit_spec.is_in(@schedule.known_off, minute) }
   // It tries at just the minutes that its habit says, and each is listed once.
@@ -49,16 +51,20 @@ pub type Suspect {
   }
   claim habit_spec.is_ascending(@bursts)
 
-// `tests` are the times for which the help desk had this source alone switched off.
-pub fn Suspect.new(device: Device, source: Source, tests: List<Span>, period: Span) -> Suspect {
+pub fn Suspect.new(
+  device: Device,
+  source: Source,
+  test_spans: List<Span>,
+  period: Span,
+) -> Suspect {
   claim result.source == source and result.device_name == device.name
-  claim result.schedule.known_off == device.schedule.known_off + tests
-  claim result.device_off == device.schedule.known_off
+  claim result.schedule.known_off == device.schedule.known_off + test_spans
+  claim result.device_off == device.schedule.known_off and result.test_spans == test_spans
   claim result.schedule.usual == device.schedule.usual
   claim result.schedule.also_on == device.schedule.also_on and result.period == period
   claim result.timed_from is none and result.worked_out is none
 
-  schedule = Schedule { ..device.schedule, known_off: device.schedule.known_off + tests }
+  schedule = Schedule { ..device.schedule, known_off: device.schedule.known_off + test_spans }
 
   // A device that was already awake when the password changed keeps its rhythm, so look back.
   spells = schedule.awake_spells(Span { from: earliest_waking(period), until: period.until })
@@ -69,6 +75,7 @@ pub fn Suspect.new(device: Device, source: Source, tests: List<Span>, period: Sp
     device_name: device.name,
     schedule,
     device_off: device.schedule.known_off,
+    test_spans,
     bursts,
     period,
     timed_from: none,
@@ -117,6 +124,7 @@ pub spec fn Suspect.is_same_source_as(self, other: Suspect) -> Bool {
     and @device_name == other.device_name
     and @schedule == other.schedule
     and @device_off == other.device_off
+    and @test_spans == other.test_spans
     and @period == other.period
 }
 

@@ -6,7 +6,7 @@ import ./example { example_case }
 import ./fixtures {
   feb, five_every_4_h, gadget, locked_all_monday, locked_by_drive_and_caller,
   locked_by_drive_on_the_hour, locked_by_drive_or_outlook, locked_by_the_caller_first,
-  locked_on_friday, marked, wait_of, weekdays, with_off,
+  locked_on_friday, marked, wait_of, weekdays, with_off, worked_out_habits,
 }
 import ./minutes { Span, no_end }
 import ./policy { Limit }
@@ -18,33 +18,31 @@ fn found(case: Case) -> List<Suspect?> {
   evidence.suspects.map(suspect => work_out(evidence, suspect))
 }
 
-fn habits(case: Case) -> List<Habit?> { found(case).map(suspect => suspect?.worked_out) }
-
 test "each guessed source gets the habit that fits, and a known one is left alone" {
   var case = locked_by_drive_or_outlook()
-  expect habits(case) == [none, five_every_4_h, five_every_4_h]
+  expect worked_out_habits(case) == [none, five_every_4_h, five_every_4_h]
   case.devices[1].sources[1].is_known = true
-  expect habits(case) == [none, five_every_4_h, none]
+  expect worked_out_habits(case) == [none, five_every_4_h, none]
 }
 
 test "a habit has to explain three lockouts" {
   // The phone would also have locked it four times in the night, and three of seven is enough.
-  expect habits(locked_by_drive_on_the_hour(3)) == [five_every_4_h, five_every_4_h]
-  expect habits(locked_by_drive_on_the_hour(2)) == [none, none]
+  expect worked_out_habits(locked_by_drive_on_the_hour(3)) == [five_every_4_h, five_every_4_h]
+  expect worked_out_habits(locked_by_drive_on_the_hour(2)) == [none, none]
 }
 
 test "a habit has to fit 40%, which four of ten just does" {
   var case = locked_by_drive_or_outlook()
-  expect habits(case)[1] == five_every_4_h
+  expect worked_out_habits(case)[1] == five_every_4_h
   case.history.add(feb("18 20:00"))
-  expect habits(case)[1] is none
+  expect worked_out_habits(case)[1] is none
 }
 
 test "a habit has to fit better than the one entered, even if it's milder" {
   var case = locked_by_drive_on_the_hour(4)
   case.devices[1].sources[0].habit = Habit { tries: 10, interval: 240 }
-  expect habits(case)[1] is none
-  expect habits(locked_on_friday()) == [none, Habit { tries: 1, interval: 15 }]
+  expect worked_out_habits(case)[1] is none
+  expect worked_out_habits(locked_on_friday()) == [none, Habit { tries: 1, interval: 15 }]
 }
 
 test "the fewest tries that fit are kept, whatever the limit" {
@@ -52,7 +50,7 @@ test "the fewest tries that fit are kept, whatever the limit" {
   var case = locked_by_drive_on_the_hour(4)
   case.policy.limit = limit
   case.devices[1].sources[0].habit = Habit { tries: 1, interval: none }
-  expect habits(case)[1] == Habit { tries, interval: 240 }
+  expect worked_out_habits(case)[1] == Habit { tries, interval: 240 }
 }
 
 test "the timing is chosen afresh for each habit" {
@@ -64,7 +62,7 @@ test "the timing is chosen afresh for each habit" {
 test "quiet after the last lockout doesn't change the habit" {
   var case = locked_by_drive_on_the_hour(4)
   case.history.set_checked_until(feb("28 12:00"))
-  expect habits(case) == [none, five_every_4_h]
+  expect worked_out_habits(case) == [none, five_every_4_h]
 }
 
 // The first entries in the lineup: who, with what worked-out habit, how many lockouts it explains,
@@ -161,41 +159,6 @@ test "the wait uses the worked-out habit, and its timing" {
   expect wait.from + wait.replayed == feb("15 19:15")
 }
 
-test "the suggestion names the device's guessed sources, and no known one" {
-  var case = locked_by_drive_or_outlook()
-  expect analyze(case).suggestion() == [1, 2]
-  case.devices[1].sources[1].is_known = true
-  expect analyze(case).suggestion() == [1]
-  expect analyze(case).ranking.filter(it => it.members == [2]).map(strength) == [:no_match]
-  case.devices[1].sources[0].is_known = true
-  expect analyze(case).suggestion() == [0]
-}
-
-test "it also names a guessed source for which no habit was worked out" {
-  var case = locked_by_drive_or_outlook()
-  case.devices[1].sources[0].habit = five_every_4_h
-
-  // The drive's guess needs no working out, so it's first, and is suggested alone.
-  expect analyze(case).suggestion() == [1]
-
-  // A short test on Wednesday upsets its rhythm, and no habit mends that.
-  case = with_off(case, [2], feb("17 10:00"), until: feb("17 11:30"))
-  expect habits(case)[1..] == [none, five_every_4_h]
-  expect analyze(case).suggestion() == [1, 2]
-}
-
-test "it leaves out a source that's off now, or was off for a test at a lockout" {
-  var case = locked_by_drive_or_outlook()
-  case.devices[1].sources.push(App.vpn.source(4))
-  (from, until, expected) = each<(Str, Str?, List<Size>)>(
-    ("18 14:00", none, [2, 3]),
-    ("15 13:00", "15 14:00", [2, 3]),
-    ("15 14:00", "15 15:00", [1, 2, 3]),
-  )
-  case = with_off(case, [2], feb(from), until: until.map(feb))
-  expect analyze(case).suggestion() == expected
-}
-
 test "the caller's mistakes are left out of the fit" {
   expect lineup(locked_by_drive_and_caller(6), 1) == [([0], five_every_4_h, 4, 0, :partial)]
   expect lineup(marked(locked_by_drive_and_caller(6), [2, 5]), 1)
@@ -217,8 +180,8 @@ test "a mistake isn't one of the three lockouts that a habit has to explain" {
 test "a later mistake doesn't bring the quiet before it into the choice of habit" {
   var case = locked_by_drive_on_the_hour(4)
   case.history.add(feb("28 12:00"))
-  expect habits(case) == [none, none]
-  expect habits(marked(case, [5])) == [none, five_every_4_h]
+  expect worked_out_habits(case) == [none, none]
+  expect worked_out_habits(marked(case, [5])) == [none, five_every_4_h]
 }
 
 test "a source is timed from the first lockout that isn't marked, in the wait too" {
@@ -231,11 +194,4 @@ test "a source is timed from the first lockout that isn't marked, in the wait to
   case = with_off(case, [1], feb("15 22:30"))
   wait = wait_of(case)
   expect wait.from + wait.replayed == feb("16 05:52")
-}
-
-test "a source that was off for a test only at a mistake is still suggested with its neighbors" {
-  var case = locked_by_drive_or_outlook()
-  case.history.add(feb("18 20:00"))
-  case = with_off(case, [3], feb("18 19:00"), until: feb("18 21:00"))
-  expect analyze(marked(case, [8])).suggestion() == [1, 2]
 }
