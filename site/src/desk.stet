@@ -9,6 +9,7 @@ import ./rules/example { example_case }
 import ./rules/history { History }
 import ./rules/minutes { Minute, start_of_week, week }
 import ./rules/policy { Policy }
+import ./rules/progress
 
 // The newest case is first.
 data Cabinet is Json { cases: List<Case> = [], last_opened: Int = 0 }
@@ -39,6 +40,7 @@ pub live is_saved = @cabinet.value.cases.any(it => it.id == @case.id)
 pub live is_unreadable = @cabinet.is_unreadable
 pub live can_undo = @steps.can_undo()
 pub live findings = analyze(@case)
+pub live stage = progress.stage(@findings)
 
 // Changes the open case. If the change fails, nothing is saved.
 pub fn change<E>(make_change: fn(edit Case) fails E) fails E {

@@ -66,10 +66,6 @@ pub fn History.last_unmarked_at(self) -> Minute? {
   @unmarked().map(lockout => lockout.at).max()
 }
 
-pub fn History.has_only_mistakes(self) -> Bool {
-  not @lockouts.is_empty() and @lockouts.all(lockout => lockout.is_mistake)
-}
-
 pub fn History.up_to_last_lockout(self) -> History {
   checked_until = @lockouts.map(lockout => lockout.at).max() else @changed_at
   History { ..self, checked_until, last_check: none }

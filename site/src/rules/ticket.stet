@@ -3,11 +3,13 @@ import ./advice { cleanup_text, leave_off_text, out_of_time_text, trial_text, un
 import ./analysis { Analysis }
 import ./cases { Case }
 import ./minutes { time_text }
+import ./progress { next_step, stage }
 import ./ranking { strength }
 import ./wording {
   mark_text, only_mistakes_text, policy_text, remarks, score_text, strength_text, worked_out_text,
 }
 
+// The page shows the note only once a lockout is listed.
 pub fn ticket_lines(case: Case, analysis: Analysis) -> List<Text> {
   history = case.history
   facts: List<Text> = [
@@ -16,50 +18,51 @@ pub fn ticket_lines(case: Case, analysis: Analysis) -> List<Text> {
     "Lockouts: {history.lockouts.map(it => time_text(it.at) + mark_text(it.is_mistake)).join("; ")}",
     "Checked up to: {time_text(history.checked_until)}",
     "Policy: {policy_text(case.policy)}",
-    "Likeliest: {likeliest(analysis)}",
+    "Likeliest: {likeliest_text(analysis)}",
   ]
   var tests = analysis.trials_to_report().map(trial => "Test: {trial_text(analysis, trial)}")
   if analysis.current_trial() is some(trial) and untested_text(trial) is some(line) {
     tests.push(line)
   }
 
-  facts + tests + ["Next: {next_step(analysis)}"]
+  facts + tests + ["Next: {next_step_text(analysis)}"]
 }
 
-fn likeliest(analysis: Analysis) -> Text {
-  if analysis.evidence.history.has_only_mistakes() {
-    return "{only_mistakes_text}, so nothing points to a device."
+fn likeliest_text(analysis: Analysis) -> Text {
+  match stage(analysis) {
+    :no_lockouts => "No lockout has been entered yet."
+    :only_mistakes => "{only_mistakes_text}, so nothing points to a device."
+    :no_devices => "No device has been entered yet."
+    :unexplained(_) => "Nothing explains these lockouts yet."
+    :explained(best) => {
+      habit = worked_out_text(best).map(text => ", with {text}") else ""
+      summary: List<Text> = [
+        "{analysis.names(best.members)}{habit}.",
+        "{strength_text(strength(best))}.",
+        score_text(analysis, best),
+      ]
+      (summary + remarks(analysis, best)).join(" ")
+    }
   }
-
-  best = analysis.ranking.first() else return "No device has been entered yet."
-  if best.explained_count() > 0 {
-    habit = worked_out_text(best).map(text => ", with {text}") else ""
-    summary: List<Text> = [
-      "{analysis.names(best.members)}{habit}.",
-      "{strength_text(strength(best))}.",
-      score_text(analysis, best),
-    ]
-    return (summary + remarks(analysis, best)).join(" ")
-  }
-
-  "Nothing explains these lockouts yet."
 }
 
-fn next_step(analysis: Analysis) -> Text {
-  trial = analysis.current_trial() else {
-    if analysis.evidence.history.has_only_mistakes() { return "Watch for another lockout." }
-    if analysis.ranking.is_empty() { return "Ask about the devices." }
-    suspects = analysis.suggestion()
-    if suspects.is_empty() { return "Ask about other devices." }
-    leave_off = leave_off_text(analysis).map(text => " {text}") else ""
-    return "Switch off {analysis.names(suspects)}.{leave_off}"
-  }
-
-  match trial.verdict {
-    some(:confirmed(_)) => "The fix is confirmed. {cleanup_text(analysis, trial)}"
-    some(:waiting(wait)) => "Check the log again after {time_text(wait.due())}."
-    some(:still_locked) => "Unlock the account."
-    some(:out_of_time) => "{out_of_time_text}. Watch for another lockout."
-    else => "Watch for another lockout."
+fn next_step_text(analysis: Analysis) -> Text {
+  match next_step(analysis) {
+    :enter_lockouts => "Enter the lockouts."
+    :watch_for_lockout => "Watch for another lockout."
+    :ask_about_devices => "Ask about the devices."
+    :switch_off(suspects) => {
+      leave_off = leave_off_text(analysis).map(text => " {text}") else ""
+      "Switch off {analysis.names(suspects)}.{leave_off}"
+    }
+    :ask_about_other_devices => "Ask about other devices."
+    :follow_test(trial) => match trial.verdict {
+      some(:confirmed(_)) => "The fix is confirmed. {cleanup_text(analysis, trial)}"
+      some(:waiting(wait)) => "Check the log again after {time_text(wait.due())}."
+      some(:still_locked) => "Unlock the account."
+      some(:out_of_time) => "{out_of_time_text}. Watch for another lockout."
+      some(:no_usual_gap) => "Watch for another lockout."
+      some(:locked_again(_)) | none => panic("only a standing test is followed")
+    }
   }
 }

@@ -6,24 +6,20 @@ import ./lineup { FitBadge }
 
 pub view Conclusion() {
   <section class="sheet conclusion">
-    if desk.case.history.lockouts.is_empty() {
-      <Hint title="Start with the lockouts">
+    match desk.stage {
+      :no_lockouts => <Hint title="Start with the lockouts">
         "Enter when the account locked, and then ask about each device. The likeliest source appears here as you go."
       </Hint>
-    } else if desk.case.history.has_only_mistakes() {
-      <Hint title={only_mistakes_text}>
+      :only_mistakes => <Hint title={only_mistakes_text}>
         "So nothing points to a device, and there's nothing to switch off. If the account locks by itself, add that lockout."
       </Hint>
-    } else if desk.findings.ranking.is_empty() {
-      <Hint title="Now ask about the devices">
+      :no_devices => <Hint title="Now ask about the devices">
         "Something is still trying the old password. Add each device that could have saved it."
       </Hint>
-    } else if desk.findings.ranking.first() is some(best) and best.explained_count() > 0 {
-      <Likeliest best={best}/>
-    } else {
-      <Hint title="Nothing explains these lockouts yet">
+      :unexplained(_) => <Hint title="Nothing explains these lockouts yet">
         "No source, and no pair, locks the account at those times. Check the policy and the hours, and ask about forgotten devices, such as an old phone or a meeting room PC."
       </Hint>
+      :explained(best) => <Likeliest best={best}/>
     }
   </section>
 }

@@ -8,6 +8,7 @@ import ../rules/advice {
 }
 import ../rules/confirmation { Wait }
 import ../rules/minutes { Minute, length_text, time_text }
+import ../rules/progress { next_step }
 import ../rules/trials { Trial }
 import ../rules/updates { Update }
 import ./when { ask_when }
@@ -15,33 +16,36 @@ import ./when { ask_when }
 live checked_until = desk.case.history.checked_until
 
 pub view NextStep() {
-  live current = desk.findings.current_trial()
-  live suggestion = desk.findings.suggestion()
-  live has_leads =
-    not desk.case.history.unmarked().is_empty() and not desk.findings.ranking.is_empty()
+  live step = next_step(desk.findings)
+  live has_tests = not desk.findings.trials.is_empty()
+  live is_shown = match @step {
+    // The conclusion's hint already says these, so there's only an earlier test to show.
+    :enter_lockouts | :watch_for_lockout | :ask_about_devices => @has_tests
+    :switch_off(_) | :ask_about_other_devices | :follow_test(_) => true
+  }
 
-  if not @has_leads and desk.findings.trials.is_empty() { return }
+  if not @is_shown { return }
   <section
     class="sheet next-step"
-    class.fixed={@current?.verdict is some(:confirmed(_))}
+    class.fixed={@step is :follow_test(trial) and trial.verdict is some(:confirmed(_))}
     tabindex="-1"
   >
     <h2 class="eyebrow">"Next step"</h2>
-    if @current is some(trial) {
-      <Watch trial={trial}/>
-    } else if not @suggestion.is_empty() {
-      <Suggestion suspects={@suggestion}/>
-    } else if desk.case.history.has_only_mistakes() {
-      <h3>"Watch for another lockout"</h3>
-    } else {
-      <h3>"Ask about other devices"</h3>
-      if not desk.findings.trials.is_empty() {
-        <p>"Everything that fits these lockouts has been tested."</p>
+    match @step {
+      :enter_lockouts | :ask_about_devices => {}
+      :watch_for_lockout => <h3>"Watch for another lockout"</h3>
+      :switch_off(suspects) => <Suggestion suspects={suspects}/>
+      :ask_about_other_devices => {
+        <h3>"Ask about other devices"</h3>
+        if @has_tests {
+          <p>"Everything that fits these lockouts has been tested."</p>
+        }
+        <div class="row"><TestAnother/></div>
       }
-      <div class="row"><TestAnother/></div>
+      :follow_test(trial) => <Watch trial={trial}/>
     }
     for i, trial in desk.findings.trials_to_report() key i {
-      if @current != trial { <EarlierTrial trial={trial}/> }
+      if @step != :follow_test(trial) { <EarlierTrial trial={trial}/> }
     }
   </section>
 }
@@ -98,15 +102,21 @@ view TestAnother(...button) {
   </menus.Menu>
 }
 
+fn watch_title(trial: Trial) -> Text {
+  match trial.verdict {
+    some(:confirmed(_)) => "The fix is confirmed"
+    some(:waiting(wait)) => "Wait until {time_text(wait.due())}"
+    some(:still_locked) => "Unlock the account"
+    some(:out_of_time) => out_of_time_text
+    some(:no_usual_gap) => "This can't be confirmed yet"
+    some(:locked_again(_)) | none => panic("only a standing test is followed")
+  }
+}
+
 view Watch(trial: Trial) {
   <h3>
-    match trial.verdict {
-      some(:confirmed(_)) => { <Icon name={icons.circle_check}/>" The fix is confirmed" }
-      some(:waiting(wait)) => "Wait until {time_text(wait.due())}"
-      some(:still_locked) => "Unlock the account"
-      some(:out_of_time) => "{out_of_time_text}"
-      else => "This can't be confirmed yet"
-    }
+    if trial.verdict is some(:confirmed(_)) { <Icon name={icons.circle_check}/>" " }
+    {watch_title(trial)}
   </h3>
   <p>{trial_text(desk.findings, trial)}</p>
   if trial.verdict is some(:waiting(wait)) {

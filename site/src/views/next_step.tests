@@ -413,19 +413,19 @@ test "the laptop is suggested again once the log is checked up to its return" {
   expect heading(tab) == "Switch off {source}"
 }
 
-fn next_step(tab: BrowserTab) -> List<Text> { tab.texts(css(".next-step :is(h3, p)")) }
+fn step_texts(tab: BrowserTab) -> List<Text> { tab.texts(css(".next-step :is(h3, p)")) }
 
 test "when locks last until they're unlocked, the steps are to switch off, unlock and wait" {
   set_time_limit(120s)
   var case = laptop_case(four_lockouts)
   case.policy.lock_minutes = 0
   tab = open_case(case)
-  expect next_step(tab) == [
+  expect step_texts(tab) == [
     "Switch off Mapped drive on Work laptop",
     "Then unlock the account. The wait starts from there.",
   ]
   answer(tab, "It's switched off", "2027-02-17T10:00")
-  expect next_step(tab) == [
+  expect step_texts(tab) == [
     "Unlock the account",
     "Mapped drive on Work laptop was switched off on Wed 17 Feb, 10:00. The account is still locked, so the wait hasn't begun.",
   ]
@@ -436,14 +436,14 @@ test "when locks last until they're unlocked, the steps are to switch off, unloc
 test "when nothing fits, the page asks about other devices, before a test and after it fails" {
   set_time_limit(120s)
   tab = open_case(laptop_case(["15 20:00", "16 20:00"]))
-  expect next_step(tab) == ["Ask about other devices"]
+  expect step_texts(tab) == ["Ask about other devices"]
   expect tab.texts(css(".note p"))[5..]
     == ["Likeliest: Nothing explains these lockouts yet.", "Next: Ask about other devices."]
   tab.click("Test another")
   answer(tab, "Mapped drive on Work laptop", "2027-02-17T08:00")
   expect heading(tab) == "Wait until Wed 24 Feb, 08:00"
   answer(tab, "It locked again", "2027-02-17T20:00")
-  expect next_step(tab)
+  expect step_texts(tab)
     == ["Ask about other devices", "Everything that fits these lockouts has been tested."]
   expect tab.is_disabled("Test another")
 }
@@ -456,10 +456,10 @@ test "a test after one lockout can't be confirmed, and stays in view if that's r
     "This can't be confirmed yet",
     "Mapped drive on Work laptop was switched off on Mon 15 Feb, 14:00. It takes two lockouts to know the usual gap, so no quiet spell can confirm this fix.",
   ]
-  expect next_step(tab) == expected
+  expect step_texts(tab) == expected
   expect last_line(tab) == "Next: Watch for another lockout."
   tab.click("Remove lockout 1")
-  expect next_step(tab) == expected
+  expect step_texts(tab) == expected
   expect tab.texts(css(".conclusion h2")) == ["Start with the lockouts"]
   expect tab.count(css(".note")) == 0
 }
@@ -469,7 +469,7 @@ test "two sources that were tested in one go are both to be left off for the nex
   var case = locked_by_drive_on_the_hour(4)
   case.devices[1].sources.push(App.outlook.source(3))
   tab = open_case(case)
-  expect next_step(tab)[..2]
+  expect step_texts(tab)[..2]
     == ["Switch off {both}", "The times can't tell these apart, so test them in one go."]
   answer(tab, "It's switched off", "2027-02-17T10:00")
   answer(tab, "It locked again", "2027-02-17T21:00")

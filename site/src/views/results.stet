@@ -21,15 +21,16 @@ pub view Results() {
 
   <div class="results">
     <div class="lead"><Conclusion/><NextStep/></div>
-    if desk.case.history.has_only_mistakes() {
+    match desk.stage {
+      :no_lockouts | :no_devices => {}
       // The lockouts are still drawn, but no source is replayed against them.
-      <Replay theory={desk.findings.evidence.judge([])}/>
-    } else if not desk.case.history.lockouts.is_empty() and not desk.findings.ranking.is_empty() {
-      likeliest = desk.findings.ranking[0]
-      if strength(likeliest) != :strong { <HabitSearch likeliest={likeliest}/> }
-      <Replay theory={desk.findings.ranking[@shown]}/>
-      <Lineup shown={@shown} on.pick={pick(value)}/>
+      :only_mistakes => <Replay theory={desk.findings.evidence.judge([])}/>
+      :unexplained(first) | :explained(first) => {
+        if strength(first) != :strong { <HabitSearch likeliest={first}/> }
+        <Replay theory={desk.findings.ranking[@shown]}/>
+        <Lineup shown={@shown} on.pick={pick(value)}/>
+      }
     }
-    if not desk.case.history.lockouts.is_empty() { <TicketNote/> }
+    if desk.stage is not :no_lockouts { <TicketNote/> }
   </div>
 }
