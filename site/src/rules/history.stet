@@ -147,27 +147,27 @@ pub fn Lockout.reopened_at(self, policy: Policy) -> Minute? {
   min(expiry, @unlocked_at else expiry)
 }
 
-// When it reopened, if it locked again at `next_at`. It's none if that takes an unlock that wasn't
-// entered.
-pub fn Lockout.reopened_by(self, next_at: Minute, policy: Policy) -> Minute? {
-  reopened_at = try @reopened_at(policy)
-  if reopened_at <= next_at { reopened_at } else { none }
+// When the account reopened after the lockout at `position`, if the one at `next` came next. It's
+// none if that takes an unlock that wasn't entered. A lock that nobody ended outlasts the history.
+fn History.reopening(self, position: Size, next: Size, policy: Policy) -> Minute? {
+  reopened_at = @lockouts[position].reopened_at(policy) else @period().until
+  if @lockouts.get(next) is some(later) and later.at < reopened_at { none } else { reopened_at }
 }
 
 // True if the next lockout shows that someone unlocked this one, at a time that wasn't entered.
 pub fn History.lacks_unlock(self, position: Size, policy: Policy) -> Bool {
-  next = @lockouts.get(position + 1) else return false
-  @lockouts[position].reopened_by(next.at, policy) is none
+  @reopening(position, position + 1, policy) is none
+}
+
+// As `reopening`, but a missing unlock is taken as immediate.
+pub fn History.locked_until(self, position: Size, next: Size, policy: Policy) -> Minute {
+  @reopening(position, next, policy) else @lockouts[position].at
 }
 
 pub fn History.locked_spans(self, policy: Policy) -> List<Span> {
-  List.filled_by(@lockouts.size, position => {
-    lockout = @lockouts[position]
-    reopened_at = lockout.reopened_at(policy) else @period().until
-    Span {
-      from: lockout.at,
-      until: if @lacks_unlock(position, policy) { lockout.at } else { reopened_at },
-    }
+  List.filled_by(@lockouts.size, position => Span {
+    from: @lockouts[position].at,
+    until: @locked_until(position, position + 1, policy),
   })
 }
 

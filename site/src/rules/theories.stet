@@ -135,9 +135,9 @@ pub fn Evidence.judge(self, members: List<Size>) -> Theory {
   claim blame_spec.explains_no_mistake(@history, result)
   claim theory_spec.is_replayed(self, result)
 
-  var stretches = List<Stretch>(), from = @history.changed_at
+  var stretches = List<Stretch>()
   for position, lockout in @history.lockouts {
-    invariant stretches.size == position and from == theory_spec.start_of(self, stretches, position)
+    invariant stretches.size == position
     invariant every i, done in stretches {
       done.lockout_at == @history.lockouts[i].at
         and done.is_mistake == @history.lockouts[i].is_mistake
@@ -154,22 +154,28 @@ pub fn Evidence.judge(self, members: List<Size>) -> Theory {
       )
     }
 
-    stretch = @replay_up_to(members, from, lockout, @second_start(stretches))
-    from = stretch.span.until
-    if not @history.lacks_unlock(position, @policy) {
-      from = max(from, lockout.reopened_at(@policy) else @history.period().until)
-    }
-
-    stretches.push(stretch)
+    stretches.push(
+      @replay_up_to(members, @first_start(stretches), lockout, @second_start(stretches))
+    )
   }
 
-  stretches.push(@replay_the_rest(members, from))
+  stretches.push(@replay_the_rest(members, @first_start(stretches)))
   never_locks = stretches.all(
     it => it.explanation is none and it.set_aside is none and it.false_alarms.is_empty()
   ) and @locks(members, replay_period(@history)).is_empty()
   timed = members.filter(member => @suspects[member].timed_from is not none)
   worked_out = members.filter_map(member => @suspects[member].worked_out).first()
   Theory { members, timed, worked_out, stretches: scored_once(stretches), never_locks }
+}
+
+// Where the stretch after `done` starts, if the lockout at `previous` is the last one before it.
+fn Evidence.start_after(self, done: [Stretch], previous: Size?) -> Minute {
+  position = previous else return @history.changed_at
+  max(done[position].span.until, @history.locked_until(position, done.size, @policy))
+}
+
+fn Evidence.first_start(self, done: [Stretch]) -> Minute {
+  @start_after(done, if done.is_empty() { none } else { done.size - 1 })
 }
 
 // Hours are rough, so the tries behind a lockout that comes just after the account reopened may lie
@@ -182,11 +188,11 @@ fn Evidence.second_start(self, done: [Stretch]) -> Minute? {
   earlier = @history.lockouts[..done.size]
   mistake = try earlier.last()
   if lockout.is_mistake or not mistake.is_mistake { return none }
-  reopened_at = mistake.reopened_by(lockout.at, @policy) else mistake.at
-  if lockout.at - reopened_at > @tolerance { return none }
-  previous = earlier.find_last_where(it => not it.is_mistake) else return @history.changed_at
-  ended = done[previous].span.until
-  max(ended, earlier[previous].reopened_by(lockout.at, @policy) else ended)
+  if lockout.at - @history.locked_until(done.size - 1, done.size, @policy) > @tolerance {
+    return none
+  }
+
+  @start_after(done, earlier.find_last_where(it => not it.is_mistake))
 }
 
 // A second replay may explain a lockout with one that the first took for a false alarm.
