@@ -12,6 +12,6 @@ test "a mapped drive isn't blamed while its laptop was off" {
   var case = dana
   case.devices[1].schedule.known_off.push(between("05 00:00", "06 00:00"))
   best = analyze(case).ranking[0]
-  expect best.stretches.map(stretch => stretch.explanation is not none)
+  expect best.stretches.map(stretch => stretch.is_explained())
     == [true, true, false, false, true, true, false]
 }

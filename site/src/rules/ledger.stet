@@ -36,7 +36,7 @@ pub fn entries(evidence: Evidence, theory: Theory) -> List<Entry> {
     }
 
     ledger.append(entries_during(evidence, theory.members, stretch.span))
-    if stretch.looks_past_mistakes and stretch.explanation is some(lock) {
+    if stretch.ending is :explained_past_mistakes(_, lock) {
       counts = copy ledger[ledger.size - 1].counts
       event = Event.looked_past_mistakes(lock.at())
       ledger.push(Entry { at: stretch.span.until - 1, event, counts })

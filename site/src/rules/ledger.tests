@@ -42,7 +42,7 @@ test "the ledger locks just when the theory says, and every change in its count 
   var expected = List<Int>()
   for stretch in theory.stretches {
     expected.extend(stretch.false_alarms.map(alarm => alarm.at()))
-    if stretch.explanation is some(explanation) { expected.push(explanation.at()) }
+    if stretch.ending.explanation() is some(explanation) { expected.push(explanation.at()) }
   }
 
   locks = entries(evidence, theory)

@@ -39,7 +39,7 @@ pub fn strength(theory: Theory) -> Strength {
 // A worked-out habit was picked to fit, so it has to explain four lockouts, over a day or more.
 fn has_held_up(theory: Theory) -> Bool {
   times =
-    theory.stretches.filter_map(it => if it.explanation is none { none } else { it.lockout_at })
+    theory.stretches.filter_map(it => if it.is_explained() { it.ending.lockout_at() } else { none })
   times.size >= 4 and times[times.size - 1] - times[0] >= day
 }
 

@@ -192,7 +192,7 @@ test "the caller's mistakes never count for a source, or against the real culpri
   for theory in analysis.ranking {
     expect theory.lockout_count() == own.size
     for stretch in theory.stretches {
-      expect stretch.explanation is none or own.any(at => stretch.lockout_at == at)
+      expect not stretch.is_explained() or own.any(at => stretch.ending.lockout_at() == at)
     }
   }
 

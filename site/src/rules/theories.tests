@@ -172,7 +172,8 @@ test "a lockout just after the caller's mistakes is explained if it would be wit
   }
 
   // No replayed lockout explains two real ones, or is also said not to have happened.
-  scored = theory.stretches.filter_map(stretch => stretch.explanation?.at()) + false_alarms(theory)
+  scored = theory.stretches.filter_map(stretch => stretch.ending.explanation()?.at())
+    + false_alarms(theory)
   expect Set.of(scored).size == scored.size
 }
 

@@ -3,7 +3,8 @@ import ./blame_spec
 import ./policy { Attempt, Lock }
 import ./policy_spec
 import ./replay_spec
-import ./theories { Evidence, Stretch, Theory }
+import ./stretches { Ending, Run, Stretch }
+import ./theories { Evidence, Theory }
 
 // These are the lockouts that the policy gives for all the attempts in `from..until`, in order.
 pub spec fn are_the_locks(
@@ -31,10 +32,6 @@ spec fn could_match(evidence: Evidence, lock: Lock, lockout_at: Int) -> Bool {
     and blame_spec.ignores_no_alibi(evidence.suspects, lock.blamed, lockout_at)
 }
 
-spec fn match_of(stretch: Stretch) -> Lock? {
-  if stretch.is_mistake { stretch.set_aside } else { stretch.explanation }
-}
-
 // A real lockout is matched with the nearest of `locks` that could match it, if there is one.
 pub spec fn is_best_match(evidence: Evidence, found: Lock?, locks: [Lock], at: Int) -> Bool {
   best = found else return every lock in locks { not could_match(evidence, lock, at) }
@@ -43,56 +40,59 @@ pub spec fn is_best_match(evidence: Evidence, found: Lock?, locks: [Lock], at: I
   }
 }
 
-// The match is one of the stretch's own `locks` if it can be. Failing that, it's from a second
-// replay, where there is one.
-pub spec fn is_matched(
-  evidence: Evidence,
-  members: [Size],
-  stretch: Stretch,
-  locks: [Lock],
-  second_start: Int?,
-) -> Bool {
-  found = match_of(stretch)
-  at = stretch.lockout_at else return found is none and not stretch.looks_past_mistakes
-  if second_start is some(start) and is_best_match(evidence, none, locks, at) {
-    stretch.looks_past_mistakes == (found is not none) and any others: List<Lock> {
-      are_the_locks(others, evidence, members, start, last_minute(evidence, stretch) + 1)
-        and is_best_match(evidence, found, others, at)
-    }
-  } else {
-    not stretch.looks_past_mistakes and is_best_match(evidence, found, locks, at)
+// The match is one of the run's own lockouts if it can be. Failing that, it's from a second replay,
+// where there is one.
+spec fn is_matched(evidence: Evidence, members: [Size], run: Run, second_start: Int?) -> Bool {
+  match run.ending {
+    :explained(at, lock) => is_best_match(evidence, lock, run.locks, at)
+    :explained_past_mistakes(at, lock) => is_best_match(evidence, none, run.locks, at)
+      and second_start is some(start)
+      and is_second_match(evidence, members, lock, start, at)
+    :unexplained(at) => is_best_match(evidence, none, run.locks, at)
+      and if second_start is some(start) { is_second_match(evidence, members, none, start, at) }
+    :mistake(at, set_aside) => is_best_match(evidence, set_aside, run.locks, at)
+    :last_check => true
   }
 }
 
-// The stretch runs to its real lockout, or to the match if that's later. Every other lockout that
-// the replay has by then is a false alarm. The match explains it, unless it's the caller's mistake.
-pub spec fn reports(evidence: Evidence, stretch: Stretch, locks: [Lock]) -> Bool {
-  end = stretch.lockout_at else evidence.history.checked_until
-  matched_at = match_of(stretch)?.at()
-  (if stretch.is_mistake { stretch.explanation is none } else { stretch.set_aside is none })
-    and stretch.span.until == max(stretch.span.from, max(end, matched_at else end) + 1)
-    and stretch.false_alarms
-      == locks.filter(lock => lock.at() < stretch.span.until and matched_at != lock.at())
-}
-
-spec fn last_minute(evidence: Evidence, stretch: Stretch) -> Int {
-  at = stretch.lockout_at else return evidence.history.checked_until
-  if stretch.is_mistake { at } else { at + evidence.tolerance }
-}
-
-pub spec fn is_replayed_stretch(
+spec fn is_second_match(
   evidence: Evidence,
   members: [Size],
-  stretch: Stretch,
+  found: Lock?,
+  start: Int,
+  at: Int,
+) -> Bool {
+  any locks: List<Lock> {
+    are_the_locks(locks, evidence, members, start, at + evidence.tolerance + 1)
+      and is_best_match(evidence, found, locks, at)
+  }
+}
+
+spec fn match_time(ending: Ending) -> Int? {
+  match ending {
+    :explained(_, lock) | :explained_past_mistakes(_, lock) | :mistake(_, some(lock)) => lock.at()
+    else => none
+  }
+}
+
+spec fn last_minute(evidence: Evidence, ending: Ending) -> Int {
+  at = ending.lockout_at() else return evidence.history.checked_until
+  if ending is :mistake(_, _) { at } else { at + evidence.tolerance }
+}
+
+// The run's span goes to its real lockout, or to the match if that's later.
+pub spec fn is_replayed_run(
+  evidence: Evidence,
+  members: [Size],
+  run: Run,
   second_start: Int?,
 ) -> Bool {
   opaque
 
-  any locks: List<Lock> {
-    are_the_locks(locks, evidence, members, stretch.span.from, last_minute(evidence, stretch) + 1)
-      and is_matched(evidence, members, stretch, locks, second_start)
-      and reports(evidence, stretch, locks)
-  }
+  end = run.ending.lockout_at() else evidence.history.checked_until
+  are_the_locks(run.locks, evidence, members, run.span.from, last_minute(evidence, run.ending) + 1)
+    and is_matched(evidence, members, run, second_start)
+    and run.span.until == max(run.span.from, max(end, match_time(run.ending) else end) + 1)
 }
 
 // When the account reopened after the lockout at `position`, if the one at `next` came next. It's
@@ -110,22 +110,22 @@ spec fn reopening(evidence: Evidence, position: Int, next: Int) -> Int? {
   if history.lockouts.get(next) is some(later) and later.at < reopened { none } else { reopened }
 }
 
-// After the stretch at `position`, the replay skips only the time for which the real account is
+// After the run at `position`, the replay skips only the time for which the real account is
 // known to have stayed locked.
-spec fn restart(evidence: Evidence, stretches: [Stretch], position: Int, next: Int) -> Int {
-  ended = stretches[position].span.until
+spec fn restart(evidence: Evidence, runs: [Run], position: Int, next: Int) -> Int {
+  ended = runs[position].span.until
   max(ended, reopening(evidence, position, next) else ended)
 }
 
-pub spec fn start_of(evidence: Evidence, stretches: [Stretch], position: Int) -> Int {
+pub spec fn start_of(evidence: Evidence, runs: [Run], position: Int) -> Int {
   if position == 0 { return evidence.history.changed_at }
-  restart(evidence, stretches, position - 1, position)
+  restart(evidence, runs, position - 1, position)
 }
 
 // An unmarked lockout that follows a marked one, within the tolerance of the account's reopening,
 // has a second replay. That starts where the first would have, with that run of marked ones
 // removed.
-pub spec fn second_start(evidence: Evidence, stretches: [Stretch], position: Int) -> Int? {
+pub spec fn second_start(evidence: Evidence, runs: [Run], position: Int) -> Int? {
   lockouts = evidence.history.lockouts
   if not (0 < position < lockouts.size) { return none }
   (mistake, lockout) = (lockouts[position - 1], lockouts[position])
@@ -136,26 +136,41 @@ pub spec fn second_start(evidence: Evidence, stretches: [Stretch], position: Int
 
   previous = lockouts[..position].find_last_where(it => not it.is_mistake)
     else return evidence.history.changed_at
-  restart(evidence, stretches, previous, position)
+  restart(evidence, runs, previous, position)
 }
 
-// There's a stretch for each real lockout, and one for the time since the last.
-pub spec fn are_replayed(evidence: Evidence, members: [Size], stretches: [Stretch]) -> Bool {
-  history = evidence.history
-  stretches.size == history.lockouts.size + 1 and every i, stretch in stretches {
-    stretch.lockout_at == history.lockouts.get(i)?.at
-      and stretch.is_mistake == (history.lockouts.get(i)?.is_mistake else false)
-      and stretch.span.from == start_of(evidence, stretches, i)
-      and is_replayed_stretch(evidence, members, stretch, second_start(evidence, stretches, i))
+// The run at `position` ends at that real lockout, or at the last check if there's none.
+pub spec fn is_in_place(evidence: Evidence, members: [Size], runs: [Run], position: Int) -> Bool {
+  run = runs.get(position) else return false
+  lockout = evidence.history.lockouts.get(position)
+  position <= evidence.history.lockouts.size
+    and run.ending.lockout_at() == lockout?.at
+    and (run.ending is :mistake(_, _)) == (lockout?.is_mistake else false)
+    and run.span.from == start_of(evidence, runs, position)
+    and is_replayed_run(evidence, members, run, second_start(evidence, runs, position))
+}
+
+// Every lockout that a run has within its span is a false alarm, unless it's on the minute of its
+// match, or of any second replay's.
+pub spec fn are_scored(stretches: [Stretch], runs: [Run]) -> Bool {
+  second_matches = runs.filter_map(run => run.ending.second_match_at())
+  stretches.size == runs.size and every i, run in runs {
+    stretches[i].span == run.span
+      and stretches[i].ending == run.ending
+      and stretches[i].false_alarms == run.locks.filter(lock => {
+        lock.at() < run.span.until
+          and match_time(run.ending) != lock.at()
+          and not second_matches.has(lock.at())
+      })
   }
 }
 
-// They're as `found`, but a lockout that a second replay matched isn't a false alarm as well.
-pub spec fn is_scored_once(scored: [Stretch], found: [Stretch]) -> Bool {
-  matched = found.filter(it => it.looks_past_mistakes).map(it => it.explanation?.at())
-  scored.size == found.size and every i, stretch in scored {
-    Stretch { ..stretch, false_alarms: found[i].false_alarms } == found[i]
-      and stretch.false_alarms == found[i].false_alarms.filter(alarm => not matched.has(alarm.at()))
+// There's a stretch for each real lockout, and one for the time since the last.
+pub spec fn are_the_stretches(stretches: [Stretch], evidence: Evidence, members: [Size]) -> Bool {
+  any runs: List<Run> {
+    runs.size == evidence.history.lockouts.size + 1
+      and (every i in 0..runs.size { is_in_place(evidence, members, runs, i) })
+      and are_scored(stretches, runs)
   }
 }
 
@@ -163,9 +178,7 @@ pub spec fn is_replayed(evidence: Evidence, theory: Theory) -> Bool {
   opaque
 
   history = evidence.history
-  (any found: List<Stretch> {
-    are_replayed(evidence, theory.members, found) and is_scored_once(theory.stretches, found)
-  })
+  are_the_stretches(theory.stretches, evidence, theory.members)
     and if theory.never_locks {
       are_the_locks([], evidence, theory.members, history.changed_at, history.checked_until + 241)
     }

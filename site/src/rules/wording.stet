@@ -8,7 +8,8 @@ import ./minutes {
 }
 import ./policy { Policy }
 import ./ranking { Strength, awake_count, fit_equally, is_only_together }
-import ./theories { Stretch, Theory }
+import ./stretches { Stretch }
+import ./theories { Theory }
 
 pub const only_mistakes_text = "Every lockout is marked as the caller's mistake"
 
@@ -69,15 +70,15 @@ pub fn remarks(analysis: Analysis, best: Theory) -> List<Text> {
 }
 
 pub fn match_text(stretch: Stretch) -> Text {
-  if stretch.is_mistake { return "Caller's mistake" }
+  if stretch.is_mistake() { return "Caller's mistake" }
   late = stretch.minutes_late() else return "Not explained"
   if late == 0 { return "On the minute" }
   "{length_text(late.abs())} {if late > 0 { "later" } else { "earlier" }}"
 }
 
 pub fn blame_text(analysis: Analysis, theory: Theory, stretch: Stretch) -> Text {
-  if stretch.is_mistake { return "Left out of the fit" }
-  lock = stretch.explanation else return "None"
+  if stretch.is_mistake() { return "Left out of the fit" }
+  lock = stretch.ending.explanation() else return "None"
   shares = theory.members.filter_map(member => {
     count = lock.blamed.count(failure => failure.suspect == member)
     if count == 0 { none } else { "{count} from {analysis.names([member])}" }
@@ -91,7 +92,9 @@ pub fn entry_text(analysis: Analysis, theory: Theory, entry: Entry) -> Text {
   times = if entry.times == 1 { "once" } else { "{entry.times} times" }
   is_locked = entry.counts.sum() == policy.limit
   match entry.event {
-    :failed(suspect) if is_locked and theory.stretches.any(it => it.set_aside?.at() == entry.at) => "{analysis.names([suspect])} fails {times}, and the replay locks. That's set aside, since the real lockout was the caller's mistake."
+    :failed(suspect)
+      if is_locked
+        and theory.stretches.any(it => it.is_mistake() and it.ending.matched_at() == entry.at) => "{analysis.names([suspect])} fails {times}, and the replay locks. That's set aside, since the real lockout was the caller's mistake."
     :failed(suspect) if is_locked =>
       "{analysis.names([suspect])} fails {times}, and the account locks."
     :failed(suspect) => "{analysis.names([suspect])} fails {times}."

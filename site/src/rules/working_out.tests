@@ -91,7 +91,7 @@ test "a worked-out habit isn't blamed while its device was off" {
   var case = locked_by_drive_on_the_hour(4)
   case.devices[1].schedule.known_off.push(Span { from: feb("16 12:00"), until: feb("16 17:00") })
   expect lineup(case, 1) == [([1], five_every_4_h, 3, 0, :partial)]
-  expect analyze(case).ranking[0].stretches[2].explanation is none
+  expect not analyze(case).ranking[0].stretches[2].is_explained()
 }
 
 test "the first and last explained lockouts of a strong fit are 24 hours apart" {

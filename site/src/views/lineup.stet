@@ -27,7 +27,7 @@ pub view Lineup(shown: Size, on.pick: List<Size>) {
             <span class="tally">
               for i, stretch in theory.stretches key i {
                 if not stretch.is_scored() { continue }
-                <span class="dot" class.explained={stretch.explanation is not none}></span>
+                <span class="dot" class.explained={stretch.is_explained()}></span>
               }
               <FitBadge theory={theory}/>
             </span>

@@ -4,7 +4,8 @@ import extra/data_table { column }
 import ../desk
 import ../rules/ledger { Entry }
 import ../rules/minutes { clock_text, time_text }
-import ../rules/theories { Stretch, Theory }
+import ../rules/stretches { Stretch }
+import ../rules/theories { Theory }
 import ../rules/wording { blame_text, entry_text, match_text }
 
 pub data LockoutRow { number: Int, real: Text, replayed: Text, blamed: Text }
@@ -31,7 +32,7 @@ pub view LockoutTable(theory: Theory) {
 fn lockout_row(number: Int, theory: Theory, stretch: Stretch) -> LockoutRow {
   LockoutRow {
     number,
-    real: "{number}. {stretch.lockout_at.map(at => time_text(at)) else ""}",
+    real: "{number}. {stretch.ending.lockout_at().map(at => time_text(at)) else ""}",
     replayed: match_text(stretch),
     blamed: blame_text(desk.findings, theory, stretch),
   }

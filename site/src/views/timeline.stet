@@ -36,7 +36,7 @@ pub view Timeline(
   <ul class="legend" aria-label="Legend">
     <li><span class="pin explained"></span>"Explained"</li>
     <li><span class="pin"></span>"Not explained"</li>
-    if theory.stretches.any(stretch => stretch.is_mistake) {
+    if theory.stretches.any(stretch => stretch.is_mistake()) {
       <li><span class="pin mistake"></span>"Caller's mistake"</li>
     }
     <li><span class="cross">"×"</span>"Only in the replay"</li>
@@ -74,13 +74,13 @@ view Pins(theory: Theory, window: Span, on.lockout: Minute) {
     <span class="name">"Real lockouts"</span>
     <div class="track">
       for i, stretch in theory.stretches key i {
-        at = stretch.lockout_at else continue
+        at = stretch.ending.lockout_at() else continue
         if not window.has(at) { continue }
-        mark = mark_text(stretch.is_mistake)
+        mark = mark_text(stretch.is_mistake())
         <button
           class="plain pin"
-          class.mistake={stretch.is_mistake}
-          class.explained={stretch.explanation is not none}
+          class.mistake={stretch.is_mistake()}
+          class.explained={stretch.is_explained()}
           style.left="{percent_along(window, at)}%"
           aria-label="Zoom to lockout {i + 1}{mark}"
           data-tip="{time_text(at)}{mark}"
