@@ -1,9 +1,10 @@
-// The replay of one theory step by step, so that a person can check every count and reset.
+// A replay step by step, so that a person can check every count and reset.
 import ./blame_spec
 import ./minutes { Minute, Span }
+import ./playback { Playback }
 import ./policy { Account, Attempt, Failure }
 import ./replay_spec
-import ./theories { Evidence, Theory }
+import ./theories { Evidence }
 
 pub type Event =
   | failed(Size)
@@ -25,17 +26,17 @@ pub data Entry {
   counts: List<Int>,
 }
 
-pub fn entries(evidence: Evidence, theory: Theory) -> List<Entry> {
-  claim every entry in result { is_fair(evidence, theory.members, entry) }
+pub fn entries(playback: Playback) -> List<Entry> {
+  claim every entry in result { is_fair(playback.evidence, playback.members, entry) }
 
   var ledger = List<Entry>()
-  for i, stretch in theory.stretches {
+  for i, stretch in playback.stretches {
     if i > 0 and stretch.span.length() > 0 {
-      zeros = List.filled(theory.members.size, 0)
+      zeros = List.filled(playback.members.size, 0)
       ledger.push(Entry { at: stretch.span.from, event: :restarted, counts: zeros })
     }
 
-    ledger.append(entries_during(evidence, theory.members, stretch.span))
+    ledger.append(entries_during(playback.evidence, playback.members, stretch.span))
     if stretch.ending is :explained_past_mistakes(_, lock) {
       counts = copy ledger[ledger.size - 1].counts
       event = Event.looked_past_mistakes(lock.at())

@@ -35,7 +35,7 @@ fn likeliest_text(analysis: Analysis) -> Text {
     :no_devices => "No device has been entered yet."
     :unexplained(_) => "Nothing explains these lockouts yet."
     :explained(best) => {
-      habit = worked_out_text(best).map(text => ", with {text}") else ""
+      habit = worked_out_text(best.worked_out).map(text => ", with {text}") else ""
       summary: List<Text> = [
         "{analysis.names(best.members)}{habit}.",
         "{strength_text(strength(best))}.",

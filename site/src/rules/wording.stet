@@ -3,7 +3,7 @@ import ./analysis { Analysis }
 import ./devices { Habit, Hours, Schedule }
 import ./ledger { Entry }
 import ./minutes {
-  Span, clock_text, every_day, length_text, midnight, no_end, time_text, weekday_names,
+  Minute, Span, clock_text, every_day, length_text, midnight, no_end, time_text, weekday_names,
   working_days,
 }
 import ./policy { Policy }
@@ -31,8 +31,8 @@ pub fn habit_text(habit: Habit) -> Text {
   "{tries} every {length_text(interval)}"
 }
 
-pub fn worked_out_text(theory: Theory) -> Text? {
-  "{habit_text(try theory.worked_out)}, worked out from the lockouts"
+pub fn worked_out_text(worked_out: Habit?) -> Text? {
+  "{habit_text(try worked_out)}, worked out from the lockouts"
 }
 
 pub fn score_text(analysis: Analysis, theory: Theory) -> Text {
@@ -76,10 +76,10 @@ pub fn match_text(stretch: Stretch) -> Text {
   "{length_text(late.abs())} {if late > 0 { "later" } else { "earlier" }}"
 }
 
-pub fn blame_text(analysis: Analysis, theory: Theory, stretch: Stretch) -> Text {
+pub fn blame_text(analysis: Analysis, members: [Size], stretch: Stretch) -> Text {
   if stretch.is_mistake() { return "Left out of the fit" }
   lock = stretch.ending.explanation() else return "None"
-  shares = theory.members.filter_map(member => {
+  shares = members.filter_map(member => {
     count = lock.blamed.count(failure => failure.suspect == member)
     if count == 0 { none } else { "{count} from {analysis.names([member])}" }
   })
@@ -87,14 +87,12 @@ pub fn blame_text(analysis: Analysis, theory: Theory, stretch: Stretch) -> Text 
   shares.join(", ")
 }
 
-pub fn entry_text(analysis: Analysis, theory: Theory, entry: Entry) -> Text {
+pub fn entry_text(analysis: Analysis, stretches: [Stretch], entry: Entry) -> Text {
   policy = analysis.evidence.policy
   times = if entry.times == 1 { "once" } else { "{entry.times} times" }
   is_locked = entry.counts.sum() == policy.limit
   match entry.event {
-    :failed(suspect)
-      if is_locked
-        and theory.stretches.any(it => it.is_mistake() and it.ending.matched_at() == entry.at) => "{analysis.names([suspect])} fails {times}, and the replay locks. That's set aside, since the real lockout was the caller's mistake."
+    :failed(suspect) if is_locked and is_set_aside(stretches, entry.at) => "{analysis.names([suspect])} fails {times}, and the replay locks. That's set aside, since the real lockout was the caller's mistake."
     :failed(suspect) if is_locked =>
       "{analysis.names([suspect])} fails {times}, and the account locks."
     :failed(suspect) => "{analysis.names([suspect])} fails {times}."
@@ -108,6 +106,10 @@ pub fn entry_text(analysis: Analysis, theory: Theory, entry: Entry) -> Text {
     :restarted => "After the real lockout, the count starts again."
     :looked_past_mistakes(at) => "Without the caller's mistake, the replay locks on {time_text(at)}. That explains the real lockout after the mistake."
   }
+}
+
+fn is_set_aside(stretches: [Stretch], locked_at: Minute) -> Bool {
+  stretches.any(stretch => stretch.is_mistake() and stretch.ending.matched_at() == locked_at)
 }
 
 pub fn policy_text(policy: Policy) -> Text {

@@ -42,7 +42,7 @@ view Likeliest(best: Theory) {
   <ul>
     for place, member in best.members key place {
       suspect = desk.findings.evidence.suspects.get(member) else continue
-      habit = worked_out_text(best) else habit_text(suspect.source.habit)
+      habit = worked_out_text(best.worked_out) else habit_text(suspect.source.habit)
       <li class="member-{place}">
         <strong>{suspect.name()}</strong>
         <small class="muted">

@@ -22,7 +22,7 @@ pub view Lineup(shown: Size, on.pick: List<Size>) {
         <li>
           <button class="plain" aria-pressed={place == shown} on.click={on.pick(theory.members)}>
             <strong>"{place + 1}. {desk.findings.names(theory.members)}"</strong>
-            if worked_out_text(theory) is some(habit) { <small>{habit}</small> }
+            if worked_out_text(theory.worked_out) is some(habit) { <small>{habit}</small> }
             <small class="muted">{score_text(desk.findings, theory)}</small>
             <span class="tally">
               for i, stretch in theory.stretches key i {

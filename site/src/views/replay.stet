@@ -2,14 +2,14 @@ import icons { Icon }
 import ../desk
 import ../rules/ledger { entries }
 import ../rules/minutes { Minute, Span, day, day_text, hour, midnight, time_text }
-import ../rules/theories { Theory }
+import ../rules/playback { Playback }
 import ../rules/wording { worked_out_text }
 import ./tables { LockoutTable, StepTable }
 import ./timeline { Timeline }
 
 type Zoom = whole_case | one_day(Minute) | lockout(Minute)
 
-pub view Replay(theory: Theory) {
+pub view Replay(playback: Playback) {
   var chosen = Zoom.whole_case
 
   live whole = Span {
@@ -28,19 +28,19 @@ pub view Replay(theory: Theory) {
   live place = @siblings.find(@chosen)
   live zoom: Zoom = if @place is none { :whole_case } else { @chosen }
   live window = window_of(@zoom, @whole)
-  live ledger = entries(desk.findings.evidence_for(theory), theory)
+  live ledger = entries(playback)
 
   <section class="sheet replay" id="replay" tabindex="-1">
     <header>
       <hgroup>
         <h2>"The replay" <span class="muted">{zoom_text(@zoom)}</span></h2>
         <p class="members">
-          for i, member in theory.members key i {
+          for i, member in playback.members key i {
             <span class="member-{i}">
               <span class="swatch"></span>" {desk.findings.names([member])}"
             </span>
           }
-          if worked_out_text(theory) is some(habit) { <small>{habit}</small> }
+          if worked_out_text(playback.worked_out) is some(habit) { <small>{habit}</small> }
         </p>
       </hgroup>
       if @place is some(place) {
@@ -68,16 +68,16 @@ pub view Replay(theory: Theory) {
       }
     </header>
     <Timeline
-      theory={theory}
+      playback={playback}
       ledger={@ledger}
       window={@window}
       on.day={@chosen = :one_day(value)}
       on.lockout={@chosen = :lockout(value)}
     />
     if @zoom == :whole_case {
-      <LockoutTable theory={theory}/>
+      <LockoutTable playback={playback}/>
     } else {
-      <StepTable theory={theory} ledger={@ledger.filter(entry => @window.has(entry.at))}/>
+      <StepTable playback={playback} ledger={@ledger.filter(entry => @window.has(entry.at))}/>
     }
   </section>
 }

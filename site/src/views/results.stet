@@ -1,4 +1,5 @@
 import ../desk
+import ../rules/playback { Playback }
 import ../rules/ranking { strength }
 import ./conclusion { Conclusion }
 import ./habit_search { HabitSearch }
@@ -23,11 +24,11 @@ pub view Results() {
     <div class="lead"><Conclusion/><NextStep/></div>
     match desk.stage {
       :no_lockouts | :no_devices => {}
-      // The lockouts are still drawn, but no source is replayed against them.
-      :only_mistakes => <Replay theory={desk.findings.evidence.judge([])}/>
+      :only_mistakes => <Replay playback={Playback.without_sources(desk.findings.evidence)}/>
       :unexplained(first) | :explained(first) => {
         if strength(first) != :strong { <HabitSearch likeliest={first}/> }
-        <Replay theory={desk.findings.ranking[@shown]}/>
+        theory = desk.findings.ranking[@shown]
+        <Replay playback={Playback.of(desk.findings.evidence_for(theory), theory)}/>
         <Lineup shown={@shown} on.pick={pick(value)}/>
       }
     }

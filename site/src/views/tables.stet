@@ -4,16 +4,18 @@ import extra/data_table { column }
 import ../desk
 import ../rules/ledger { Entry }
 import ../rules/minutes { clock_text, time_text }
+import ../rules/playback { Playback }
 import ../rules/stretches { Stretch }
-import ../rules/theories { Theory }
 import ../rules/wording { blame_text, entry_text, match_text }
 
 pub data LockoutRow { number: Int, real: Text, replayed: Text, blamed: Text }
 pub LockoutRow is fields.Fields
 
-pub view LockoutTable(theory: Theory) {
-  live rows =
-    List.filled_by(theory.stretches.size - 1, i => lockout_row(i + 1, theory, theory.stretches[i]))
+pub view LockoutTable(playback: Playback) {
+  live rows = List.filled_by(
+    playback.stretches.size - 1,
+    i => lockout_row(i + 1, playback.members, playback.stretches[i]),
+  )
   live columns = [
     column("real", "Real lockout", sortable: false, width: 180),
     column("replayed", "The replay locks", sortable: false, width: 150),
@@ -29,24 +31,24 @@ pub view LockoutTable(theory: Theory) {
   />
 }
 
-fn lockout_row(number: Int, theory: Theory, stretch: Stretch) -> LockoutRow {
+fn lockout_row(number: Int, members: [Size], stretch: Stretch) -> LockoutRow {
   LockoutRow {
     number,
     real: "{number}. {stretch.ending.lockout_at().map(at => time_text(at)) else ""}",
     replayed: match_text(stretch),
-    blamed: blame_text(desk.findings, theory, stretch),
+    blamed: blame_text(desk.findings, members, stretch),
   }
 }
 
 pub data StepRow { number: Int, time: Text, what: Text, counts: List<Int> }
 pub StepRow is fields.Fields
 
-pub view StepTable(theory: Theory, ledger: List<Entry>) {
+pub view StepTable(playback: Playback, ledger: List<Entry>) {
   live limit = desk.case.policy.limit
   live rows = List.filled_by(ledger.size, i => StepRow {
     number: i,
     time: clock_text(ledger[i].at),
-    what: entry_text(desk.findings, theory, ledger[i]),
+    what: entry_text(desk.findings, playback.stretches, ledger[i]),
     counts: ledger[i].counts,
   })
 

@@ -3,14 +3,14 @@ import ../desk
 import ../rules/chart { axis_marks, axis_step, boxes, count_area, percent_along, ticks }
 import ../rules/ledger { Entry }
 import ../rules/minutes { Minute, Span, clock_text, day, day_text, short_day_text, time_text }
+import ../rules/playback { Playback }
 import ../rules/suspects { Suspect }
-import ../rules/theories { Theory }
 import ../rules/wording { mark_text }
 
 live evidence = desk.findings.evidence
 
 pub view Timeline(
-  theory: Theory,
+  playback: Playback,
   ledger: [Entry],
   window: Span,
   on.day: Minute,
@@ -18,11 +18,10 @@ pub view Timeline(
 ) {
   <div class="timeline">
     <Axis window={window} on.day={on.day(value)}/>
-    <Pins theory={theory} window={window} on.lockout={on.lockout(value)}/>
-    <Count theory={theory} ledger={ledger} window={window}/>
-    for position, suspect in desk.findings.evidence_for(theory).suspects key position {
-      if theory.members.is_empty() { continue }
-      <SuspectLane suspect={suspect} place={theory.members.find(Size(position))} window={window}/>
+    <Pins playback={playback} window={window} on.lockout={on.lockout(value)}/>
+    <Count playback={playback} ledger={ledger} window={window}/>
+    for position, suspect in playback.evidence.suspects key position {
+      <SuspectLane suspect={suspect} place={playback.members.find(Size(position))} window={window}/>
     }
     if not @evidence.sign_ins.is_empty() {
       <div class="lane">
@@ -36,7 +35,7 @@ pub view Timeline(
   <ul class="legend" aria-label="Legend">
     <li><span class="pin explained"></span>"Explained"</li>
     <li><span class="pin"></span>"Not explained"</li>
-    if theory.stretches.any(stretch => stretch.is_mistake()) {
+    if playback.stretches.any(stretch => stretch.is_mistake()) {
       <li><span class="pin mistake"></span>"Caller's mistake"</li>
     }
     <li><span class="cross">"×"</span>"Only in the replay"</li>
@@ -69,11 +68,11 @@ view Axis(window: Span, on.day: Minute) {
   </div>
 }
 
-view Pins(theory: Theory, window: Span, on.lockout: Minute) {
+view Pins(playback: Playback, window: Span, on.lockout: Minute) {
   <div class="lane pins">
     <span class="name">"Real lockouts"</span>
     <div class="track">
-      for i, stretch in theory.stretches key i {
+      for i, stretch in playback.stretches key i {
         at = stretch.ending.lockout_at() else continue
         if not window.has(at) { continue }
         mark = mark_text(stretch.is_mistake())
@@ -93,9 +92,9 @@ view Pins(theory: Theory, window: Span, on.lockout: Minute) {
   </div>
 }
 
-view Count(theory: Theory, ledger: [Entry], window: Span) {
+view Count(playback: Playback, ledger: [Entry], window: Span) {
   live limit = @evidence.policy.limit
-  live spans = theory.stretches.map(stretch => stretch.span)
+  live spans = playback.stretches.map(stretch => stretch.span)
   live checked_until = max(@evidence.history.checked_until, window.from)
 
   <div class="lane count">
@@ -122,11 +121,11 @@ view Count(theory: Theory, ledger: [Entry], window: Span) {
         role="img"
         aria-label="The count of failures over time"
       >
-        for place in reverse 0..theory.members.size {
+        for place in reverse 0..playback.members.size {
           <path class="member-{place}" d={count_area(window, @spans, ledger, place + 1)}/>
         }
       </svg>
-      for at in theory.stretches.flat_map(
+      for at in playback.stretches.flat_map(
         stretch => stretch.false_alarms.map(lock => lock.at()).filter(it => window.has(it))
       ) {
         <span
@@ -141,7 +140,7 @@ view Count(theory: Theory, ledger: [Entry], window: Span) {
   </div>
 }
 
-// `place` is the suspect's place in the theory. The others are taken to have the new password.
+// `place` is the suspect's place among the members. The others are taken to have the new password.
 view SuspectLane(suspect: Suspect, place: Size?, window: Span) {
   <div class="lane suspect" class.member-0={place == 0} class.member-1={place == 1}>
     <span class="name">{suspect.source.name}<small>{suspect.device_name}</small></span>
