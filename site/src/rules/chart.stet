@@ -1,5 +1,5 @@
 // The outlines of the timeline, as SVG paths. One unit across is a minute from the window's start.
-import ./ledger { Entry }
+import ./ledger { Step }
 import ./minutes { Minute, Span, day, hour }
 
 pub fn percent_along(window: Span, minute: Minute) -> F64 {
@@ -24,15 +24,15 @@ pub fn ticks(window: Span, minutes: [Minute]) -> Text {
 
 // The area under the count of the first `member_count` members' failures, one unit up for each.
 // The count drops to zero at the end of each stretch, since the next one starts afresh.
-pub fn count_area(window: Span, stretches: [Span], ledger: [Entry], member_count: Size) -> Text {
+pub fn count_area(window: Span, stretches: [Span], ledger: [Step], member_count: Size) -> Text {
   var path = "", next = 0
   for stretch in stretches {
-    while ledger.get(next) is some(entry) and entry.at < stretch.until {
+    while ledger.get(next) is some(step) and step.at < stretch.until {
       next += 1
       until = min(ledger.get(next)?.at else stretch.until, stretch.until)
       (left, right) =
-        (max(entry.at, window.from) - window.from, min(until, window.until) - window.from)
-      height = entry.counts[..member_count].sum()
+        (max(step.at, window.from) - window.from, min(until, window.until) - window.from)
+      height = step.counts[..member_count].sum()
       if left < right and height > 0 { path.add("M{left} 0V-{height}H{right}V0Z") }
     }
   }

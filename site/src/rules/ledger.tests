@@ -5,8 +5,8 @@ test "the ledger lists each burst, reset and reopening" {
   var evidence =
     evidence_of(history_of([], "04 12:00"), [gadget(1, weekdays("09:00", "10:30"), 3, 20)])
   evidence.sign_ins = [jan("04 09:10"), jan("04 09:50")]
-  ledger = entries(Playback.of(evidence, evidence.judge([0])))
-  expect ledger.map(entry => (entry.at, entry.event, entry.times, entry.counts.sum())) == [
+  ledger = steps(Playback.of(evidence, evidence.judge([0])))
+  expect ledger.map(step => (step.at, step.event, step.times, step.counts.sum())) == [
     (jan("04 09:00"), :failed(0), 3, 3),
     (jan("04 09:10"), :signed_in, 1, 0),
     (jan("04 09:20"), :failed(0), 3, 3),
@@ -45,15 +45,15 @@ test "the ledger locks just when the theory says, and every change in its count 
     if stretch.ending.explanation() is some(explanation) { expected.push(explanation.at()) }
   }
 
-  locks = entries(Playback.of(evidence, theory))
-    .filter(entry => entry.event is :failed(_) and entry.counts.sum() == limit)
-  expect locks.map(entry => entry.at) == expected.sorted()
+  locks = steps(Playback.of(evidence, theory))
+    .filter(step => step.event is :failed(_) and step.counts.sum() == limit)
+  expect locks.map(step => step.at) == expected.sorted()
 
   var before = 0
-  for entry in entries(Playback.of(evidence, theory)) {
-    after = entry.counts.sum()
-    expect match entry.event {
-      :failed(_) => after == before + entry.times
+  for step in steps(Playback.of(evidence, theory)) {
+    after = step.counts.sum()
+    expect match step.event {
+      :failed(_) => after == before + step.times
       :ignored(_) | :turned_away => after == before
       :timed_out => after < before
       else => after == 0

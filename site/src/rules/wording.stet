@@ -1,7 +1,7 @@
 // The sentences in which the page reports its findings.
 import ./analysis { Analysis }
 import ./devices { Habit, Hours, Schedule }
-import ./ledger { Entry }
+import ./ledger { Step }
 import ./minutes {
   Minute, Span, clock_text, every_day, length_text, midnight, no_end, time_text, weekday_names,
   working_days,
@@ -87,12 +87,12 @@ pub fn blame_text(analysis: Analysis, members: [Size], stretch: Stretch) -> Text
   shares.join(", ")
 }
 
-pub fn entry_text(analysis: Analysis, stretches: [Stretch], entry: Entry) -> Text {
+pub fn step_text(analysis: Analysis, stretches: [Stretch], step: Step) -> Text {
   policy = analysis.evidence.policy
-  times = if entry.times == 1 { "once" } else { "{entry.times} times" }
-  is_locked = entry.counts.sum() == policy.limit
-  match entry.event {
-    :failed(suspect) if is_locked and is_set_aside(stretches, entry.at) => "{analysis.names([suspect])} fails {times}, and the replay locks. That's set aside, since the real lockout was the caller's mistake."
+  times = if step.times == 1 { "once" } else { "{step.times} times" }
+  is_locked = step.counts.sum() == policy.limit
+  match step.event {
+    :failed(suspect) if is_locked and is_set_aside(stretches, step.at) => "{analysis.names([suspect])} fails {times}, and the replay locks. That's set aside, since the real lockout was the caller's mistake."
     :failed(suspect) if is_locked =>
       "{analysis.names([suspect])} fails {times}, and the account locks."
     :failed(suspect) => "{analysis.names([suspect])} fails {times}."

@@ -1,6 +1,6 @@
 import icons { Icon }
 import ../desk
-import ../rules/ledger { entries }
+import ../rules/ledger { steps }
 import ../rules/minutes { Minute, Span, day, day_text, hour, midnight, time_text }
 import ../rules/playback { Playback }
 import ../rules/wording { worked_out_text }
@@ -28,7 +28,7 @@ pub view Replay(playback: Playback) {
   live place = @siblings.find(@chosen)
   live zoom: Zoom = if @place is none { :whole_case } else { @chosen }
   live window = window_of(@zoom, @whole)
-  live ledger = entries(playback)
+  live ledger = steps(playback)
 
   <section class="sheet replay" id="replay" tabindex="-1">
     <header>
@@ -77,7 +77,7 @@ pub view Replay(playback: Playback) {
     if @zoom == :whole_case {
       <LockoutTable playback={playback}/>
     } else {
-      <StepTable playback={playback} ledger={@ledger.filter(entry => @window.has(entry.at))}/>
+      <StepTable playback={playback} ledger={@ledger.filter(step => @window.has(step.at))}/>
     }
   </section>
 }

@@ -2,11 +2,11 @@
 import fields
 import extra/data_table { column }
 import ../desk
-import ../rules/ledger { Entry }
+import ../rules/ledger { Step }
 import ../rules/minutes { clock_text, time_text }
 import ../rules/playback { Playback }
 import ../rules/stretches { Stretch }
-import ../rules/wording { blame_text, entry_text, match_text }
+import ../rules/wording { blame_text, step_text, match_text }
 
 pub data LockoutRow { number: Int, real: Text, replayed: Text, blamed: Text }
 pub LockoutRow is fields.Fields
@@ -43,12 +43,12 @@ fn lockout_row(number: Int, members: [Size], stretch: Stretch) -> LockoutRow {
 pub data StepRow { number: Int, time: Text, what: Text, counts: List<Int> }
 pub StepRow is fields.Fields
 
-pub view StepTable(playback: Playback, ledger: List<Entry>) {
+pub view StepTable(playback: Playback, ledger: List<Step>) {
   live limit = desk.case.policy.limit
   live rows = List.filled_by(ledger.size, i => StepRow {
     number: i,
     time: clock_text(ledger[i].at),
-    what: entry_text(desk.findings, playback.stretches, ledger[i]),
+    what: step_text(desk.findings, playback.stretches, ledger[i]),
     counts: ledger[i].counts,
   })
 

@@ -62,7 +62,7 @@ test "the steps say when a lockout is explained only without the caller's mistak
 }
 
 // Each step's time, and what happens.
-fn steps(tab: BrowserTab) -> List<Text> {
+fn step_rows(tab: BrowserTab) -> List<Text> {
   tab.texts(css(".steps td")).chunks(3).map(cells => "{cells[0]} {cells[1]}")
 }
 
@@ -76,7 +76,7 @@ test "two mistakes in a row, with no unlock entered, don't cost the culprit the 
   expect tab.texts(css(".compared td:nth-child(2)"))
     == ["On the minute", "Caller's mistake", "Caller's mistake", "10 min earlier", "On the minute"]
   tab.click("Zoom to lockout 4")
-  expect steps(tab) == [
+  expect step_rows(tab) == [
     "08:51 After the real lockout, the count starts again.",
     "09:00 Mapped drive on Work laptop fails 5 times, and the replay locks. That's set aside, since the real lockout was the caller's mistake.",
     "09:03 After the real lockout, the count starts again.",
@@ -94,7 +94,7 @@ test "the steps show a good sign-in that's refused, and one that doesn't reset t
   case.history.set_checked_until(feb("16 10:00"))
   tab = open_case(case)
   tab.click("Zoom to Tue 16 Feb")
-  expect steps(tab) == [
+  expect step_rows(tab) == [
     "09:00 Mapped drive on Work laptop fails 5 times, and the account locks.",
     "09:10 A good sign-in is refused, since the account is locked.",
     "09:30 The lock runs out.",
@@ -110,7 +110,7 @@ test "with only mistakes, the steps have the good sign-ins and the restarts, and
   case.history.set_checked_until(feb("15 14:00"))
   tab = open_case(case)
   tab.click("Zoom to lockout 1 (caller's mistake)")
-  expect steps(tab) == [
+  expect step_rows(tab) == [
     "12:00 A good sign-in resets the count.",
     "13:30 After the real lockout, the count starts again.",
   ]

@@ -1,7 +1,7 @@
 // The replay as a picture: the real lockouts, the count of failures, and a lane for each suspect.
 import ../desk
 import ../rules/chart { axis_marks, axis_step, boxes, count_area, percent_along, ticks }
-import ../rules/ledger { Entry }
+import ../rules/ledger { Step }
 import ../rules/minutes { Minute, Span, clock_text, day, day_text, short_day_text, time_text }
 import ../rules/playback { Playback }
 import ../rules/suspects { Suspect }
@@ -11,7 +11,7 @@ live evidence = desk.findings.evidence
 
 pub view Timeline(
   playback: Playback,
-  ledger: [Entry],
+  ledger: [Step],
   window: Span,
   on.day: Minute,
   on.lockout: Minute,
@@ -92,7 +92,7 @@ view Pins(playback: Playback, window: Span, on.lockout: Minute) {
   </div>
 }
 
-view Count(playback: Playback, ledger: [Entry], window: Span) {
+view Count(playback: Playback, ledger: [Step], window: Span) {
   live limit = @evidence.policy.limit
   live spans = playback.stretches.map(stretch => stretch.span)
   live checked_until = max(@evidence.history.checked_until, window.from)
