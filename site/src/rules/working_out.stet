@@ -2,7 +2,7 @@
 // a guess, this works it out from the lockouts.
 import ./blame_spec
 import ./devices { Habit }
-import ./guesses { common_intervals, common_tries }
+import ./habit_search { Standing, common_habits, standing }
 import ./ranking { fit_at_last_lockout, partial_fit }
 import ./suspects { Suspect }
 import ./theories { Evidence, Theory }
@@ -39,30 +39,28 @@ pub fn work_out(evidence: Evidence, entered: Suspect) -> Suspect? {
 
   if entered.source.is_known { return none }
   entered_fit = fit_at_last_lockout(judge_alone(evidence, entered))
-  var best: Suspect? = none, best_standing = (0, false)
+  qualified = common_habits(evidence.policy)
+    .filter_map(habit => try_as_worked_out(evidence, entered, habit, entered_fit))
+  qualified.min_by(candidate => candidate.standing)?.suspect
+}
 
-  // Fewer tries come first, and then longer intervals, so those win a tie.
-  for tries in common_tries {
-    for interval in common_intervals {
-      supposed = with_best_timing(evidence, entered.with_worked_out(Habit { tries, interval }))
-      theory = judge_alone(evidence, supposed)
-      fit = fit_at_last_lockout(theory)
-      if theory.explained_count() < fewest_explained or fit < partial_fit or fit <= entered_fit {
-        continue
-      }
+data Candidate { suspect: Suspect, standing: Standing }
 
-      standing = (fit, not theory.has_free_match())
-      if standing > best_standing {
-        best = supposed
-        best_standing = standing
-      }
-    }
+// It's none if the habit doesn't qualify.
+fn try_as_worked_out(
+  evidence: Evidence,
+  entered: Suspect,
+  habit: Habit,
+  fit_to_beat: Int,
+) -> Candidate? {
+  proved require not entered.source.is_known
 
-    // These tries already lock the account at one go, so more would give just the same replays.
-    if tries >= evidence.policy.limit { break }
-  }
-
-  best
+  suspect = with_best_timing(evidence, entered.with_worked_out(habit))
+  theory = judge_alone(evidence, suspect)
+  fit = fit_at_last_lockout(theory)
+  qualifies =
+    theory.explained_count() >= fewest_explained and fit >= partial_fit and fit > fit_to_beat
+  if qualifies { Candidate { suspect, standing: standing(theory, fit) } } else { none }
 }
 
 // A source's own entry is replayed again if a habit was worked out for it. A pair never is.

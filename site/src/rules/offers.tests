@@ -16,23 +16,23 @@ const too_mild = Case {
   ],
 }
 
-fn offers(case: Case) -> List<Guess> {
+fn offers(case: Case) -> List<Offer> {
   analysis = analyze(case)
   better_habits(analysis.evidence, analysis.ranking[0])
 }
 
 test "each source gets the mildest habit that fits best, and the best offer is first" {
   five_on_waking = Habit { tries: 5, interval: none }
-  expect offers(too_mild).map(guess => (guess.suspect, guess.habit, guess.theory.explained_count()))
+  expect offers(too_mild).map(offer => (offer.suspect, offer.habit, offer.theory.explained_count()))
     == [(1, five_on_waking, 2), (0, five_on_waking, 1)]
 }
 
 test "taking an offer gives just the replay that it promised" {
   (place, source) = each((0, 8), (1, 7))
-  guess = offers(too_mild)[place]
+  offer = offers(too_mild)[place]
   var case = too_mild
-  case.set_habit(source, guess.habit)
-  expect analyze(case).ranking[0] == guess.theory
+  case.set_habit(source, offer.habit)
+  expect analyze(case).ranking[0] == offer.theory
 }
 
 test "no habit is offered for a source that was off at its lockouts, even within the tolerance" {
@@ -43,31 +43,31 @@ test "no habit is offered for a source that was off at its lockouts, even within
     case = with_off(case, [8], jan("04 09:03"))
   }
 
-  expect offers(case).map(guess => guess.suspect) == [0]
+  expect offers(case).map(offer => offer.suspect) == [0]
 }
 
 test "the timing is chosen afresh for each habit, and taking the offer gives the same one" {
   // As entered, the phone is timed from the first lockout or isn't, and fits badly either way.
   var case = locked_off_the_hour(4)
   case.set_habit(1, each(Habit { tries: 1, interval: 15 }, Habit { tries: 5, interval: 600 }))
-  guess = offers(case)[0]
-  expect (guess.suspect, guess.habit) == (0, Habit { tries: 5, interval: 240 })
-  expect (guess.theory.timed, guess.theory.explained_count()) == ([0], 4)
-  case.set_habit(1, guess.habit)
-  expect analyze(case).ranking[0] == guess.theory
+  offer = offers(case)[0]
+  expect (offer.suspect, offer.habit) == (0, Habit { tries: 5, interval: 240 })
+  expect (offer.theory.timed, offer.theory.explained_count()) == ([0], 4)
+  case.set_habit(1, offer.habit)
+  expect analyze(case).ranking[0] == offer.theory
 }
 
 test "an offer with a free match gives way to an equal fit without one" {
   // Timed from this lockout, even one try every 20 minutes would explain it.
   var case = new_case(feb("15 06:41"), [feb("15 08:03")])
   case.devices = [gadget(1, around_the_clock, 1, none)]
-  expect offers(case).map(guess => (guess.habit, guess.theory.has_free_match()))
+  expect offers(case).map(offer => (offer.habit, offer.theory.has_free_match()))
     == [(Habit { tries: 5, interval: 240 }, false)]
 }
 
 test "an offer with a free match is listed after another source's equal offer" {
   var case = locked_off_the_hour(2)
   for id in [1, 2] { case.set_habit(id, Habit { tries: 1, interval: none }) }
-  expect offers(case).map(guess => (guess.suspect, fit(guess.theory)))
+  expect offers(case).map(offer => (offer.suspect, fit(offer.theory)))
     == [(1, 1_000_000), (0, 1_000_000)]
 }
