@@ -21,7 +21,7 @@ pub data Analysis {
   // This has the habits that were entered, which are all that pairs use.
   evidence: Evidence,
   // This has each worked-out habit in place of the guess.
-  worked_out: Evidence,
+  worked_out_evidence: Evidence,
   // Each suspect alone, with the habit that was entered.
   as_entered: List<Theory>,
   ranking: List<Theory>,
@@ -40,13 +40,15 @@ pub fn analyze(case: Case) -> Analysis {
   // A known habit is never replaced. An entry is replayed with just the habits entered, unless it's
   // one guessed source, and names the habit that was worked out for it.
   claim every suspect in result.evidence.suspects { suspect.worked_out is none }
-  claim differs_only_in_guesses(result.worked_out, result.evidence)
-  claim every theory in result.ranking { names_its_habit(result.worked_out, theory) }
+  claim differs_only_in_guesses(result.worked_out_evidence, result.evidence)
+  claim every theory in result.ranking { names_its_habit(result.worked_out_evidence, theory) }
 
   // A source counts from its waking, unless that's only assumed and it's timed from the first
   // lockout.
   claim every suspect in result.evidence.suspects { timing.is_allowed(case.history, suspect) }
-  claim every suspect in result.worked_out.suspects { timing.is_allowed(case.history, suspect) }
+  claim every suspect in result.worked_out_evidence.suspects {
+    timing.is_allowed(case.history, suspect)
+  }
 
   // Every source is in the lineup, and each entry shows just what the policy makes of its attempts.
   claim every suspect in 0..result.evidence.suspects.size {
@@ -89,10 +91,11 @@ pub fn analyze(case: Case) -> Analysis {
     suspects: entered.suspects.map(it => with_best_timing(entered, it)),
   }
 
-  worked_out = work_out_habits(evidence)
+  worked_out_evidence = work_out_habits(evidence)
   entered_theories = all_theories(evidence)
   as_entered = entered_theories[..evidence.suspects.size].list()
-  theories = entered_theories.map(theory => with_worked_out_habit(evidence, worked_out, theory))
+  theories =
+    entered_theories.map(theory => with_worked_out_habit(evidence, worked_out_evidence, theory))
   ranking = rank(evidence, theories, as_entered)
   contenders = contenders_among(theories, as_entered)
   trials = judge_trials(case, evidence.suspects, contenders)
@@ -103,12 +106,12 @@ pub fn analyze(case: Case) -> Analysis {
     })
   }
 
-  Analysis { evidence, worked_out, as_entered, ranking, contenders, trials }
+  Analysis { evidence, worked_out_evidence, as_entered, ranking, contenders, trials }
 }
 
 // What this entry in the lineup was replayed from.
 pub fn Analysis.evidence_for(self, theory: Theory) -> read Evidence {
-  if theory.worked_out is none { @evidence } else { @worked_out }
+  if theory.worked_out is none { @evidence } else { @worked_out_evidence }
 }
 
 // The wait that there would be if these sources were switched off at the last check of the log.

@@ -195,5 +195,5 @@ pub fn ranked(evidence: Evidence) -> List<Theory> {
 
 // There's one for each source, which is none if no habit was worked out for it.
 pub fn worked_out_habits(case: Case) -> List<Habit?> {
-  analyze(case).worked_out.suspects.map(suspect => suspect.worked_out)
+  analyze(case).worked_out_evidence.suspects.map(suspect => suspect.worked_out)
 }

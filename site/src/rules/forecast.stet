@@ -27,10 +27,16 @@ pub fn contenders_among(theories: [Theory], as_entered: [Theory]) -> List<Conten
 }
 
 // The lockouts that it would cause, with the habit and the timings that it has in the lineup.
+// `evidence` is made afresh for the coming week, so it has neither yet.
 fn Contender.locks(self, evidence: Evidence, span: Span) -> List<Lock> {
   suspects = @members.map(member => {
     entered = evidence.suspects[member]
-    suspect = if @worked_out is some(habit) { entered.with_habit(habit) } else { entered }
+    suspect = match @worked_out {
+      none => entered
+      some(_) if entered.source.is_known => panic("only a guessed habit is worked out")
+      some(habit) => entered.with_worked_out(habit)
+    }
+
     if not @timed.has(member) { return suspect }
     suspect.with_timing(evidence.history.unmarked()[0].at)
   })

@@ -87,7 +87,7 @@ fn earliest_waking(period: Span) -> Minute { midnight(period.from) - week }
 
 pub fn Suspect.habit(self) -> Habit { @worked_out else @source.habit }
 
-// The suspect as it would be if this habit had been entered.
+// The suspect as it would be if this habit had been entered, which is what taking an offer does.
 pub fn Suspect.with_habit(self, habit: Habit) -> Suspect {
   claim result.source == Source { ..@source, habit }
   claim result.device_name == @device_name and result.schedule == @schedule
@@ -103,6 +103,7 @@ pub fn Suspect.with_habit(self, habit: Habit) -> Suspect {
   }
 }
 
+// The suspect as it's replayed with this habit. Its source stays as it was entered.
 pub fn Suspect.with_worked_out(self, habit: Habit) -> Suspect {
   proved require not @source.is_known
   claim result.is_same_source_as(self) and result.worked_out == habit and result.timed_from is none

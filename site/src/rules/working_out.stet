@@ -21,10 +21,12 @@ pub fn work_out_habits(entered: Evidence) -> Evidence {
 }
 
 // Only the habits that were worked out, and their timings, are different.
-pub spec fn differs_only_in_guesses(worked_out: Evidence, entered: Evidence) -> Bool {
-  Evidence { ..worked_out, suspects: entered.suspects } == entered
-    and worked_out.suspects.size == entered.suspects.size
-    and every i, suspect in entered.suspects { worked_out.suspects[i].is_same_source_as(suspect) }
+pub spec fn differs_only_in_guesses(worked_out_evidence: Evidence, entered: Evidence) -> Bool {
+  Evidence { ..worked_out_evidence, suspects: entered.suspects } == entered
+    and worked_out_evidence.suspects.size == entered.suspects.size
+    and every i, suspect in entered.suspects {
+      worked_out_evidence.suspects[i].is_same_source_as(suspect)
+    }
 }
 
 // Gives the suspect with the best habit that qualifies, if one does. As with its timing, quiet
@@ -64,24 +66,32 @@ fn try_as_worked_out(
 }
 
 // A source's own entry is replayed again if a habit was worked out for it. A pair never is.
-pub fn with_worked_out_habit(entered: Evidence, worked_out: Evidence, theory: Theory) -> Theory {
-  proved require differs_only_in_guesses(worked_out, entered)
+pub fn with_worked_out_habit(
+  entered: Evidence,
+  worked_out_evidence: Evidence,
+  theory: Theory,
+) -> Theory {
+  proved require differs_only_in_guesses(worked_out_evidence, entered)
   claim result.members == theory.members
   claim result == theory
     or (result.worked_out is not none
-      and names_its_habit(worked_out, result)
-      and theory_spec.is_replayed(worked_out, result)
+      and names_its_habit(worked_out_evidence, result)
+      and theory_spec.is_replayed(worked_out_evidence, result)
       and blame_spec.is_fair(entered.suspects, result)
       and blame_spec.explains_no_mistake(entered.history, result))
 
   [only] = theory.members else return theory
-  if worked_out.suspects[only].worked_out is none { theory } else { worked_out.judge([only]) }
+  if worked_out_evidence.suspects[only].worked_out is none {
+    theory
+  } else {
+    worked_out_evidence.judge([only])
+  }
 }
 
-pub spec fn names_its_habit(worked_out: Evidence, theory: Theory) -> Bool {
+pub spec fn names_its_habit(worked_out_evidence: Evidence, theory: Theory) -> Bool {
   habit = theory.worked_out else return true
   theory.members.size == 1
-    and worked_out.suspects.get(theory.members[0]) is some(suspect)
+    and worked_out_evidence.suspects.get(theory.members[0]) is some(suspect)
     and suspect.worked_out == habit
     and not suspect.source.is_known
 }
