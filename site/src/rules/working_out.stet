@@ -33,17 +33,22 @@ pub spec fn differs_only_in_guesses(worked_out_evidence: Evidence, entered: Evid
 // after the last lockout has no say, or checking the log could move the end of a wait.
 pub fn work_out(evidence: Evidence, entered: Suspect) -> Suspect? {
   claim if entered.source.is_known { result is none }
-  claim if result is some(found) {
-    found.is_same_source_as(entered)
-      and found.worked_out is not none
-      and timing.is_allowed(evidence.history, found)
-  }
+  claim if result is some(found) { is_worked_out_from(evidence, entered, found) }
 
   if entered.source.is_known { return none }
   entered_fit = fit_at_last_lockout(judge_alone(evidence, entered))
   qualified = common_habits(evidence.policy)
     .filter_map(habit => try_as_worked_out(evidence, entered, habit, entered_fit))
+  prove every found in qualified { is_worked_out_from(evidence, entered, found.suspect) }
   qualified.min_by(candidate => candidate.standing)?.suspect
+}
+
+pub spec fn is_worked_out_from(evidence: Evidence, entered: Suspect, found: Suspect) -> Bool {
+  opaque
+
+  found.is_same_source_as(entered)
+    and found.worked_out is not none
+    and timing.is_allowed(evidence.history, found)
 }
 
 data Candidate { suspect: Suspect, standing: Standing }
@@ -56,6 +61,7 @@ fn try_as_worked_out(
   fit_to_beat: Int,
 ) -> Candidate? {
   proved require not entered.source.is_known
+  claim if result is some(found) { is_worked_out_from(evidence, entered, found.suspect) }
 
   suspect = with_best_timing(evidence, entered.with_worked_out(habit))
   theory = judge_alone(evidence, suspect)
