@@ -1,3 +1,5 @@
+// What the tests share: times, devices and cases, then ways to change a case, and to read its
+// findings.
 import ./analysis { analyze }
 import ./cases { Case, SwitchOff }
 import ./catalog { App, new_device }
@@ -7,7 +9,7 @@ import ./example { example_case }
 import ./history { History }
 import ./minutes { Minute, Span, parse_clock, parse_field }
 import ./policy { Policy }
-import ./ranking { all_theories, rank }
+import ./ranking { Strength, all_theories, rank, strength }
 import ./suspects { Suspect }
 import ./theories { Evidence, Theory, replay_period }
 
@@ -39,6 +41,14 @@ pub fn gadget(id: Int, hours: Hours, tries: Tries, interval: Interval?) -> Devic
     sources: [Source { id, name: "App", habit: Habit { tries, interval } }],
   }
 }
+
+pub const hourly_three = gadget(1, weekdays("09:00", "10:30"), 3, 60)
+pub const late_four = gadget(2, weekdays("10:10", "12:00"), 4, none)
+pub const evening_five = gadget(3, weekdays("19:00", "21:00"), 5, none)
+pub const morning_five = gadget(4, weekdays("10:05", "12:00"), 5, none)
+
+// This fails at 09:00, 09:10 and so on, and so reaches the limit at 09:40.
+pub const steady = gadget(1, weekdays("09:00", "11:00"), 1, 10)
 
 // The password was changed on Monday at 08:00.
 pub fn history_of(lockouts: [Str], checked_until: Str) -> History {
@@ -120,32 +130,6 @@ pub fn locked_by_drive_and_caller(count: Size) -> Case {
   laptop_case(times[..count])
 }
 
-// Marks the lockouts that have these numbers in the list as the caller's mistakes.
-pub fn marked(take case: Case, numbers: [Int]) -> Case {
-  for number in numbers {
-    case.history.set_mistake(case.history.lockouts[number - 1].at, true)
-  }
-
-  case
-}
-
-// Records a test of each of these sources. They're still off, unless there's an `until`.
-pub fn with_off(take case: Case, sources: [Int], from: Minute, until: Minute? = none) -> Case {
-  for source in sources { case.switch_offs.push(SwitchOff { source, from, until }) }
-  case
-}
-
-// It's none unless the verdict is to wait.
-pub fn wait_in(verdict: Verdict?) -> Wait? {
-  :waiting(wait) = (try verdict) else return none
-  wait
-}
-
-// The wait for the case's first test, or the one at `position`, which has to be running.
-pub fn wait_of(case: Case, position: Size = 0) -> Wait {
-  wait_in(analyze(case).trials[position].verdict) else panic("not waiting")
-}
-
 // The phone is the only device, with five tries every four hours from 01:37. The caller caused the
 // first lockout.
 pub fn locked_by_the_caller_first() -> Case {
@@ -182,10 +166,31 @@ pub const dana = example_case(1, jan("04 00:00"))
 // The id of her mapped drive.
 pub const mapped_drive = 2
 
-pub const hourly_three = gadget(1, weekdays("09:00", "10:30"), 3, 60)
-pub const late_four = gadget(2, weekdays("10:10", "12:00"), 4, none)
-pub const evening_five = gadget(3, weekdays("19:00", "21:00"), 5, none)
-pub const morning_five = gadget(4, weekdays("10:05", "12:00"), 5, none)
+// Marks the lockouts that have these numbers in the list as the caller's mistakes.
+pub fn marked(take case: Case, numbers: [Int]) -> Case {
+  for number in numbers {
+    case.history.set_mistake(case.history.lockouts[number - 1].at, true)
+  }
+
+  case
+}
+
+// Records a test of each of these sources. They're still off, unless there's an `until`.
+pub fn with_off(take case: Case, sources: [Int], from: Minute, until: Minute? = none) -> Case {
+  for source in sources { case.switch_offs.push(SwitchOff { source, from, until }) }
+  case
+}
+
+// It's none unless the verdict is to wait.
+pub fn wait_in(verdict: Verdict?) -> Wait? {
+  :waiting(wait) = (try verdict) else return none
+  wait
+}
+
+// The wait for the case's first test, or the one at `position`, which has to be running.
+pub fn wait_of(case: Case, position: Size = 0) -> Wait {
+  wait_in(analyze(case).trials[position].verdict) else panic("not waiting")
+}
 
 // The lineup, with the habits and timings as they are.
 pub fn ranked(evidence: Evidence) -> List<Theory> {
@@ -196,4 +201,12 @@ pub fn ranked(evidence: Evidence) -> List<Theory> {
 // There's one for each source, which is none if no habit was worked out for it.
 pub fn worked_out_habits(case: Case) -> List<Habit?> {
   analyze(case).worked_out_evidence.suspects.map(suspect => suspect.worked_out)
+}
+
+// The first entries in the lineup: who, with what worked-out habit, how many lockouts it explains,
+// how many it wrongly predicts, and its strength.
+pub fn lineup(case: Case, count: Size) -> List<(List<Size>, Habit?, Int, Int, Strength)> {
+  analyze(case).ranking[..count].map(it => {
+    (it.members, it.worked_out, it.explained_count(), it.false_alarm_count(), strength(it))
+  })
 }

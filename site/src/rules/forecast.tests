@@ -2,8 +2,8 @@ import ./analysis { analyze }
 import ./confirmation { Wait }
 import ./devices { Hours }
 import ./fixtures {
-  around_the_clock, dana, feb, gadget, history_of, jan, locked_by_drive_or_outlook, mapped_drive,
-  wait_in, wait_of, weekdays, with_off,
+  around_the_clock, dana, feb, gadget, history_of, jan, locked_all_monday,
+  locked_by_drive_or_outlook, mapped_drive, wait_in, wait_of, weekdays, with_off,
 }
 import ./policy { Policy }
 import ./ticket { ticket_lines }
@@ -140,4 +140,14 @@ test "a weekend doesn't clear an office laptop that fits as well as what was swi
 
   wait = wait_of(with_off(case, [1], jan("08 17:00")))
   expect (wait.from + wait.replayed, wait.due()) == (jan("11 12:15"), jan("11 17:00"))
+}
+
+test "the wait uses the worked-out habit, and its timing" {
+  var case = locked_all_monday()
+  case.remove_device(2)
+  case = with_off(case, [1], feb("15 16:00"))
+
+  // It would have locked the account at 17:00 and 19:00, and the tolerance is 15 minutes.
+  wait = wait_of(case)
+  expect wait.from + wait.replayed == feb("15 19:15")
 }

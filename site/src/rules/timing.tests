@@ -2,7 +2,8 @@ import ./analysis { analyze }
 import ./cases { Case }
 import ./devices { Habit, Schedule }
 import ./fixtures {
-  around_the_clock, feb, gadget, locked_off_the_hour, new_case, weekdays, with_off,
+  around_the_clock, feb, gadget, lineup, locked_by_the_caller_first, locked_off_the_hour, marked,
+  new_case, wait_of, weekdays, with_off,
 }
 import ./minutes { Minute, Span, day, no_end }
 import ./ranking { strength }
@@ -97,4 +98,16 @@ test "a real pair is missed if one half fits better alone with the other timing"
   ]
   expect case.evidence(case.history.period()).judge([0, 1]).explained_count() == 3
   expect analyze(case).ranking.map(it => (it.members, it.explained_count())) == [([1], 2), ([0], 2)]
+}
+
+test "a source is timed from the first lockout that isn't marked, in the wait too" {
+  expect lineup(locked_by_the_caller_first(), 1) == [([0], none, 1, 2, :weak)]
+  var case = marked(locked_by_the_caller_first(), [1])
+  expect lineup(case, 1) == [([0], none, 3, 0, :strong)]
+  expect analyze(case).evidence.suspects[0].timed_from == feb("15 13:37")
+
+  // It would have locked the account at 01:37 and 05:37, and the tolerance is 15 minutes.
+  case = with_off(case, [1], feb("15 22:30"))
+  wait = wait_of(case)
+  expect wait.from + wait.replayed == feb("16 05:52")
 }
