@@ -2,7 +2,7 @@ import json
 import test_tabs { BrowserTab, css, open_tab }
 import ../rules/catalog { App }
 import ../rules/devices { Habit }
-import ../rules/fixtures { feb, locked_by_drive_on_the_hour, with_off }
+import ../rules/fixtures { feb, four_lockouts, laptop_case, locked_by_drive_on_the_hour, with_off }
 import ./helpers { add_lockout, answer, open_case, store_case }
 
 with test_tabs
@@ -116,9 +116,7 @@ const changed_elsewhere =
 
 // The laptop is the only device, and its editor is open.
 fn editing_the_laptop() -> BrowserTab {
-  var case = locked_by_drive_on_the_hour(4)
-  case.remove_device(1)
-  tab = open_case(case)
+  tab = open_case(laptop_case(four_lockouts))
   for label in ["Devices", "Edit Work laptop"] { tab.click(label) }
   tab
 }

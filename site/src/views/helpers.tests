@@ -40,3 +40,5 @@ pub fn heading(tab: BrowserTab) -> Text { tab.texts(css(".next-step h3"))[0] }
 
 // The last line of the ticket note.
 pub fn last_line(tab: BrowserTab) -> Text? { tab.texts(css(".note p")).last() }
+
+pub const drive_and_outlook = "Mapped drive on Work laptop and Outlook on Work laptop"

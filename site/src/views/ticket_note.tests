@@ -1,7 +1,7 @@
-import test_tabs { css }
+import test_tabs { css, open_tab }
 import ../rules/cases { Case }
 import ../rules/fixtures { locked_by_drive_on_the_hour, marked }
-import ./helpers { open_case }
+import ./helpers { answer, open_case }
 
 with test_tabs
 
@@ -29,4 +29,20 @@ test "there's a note just when a lockout is listed, whatever else has been enter
   tab = open_case(case)
   expect tab.is_visible("Copy the note") == (count > 0)
   expect tab.count(css(".note")) == min(count, 1)
+}
+
+test "the ticket note has the whole story" {
+  tab = open_tab("/")
+  answer(tab, "It's switched off", "2027-02-18T18:00")
+  tab.click("Copy the note")
+  expect tab.copied() == """
+    Repeated lockouts: Dana Whitfield
+    Password changed: Mon 15 Feb, 09:15
+    Lockouts: Mon 15 Feb, 12:52; Mon 15 Feb, 16:47; Tue 16 Feb, 12:55; Tue 16 Feb, 16:51; Thu 18 Feb, 12:49; Thu 18 Feb, 16:53
+    Checked up to: Thu 18 Feb, 17:30
+    Policy: At 5 failures the account locks for 30 min. The count resets 30 min after the latest failure. A good sign-in clears the count.
+    Likeliest: Mail on Phone and Mapped drive on Work laptop. Strong fit. Explains 6 of 6 lockouts, and predicts no others. Neither locks the account alone. Only together do they reach the limit of 5.
+    Test: Mapped drive on Work laptop was switched off on Thu 18 Feb, 18:00. It has been quiet for 0 min of the 4 days 2 h 30 min needed.
+    Next: Check the log again after Mon 22 Feb, 20:30.
+    """
 }
