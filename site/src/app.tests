@@ -1,4 +1,5 @@
 import test_tabs { css, open_tab }
+import ./views/helpers { add_lockout, answer, heading }
 
 with test_tabs
 
@@ -56,4 +57,28 @@ test "with one lockout, the page says that waiting confirms nothing" {
 test "random use doesn't break the page" {
   set_time_limit(120s)
   open_tab("/").run_random_steps(80)
+}
+
+test "the call in README.md goes as it's shown there" {
+  set_time_limit(120s)
+  tab = open_tab("/")
+  tab.click("New case")
+  answer(tab, "Set the time", "2026-12-07T09:15")
+  tab.click("Lockouts")
+  for at in ["07T13:00", "08T09:00", "08T13:00", "09T09:00"] { add_lockout(tab, "2026-12-{at}") }
+  for label in ["Devices", "No", "Yes", "Save device"] { tab.click(label) }
+  expect tab.texts(css(".conclusion :is(.badge, strong, small, p)")) == [
+    "Strong fit",
+    "Mapped drive on Work laptop",
+    "5 tries every 4 h, worked out from the lockouts · 20 of 20 counted failures",
+    "Explains 4 of 4 lockouts, and predicts no others.",
+  ]
+  expect heading(tab) == "Switch off Mapped drive on Work laptop"
+  answer(tab, "It's switched off", "2026-12-09T10:00")
+  expect heading(tab) == "Wait until Fri 11 Dec, 02:00"
+  expect tab.texts(css(".decides dt")) == ["Twice the usual gap of 20 h"]
+  answer(tab, "Still quiet", "2026-12-11T02:00")
+  expect heading(tab) == "The fix is confirmed"
+  expect tab.texts(css(".next-step strong"))
+    == ["Update the password saved for Mapped drive on Work laptop before switching back on."]
 }
