@@ -55,7 +55,10 @@ pub fn replay_stretches(evidence: Evidence, members: [Size]) -> List<Stretch> {
 
   runs.push(run_to_last_check(evidence, members, first_start(evidence, runs)))
   second_matches = runs.filter_map(run => run.ending.second_match_at())
-  runs.map(run => run.scored(second_matches))
+  stretches = runs.map(run => run.scored(second_matches))
+  prove every i in 0..runs.size { theory_spec.is_in_place(evidence, members, runs, i) }
+  prove theory_spec.are_scored(stretches, runs)
+  stretches
 }
 
 // Where the run after `done` starts, if the lockout at `previous` is the last one before it.
@@ -168,6 +171,13 @@ pub fn Ending.lockout_at(self) -> Minute? {
 }
 
 pub fn Ending.explanation(self) -> read Lock? {
+  // A match that's set aside explains nothing.
+  claim if self is (:explained(_, lock) | :explained_past_mistakes(_, lock)) {
+    result == lock
+  } else {
+    result is none
+  }
+
   match self {
     :explained(_, lock) | :explained_past_mistakes(_, lock) => lock
     :unexplained(_) | :mistake(_, _) | :last_check => none
@@ -179,7 +189,7 @@ pub fn Ending.matched_at(self) -> Minute? {
   if self is :mistake(_, set_aside) { set_aside?.at() } else { @explanation()?.at() }
 }
 
-pub fn Ending.second_match_at(self) -> Minute? {
+fn Ending.second_match_at(self) -> Minute? {
   if self is :explained_past_mistakes(_, lock) { lock.at() } else { none }
 }
 

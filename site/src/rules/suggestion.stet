@@ -13,7 +13,7 @@ pub fn suggest(evidence: Evidence, ranking: [Theory]) -> List<Size> {
 
   // It doesn't give up while there's something worth switching off.
   claim if result.is_empty() {
-    every theory in ranking { is_done_with(evidence, theory) }
+    every theory in ranking { can_be_passed_over(evidence, theory) }
   }
 
   if ranking.first_where(theory => is_left_to_test(evidence, theory)) is some(theory) {
@@ -119,7 +119,7 @@ spec fn is_away(history: History, suspect: Suspect, since_before: Minute) -> Boo
 
 // It explains nothing, or is all off, or the account locked while it was. But no failed test clears
 // a source that explains the latest unmarked lockout by itself.
-spec fn is_done_with(evidence: Evidence, theory: Theory) -> Bool {
+spec fn can_be_passed_over(evidence: Evidence, theory: Theory) -> Bool {
   is_still_at_it = theory.members.size == 1
     and evidence.history.last_unmarked_at() is some(latest)
     and theory.explains(latest)

@@ -75,6 +75,10 @@ spec fn match_time(ending: Ending) -> Int? {
   }
 }
 
+spec fn second_match_time(ending: Ending) -> Int? {
+  if ending is :explained_past_mistakes(_, _) { match_time(ending) } else { none }
+}
+
 spec fn last_minute(evidence: Evidence, ending: Ending) -> Int {
   at = ending.lockout_at() else return evidence.history.checked_until
   if ending is :mistake(_, _) { at } else { at + evidence.tolerance }
@@ -153,7 +157,7 @@ pub spec fn is_in_place(evidence: Evidence, members: [Size], runs: [Run], positi
 // Every lockout that a run has within its span is a false alarm, unless it's on the minute of its
 // match, or of any second replay's.
 pub spec fn are_scored(stretches: [Stretch], runs: [Run]) -> Bool {
-  second_matches = runs.filter_map(run => run.ending.second_match_at())
+  second_matches = runs.filter_map(run => second_match_time(run.ending))
   stretches.size == runs.size and every i, run in runs {
     stretches[i].span == run.span
       and stretches[i].ending == run.ending
