@@ -155,11 +155,11 @@ fn has_alibi(evidence: Evidence, suspect: Size, at: Minute) -> Bool {
 // A replayed lockout is a false alarm unless it's on the minute of a match.
 fn Run.scored(self, second_matches: [Minute]) -> Stretch {
   matched_at = @ending.matched_at()
-  false_alarms = @locks.filter(
-    lock => lock.at() < @span.until
-      and matched_at != lock.at()
-      and not second_matches.has(lock.at())
-  )
+  false_alarms = @locks.filter(lock => {
+    at = lock.at()
+    at < @span.until and matched_at != at and not second_matches.has(at)
+  })
+
   Stretch { span: @span, ending: @ending, false_alarms }
 }
 
@@ -186,7 +186,10 @@ pub fn Ending.explanation(self) -> read Lock? {
 
 // When the replay's match locks, whether it explains the real lockout or is set aside.
 pub fn Ending.matched_at(self) -> Minute? {
-  if self is :mistake(_, set_aside) { set_aside?.at() } else { @explanation()?.at() }
+  match self {
+    :explained(_, lock) | :explained_past_mistakes(_, lock) | :mistake(_, some(lock)) => lock.at()
+    :unexplained(_) | :mistake(_, none) | :last_check => none
+  }
 }
 
 fn Ending.second_match_at(self) -> Minute? {
@@ -195,10 +198,14 @@ fn Ending.second_match_at(self) -> Minute? {
 
 pub fn Stretch.is_mistake(self) -> Bool { @ending is :mistake(_, _) }
 
-pub fn Stretch.is_explained(self) -> Bool { @ending.explanation() is not none }
+pub fn Stretch.is_explained(self) -> Bool {
+  claim result == (@ending.explanation() is not none)
+
+  @ending is (:explained(_, _) | :explained_past_mistakes(_, _))
+}
 
 // It ends in a lockout that a source is expected to explain.
-pub fn Stretch.is_scored(self) -> Bool { @is_explained() or @ending is :unexplained(_) }
+pub fn Stretch.is_scored(self) -> Bool { @ending is not (:mistake(_, _) | :last_check) }
 
 // How much later than the real lockout the replay locked.
 pub fn Stretch.minutes_late(self) -> Int? {

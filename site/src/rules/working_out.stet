@@ -65,10 +65,10 @@ fn try_as_worked_out(
 
   suspect = with_best_timing(evidence, entered.with_worked_out(habit))
   theory = judge_alone(evidence, suspect)
+  if theory.explained_count() < fewest_explained { return none }
   fit = fit_at_last_lockout(theory)
-  qualifies =
-    theory.explained_count() >= fewest_explained and fit >= partial_fit and fit > fit_to_beat
-  if qualifies { Candidate { suspect, standing: standing(theory, fit) } } else { none }
+  if fit < partial_fit or fit <= fit_to_beat { return none }
+  Candidate { suspect, standing: standing(theory, fit) }
 }
 
 // A source's own entry is replayed again if a habit was worked out for it. A pair never is.
