@@ -204,6 +204,8 @@ proof fn middle_is_median(gaps: [Int]) {
   if gaps.size > 0 {
     half = gaps.size / 2
     middle = gaps[half]
+
+    // The middle gap and all before it are no longer than it, which is more than half.
     prove gaps[..half + 1].count(gap => gap <= middle) == half + 1
   }
 }

@@ -57,6 +57,8 @@ pub fn Evidence.attempts(self, members: [Size], span: Span) -> List<Attempt> {
   var attempts = within(@sign_ins, span).map(at => Attempt.sign_in(at))
   for i, suspect in members {
     invariant replay_spec.are_all(attempts, self, members[..i], span.from, span.until)
+
+    // Each source goes after those before it, and the sort keeps that order within a minute.
     invariant every attempt in attempts {
       every member in members[i..] { replay_spec.turn(attempt) < member }
     }
